@@ -1,0 +1,46 @@
+// A range of house numbers along one side of a street segment, and where each of its houses stands.
+
+pub type Number = Int where 0 <= it <= 999_999_999
+
+// As seen by someone who travels from the segment's start to its end.
+pub type Side = left | right
+
+// Thousandths of the way from a segment's start to its end.
+pub type Position = Int where 0 <= it <= 1000
+
+// Every second number from `first`, at the segment's start, to `last`. They may count down.
+pub data Range { segment: Text, side: Side, first: Number, last: Number }
+  where first % 2 == last % 2
+
+pub data House { number: Number, segment: Text, side: Side, position: Position }
+
+pub fn Range.lowest(self) -> Number { min(@first, @last) }
+pub fn Range.highest(self) -> Number { max(@first, @last) }
+
+// What it means for a house to be in a range. Only claims use this.
+pub spec fn Range.holds(self, number: Int) -> Bool {
+  (@first <= number <= @last or @last <= number <= @first)
+    and number % 2 == @first % 2
+    and number % 2 == @last % 2
+}
+
+// The houses share the side in equal plots, and each stands in the middle of its own.
+pub fn Range.house(self, number: Number) -> House? {
+  claim (result is not none) == @holds(number)
+  claim if result is some(house) {
+    house.number == number and house.segment == @segment and house.side == @side
+  }
+
+  if not @lowest() <= number <= @highest() or number % 2 != @first % 2 { return none }
+  plots = (@highest() - @lowest()) / 2 + 1
+  plots_before = (number - @first).abs() / 2
+  position = (1000 * plots_before + 500) / plots
+  House { number, segment: @segment, side: @side, position }
+}
+
+// A house whose number is nearer to the range's first is never placed farther along the segment.
+pub proof fn houses_are_in_order(range: Range, near: Number, far: Number) {
+  require (near - range.first).abs() <= (far - range.first).abs()
+
+  claim if range.house(near) is some(a) and range.house(far) is some(b) { a.position <= b.position }
+}
