@@ -1,0 +1,42 @@
+// Returns the spelling from each word of the name to its end.
+fn spellings(label: Str) -> List<Text> {
+  name = Name.from_label(label) else return []
+  name.word_starts.map(start => name.letters[start..].map(letter => "{letter}").join(""))
+}
+
+test "a name can be spelled from each of its words" {
+  expect spellings("Old Mill Lane") == ["OLD MILL LANE", "MILL LANE", "LANE"]
+  expect spellings("5th Avenue") == ["5TH AVENUE", "AVENUE"]
+}
+
+test "a run of punctuation is one space, or nothing at either end" {
+  expect spellings("(St. Ives-on-Sea)") == ["ST IVES ON SEA", "IVES ON SEA", "ON SEA", "SEA"]
+}
+
+test "an apostrophe isn't dialed, and a word may follow it" {
+  expect spellings("John's Way") == ["JOHNS WAY", "WAY"]
+  expect spellings("L’Église") == ["LEGLISE", "EGLISE"]
+  expect spellings("' 't Hof") == ["T HOF", "HOF"]
+}
+
+test "accents are dropped, and other alphabets are kept" {
+  expect spellings("Große Łódź") == ["GROSSE LODZ", "LODZ"]
+  expect spellings("Новая улица") == ["НОВАЯ УЛИЦА", "УЛИЦА"]
+  expect spellings("दिल्ली") == ["दलल"] and spellings("Ash\u{ad}by") == ["ASHBY"]
+}
+
+test "a name needs something to dial" {
+  expect Name.from_label("") is none and Name.from_label("?! '") is none
+}
+
+test "a name matches from the start of a word, and not from its middle" {
+  name = Name.from_label("Old Mill Lane") else panic("that's a name")
+  expect name.matches([]) and name.matches("MILL L".char_list())
+  expect not name.matches("ILL".char_list()) and not name.matches("LANES".char_list())
+}
+
+test "any label is spelled with single spaces between its words" (label: Text) {
+  for spelling in spellings(label) {
+    expect spelling == spelling.trim() and not spelling.contains("  ")
+  }
+}
