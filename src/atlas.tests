@@ -1,0 +1,57 @@
+const header = "town,street,segment,side,first,last\n"
+
+fn atlas_of(rows: [Str]) -> Atlas { Atlas.from_csv(header + rows.join("\n")) }
+
+fn labels(list: [Frozen<Name>]) -> List<Text> { list.map(name => name.label) }
+
+test "towns and streets are listed alphabetically, in full or beside each other" {
+  atlas = atlas_of([
+    "York,Mill Lane,a,left,1,9",
+    "York,Église Road,b,left,1,9",
+    "Bath,Mill Lane,c,left,1,9",
+    "York,Mill Lane,a,right,8,2",
+  ])
+  expect labels(atlas.names(:town, none)) == ["Bath", "York"]
+  expect labels(atlas.names(:street, none)) == ["Église Road", "Mill Lane"]
+  expect labels(atlas.names(:street, "Bath")) == ["Mill Lane"]
+  expect labels(atlas.names(:town, "Mill Lane")) == ["Bath", "York"]
+  expect labels(atlas.names(:town, "Église Road")) == ["York"]
+  expect atlas.ranges("York", "Mill Lane") == [
+    Range { segment: "a", side: :left, first: 1, last: 9 },
+    Range { segment: "a", side: :right, first: 8, last: 2 },
+  ]
+}
+
+test "stray spaces and the form of an accent don't make a second name" {
+  atlas = atlas_of(["Le Pré,A,a,left,1,1", " Le  Pre\u{301} ,A, b , Right , 2 , 2 "])
+  expect labels(atlas.names(:town, none)) == ["Le Pré"] and atlas.ranges("Le Pré", "A").size == 2
+}
+
+test "columns are found by name, and others are ignored" {
+  atlas = Atlas.from_csv("note,last,first,side,segment,street,town\nx,9,1,left,a,\"B, C\",D")
+  expect atlas.ranges("D", "B, C") == [Range { segment: "a", side: :left, first: 1, last: 9 }]
+}
+
+test "a bad row is refused, with its line" {
+  cases: List<(Text, Problem)> = [
+    ("?,B,a,left,1,9", :bad_town),
+    ("A,,a,left,1,9", :bad_street),
+    ("A,B, ,left,1,9", :blank_segment),
+    ("A,B\x1b[2J,a,left,1,9", :control_character),
+    ("A,B,a,north,1,9", :bad_side),
+    ("A,B,a,left,-1,9", :bad_number),
+    ("A,B,a,left,1,9a", :bad_number),
+    ("A,B,a,left,2,1000000000", :bad_number),
+    ("A,B,a,left,2,99999999999999999999998", :bad_number),
+    ("A,B,a,left,1,10", :mixed_parity),
+  ]
+  for (row, problem) in cases {
+    expect atlas_of(["A,B,a,left,1,9", row]) fails MapError { line: 3, problem }
+  }
+}
+
+test "a map needs an address, and all six columns" {
+  expect atlas_of([]) fails MapError { line: 1, problem: :no_rows }
+  expect Atlas.from_csv("town,street\nA,B") fails csv.RecordError { .. }
+  expect atlas_of(["A,B,a,left,1"]) fails csv.ParseError { .. }
+}
