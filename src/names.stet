@@ -31,9 +31,48 @@ pub fn Name.from_label(label: Str) -> Name? {
   Name { label, letters, word_starts }
 }
 
+// What it means for `typed` to lead to this name. Only claims use this.
+pub spec fn Name.has_word_from(self, typed: [Char]) -> Bool {
+  any start in @word_starts { reads_as(@letters, start, typed) }
+}
+
+spec fn reads_as(letters: [Char], start: Int, typed: [Char]) -> Bool {
+  0 <= start <= letters.size - typed.size and letters[start..start + typed.size] == typed
+}
+
 // Whether the name reads as `typed` from the start of one of its words.
 pub fn Name.matches(self, typed: [Char]) -> Bool {
+  claim result == @has_word_from(typed)
+
   @word_starts.any(start => @letters[start..].starts_with(typed))
+}
+
+// Whether `typed` spells the name to its end, from one of its words.
+pub fn Name.is_finished_by(self, typed: [Char]) -> Bool {
+  claim never panics
+  claim if @has_word_from(typed) and not result {
+    any letter in @letters { @has_word_from(typed + [letter]) }
+  } by {
+    prove every start in @word_starts {
+      if reads_as(@letters, start, typed) and start + typed.size < @letters.size {
+        reads_as(@letters, start, typed + [@letters[start + typed.size]])
+      }
+    }
+  }
+
+  @word_starts.any(start => @letters[start..] == typed)
+}
+
+// Adds each letter that can follow `typed`. There may be several, if several words match.
+pub fn Name.add_next_letters(self, typed: [Char], edit next: Set<Char>) {
+  claim every letter: Char {
+    next.has(letter) == ((old next).has(letter) or @has_word_from(typed + [letter]))
+  }
+
+  for start in @word_starts {
+    rest = @letters[start..]
+    if rest.size > typed.size and rest.starts_with(typed) { next.add(rest[typed.size]) }
+  }
 }
 
 fn is_dialed(char: Char) -> Bool { unicode.is_letter(char) or unicode.is_digit(char) }
