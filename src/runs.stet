@@ -1,0 +1,75 @@
+// Finds the house numbers in a range that begin with some digits. A range can hold half a billion
+// numbers, so they're worked out as a few runs and never listed.
+import ./ranges { Number, Range }
+
+// Every second number from `lowest` to `highest`, all of which are in `range`.
+pub data Run { range: Range, lowest: Number, highest: Number }
+  where lowest <= highest and lowest % 2 == highest % 2
+
+pub fn Run.count(self) -> Int { (@highest - @lowest) / 2 + 1 }
+
+pub spec fn Run.holds(self, number: Int) -> Bool {
+  @lowest <= number <= @highest and number % 2 == @lowest % 2
+}
+
+// Whether dropping some of the last digits of `number`, or none of them, leaves `prefix`.
+pub spec fn begins_with(number: Int, prefix: Int) -> Bool { begins_between(number, prefix, prefix) }
+
+spec fn begins_between(number: Int, low: Int, high: Int) -> Bool {
+  claim if result { number >= low and (high != 0 or number <= 0) }
+
+  low <= number <= high or (number >= 10 and begins_between(number / 10, low, high))
+}
+
+pub fn whole(range: Range) -> Run {
+  claim result.range == range and every number: Int { result.holds(number) == range.holds(number) }
+
+  Run { range, lowest: range.lowest(), highest: range.highest() }
+}
+
+// For a prefix of 4, these are the range's share of 4, of 40 to 49, of 400 to 499 and so on.
+pub fn beginning_with(range: Range, prefix: Number) -> List<Run> {
+  claim every number: Int {
+    result.any(run => run.holds(number)) == (range.holds(number) and begins_with(number, prefix))
+  }
+
+  var found = List<Run>(), low: Int = prefix, high: Int = prefix
+  while low <= range.highest() {
+    invariant prefix <= low <= high and (prefix > 0 or high == 0)
+    invariant every number: Int {
+      (range.holds(number) and begins_with(number, prefix))
+        == (found.any(run => run.holds(number))
+          or (range.holds(number) and begins_between(number, low, high)))
+    }
+
+    prove every number: Int { prefix == 0 or is_here_or_longer(number, low, high) } by {
+      if prefix > 0 { here_or_longer(number, low, high) }
+    }
+
+    if between(range, low, high) is some(run) { found.push(run) }
+    if prefix == 0 { break }  // No longer number begins with 0.
+    (low, high) = (low * 10, high * 10 + 9)
+  }
+
+  found
+}
+
+fn between(range: Range, low: Int, high: Int) -> Run? {
+  var lowest = max(low, range.lowest()), highest = min(high, range.highest())
+  if lowest % 2 != range.first % 2 { lowest += 1 }
+  if highest % 2 != range.first % 2 { highest -= 1 }
+  if lowest > highest { return none }
+  Run { range, lowest, highest }
+}
+
+spec fn is_here_or_longer(number: Int, low: Int, high: Int) -> Bool {
+  begins_between(number, low, high)
+    == (low <= number <= high or (number >= 10 and begins_between(number, low * 10, high * 10 + 9)))
+}
+
+proof fn here_or_longer(number: Int, low: Int, high: Int) {
+  require low >= 1
+  claim is_here_or_longer(number, low, high)
+
+  if number >= 10 { here_or_longer(number / 10, low, high) }
+}
