@@ -1,0 +1,69 @@
+import ./helpers { map_of, sample_map, word_for }
+
+fn Step.offered(self) -> Text { @choices.map(choice => word_for(choice)).join(",") }
+
+fn step_after(map: Atlas, words: [Str]) -> Step {
+  var step = Step.first()
+  for word in words {
+    position = step.choices.find_where(choice => word_for(choice) == word)
+      else panic("{word} isn't among {step.offered()}")
+    step = step.after(position, map)
+  }
+
+  step
+}
+
+test "an address can be entered by town or by street first" {
+  by_town = ["town", "A", "B", "Ashby", "K", "Kings Avenue"]
+  by_street = ["street", "K", "Kings Avenue", "Ashby"]
+  step = step_after(sample_map(), each(by_town, by_street))
+  expect step.town == "Ashby" and step.street == "Kings Avenue" and step.question is :number(_)
+}
+
+test "the first name limits the second" {
+  expect step_after(sample_map(), ["town", "I", "St Ives"]).offered() == "Fore Street,Wharf Road"
+  expect step_after(sample_map(), ["street", "M", "I", "Mill Lane"]).offered()
+    == "Ashby,Great Ashby"
+}
+
+test "five names are listed, and six are spelled" {
+  rows = ["A", "B", "C", "D", "E", "1"].map(town => "{town},High Street,s,left,1,9")
+  expect step_after(map_of(rows[..5]), ["town"]).offered() == "A,B,C,D,E"
+  expect step_after(map_of(rows), ["town"]).offered() == "A,B,C,D,E,1,list"
+}
+
+test "five houses are listed, and six are spelled" {
+  words = ["town", "T", "S"]
+  expect step_after(map_of(["T,S,s,left,8,2", "T,S,s,right,5,5"]), words).offered()
+    == "2 s left,4 s left,5 s right,6 s left,8 s left"
+  expect step_after(map_of(["T,S,s,left,2,12"]), words).offered() == "1,2,4,6,8"
+}
+
+test "names that end in the same word are listed, however many there are" {
+  map = map_of(["A", "B", "C", "D", "E", "F"].map(letter => "T,{letter} Street,s,left,1,9"))
+  expect step_after(map, ["street", "S"]).offered()
+    == "A Street,B Street,C Street,D Street,E Street,F Street"
+}
+
+test "a name that many others begin with can be taken from the list" {
+  map = map_of(["A", "B", "C", "D", "E", ""].map(letter => "York {letter},S,s,left,1,9"))
+  expect step_after(map, ["town", "Y"]).offered() == " ,list"
+  expect step_after(map, ["town", "Y", "list", "York"]).town == "York"
+}
+
+test "a number that many others begin with can be taken as it stands" {
+  map = map_of(["T,S,s,left,1,199"])
+  expect step_after(map, ["town", "T", "S", "1", "ok"]).question
+    is :answered(House { number: 1, position: 5, .. })
+  expect step_after(map, ["town", "T", "S", "1", "0"]).offered().starts_with("101 s left,")
+}
+
+test "the driver chooses between two segments that hold the number" {
+  map = map_of(["T,S,north,left,1,99", "T,S,south,right,1,9"])
+  expect step_after(map, ["town", "T", "S", "1", "ok"]).offered() == "1 north left,1 south right"
+}
+
+test "a step knows which letters were chosen, and which were filled in" {
+  step = step_after(sample_map(), ["town", "A", "F"])
+  expect step.typed() == "ASHFORD".char_list() and step.chosen_at == [0, 3]
+}
