@@ -1,0 +1,74 @@
+// The dial and the back button: where the dial points, what can be undone, and how many movements
+// the driver has made.
+import ./atlas { Atlas }
+import ./steps { Choice, Step }
+
+pub type Direction = clockwise | counterclockwise
+
+pub data Movements { turns: Int = 0, presses: Int = 0, backs: Int = 0 }
+
+// `pointer` is a position among the step's choices, so the dial can't rest on a dimmed letter.
+pub data Screen { step: Frozen<Step>, pointer: Size = 0 }
+
+// `history` has the screen on which each choice was made, oldest first. The map and the steps are
+// shared, since the whole Picker is copied for every key.
+pub type Picker {
+  pub readonly map: Frozen<Atlas>,
+  pub readonly screen: Screen,
+  pub readonly history: List<Screen> = [],
+  pub readonly movements: Movements = Movements {},
+}
+
+pub fn Picker.new(take map: Atlas) -> Picker {
+  Picker { map: Frozen.of(map), screen: Screen { step: Frozen.of(Step.first()) } }
+}
+
+// Once there's a result the dial has nothing to choose, and its movements no longer count.
+pub fn Picker.is_done(self) -> Bool { @screen.step.question is :answered(_) }
+
+pub fn Picker.highlighted(self) -> Choice? { @screen.step.choices.get(@screen.pointer) }
+
+// Moves to the next choice, and goes round from the last to the first.
+pub fn Picker.turn(edit self, direction: Direction) {
+  claim identical(@screen.step, old @screen.step) and identical(@history, old @history)
+  claim old @is_done()
+    or @movements == Movements { ..old @movements, turns: old @movements.turns + 1 }
+
+  if @is_done() { return }
+  offset = if direction is :clockwise { 1 } else { -1 }
+  @screen.pointer = (@screen.pointer + offset).floor_mod(@screen.step.choices.size)
+  @movements.turns += 1
+}
+
+pub fn Picker.press(edit self) {
+  claim old @is_done() or identical(@history, old @history + [old @screen])
+  claim old @is_done()
+    or @movements == Movements { ..old @movements, presses: old @movements.presses + 1 }
+
+  if @is_done() { return }
+  next = @screen.step.after(@screen.pointer, @map.value)
+  @history.push(replace(edit @screen, Screen { step: Frozen.of(next) }))
+  @movements.presses += 1
+}
+
+// Filled-in letters are part of the step that a choice led to, so they go along with it.
+pub fn Picker.back(edit self) {
+  claim identical(@screen, (old @history).last() else old @screen)
+  claim identical(@history, (old @history)[..max(old @history.size - 1, 0)])
+  claim @movements == Movements { ..old @movements, backs: old @movements.backs + 1 }
+
+  if @history.pop() is some(previous) { @screen = previous }
+  @movements.backs += 1
+}
+
+// However the dial has been turned since a choice, Back returns to just where that choice was made.
+pub fn back_undoes_a_choice(before: Picker, turns: [Direction]) -> ProofOnly<Bool> {
+  require not before.is_done()
+  claim result
+
+  var picker = copy before
+  picker.press()
+  for direction in turns { picker.turn(direction) }
+  picker.back()
+  proof_only(identical(picker.screen, before.screen) and identical(picker.history, before.history))
+}
