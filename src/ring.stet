@@ -1,0 +1,80 @@
+// Draws letters in a ring around a hub, as a dial's face. Each row of the ring's sides has one
+// letter on the left and one on the right, and the rest share the top and bottom rows.
+import extra/tui { Frame, Run }
+
+pub const min_columns = 28
+pub const min_rows = 7
+
+// The columns from one letter to the next, which leave room for a wide letter and a highlight.
+const pitch = 3
+
+// If the letters don't all fit, this draws the page of them that has the one at `focus`.
+pub fn draw(edit frame: Frame, letters: [Run], focus: Size, hub: [List<Run>]) {
+  require frame.columns >= min_columns and frame.rows >= min_rows and focus < letters.size
+
+  max_side = min(frame.rows - 2, frame.columns / 3 - 3)
+  max_top = (frame.columns - 2 * bulge(max_side + 1) - 2) / pitch
+  pages = letters.size.ceil_div(2 * (max_side + max_top))
+  page_size = letters.size.ceil_div(pages)
+  page = focus / page_size
+  shown = letters[page * page_size..].first_items(page_size)
+
+  (middle, center) = (frame.rows / 2, frame.columns / 2)
+  side = max(min(max_side, shown.size * 3 / 8), shown.size.ceil_div(2) - max_top)
+  for index, (across, down) in places(shown.size, side, frame.columns, frame.rows) {
+    put_centered(edit frame, center + across, down, [shown[index]])
+  }
+
+  for line, runs in hub {
+    put_centered(edit frame, center, middle - hub.size / 2 + line, runs)
+  }
+
+  if pages > 1 {
+    frame.put(0, 0, "{page + 1}/{pages}", tui.Style { dim: true })
+  }
+}
+
+// How many columns the sides of a ring of this height curve out past the ends of its top row.
+fn bulge(height: Int) -> Int { max(height - 2, pitch) }
+
+// Returns each letter's distance right of the center, and its row, clockwise from the top left.
+fn places(count: Int, side: Int, columns: Int, rows: Int) -> List<(Int, Int)> {
+  top_count = (count - 2 * side).ceil_div(2)
+  bottom_count = count - 2 * side - top_count
+
+  // A ring of a few letters, such as the digits, is spread out to leave room for the hub.
+  var spread = max(min(min((rows - 1) / (side + 1), columns / 15), 3), 1)
+  while spread > 1 and width(top_count, side, spread) > columns { spread -= 1 }
+  height = (side + 1) * spread
+  top = (rows - height) / 2
+  gap = pitch * spread
+
+  var found = List<(Int, Int)>()
+  for index in 0..top_count { found.push((index * gap - (top_count - 1) * gap / 2, top)) }
+  reach = List.filled_by(side, index => {
+    slope = F64(2 * index + 1 - side) / F64(side + 1)
+    curve = (F64(bulge(height)) * (1 - slope * slope).sqrt()).round().to_int()
+      else panic("a slope is between -1 and 1")
+    (top_count - 1) * gap / 2 + curve
+  })
+
+  for index in 0..side { found.push((reach[index], top + (index + 1) * spread)) }
+  for index in reverse 0..bottom_count {
+    found.push((index * gap - (bottom_count - 1) * gap / 2, top + height))
+  }
+
+  for index in reverse 0..side { found.push((-reach[index], top + (index + 1) * spread)) }
+  found
+}
+
+fn width(top_count: Int, side: Int, spread: Int) -> Int {
+  (top_count - 1) * pitch * spread + 2 * bulge((side + 1) * spread) + 5
+}
+
+fn put_centered(edit frame: Frame, center: Int, row: Int, runs: [Run]) {
+  var column = center - (tui.row_width(runs) - 1) / 2
+  for run in runs {
+    frame.put(column, row, run.text, run.style)
+    column += tui.display_width(run.text)
+  }
+}

@@ -1,0 +1,33 @@
+type Columns = Int where min_columns <= it <= 120
+type Rows = Int where min_rows <= it <= 50
+type Count = Int where 1 <= it <= 150
+
+// Draws a ring of wide letters that all differ, with a margin around the one that has the focus.
+fn drawn(columns: Columns, rows: Rows, count: Count, focus: Size) -> (Text, List<Text>) {
+  letters = List.filled_by(count, index => "{Char.of(u32(0x4e00 + index)) else panic("it's CJK")}")
+  var runs = letters.map(text => Run { text }), frame = Frame.new((columns, rows))
+  runs[focus].text = " {letters[focus]} "
+  draw(edit frame, runs, focus, [])
+  (frame.text(), letters)
+}
+
+test "the letters go clockwise" {
+  var frame = Frame.new((min_columns, min_rows))
+  draw(edit frame, "ABCDEFGHIJ".char_list().map(letter => Run { text: "{letter}" }), 0, [])
+  expect frame.text().lines().map(line => line.replace(" ", "")).filter(line => line != "")
+    == ["AB", "JC", "ID", "HE", "GF"]
+}
+
+test "no letter hides another, and the focus is always shown" (
+  columns: Columns,
+  rows: Rows,
+  count: Count,
+  turns: u8,
+) {
+  focus = Int(turns) % count
+  (screen, letters) = drawn(columns, rows, count, focus)
+  first = letters.find_where(letter => screen.contains(letter)) else panic("the ring is empty")
+  last = letters.find_last_where(letter => screen.contains(letter)) else first
+  expect first <= focus <= last and letters[first..=last].all(letter => screen.contains(letter))
+  expect screen.contains("/") or (first, last) == (0, count - 1)
+}
