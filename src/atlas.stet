@@ -16,6 +16,7 @@ type Directory { all: List<Frozen<Name>> = [], beside: Map<Text, List<Frozen<Nam
 
 // A name is entered only along with a range, so every name leads to an address.
 pub type Atlas {
+  pub readonly letters_used: Set<Char> = Set(),
   towns: Directory = Directory {},
   streets: Directory = Directory {},
   ranges_by_road: Map<(Text, Text), List<Range>> = Map(),
@@ -59,6 +60,7 @@ pub fn Atlas.from_csv(text: Str) -> Atlas {
   if known_towns.is_empty() { fail MapError { line: 1, problem: :no_rows } }
   atlas.towns.finish(known_towns)
   atlas.streets.finish(known_streets)
+  for name in atlas.towns.all + atlas.streets.all { atlas.letters_used.extend(name.letters) }
   atlas
 }
 

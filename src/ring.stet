@@ -8,8 +8,11 @@ pub const min_rows = 7
 // The columns from one letter to the next, which leave room for a wide letter and a highlight.
 const pitch = 3
 
+// A smaller ring would run into its hub, so it has empty places.
+const min_places = 8
+
 // If the letters don't all fit, this draws the page of them that has the one at `focus`.
-pub fn draw(edit frame: Frame, letters: [Run], focus: Size, hub: [List<Run>]) {
+pub fn draw(edit frame: Frame, letters: [Run], focus: Size, hub: Run) {
   require frame.columns >= min_columns and frame.rows >= min_rows and focus < letters.size
 
   max_side = min(frame.rows - 2, frame.columns / 3 - 3)
@@ -19,23 +22,23 @@ pub fn draw(edit frame: Frame, letters: [Run], focus: Size, hub: [List<Run>]) {
   page = focus / page_size
   shown = letters[page * page_size..].first_items(page_size)
 
-  (middle, center) = (frame.rows / 2, frame.columns / 2)
-  side = max(min(max_side, shown.size * 3 / 8), shown.size.ceil_div(2) - max_top)
-  for index, (across, down) in places(shown.size, side, frame.columns, frame.rows) {
-    put_centered(edit frame, center + across, down, [shown[index]])
+  center = frame.columns / 2
+  count = max(shown.size, min_places)
+  side = max(min(max_side, count * 3 / 8), count.ceil_div(2) - max_top)
+  for index, (across, row) in places(count, side, frame.columns, frame.rows)[..shown.size] {
+    put_centered(edit frame, center + across, row, shown[index])
   }
 
-  for line, runs in hub {
-    put_centered(edit frame, center, middle - hub.size / 2 + line, runs)
-  }
+  put_centered(edit frame, center, (frame.rows - 1) / 2, hub)
 
   if pages > 1 {
     frame.put(0, 0, "{page + 1}/{pages}", tui.Style { dim: true })
   }
 }
 
-// How many columns the sides of a ring of this height curve out past the ends of its top row.
-fn bulge(height: Int) -> Int { max(height - 2, pitch) }
+// How many columns the sides of a ring of this height curve out past the ends of its top row. Even
+// the smallest has to clear the hub.
+fn bulge(height: Int) -> Int { max(height - 2, 2 * pitch) }
 
 // Returns each letter's distance right of the center, and its row, clockwise from the top left.
 fn places(count: Int, side: Int, columns: Int, rows: Int) -> List<(Int, Int)> {
@@ -46,7 +49,7 @@ fn places(count: Int, side: Int, columns: Int, rows: Int) -> List<(Int, Int)> {
   var spread = max(min(min((rows - 1) / (side + 1), columns / 15), 3), 1)
   while spread > 1 and width(top_count, side, spread) > columns { spread -= 1 }
   height = (side + 1) * spread
-  top = (rows - height) / 2
+  top = (rows - 1) / 2 - height / 2
   gap = pitch * spread
 
   var found = List<(Int, Int)>()
@@ -71,10 +74,6 @@ fn width(top_count: Int, side: Int, spread: Int) -> Int {
   (top_count - 1) * pitch * spread + 2 * bulge((side + 1) * spread) + 5
 }
 
-fn put_centered(edit frame: Frame, center: Int, row: Int, runs: [Run]) {
-  var column = center - (tui.row_width(runs) - 1) / 2
-  for run in runs {
-    frame.put(column, row, run.text, run.style)
-    column += tui.display_width(run.text)
-  }
+fn put_centered(edit frame: Frame, center: Int, row: Int, run: Run) {
+  frame.put(center - (tui.display_width(run.text) - 1) / 2, row, run.text, run.style)
 }

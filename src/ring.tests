@@ -7,15 +7,18 @@ fn drawn(columns: Columns, rows: Rows, count: Count, focus: Size) -> (Text, List
   letters = List.filled_by(count, index => "{Char.of(u32(0x4e00 + index)) else panic("it's CJK")}")
   var runs = letters.map(text => Run { text }), frame = Frame.new((columns, rows))
   runs[focus].text = " {letters[focus]} "
-  draw(edit frame, runs, focus, [])
+  draw(edit frame, runs, focus, Run { text: " List " })
   (frame.text(), letters)
 }
 
 test "the letters go clockwise" {
   var frame = Frame.new((min_columns, min_rows))
-  draw(edit frame, "ABCDEFGHIJ".char_list().map(letter => Run { text: "{letter}" }), 0, [])
+  draw(edit frame, "ABCDEFGHIJ".char_list().map(letter => Run { text: "{letter}" }), 0, Run {
+    text: "*",
+  })
+
   expect frame.text().lines().map(line => line.replace(" ", "")).filter(line => line != "")
-    == ["AB", "JC", "ID", "HE", "GF"]
+    == ["AB", "JC", "I*D", "HE", "GF"]
 }
 
 test "no letter hides another, and the focus is always shown" (
@@ -30,4 +33,9 @@ test "no letter hides another, and the focus is always shown" (
   last = letters.find_last_where(letter => screen.contains(letter)) else first
   expect first <= focus <= last and letters[first..=last].all(letter => screen.contains(letter))
   expect screen.contains("/") or (first, last) == (0, count - 1)
+}
+
+test "the hub hides no letter of a small ring" {
+  (screen, letters) = drawn(min_columns, min_rows, each(1..=12), 0)
+  expect letters.all(letter => screen.contains(letter))
 }

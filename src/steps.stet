@@ -66,8 +66,27 @@ pub fn Step.after(self, position: Size, map: Atlas) -> Step {
   }
 }
 
+// Every letter or digit on the dial's face, whether or not it's offered. It's empty at a list.
+pub fn Step.face(self, map: Atlas) -> List<Choice> {
+  match @choices.first() {
+    some(:letter(_)) => alphabet(map).map(letter => Choice.letter(letter))
+    some(:digit(_)) => List.filled_by(10, digit => Choice.digit(digit))
+    else => []
+  }
+}
+
+// The letters of the map's names, with no gaps in A to Z if it uses any of those.
+fn alphabet(map: Atlas) -> List<Char> {
+  var letters = copy map.letters_used
+  if letters.any(letter => letter is 'A'..='Z') {
+    letters.extend("ABCDEFGHIJKLMNOPQRSTUVWXYZ".char_list())
+  }
+
+  letters.keys().sorted_by(letter => dial_order(letter))
+}
+
 // Letters come first on the dial, then digits, and then the space.
-pub fn dial_order(letter: Char) -> (Bool, Bool, Char) { (letter == ' ', letter.is_digit(), letter) }
+fn dial_order(letter: Char) -> (Bool, Bool, Char) { (letter == ' ', letter.is_digit(), letter) }
 
 fn Step.answered_by(self, house: House) -> Step {
   Step { town: @town, street: @street, question: :answered(house), choices: [] }

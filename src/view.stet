@@ -2,12 +2,19 @@
 import extra/term_ui as ui
 import extra/tui { Run, Style }
 import ./picker { Picker }
+import ./ranges { House }
+import ./ring
+import ./runs
 import ./steps { Choice, Step }
 import ./wording
 
 const muted = Style { dim: true }
-const chosen = Style { color: :cyan, bold: true }
+const chosen = Style { bold: true }
 const filled_in = Style { color: :yellow, underline: true }
+const offered = Style { color: :cyan, bold: true }
+const pointed_at = Style { color: :cyan, bold: true, reverse: true }
+
+const min_columns_for_preview = 70
 
 // This runs again after every key, so it changes the picker only inside the key handler.
 pub fn show(edit state: Picker) {
@@ -20,9 +27,9 @@ pub fn show(edit state: Picker) {
   step = state.screen.step
   ui.panel("Dial an Address", padding: (1, 0), () => address_lines(step.value))
   if step.question is :answered(house) {
-    ui.panel("Destination", height: :fill, padding: (1, 0), () => ui.text(wording.place(house)))
+    destination(house)
   } else {
-    choice_list(step.value, state.screen.pointer)
+    ui.with_size((columns, rows) => question(state, columns, rows))
   }
 
   ui.label(" {wording.movements(state.movements)}")
@@ -49,20 +56,103 @@ fn address_lines(step: Step) {
 }
 
 fn address_line(title: Str, answer: Text?, is_asked: Bool, step: Step) {
-  var runs: List<Run> = [
+  var line: List<Run> = [
     Run { text: title.pad_end(8), style: if is_asked { chosen } else { muted } },
   ]
-  if answer is some(text) { runs.push(Run { text, style: Style { bold: true } }) }
+  if answer is some(text) { line.push(Run { text, style: chosen }) }
   if is_asked {
     for position, letter in step.typed() {
       style = if step.chosen_at.has(position) { chosen } else { filled_in }
-      runs.push(Run { text: "{letter}", style })
+      line.push(Run { text: "{letter}", style })
     }
 
-    runs.push(Run { text: "_", style: muted })
+    line.push(Run { text: "_", style: muted })
   }
 
-  ui.styled_text(runs, wraps: false)
+  ui.styled_text(line, wraps: false)
+}
+
+// On a terminal that's too small for the ring, the offered letters are shown as a list.
+fn question(state: Picker, columns: Size, rows: Size) {
+  (step, pointer) = (state.screen.step, state.screen.pointer)
+  face = step.face(state.map.value)
+  if face.is_empty() or columns - 2 < ring.min_columns or rows - 2 < ring.min_rows {
+    return choice_list(step.value, pointer)
+  }
+
+  has_preview = columns >= min_columns_for_preview
+  ui.row(height: :fill, () => {
+    ui.panel(prompt(step.value), width: if has_preview { :percent(58) } else { :fill }, () => {
+      ui.canvas((edit frame) => draw_dial(edit frame, step.value, pointer, face))
+    })
+
+    if has_preview { preview(step.value, rows) }
+  })
+}
+
+fn draw_dial(edit frame: tui.Frame, step: Step, pointer: Size, face: [Choice]) {
+  // Until the layout has settled, a canvas may not have its real size.
+  if frame.columns < ring.min_columns or frame.rows < ring.min_rows { return }
+
+  highlighted = step.choices[pointer]
+  letters = face.map(choice => dial_mark(choice, step.choices.has(choice), choice == highlighted))
+  button: Choice = if step.question is :number(_) { :exact_number } else { :list_names }
+  hub = dial_mark(button, step.choices.has(button), button == highlighted)
+  ring.draw(edit frame, letters, face.find(highlighted) else face.size - 1, hub)
+}
+
+fn dial_mark(choice: Choice, is_offered: Bool, is_highlighted: Bool) -> Run {
+  text = if choice is :letter(' ') { "␣" } else { describe(choice) }
+  if is_highlighted { return Run { text: " {text} ", style: pointed_at } }
+  Run { text, style: if is_offered { offered } else { muted } }
+}
+
+// Shows the first of the names or house numbers that are left.
+fn preview(step: Step, rows: Size) {
+  (title, lines) = match step.question {
+    :name(field, names) => (
+      names.matches.size.with_noun(field.name, "{field.name}s"),
+      names.matches.first_items(rows).map(name => name.label),
+    )
+    :number(number) => (
+      number.count().with_noun("house", "houses"),
+      number.matches.first_items(rows).map(run => describe_run(run)),
+    )
+    :order | :answered(_) => panic("those have no dial")
+  }
+
+  ui.panel(title, width: :fill, padding: (1, 0), () => {
+    for line in lines { ui.label(line) }
+  })
+}
+
+fn describe_run(run: runs.Run) -> Text {
+  if run.lowest == run.highest { return "{run.lowest}" }
+  "{run.lowest} to {run.highest}, {if run.lowest % 2 == 0 { "even" } else { "odd" }}"
+}
+
+fn destination(house: House) {
+  ui.panel("Destination", height: :fill, gap: 1, padding: (1, 0), () => {
+    ui.text(wording.place(house))
+    ui.canvas((edit frame) => draw_segment(edit frame, house))
+  })
+}
+
+// The segment runs from left to right, so its left side is above it.
+fn draw_segment(edit frame: tui.Frame, house: House) {
+  road = max(frame.rows / 2, 3)
+  frame.put(0, road - 1, "━".repeat(frame.columns), Style {})
+  frame.put(0, road, "╴ ".repeat(frame.columns / 2), muted)
+  frame.put(0, road + 1, "━".repeat(frame.columns), Style {})
+  frame.put(0, road, "start → ", muted)
+  frame.put(frame.columns - 6, road, " → end", muted)
+
+  column = house.position * (frame.columns - 1) / 1000
+  (arrow, outward) = if house.side is :left { ("▼", -1) } else { ("▲", 1) }
+  sign = " {house.number} "
+  sign_column = max(min(column - sign.size / 2, frame.columns - sign.size), 0)
+  frame.put(column, road + 2 * outward, arrow, offered)
+  frame.put(sign_column, road + 3 * outward, sign, pointed_at)
 }
 
 fn choice_list(step: Step, pointer: Size) {

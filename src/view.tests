@@ -52,3 +52,53 @@ test "the result has the segment, the side, the position and the movements" {
   expect screen.contains("segment S104, left side, 2.5% along")
   expect screen.contains("10 dial movements (2 turns, 8 presses), 0 backs")
 }
+
+test "impossible letters are dimmed" {
+  frame = frame_after("\r\r")
+  expect ui.highlighted_text(frame).trim() == "B"
+  expect text_in(frame, offered).char_list().sorted() == "FLTWist".char_list()
+  expect "ACDEGHIJKMNOPQRSUVXYZ␣".chars.all(letter => text_in(frame, muted).contains("{letter}"))
+}
+
+test "what's left is shown beside the dial" {
+  expect ["6 towns", "Ashford Heath"].all(text => frame_after("\r\r").text().contains(text))
+  numbers = frame_after("\r\r\r\r{right}\r\r\r").text()
+  expect ["11 houses", "10 to 18, even", "11 to 19, odd"].all(text => numbers.contains(text))
+}
+
+test "a small terminal lists the offered letters" {
+  expect frame_after("\r\r", (40, 14)).text().contains("Choose the town (1 of 5)")
+}
+
+type Key = turn | turn_back | press | go_back
+type Extent = Int where 0 <= it <= 100
+
+test "any keys can be shown at any size" (keys: List<Key>, columns: Extent, rows: Extent) {
+  var state = Picker.new(sample_map()), session = ui.Session.new((columns, rows))
+  for key in keys {
+    session.send_keys(match key {
+      :turn => right
+      :turn_back => left
+      :press => "\r"
+      :go_back => back
+    })
+
+    frame = session.render((edit provider) => with ui.View = edit provider { show(edit state) })
+    if columns >= 20 and rows >= 10 and not state.is_done() {
+      expect not ui.highlighted_text(frame).is_blank()
+    }
+  }
+}
+
+test "the picture puts the house on its own side of the road, as far along as it is" {
+  near_left = frame_after(whole_address).text().lines()
+  expect near_left.any(line => line.starts_with("│  ▼"))
+
+  // Ashby, Church Street, 34, which is the last house on the right.
+  far_right = frame_after("\r\r\r\r{right}\r\r{right}{right}\r{right.repeat(4)}\r\r").text().lines()
+  expect far_right.any(line => line.ends_with("▲    │"))
+  expect near_left.find_where(line => line.contains("▼")) is some(above)
+    and near_left[above + 1].contains("━")
+  expect far_right.find_where(line => line.contains("▲")) is some(below)
+    and far_right[below - 1].contains("━")
+}
