@@ -156,7 +156,8 @@ fn draw_segment(edit frame: tui.Frame, house: House) {
 }
 
 fn choice_list(step: Step, pointer: Size) {
-  ui.panel("{prompt(step)} ({pointer + 1} of {step.choices.size})", height: :fill, () => {
+  place = "{(pointer + 1).with_commas()} of {step.choices.size.with_commas()}"
+  ui.panel("{prompt(step)} ({place})", height: :fill, () => {
     // Only the dial moves the pointer, so the list's own idea of it isn't kept.
     _ = ui.list("choices", step.choices.size, pointer, position => {
       ui.label(" {describe(step.choices[position])}")
