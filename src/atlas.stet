@@ -58,6 +58,7 @@ pub fn Atlas.from_csv(text: Str) -> Atlas {
   }
 
   if known_towns.is_empty() { fail MapError { line: 1, problem: :no_rows } }
+  for _, edit road in atlas.ranges_by_road { road = Set.of(road).keys() }  // Drops repeated rows.
   atlas.towns.finish(known_towns)
   atlas.streets.finish(known_streets)
   for name in atlas.towns.all + atlas.streets.all { atlas.letters_used.extend(name.letters) }

@@ -27,6 +27,10 @@ test "stray spaces and the form of an accent don't make a second name" {
   expect labels(atlas.names(:town, none)) == ["Le Pré"] and atlas.ranges("Le Pré", "A").size == 2
 }
 
+test "a repeated row counts once" {
+  expect atlas_of(["A,B,a,left,1,9", "A,B,b,left,1,9", "A,B,a,left,1,9"]).ranges("A", "B").size == 2
+}
+
 test "columns are found by name, and others are ignored" {
   atlas = Atlas.from_csv("note,last,first,side,segment,street,town\nx,9,1,left,a,\"B, C\",D")
   expect atlas.ranges("D", "B, C") == [Range { segment: "a", side: :left, first: 1, last: 9 }]
