@@ -71,3 +71,9 @@ test "it says so if the map is missing" {
   Fs.files.clear()
   expect main() == 2 and Log.lines.any(line => line.contains("no such file"))
 }
+
+test "keys that follow the last press don't change the result" {
+  run_as_written()
+  Stdin.after(1s, "\r\r\r\r\r\x7f")
+  expect main() == 0 and Stdout.out.contains("number: 2\n")
+}

@@ -17,6 +17,10 @@ pub type NumberSpeller {
       == (extended(@typed, digit) is some(prefix) and leads_to_house(@ranges, prefix))
   }
 
+spec fn is_house_of(range: Range, house: House) -> Bool {
+  range.holds(house.number) and house.segment == range.segment and house.side == range.side
+}
+
 spec fn leads_to_house(street: [Range], prefix: Int) -> Bool {
   any range in street {
     any number: Int { range.holds(number) and runs.begins_with(number, prefix) }
@@ -38,6 +42,10 @@ pub fn NumberSpeller.count(self) -> Int { @matches.sum(run => run.count()) }
 
 // Lists every house that's left, so look at `count` first.
 pub fn NumberSpeller.houses(self) -> List<House> {
+  claim every house in result {
+    any run in @matches { is_house_of(run.range, house) }
+  }
+
   var found = List<House>()
   for run in @matches {
     for number in run.lowest..=run.highest by 2 {
@@ -52,9 +60,7 @@ pub fn NumberSpeller.houses(self) -> List<House> {
 // The houses whose whole number has been typed. There's one for each range that holds it.
 pub fn NumberSpeller.exact_houses(self) -> List<House> {
   claim every house in result {
-    @typed == house.number and any range in @ranges {
-      range.holds(house.number) and house.segment == range.segment and house.side == range.side
-    }
+    @typed == house.number and any range in @ranges { is_house_of(range, house) }
   }
 
   number = @typed else return []

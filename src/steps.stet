@@ -121,12 +121,25 @@ fn spell_number(take number: NumberSpeller, town: Text?, street: Text?, chosen_a
 
 // Many names may be left with no letter to tell them apart, as after STREET. They're listed too.
 fn name_choices(names: Speller) -> List<Choice> {
+  // The dial has no dead letter, and it has either every live letter or every name that's left.
+  claim every choice in result {
+    if choice is :letter(letter) { names.next_letters.has(letter) }
+  }
+
+  claim (every letter in names.next_letters { result.has(:letter(letter)) }
+      and result.has(:list_names))
+    or every name in names.matches { result.has(:name(name)) }
+
   if names.matches.size <= few or names.next_letters.is_empty() { return name_list(names) }
   letters = names.next_letters.keys().sorted_by(letter => dial_order(letter))
   letters.map(letter => Choice.letter(letter)) + [:list_names]
 }
 
 fn number_choices(number: NumberSpeller) -> List<Choice> {
+  claim every choice in result {
+    if choice is :digit(digit) { number.next_digits.has(digit) }
+  }
+
   if number.count() <= few or number.next_digits.is_empty() { return house_list(number.houses()) }
   var choices = number.next_digits.map(digit => Choice.digit(digit))
   if not number.exact_houses().is_empty() { choices.push(:exact_number) }
