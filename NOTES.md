@@ -14,4 +14,26 @@
 3. A letter is filled in for me only if I had no other way to go.
 4. My house number is matched only to a range that holds it, on the right odd or even side.
 5. Back undoes my last choice and the letters filled in after it, and nothing more.
-6. Every movement that I make is counted once, even if I go back afterward.
+6. Every movement that I make on the way to the result is counted once, even if I go back afterward.
+
+## Other rules
+- Case and accents aren't dialed, nor are apostrophes. Other punctuation is a space between words.
+- The spelling runs on from the chosen word to the end of the name, and doesn't go round to its start.
+- The dial has A to Z if the map uses any of them, and any other letter or digit that the map's names
+  use. If they don't fit on the screen they're shown a page at a time, and a very small terminal
+  lists the offered ones.
+- The dial goes round at both ends. After a press it points at the first choice, and after Back at
+  the choice that was undone.
+- Filling in stops where a name or a number could end, as at YORK beside YORK HEATH.
+- More than five are listed if no letter can tell them apart, as after STREET.
+- A list has a name that was spelled in full first, then those spelled from their first word, and
+  then the rest. Each group is alphabetical.
+- A name is never picked for the driver, so a list of one still takes a press.
+- Opening the list is a choice, which Back undoes.
+- At the result, turns and the finishing press aren't counted. q prints the result there too.
+- A range's houses share its side in equal plots, and each stands in the middle of its own. The
+  position is rounded down to a tenth of a percent.
+- House numbers are whole numbers from 0 to 999,999,999, so there's no 12A.
+- Names that differ only in spacing are one name. Two towns with one name need different labels, such
+  as Newport (Gwent), or their streets are offered together.
+- A repeated row counts once. A map with a bad row is refused whole, with that row's line.
