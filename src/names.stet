@@ -52,12 +52,6 @@ pub fn Name.is_finished_by(self, typed: [Char]) -> Bool {
   claim never panics
   claim if @has_word_from(typed) and not result {
     any letter in @letters { @has_word_from(typed + [letter]) }
-  } by {
-    prove every start in @word_starts {
-      if reads_as(@letters, start, typed) and start + typed.size < @letters.size {
-        reads_as(@letters, start, typed + [@letters[start + typed.size]])
-      }
-    }
   }
 
   @word_starts.any(start => @letters[start..] == typed)

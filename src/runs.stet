@@ -35,7 +35,6 @@ pub fn beginning_with(range: Range, prefix: Number) -> List<Run> {
 
   var found = List<Run>(), low: Int = prefix, high: Int = prefix
   while low <= range.highest() {
-    invariant prefix <= low <= high and (prefix > 0 or high == 0)
     invariant every number: Int {
       (range.holds(number) and begins_with(number, prefix))
         == (found.any(run => run.holds(number))
@@ -62,6 +61,7 @@ fn between(range: Range, low: Int, high: Int) -> Run? {
   Run { range, lowest, highest }
 }
 
+// A number that begins with 4 is either 4, or begins with one of 40 to 49.
 spec fn is_here_or_longer(number: Int, low: Int, high: Int) -> Bool {
   begins_between(number, low, high)
     == (low <= number <= high or (number >= 10 and begins_between(number, low * 10, high * 10 + 9)))
