@@ -84,6 +84,8 @@ fn NumberSpeller.with_forced_digits(take self) -> NumberSpeller {
 
 // Returns none if no house number could begin that way.
 fn extended(typed: Number?, digit: Digit) -> Number? {
+  claim if result is some(longer) { longer % 10 == digit and longer / 10 == (typed else 0) }
+
   number = typed else return digit
   if number == 0 { none } else { Number.of(number * 10 + digit) }
 }
