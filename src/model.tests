@@ -1,26 +1,83 @@
-// Takes every path through the picker on generated maps, and compares each step with a slow model.
+// Works the dial and the back button on generated maps, and compares each screen with a slow model.
 // The model spells out every address as text, and calls nothing of the program's.
-import ./atlas { Field }
-import ./helpers { map_of, word_for }
-import ./steps { Step }
+import ./helpers { map_of }
+import ./picker { Direction, Movements, Picker }
+import ./steps { Choice }
+import ./ranges
 
-// A few words that begin alike, so that names overlap, repeat a word and begin with one another.
-type Word = a | ab | abba | b | bab
-type Label { first: Word, second: Word? }
+// Words that begin alike or are dialed alike, so that names overlap, repeat a word, begin with one
+// another and share a spelling. `after_apostrophe` is the part that counts as a word of its own.
+table Word | text: Str | letters: Str | after_apostrophe: Str {
+  a        | "A"       | "A"          | ""
+  ab       | "Ab"      | "AB"         | ""
+  abba     | "ABBA"    | "ABBA"       | ""
+  b        | "b"       | "B"          | ""
+  bab      | "Bab"     | "BAB"        | ""
+  accented | "Àb"      | "AB"         | ""
+  owner    | "A'b"     | "AB"         | ""
+  elided   | "B’ába"   | "BABA"       | "ABA"
+  sharp_s  | "Aß"      | "ASS"        | ""
+  one      | "1"       | "1"          | ""
+  a1       | "A1"      | "A1"         | ""
+  cyrillic | "Бя"      | "БЯ"         | ""
+}
+
+table Gap | text: Str {
+  space   | " "
+  hyphen  | "-"
+  period  | ". "
+}
+
+// A range begins a little above one of these, so that its numbers often grow by a digit.
+table Base  | number: Int {
+  zero      | 0
+  thousand  | 990
+  million   | 999_990
+  last_ones | 999_999_722
+}
+
+type Label { first: Word, second: (Gap, Word)?, third: (Gap, Word)? }
 type HouseCount = Int where 1 <= it <= 12
-type Row { town: Label, street: Label, lowest: u8, houses: HouseCount, counts_down: Bool }
+type Row { town: Label, street: Label, base: Base, above: u8, houses: HouseCount, goes_down: Bool }
 
-// `place` is the house as a list shows it: its number, segment and side.
-type Address { town: Text, street: Text, number: Text, place: Text }
+// Something that could answer a question, and each way to spell it. The first is the whole of it.
+type Answer { offer: Offer, spellings: List<Text> }
 
-fn Label.text(self) -> Text {
-  (if @second is some(word) { "{@first.name} {word.name}" } else { @first.name }).upper_ascii()
+// `place` is the house's segment, side and position.
+type House { number: Int, place: Text }
+type Address { town: Answer, street: Answer, house: House }
+type Offer = start_with(Text) | key(Char) | list | ok | name(Text) | house(House)
+
+fn Label.answer(self) -> Answer {
+  var text = "{@first.text}", words = [@first] + List<Word>()
+  for (gap, word) in [@second, @third].filter_map(part => part) {
+    text.add(gap.text + word.text)
+    words.push(word)
+  }
+
+  var spellings = List<Text>()
+  for at, word in words {
+    rest = words[at + 1..].map(later => " {later.letters}").join("")
+    spellings.push(word.letters + rest)
+    if word.after_apostrophe != "" { spellings.push(word.after_apostrophe + rest) }
+  }
+
+  Answer { offer: :name(text), spellings }
+}
+
+fn Answer.label(self) -> Text {
+  if @offer is :name(label) { label } else { panic("a house has no label") }
+}
+
+// From the segment's start to its end.
+fn Row.numbers(self) -> List<Int> {
+  rising = List.filled_by(@houses, house => @base.number + Int(@above) + 2 * house)
+  if @goes_down { rising.reversed() } else { rising }
 }
 
 fn csv_row(index: Int, row: Row) -> Text {
-  highest = Int(row.lowest) + 2 * (row.houses - 1)
-  ends = if row.counts_down { "{highest},{row.lowest}" } else { "{row.lowest},{highest}" }
-  "{row.town.text()},{row.street.text()},s{index},{side_of(index)},{ends}"
+  ends = "{row.numbers()[0]},{row.numbers()[row.houses - 1]}"
+  "{row.town.answer().label()},{row.street.answer().label()},s{index},{side_of(index)},{ends}"
 }
 
 fn side_of(index: Int) -> Str {
@@ -30,111 +87,233 @@ fn side_of(index: Int) -> Str {
 fn every_address(rows: [Row]) -> List<Address> {
   var addresses = List<Address>()
   for index, row in rows {
-    for house in 0..row.houses {
-      number = "{Int(row.lowest) + 2 * house}"
-      place = "{number} s{index} {side_of(index)}"
-      addresses.push(Address { town: row.town.text(), street: row.street.text(), number, place })
+    for plot, number in row.numbers() {
+      position = 1000 * (2 * plot + 1) / (2 * row.houses)
+      house = House { number, place: "s{index} {side_of(index)} {position}" }
+      addresses.push(Address { town: row.town.answer(), street: row.street.answer(), house })
     }
   }
 
   addresses
 }
 
-// Something that could answer the question, and each way to spell it.
-type Answer { word: Text, spellings: List<Text> }
-
-fn answers(step: Step, addresses: [Address]) -> List<Answer> {
-  var found = List<Answer>()
-  for address in addresses {
-    if step.town is some(town) and town != address.town { continue }
-    if step.street is some(street) and street != address.street { continue }
-    if step.question is :name(field, _) {
-      label = if field is :town { address.town } else { address.street }
-      words = label.split(' ').list()
-      spellings = List.filled_by(words.size, first => words[first..].join(" "))
-      found.push_unique(Answer { word: label, spellings })
-    } else {
-      found.push(Answer { word: address.place, spellings: [address.number] })
-    }
-  }
-
-  found
+// What the model expects on a screen. `asking` is order, town, street or number, or else the
+// result.
+type Page {
+  asking: Text,
+  town: Text? = none,
+  street: Text? = none,
+  typed: Text = "",
+  chosen_at: List<Size> = [],
+  left: List<Answer> = [],
+  offers: List<Offer> = [],
+  pointer: Int = 0,
 }
 
-// What can follow `typed`. An empty text stands for stopping here.
-fn ways_on(left: [Answer], typed: Str) -> Set<Text> {
-  var ways = Set<Text>()
+fn first_page() -> Page {
+  Page { asking: "order", offers: [:start_with("town"), :start_with("street")] }
+}
+
+fn ask(addresses: [Address], asking: Str, town: Text?, street: Text?) -> Page {
+  var left = List<Answer>()
+  for address in addresses {
+    if town is some(label) and label != address.town.label() { continue }
+    if street is some(label) and label != address.street.label() { continue }
+    left.push_unique(match asking {
+      "town" => address.town
+      "street" => address.street
+      else => Answer { offer: :house(address.house), spellings: ["{address.house.number}"] }
+    })
+  }
+
+  Page { asking, town, street, left }.spelled("")
+}
+
+// What can follow `typed`. None stands for stopping here.
+fn ways_on(left: [Answer], typed: Str) -> List<Char?> {
+  var ways = List<Char?>()
   for answer in left {
     for spelling in answer.spellings {
-      if spelling.strip_prefix(typed) is some(rest) { ways.add(rest.first_bytes(1)) }
+      if spelling.strip_prefix(typed) is some(rest) { ways.push_unique(rest.char_list().first()) }
     }
   }
 
   ways
 }
 
-// Checks a step that the driver reached by spelling `chosen`, and returns what's typed there.
-fn check_spelling(step: Step, chosen: Str, addresses: [Address]) -> Text {
-  left = answers(step, addresses)
-    .filter(answer => answer.spellings.any(spelling => spelling.starts_with(chosen)))
+fn Page.spelled(self, chosen: Str) -> Page {
+  left = @left.filter(answer => answer.spellings.any(spelling => spelling.starts_with(chosen)))
   var typed = "{chosen}"
-  while ways_on(left, typed).keys() is [only] and only != "" { typed.add(only) }
-  expect step.typed() == typed.char_list() and not left.is_empty()
+  while ways_on(left, typed) is [some(only)] { typed.push_char(only) }
 
   ways = ways_on(left, typed)
-  var expected = ways.keys().filter(way => way != "")
-  if left.size <= 5 or expected.is_empty() {
-    expected = left.map(answer => answer.word)
-  } else if step.question is :name(_, _) {
-    expected.push("list")
-  } else if ways.has("") {
-    expected.push("ok")
+  var offers =
+    "ABSБЯ0123456789 ".char_list().filter(key => ways.has(key)).map(key => Offer.key(key))
+  if left.size <= 5 or offers.is_empty() {
+    offers = listed(left, typed)
+  } else if @asking != "number" {
+    offers.push(:list)
+  } else if ways.has(none) {
+    offers.push(:ok)
   }
 
-  expect step.choices.map(choice => word_for(choice)).sorted() == expected.sorted()
-  typed
+  Page { ..self, typed, left, offers, pointer: 0 }
+}
+
+fn listed(left: [Answer], typed: Str) -> List<Offer> {
+  left.sorted_by(answer => place_in_list(answer, typed)).map(answer => answer.offer)
+}
+
+fn place_in_list(answer: Answer, typed: Str) -> (Int, Text, Text) {
+  if answer.offer is :house(house) { return (house.number, "", "") }
+  whole = answer.spellings[0]
+  group = if whole == typed { 0 } else if whole.starts_with(typed) { 1 } else { 2 }
+  (group, whole, answer.label())
+}
+
+fn Page.after(self, offer: Offer, addresses: [Address]) -> Page {
+  match offer {
+    :start_with(field) => ask(addresses, field, none, none)
+    :key(key) => {
+      Page { ..self, chosen_at: @chosen_at + [@typed.char_count()] }.spelled("{@typed}{key}")
+    }
+    :list => Page { ..self, offers: listed(@left, @typed), pointer: 0 }
+    :ok => match @left.filter(answer => answer.spellings[0] == @typed) {
+      [only] => @after(only.offer, addresses)
+      several => Page { ..self, offers: listed(several, @typed), pointer: 0 }
+    }
+    :name(label) if @asking == "town" => {
+      ask(addresses, if @street is none { "street" } else { "number" }, label, @street)
+    }
+    :name(label) => ask(addresses, if @town is none { "town" } else { "number" }, @town, label)
+    :house(house) => Page { asking: house.text(), town: @town, street: @street }
+  }
+}
+
+fn House.text(self) -> Text { "{@number} {@place}" }
+
+fn house_of(house: ranges.House) -> House {
+  House { number: house.number, place: "{house.segment} {house.side.name} {house.position}" }
+}
+
+fn offer_of(choice: Choice) -> Offer {
+  match choice {
+    :start_with(field) => :start_with(field.name)
+    :letter(letter) => :key(letter)
+    :digit(digit) => :key("{digit}".char_list()[0])
+    :list_names => :list
+    :exact_number => :ok
+    :name(name) => :name(name.label)
+    :house(house) => :house(house_of(house))
+  }
+}
+
+// No rule says which of two houses with one number is listed first.
+fn without_place(offer: Offer) -> Offer {
+  if offer is :house(house) { :house(House { ..house, place: "" }) } else { offer }
+}
+
+// The program and the model, side by side. The last of `pages` is the one on the screen.
+type Drive {
+  picker: Picker,
+  addresses: List<Address>,
+  pages: List<Page> = [first_page()],
+  movements: Movements = Movements {},
+}
+
+fn Drive.new(rows: [Row]) -> Drive {
+  map = map_of(List.filled_by(rows.size, index => csv_row(index, rows[index])))
+  Drive { picker: Picker.new(map), addresses: every_address(rows) }
+}
+
+fn Drive.page(self) -> read Page { @pages[@pages.size - 1] }
+
+fn Drive.compare(self) {
+  step = @picker.screen.step
+  page = @page()
+  asking: Text = match step.question {
+    :order => "order"
+    :name(field, _) => field.name
+    :number(_) => "number"
+    :answered(house) => house_of(house).text()
+  }
+
+  expect (asking, step.town, step.street) == (page.asking, page.town, page.street)
+  expect step.typed() == page.typed.char_list() and step.chosen_at == page.chosen_at
+
+  offers = step.choices.map(choice => offer_of(choice))
+  expect offers.map(offer => without_place(offer)) == page.offers.map(offer => without_place(offer))
+  expect page.offers.all(offer => offers.has(offer)) and offers.is_empty() == @picker.is_done()
+
+  // A letter or a digit that's missing from the dial's face couldn't be seen.
+  face = step.face(@picker.map.value).map(choice => offer_of(choice))
+  expect face.filter(offer => offers.has(offer)) == offers.filter(offer => offer is :key(_))
+  expect @picker.screen.pointer == page.pointer and @picker.movements == @movements
+}
+
+type Move = turn(Direction) | press | back
+
+fn Drive.make(edit self, move: Move) {
+  count = @page().offers.size
+  match move {
+    :turn(direction) => {
+      @picker.turn(direction)
+      if count > 0 {
+        edit page = @pages[@pages.size - 1]
+        page.pointer = (page.pointer + if direction is :clockwise { 1 } else { count - 1 }) % count
+        @movements.turns += 1
+      }
+    }
+    :press => {
+      if @picker.highlighted() is some(choice) {
+        @pages.push(@page().after(offer_of(choice), @addresses))
+        @movements.presses += 1
+      }
+
+      @picker.press()
+    }
+    :back => {
+      @picker.back()
+      if @pages.size > 1 { _ = @pages.pop() }
+      @movements.backs += 1
+    }
+  }
+
+  @compare()
 }
 
 // `asked` has the towns and streets whose next question has been walked already.
-type Walk {
-  map: atlas.Atlas,
-  addresses: List<Address>,
-  asked: Set<(Text?, Text?)> = Set(),
-  reached: Set<(Text, Text, Text)> = Set(),
-}
+type Walk { asked: Set<(Text?, Text?)> = Set(), reached: Set<(Text?, Text?, Text)> = Set() }
 
-fn Walk.start_question(edit self, step: Step) {
-  if @asked.has((step.town, step.street)) { return }
-  @asked.add((step.town, step.street))
-  @take_every_choice(step, check_spelling(step, "", @addresses))
-}
-
-fn Walk.take_every_choice(edit self, step: Step, typed: Str) {
-  expect not step.choices.is_empty()
-  for position, choice in step.choices {
-    next = step.after(position, @map)
-    if next.question is :answered(house) {
-      expect choice == :house(house) or (choice is :exact_number and typed == "{house.number}")
-      (some(town), some(street)) = (next.town, next.street) else panic("a name is missing")
-      @reached.add((town, street, word_for(:house(house))))
-    } else if choice is :name(_) {
-      expect [next.town, next.street].has(word_for(choice))
-      @start_question(next)
-    } else if choice is :letter(_) | :digit(_) {
-      @take_every_choice(next, check_spelling(next, typed + word_for(choice), @addresses))
-    } else {
-      @take_every_choice(next, typed)
+// Takes each path from this screen, and comes back to it.
+fn Walk.take_every_choice(edit self, edit drive: Drive) {
+  (asking, count) = (drive.page().asking, drive.page().offers.size)
+  for _ in 0..count {
+    drive.make(:press)
+    (town, street) = (drive.page().town, drive.page().street)
+    if drive.picker.is_done() {
+      @reached.add((town, street, drive.page().asking))
+    } else if drive.page().asking == asking or not @asked.has((town, street)) {
+      @asked.add((town, street))
+      @take_every_choice(edit drive)
     }
+
+    drive.make(:back)
+    drive.make(:turn(:clockwise))
   }
 }
 
 fn check_every_path(rows: [Row]) {
-  map = map_of(List.filled_by(rows.size, index => csv_row(index, rows[index])))
-  addresses = every_address(rows)
-  for position, _ in Field.all {
-    var walk = Walk { map, addresses }
-    walk.start_question(Step.first().after(position, map))
-    expect walk.reached == Set.of(addresses.map(it => (it.town, it.street, it.place)))
+  var drive = Drive.new(rows)
+  expected =
+    drive.addresses.map(it => (some(it.town.label()), some(it.street.label()), it.house.text()))
+  for _ in ["by town", "by street"] {
+    var walk = Walk {}
+    drive.make(:press)
+    walk.take_every_choice(edit drive)
+    expect walk.reached == Set.of(expected)
+    drive.make(:back)
+    drive.make(:turn(:counterclockwise))
   }
 }
 
@@ -143,8 +322,42 @@ test "the paths lead to every address, and to nothing else" (first: Row, others:
 }
 
 // Generated rows seldom share a town or a street, so these do.
+fn crowded(rows: [Row]) -> List<List<Row>> {
+  [
+    rows.map(row => Row { ..row, town: rows[0].town }),
+    rows.map(row => Row { ..row, street: rows[0].street }),
+    rows.map(row => Row { ..row, town: rows[0].town, street: rows[0].street }),
+  ]
+}
+
 test "so they do with many streets in one town, or many ranges on one street" (rows: [Row; 9]) {
-  check_every_path(rows.map(row => Row { ..row, town: rows[0].town }))
-  check_every_path(rows.map(row => Row { ..row, street: rows[0].street }))
-  check_every_path(rows.map(row => Row { ..row, town: rows[0].town, street: rows[0].street }))
+  for map in crowded(rows) { check_every_path(map) }
+}
+
+// Generated rows seldom have more than five of a kind, where no letter or digit can help.
+test "so they do with nine labels that are dialed alike, or nine ranges that hold one number" {
+  alike = Gap.all.flat_map(gap => [Word.ab, :accented, :owner].map(word => {
+    Label { first: word, second: (gap, word), third: none }
+  }))
+
+  houses: HouseCount = each(1, 12)
+  rows = alike.map(label => {
+    Row { town: label, street: label, base: :zero, above: 1, houses, goes_down: false }
+  })
+
+  for map in crowded(rows) { check_every_path(map) }
+}
+
+// Each move is followed by a press now and then, so that many drives get as far as a result.
+test "the dial and the back button can be worked in any order" (
+  rows: [Row; 9],
+  moves: [(Move, Bool); 30],
+) {
+  for map in crowded(rows) {
+    var drive = Drive.new(map)
+    for (move, is_pressed) in moves {
+      drive.make(move)
+      if is_pressed { drive.make(:press) }
+    }
+  }
 }
