@@ -24,12 +24,24 @@ pub spec fn Range.holds(self, number: Int) -> Bool {
     and number % 2 == @last % 2
 }
 
-// The houses share the side in equal plots, and each stands in the middle of its own.
+// The houses share the side in equal plots, and each stands in the middle of its own. A plot is two
+// numbers wide, so the side runs from one number before the first to one after the last.
+pub spec fn Range.position_of(self, number: Int) -> Int {
+  1000 * ((number - @first).abs() + 1) / ((@last - @first).abs() + 2)
+}
+
+// Whether this is one of the range's houses, in its right place.
+pub spec fn Range.has(self, house: House) -> Bool {
+  @holds(house.number)
+    and house.segment == @segment
+    and house.side == @side
+    and house.position == @position_of(house.number)
+}
+
 pub fn Range.house(self, number: Number) -> House? {
+  claim never panics
   claim (result is not none) == @holds(number)
-  claim if result is some(house) {
-    house.number == number and house.segment == @segment and house.side == @side
-  }
+  claim if result is some(house) { house.number == number and @has(house) }
 
   if not @lowest() <= number <= @highest() or number % 2 != @first % 2 { return none }
   plots = (@highest() - @lowest()) / 2 + 1
