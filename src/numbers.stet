@@ -11,28 +11,77 @@ pub type NumberSpeller {
   pub readonly matches: List<Run>,
   pub readonly next_digits: List<Digit>,
 }
+  claim every run in @matches {
+    @ranges.has(run.range) and every number: Int {
+      if run.holds(number) { run.range.holds(number) and starts_as(number, @typed) }
+    }
+  }
+
+  claim every range in @ranges {
+    every number: Int {
+      if range.holds(number) and starts_as(number, @typed) {
+        any run in @matches { run.range == range and run.holds(number) }
+      }
+    }
+  }
+
   // A digit is offered if, and only if, it leads to a house.
   claim every digit: Digit {
-    @next_digits.has(digit)
-      == (extended(@typed, digit) is some(prefix) and leads_to_house(@ranges, prefix))
+    @next_digits.has(digit) == any house: House {
+      is_on(@ranges, house) and goes_on_with(house.number, @typed, digit)
+    }
   }
 
-spec fn is_house_of(range: Range, house: House) -> Bool {
-  range.holds(house.number) and house.segment == range.segment and house.side == range.side
+pub spec fn is_on(street: [Range], house: House) -> Bool {
+  any range in street { range.has(house) }
 }
 
-spec fn leads_to_house(street: [Range], prefix: Int) -> Bool {
-  any range in street {
-    any number: Int { range.holds(number) and runs.begins_with(number, prefix) }
+spec fn starts_as(number: Int, typed: Number?) -> Bool {
+  if typed is some(prefix) { runs.begins_with(number, prefix) } else { true }
+}
+
+// Whether `digit` comes straight after `typed` in this number.
+pub spec fn goes_on_with(number: Int, typed: Number?, digit: Digit) -> Bool {
+  claim if result { starts_as(number, typed) } by {
+    if typed is some(prefix) and prefix > 0 { runs.begins_with_less(number, prefix, digit) }
   }
+
+  typed != 0 and runs.begins_with(number, (typed else 0) * 10 + digit)
+}
+
+// Whether this house is on the street, and its number begins with what's been typed.
+pub spec fn NumberSpeller.has_left(self, house: House) -> Bool {
+  is_on(@ranges, house) and starts_as(house.number, @typed)
+}
+
+// The digit of this number that comes straight after `typed`.
+pub spec fn next_digit(number: Number, typed: Number?) -> Digit {
+  claim if starts_as(number, typed) and typed != number { goes_on_with(number, typed, result) }
+
+  if typed is some(prefix) { runs.digit_after(number, prefix) } else { runs.first_digit(number) }
+}
+
+// Until a house's whole number has been typed, its next digit is offered.
+pub proof fn next_digit_is_offered(speller: NumberSpeller, house: House) {
+  require speller.has_left(house) and speller.typed != house.number
+  claim speller.next_digits.has(next_digit(house.number, speller.typed))
 }
 
 pub fn NumberSpeller.new(street: [Range]) -> NumberSpeller {
+  claim every house: House { result.has_left(house) == is_on(street, house) }
+
   narrow(street, none).with_forced_digits()
 }
 
 pub fn NumberSpeller.after(self, digit: Digit) -> NumberSpeller {
   require @next_digits.has(digit)
+
+  // Exactly the houses that go on with this digit are left, whatever is filled in after it.
+  claim every house: House {
+    result.has_left(house) == (@has_left(house) and goes_on_with(house.number, @typed, digit))
+  }
+
+  claim (result.typed else -1) > (@typed else -1)
 
   narrow(@ranges, extended(@typed, digit)).with_forced_digits()
 }
@@ -42,25 +91,17 @@ pub fn NumberSpeller.count(self) -> Int { @matches.sum(run => run.count()) }
 
 // Lists every house that's left, so look at `count` first.
 pub fn NumberSpeller.houses(self) -> List<House> {
-  claim every house in result {
-    any run in @matches { is_house_of(run.range, house) }
-  }
+  claim every house: House { result.has(house) == @has_left(house) }
 
-  var found = List<House>()
-  for run in @matches {
-    for number in run.lowest..=run.highest by 2 {
-      found.push(run.range.house(number) else panic("a run is part of its range"))
-    }
-  }
-
+  var found = @matches.flat_map(run => run.houses())
   found.sort_by_int(house => house.number)
   found
 }
 
 // The houses whose whole number has been typed. There's one for each range that holds it.
 pub fn NumberSpeller.exact_houses(self) -> List<House> {
-  claim every house in result {
-    @typed == house.number and any range in @ranges { is_house_of(range, house) }
+  claim every house: House {
+    result.has(house) == (@has_left(house) and @typed == house.number)
   }
 
   number = @typed else return []
@@ -69,13 +110,30 @@ pub fn NumberSpeller.exact_houses(self) -> List<House> {
 
 // A digit isn't forced if the driver might want to stop here, as at 1 beside 11.
 fn NumberSpeller.forced_digit(self) -> Digit? {
+  claim if result is some(forced) {
+    @next_digits.has(forced) and every house: House {
+      if @has_left(house) { goes_on_with(house.number, @typed, forced) }
+    }
+  }
+
   [only] = @next_digits else return none
+  prove every house: House {
+    if @has_left(house) and @typed != house.number { goes_on_with(house.number, @typed, only) }
+  } by {
+    next_digit_is_offered(self, house)
+  }
+
   if @exact_houses().is_empty() { only } else { none }
 }
 
 fn NumberSpeller.with_forced_digits(take self) -> NumberSpeller {
+  claim every house: House { result.has_left(house) == (old self).has_left(house) }
+  claim (result.typed else -1) >= (old @typed else -1)
+
   var speller = self
   while speller.forced_digit() is some(digit) {
+    invariant every house: House { speller.has_left(house) == (old self).has_left(house) }
+
     speller = narrow(speller.ranges, extended(speller.typed, digit))
   }
 
@@ -85,12 +143,17 @@ fn NumberSpeller.with_forced_digits(take self) -> NumberSpeller {
 // Returns none if no house number could begin that way.
 fn extended(typed: Number?, digit: Digit) -> Number? {
   claim if result is some(longer) { longer % 10 == digit and longer / 10 == (typed else 0) }
+  claim every number: Number {
+    goes_on_with(number, typed, digit) == (result is not none and starts_as(number, result))
+  }
 
   number = typed else return digit
   if number == 0 { none } else { Number.of(number * 10 + digit) }
 }
 
 fn narrow(street: [Range], typed: Number?) -> NumberSpeller {
+  claim result.ranges == street and result.typed == typed
+
   var matches = if typed is some(prefix) {
     street.flat_map(range => runs.beginning_with(range, prefix))
   } else {
@@ -110,11 +173,12 @@ fn narrow(street: [Range], typed: Number?) -> NumberSpeller {
 }
 
 fn has_house(street: [Range], prefix: Number) -> Bool {
-  claim result == leads_to_house(street, prefix)
+  claim result == any house: House { is_on(street, house) and starts_as(house.number, prefix) }
 
   for range in street {
     if runs.beginning_with(range, prefix).first() is some(run) {
       prove run.holds(run.lowest)
+      prove range.house(run.lowest) is some(house) and is_on(street, house)
       return true
     }
   }

@@ -1,15 +1,34 @@
 // Finds the house numbers in a range that begin with some digits. A range can hold half a billion
 // numbers, so they're worked out as a few runs and never listed.
-import ./ranges { Number, Range }
+import ./ranges { House, Number, Range }
 
 // Every second number from `lowest` to `highest`, all of which are in `range`.
 pub data Run { range: Range, lowest: Number, highest: Number }
-  where lowest <= highest and lowest % 2 == highest % 2
+  where range.lowest() <= lowest <= highest <= range.highest()
+    and lowest % 2 == range.first % 2
+    and highest % 2 == range.first % 2
 
 pub fn Run.count(self) -> Int { (@highest - @lowest) / 2 + 1 }
 
 pub spec fn Run.holds(self, number: Int) -> Bool {
   @lowest <= number <= @highest and number % 2 == @lowest % 2
+}
+
+pub fn Run.houses(self) -> List<House> {
+  claim every house: House {
+    result.has(house) == (@holds(house.number) and @range.has(house))
+  }
+
+  var found = List<House>()
+  for index in 0..@count() {
+    invariant every house: House {
+      found.has(house) == (@lowest <= house.number < @lowest + 2 * index and @range.has(house))
+    }
+
+    found.push(@range.house(@lowest + 2 * index) else panic("a run is part of its range"))
+  }
+
+  found
 }
 
 // Whether dropping some of the last digits of `number`, or none of them, leaves `prefix`.
@@ -29,6 +48,7 @@ pub fn whole(range: Range) -> Run {
 
 // For a prefix of 4, these are the range's share of 4, of 40 to 49, of 400 to 499 and so on.
 pub fn beginning_with(range: Range, prefix: Number) -> List<Run> {
+  claim every run in result { run.range == range }
   claim every number: Int {
     result.any(run => run.holds(number)) == (range.holds(number) and begins_with(number, prefix))
   }
@@ -72,4 +92,28 @@ proof fn here_or_longer(number: Int, low: Int, high: Int) {
   claim is_here_or_longer(number, low, high)
 
   if number >= 10 { here_or_longer(number / 10, low, high) }
+}
+
+// The digit that follows `prefix` in a longer number that begins with it.
+pub spec fn digit_after(number: Int, prefix: Int) -> Int {
+  claim if number >= 0 { 0 <= result <= 9 }
+  claim if number != prefix and begins_with(number, prefix) {
+    prefix != 0 and begins_with(number, prefix * 10 + result)
+  }
+
+  if number < 10 or number / 10 == prefix { number % 10 } else { digit_after(number / 10, prefix) }
+}
+
+pub spec fn first_digit(number: Int) -> Int {
+  claim if number >= 0 { 0 <= result <= 9 and begins_with(number, result) }
+
+  if number < 10 { number } else { first_digit(number / 10) }
+}
+
+// A number that begins with 47 also begins with 4.
+pub proof fn begins_with_less(number: Int, prefix: Int, digit: Int) {
+  require prefix >= 1 and 0 <= digit <= 9
+  claim if begins_with(number, prefix * 10 + digit) { begins_with(number, prefix) }
+
+  if number >= 10 { begins_with_less(number / 10, prefix, digit) }
 }
