@@ -33,11 +33,12 @@ pub fn Name.from_label(label: Str) -> Name? {
 
 // What it means for `typed` to lead to this name. Only claims use this.
 pub spec fn Name.has_word_from(self, typed: [Char]) -> Bool {
-  any start in @word_starts { reads_as(@letters, start, typed) }
+  any start in @word_starts { @reads_as(start, typed) }
 }
 
-spec fn reads_as(letters: [Char], start: Int, typed: [Char]) -> Bool {
-  0 <= start <= letters.size - typed.size and letters[start..start + typed.size] == typed
+// Whether `typed` follows the name's letters from `start` on.
+pub spec fn Name.reads_as(self, start: Int, typed: [Char]) -> Bool {
+  0 <= start <= @letters.size - typed.size and @letters[start..start + typed.size] == typed
 }
 
 // Whether the name reads as `typed` from the start of one of its words.
@@ -50,8 +51,11 @@ pub fn Name.matches(self, typed: [Char]) -> Bool {
 // Whether `typed` spells the name to its end, from one of its words.
 pub fn Name.is_finished_by(self, typed: [Char]) -> Bool {
   claim never panics
-  claim if @has_word_from(typed) and not result {
-    any letter in @letters { @has_word_from(typed + [letter]) }
+  claim every start in @word_starts {
+    if @reads_as(start, typed) and not result {
+      start + typed.size < @letters.size
+        and @reads_as(start, typed + [@letters[start + typed.size]])
+    }
   }
 
   @word_starts.any(start => @letters[start..] == typed)

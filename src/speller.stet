@@ -13,8 +13,18 @@ pub type Speller {
     @next_letters.has(letter) == any name in @matches { name.has_word_from(@typed + [letter]) }
   }
 
+// Whether a driver who has typed `before` could only have gone on to `after`, whichever of the
+// names was meant, and from whichever of its words.
+pub spec fn is_only_way(all: [Frozen<Name>], before: [Char], after: [Char]) -> Bool {
+  every name in all {
+    every start in name.word_starts {
+      if name.reads_as(start, before) { name.reads_as(start, after) }
+    }
+  }
+}
+
 pub fn Speller.new(all: [Frozen<Name>]) -> Speller {
-  claim result.matches == all
+  claim result.matches == all and is_only_way(all, [], result.typed)
 
   narrow(all, []).with_forced_letters()
 }
@@ -23,6 +33,7 @@ pub fn Speller.after(self, letter: Char) -> Speller {
   // Exactly the names that go on with this letter are left, whatever is filled in after it.
   claim result.matches == @matches.filter(name => name.has_word_from(@typed + [letter]))
   claim result.typed.starts_with(@typed + [letter])
+  claim is_only_way(@matches, @typed + [letter], result.typed)
   claim if @next_letters.has(letter) { result.matches.size > 0 }
 
   narrow(@matches, @typed + [letter]).with_forced_letters()
@@ -43,13 +54,28 @@ fn Speller.forced_letter(self) -> Char? {
       and every letter: Char { @next_letters.has(letter) == (letter == forced) }
   }
 
+  claim if result is some(forced) { is_only_way(@matches, @typed, @typed + [forced]) }
+
   if @matches.any(name => name.is_finished_by(@typed)) { return none }
   [only] = @next_letters.keys() else return none
+  prove every name in @matches {
+    every start in name.word_starts {
+      if name.reads_as(start, @typed) { name.reads_as(start, @typed + [only]) }
+    }
+  } by {
+    prove not name.is_finished_by(@typed)
+    if name.reads_as(start, @typed) {
+      prove name.has_word_from(@typed + [name.letters[start + @typed.size]])
+      prove @next_letters.has(name.letters[start + @typed.size])
+    }
+  }
+
   only
 }
 
 fn Speller.with_forced_letters(take self) -> Speller {
   claim result.matches == old @matches and result.typed.starts_with(old @typed)
+  claim is_only_way(old @matches, old @typed, result.typed)
 
   var speller = self
   while speller.forced_letter() is some(letter) {
