@@ -3,24 +3,10 @@ import csv
 import unicode
 import ./names { Name }
 import ./ranges { Number, Range, Side }
+import ./roads { Address, Roads }
 
-pub type Field = town | street
-
-pub fn Field.other(self) -> Field {
-  if self is :town { :street } else { :town }
-}
-
-// The names of one field, in alphabetical order. `beside` has those that share an address with each
-// label of the other field.
-type Directory { all: List<Frozen<Name>> = [], beside: Map<Text, List<Frozen<Name>>> = Map() }
-
-// A name is entered only along with a range, so every name leads to an address.
-pub type Atlas {
-  pub readonly letters_used: Set<Char> = Set(),
-  towns: Directory = Directory {},
-  streets: Directory = Directory {},
-  ranges_by_road: Map<(Text, Text), List<Range>> = Map(),
-}
+pub type Atlas { pub readonly roads: Roads, pub readonly letters_used: Set<Char> }
+  claim any address: Address { @roads.has(address) }
 
 pub table Problem   | message: LogLine {
   no_rows           | "the map has no addresses"
@@ -44,57 +30,25 @@ data Row { town: Text, street: Text, segment: Text, side: Text, first: Text, las
 Row is csv.Csv
 
 pub fn Atlas.from_csv(text: Str) -> Atlas {
-  var atlas = Atlas {}, known_towns = KnownNames(), known_streets = KnownNames()
+  var found = Roads.new(), known_towns = KnownNames(), known_streets = KnownNames()
   var reader = csv.named_reader(text, ',')
   while reader.next() {
     row = reader.decode<Row>()
     {
       town = intern(edit known_towns, tidy(row.town)) else fail Problem.bad_town
       street = intern(edit known_streets, tidy(row.street)) else fail Problem.bad_street
-      atlas.add(town, street, parse_range(row))
+      found.add(town, street, parse_range(row))
     } catch problem {
       fail MapError { line: reader.line, problem }
     }
   }
 
-  if known_towns.is_empty() { fail MapError { line: 1, problem: :no_rows } }
-  for _, edit road in atlas.ranges_by_road { road = Set.of(road).keys() }  // Drops repeated rows.
-  atlas.towns.finish(known_towns)
-  atlas.streets.finish(known_streets)
-  for name in atlas.towns.all + atlas.streets.all { atlas.letters_used.extend(name.letters) }
-  atlas
-}
+  found.finish()
+  if found.is_empty() { fail MapError { line: 1, problem: :no_rows } }
 
-// Returns all the towns or all the streets, or just those that go with `other`, which is the label
-// that was chosen for the other field.
-pub fn Atlas.names(self, field: Field, other: Text?) -> [Frozen<Name>] {
-  directory = if field is :town { @towns } else { @streets }
-  label = other else return directory.all
-  directory.beside.get(label) else panic("that label came from this atlas")
-}
-
-pub fn Atlas.ranges(self, town: Text, street: Text) -> [Range] {
-  @ranges_by_road.get((town, street)) else panic("that street was offered for that town")
-}
-
-fn Atlas.add(edit self, town: Frozen<Name>, street: Frozen<Name>, take range: Range) {
-  edit road = @ranges_by_road.get_or_insert((town.label, street.label), [])
-  if road.is_empty() {
-    @towns.beside.get_or_insert(street.label, []).push(town)
-    @streets.beside.get_or_insert(town.label, []).push(street)
-  }
-
-  road.push(range)
-}
-
-fn Directory.finish(edit self, known: KnownNames) {
-  @all = known.values()
-  alphabetize(edit @all)
-  for _, edit list in @beside { alphabetize(edit list) }
-}
-
-fn alphabetize(edit list: [Frozen<Name>]) {
-  list.sort_by(name => (name.letters[..], name.label[..]))
+  var letters_used = Set<Char>()
+  for name in known_towns.values() + known_streets.values() { letters_used.extend(name.letters) }
+  Atlas { roads: found, letters_used }
 }
 
 // The names that have been read, by label, so that each is spelled and stored only once.

@@ -11,12 +11,12 @@ test "towns and streets are listed alphabetically, in full or beside each other"
     "Bath,Mill Lane,c,left,1,9",
     "York,Mill Lane,a,right,8,2",
   ])
-  expect labels(atlas.names(:town, none)) == ["Bath", "York"]
-  expect labels(atlas.names(:street, none)) == ["Église Road", "Mill Lane"]
-  expect labels(atlas.names(:street, "Bath")) == ["Mill Lane"]
-  expect labels(atlas.names(:town, "Mill Lane")) == ["Bath", "York"]
-  expect labels(atlas.names(:town, "Église Road")) == ["York"]
-  expect atlas.ranges("York", "Mill Lane") == [
+  expect labels(atlas.roads.names(:town, none)) == ["Bath", "York"]
+  expect labels(atlas.roads.names(:street, none)) == ["Église Road", "Mill Lane"]
+  expect labels(atlas.roads.names(:street, "Bath")) == ["Mill Lane"]
+  expect labels(atlas.roads.names(:town, "Mill Lane")) == ["Bath", "York"]
+  expect labels(atlas.roads.names(:town, "Église Road")) == ["York"]
+  expect atlas.roads.ranges("York", "Mill Lane") == [
     Range { segment: "a", side: :left, first: 1, last: 9 },
     Range { segment: "a", side: :right, first: 8, last: 2 },
   ]
@@ -24,16 +24,19 @@ test "towns and streets are listed alphabetically, in full or beside each other"
 
 test "stray spaces and the form of an accent don't make a second name" {
   atlas = atlas_of(["Le Pré,A,a,left,1,1", " Le  Pre\u{301} ,A, b , Right , 2 , 2 "])
-  expect labels(atlas.names(:town, none)) == ["Le Pré"] and atlas.ranges("Le Pré", "A").size == 2
+  expect labels(atlas.roads.names(:town, none)) == ["Le Pré"]
+    and atlas.roads.ranges("Le Pré", "A").size == 2
 }
 
 test "a repeated row counts once" {
-  expect atlas_of(["A,B,a,left,1,9", "A,B,b,left,1,9", "A,B,a,left,1,9"]).ranges("A", "B").size == 2
+  expect atlas_of(["A,B,a,left,1,9", "A,B,b,left,1,9", "A,B,a,left,1,9"]).roads
+      .ranges("A", "B").size
+    == 2
 }
 
 test "columns are found by name, and others are ignored" {
   atlas = Atlas.from_csv("note,last,first,side,segment,street,town\nx,9,1,left,a,\"B, C\",D")
-  expect atlas.ranges("D", "B, C") == [Range { segment: "a", side: :left, first: 1, last: 9 }]
+  expect atlas.roads.ranges("D", "B, C") == [Range { segment: "a", side: :left, first: 1, last: 9 }]
 }
 
 test "a bad row is refused, with its line" {

@@ -1,5 +1,5 @@
 // Narrows a street's house numbers a digit at a time, and fills in the digits that are forced.
-import ./ranges { House, Number, Range }
+import ./ranges { House, Number, Range, is_on }
 import ./runs { Run }
 
 pub type Digit = Int where 0 <= it <= 9
@@ -31,10 +31,6 @@ pub type NumberSpeller {
       is_on(@ranges, house) and goes_on_with(house.number, @typed, digit)
     }
   }
-
-pub spec fn is_on(street: [Range], house: House) -> Bool {
-  any range in street { range.has(house) }
-}
 
 spec fn starts_as(number: Int, typed: Number?) -> Bool {
   if typed is some(prefix) { runs.begins_with(number, prefix) } else { true }

@@ -38,6 +38,10 @@ pub spec fn Range.has(self, house: House) -> Bool {
     and house.position == @position_of(house.number)
 }
 
+pub spec fn is_on(street: [Range], house: House) -> Bool {
+  any range in street { range.has(house) }
+}
+
 pub fn Range.house(self, number: Number) -> House? {
   claim never panics
   claim (result is not none) == @holds(number)

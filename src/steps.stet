@@ -1,9 +1,10 @@
 // One step of entering an address: what's being asked, what can be chosen, and where each choice
 // leads. This module knows nothing about the dial or the screen.
-import ./atlas { Atlas, Field }
+import ./atlas { Atlas }
 import ./names { Name }
 import ./numbers { Digit, NumberSpeller }
 import ./ranges { House }
+import ./roads { Field }
 import ./speller { Speller }
 
 // Spelling gives way to a list when no more than this many remain.
@@ -95,12 +96,12 @@ fn Step.answered_by(self, house: House) -> Step {
 fn ask_for_rest(map: Atlas, town: Text?, street: Text?) -> Step {
   town_label = town else return ask_for_name(map, :town, town, street)
   street_label = street else return ask_for_name(map, :street, town, street)
-  spell_number(NumberSpeller.new(map.ranges(town_label, street_label)), town, street, [])
+  spell_number(NumberSpeller.new(map.roads.ranges(town_label, street_label)), town, street, [])
 }
 
 fn ask_for_name(map: Atlas, field: Field, town: Text?, street: Text?) -> Step {
   other = if field is :town { street } else { town }
-  spell_name(field, Speller.new(map.names(field, other)), town, street, [])
+  spell_name(field, Speller.new(map.roads.names(field, other)), town, street, [])
 }
 
 fn spell_name(

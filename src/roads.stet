@@ -1,0 +1,171 @@
+// Which streets each town has, which towns have each street, and the ranges on each. A road is one
+// street in one town.
+import ./names { Name }
+import ./ranges { House, Range, is_on }
+
+pub type Field = town | street
+
+pub fn Field.other(self) -> Field {
+  if self is :town { :street } else { :town }
+}
+
+pub data Address { town: Text, street: Text, house: House }
+
+pub spec fn Address.label(self, field: Field) -> Text {
+  if field is :town { @town } else { @street }
+}
+
+pub spec fn has_label(list: [Frozen<Name>], label: Text) -> Bool {
+  any name in list { name.label == label }
+}
+
+// The names of one field. `beside` has those that share a road with each label of the other field.
+type Directory { all: List<Frozen<Name>> = [], beside: Map<Text, List<Frozen<Name>>> = Map() }
+
+spec fn Directory.pairs(self, label: Text, other: Text) -> Bool {
+  @beside.get(other) is some(list) and has_label(list, label)
+}
+
+pub type Roads {
+  towns: Directory = Directory {},
+  streets: Directory = Directory {},
+  ranges_by_road: Map<(Text, Text), List<Range>> = Map(),
+}
+  // Every name leads to a range, and every range can be found from both of its names.
+  claim every _, road in @ranges_by_road { road.size > 0 }
+  claim every town: Text {
+    every street: Text {
+      @towns.pairs(town, street) == @ranges_by_road.has((town, street))
+        and @streets.pairs(street, town) == @ranges_by_road.has((town, street))
+    }
+  }
+
+  claim every town: Text { has_label(@towns.all, town) == @streets.beside.has(town) }
+  claim every street: Text { has_label(@streets.all, street) == @towns.beside.has(street) }
+  claim every _, list in @towns.beside { list.size > 0 }
+  claim every _, list in @streets.beside { list.size > 0 }
+
+// What it means for an address to be on the map.
+pub spec fn Roads.has(self, address: Address) -> Bool {
+  @ranges_by_road.get((address.town, address.street)) is some(road) and is_on(road, address.house)
+}
+
+// The first house of a road's first range is an address.
+proof fn each_road_has_an_address(map: Roads) {
+  claim every key, road in map.ranges_by_road {
+    any address: Address { map.has(address) and (address.town, address.street) == key }
+  } by {
+    if road[0].house(road[0].first) is some(house) {
+      prove map.has(Address { town: key.0, street: key.1, house })
+    }
+  }
+}
+
+pub fn Roads.new() -> Roads {
+  claim every address: Address { not result.has(address) }
+
+  Roads {}
+}
+
+pub fn Roads.is_empty(self) -> Bool {
+  claim result == not any address: Address { @has(address) }
+
+  proof each_road_has_an_address(self)
+  @ranges_by_road.is_empty()
+}
+
+pub fn Roads.add(edit self, town: Frozen<Name>, street: Frozen<Name>, take range: Range) {
+  claim every address: Address {
+    @has(address)
+      == ((old self).has(address)
+        or (address.town == town.label
+          and address.street == street.label
+          and (old range).has(address.house)))
+  }
+
+  edit road = @ranges_by_road.get_or_insert((town.label, street.label), [])
+  if road.is_empty() {
+    if not @streets.beside.has(town.label) { @towns.all.push(town) }
+    if not @towns.beside.has(street.label) { @streets.all.push(street) }
+    @towns.pair(town, street.label)
+    @streets.pair(street, town.label)
+  }
+
+  road.push(range)
+}
+
+// Drops repeated ranges, and puts the names in alphabetical order.
+pub fn Roads.finish(edit self) {
+  claim every address: Address { @has(address) == (old self).has(address) }
+
+  drop_repeats(edit @ranges_by_road)
+  @towns.alphabetize()
+  @streets.alphabetize()
+}
+
+// Returns all the towns or all the streets, or just those that go with `other`, which is the label
+// that was chosen for the other field.
+pub fn Roads.names(self, field: Field, other: Text?) -> [Frozen<Name>] {
+  claim every label: Text {
+    has_label(result, label) == any address: Address {
+      @has(address)
+        and address.label(field) == label
+        and (other is none or other == address.label(field.other()))
+    }
+  }
+
+  proof each_road_has_an_address(self)
+  prove every town, list in @streets.beside { @ranges_by_road.has((town, list[0].label)) }
+  prove every street, list in @towns.beside { @ranges_by_road.has((list[0].label, street)) }
+  directory = if field is :town { @towns } else { @streets }
+  label = other else return directory.all
+  directory.beside.get(label) else panic("that label came from this map")
+}
+
+pub fn Roads.ranges(self, town: Text, street: Text) -> [Range] {
+  claim every house: House {
+    is_on(result, house) == @has(Address { town, street, house })
+  }
+
+  @ranges_by_road.get((town, street)) else panic("that street was offered for that town")
+}
+
+fn drop_repeats(edit ranges_by_road: Map<(Text, Text), List<Range>>) {
+  claim every key: (Text, Text) { ranges_by_road.has(key) == (old ranges_by_road).has(key) }
+  claim every key, road in ranges_by_road {
+    road.is_empty() == (old ranges_by_road)[key].is_empty() and every house: House {
+      is_on(road, house) == is_on((old ranges_by_road)[key], house)
+    }
+  }
+
+  for _, edit road in ranges_by_road { road = without_repeats(road) }
+}
+
+fn without_repeats(road: [Range]) -> List<Range> {
+  claim result.is_empty() == road.is_empty()
+  claim every house: House { is_on(result, house) == is_on(road, house) }
+
+  Set.of(road).keys()
+}
+
+fn Directory.pair(edit self, name: Frozen<Name>, other: Text) {
+  @beside.get_or_insert(other, []).push(name)
+}
+
+fn Directory.alphabetize(edit self) {
+  claim every label: Text { has_label(@all, label) == has_label(old @all, label) }
+  claim every other: Text { @beside.has(other) == (old @beside).has(other) }
+  claim every other, list in @beside { list.size == (old @beside)[other].size }
+  claim every label: Text {
+    every other: Text { @pairs(label, other) == (old self).pairs(label, other) }
+  }
+
+  alphabetize(edit @all)
+  for _, edit list in @beside { alphabetize(edit list) }
+}
+
+fn alphabetize(edit list: [Frozen<Name>]) {
+  claim every label: Text { has_label(list, label) == has_label(old list, label) }
+
+  list.sort_by(name => (name.letters[..], name.label[..]))
+}
