@@ -50,6 +50,10 @@ pub spec fn NumberSpeller.has_left(self, house: House) -> Bool {
   is_on(@ranges, house) and starts_as(house.number, @typed)
 }
 
+pub spec fn NumberSpeller.is_exactly(self, house: House) -> Bool {
+  @has_left(house) and @typed == house.number
+}
+
 // The digit of this number that comes straight after `typed`.
 pub spec fn next_digit(number: Number, typed: Number?) -> Digit {
   claim if starts_as(number, typed) and typed != number { goes_on_with(number, typed, result) }
@@ -96,9 +100,7 @@ pub fn NumberSpeller.houses(self) -> List<House> {
 
 // The houses whose whole number has been typed. There's one for each range that holds it.
 pub fn NumberSpeller.exact_houses(self) -> List<House> {
-  claim every house: House {
-    result.has(house) == (@has_left(house) and @typed == house.number)
-  }
+  claim every house: House { result.has(house) == @is_exactly(house) }
 
   number = @typed else return []
   @ranges.filter_map(range => range.house(number))

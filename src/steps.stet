@@ -21,6 +21,53 @@ pub type Choice =
   | name(Frozen<Name>)
   | house(House)
 
+// Whether this choice answers the question, and leaves a name or a house.
+spec fn Question.allows(self, choice: Choice) -> Bool {
+  match self {
+    :order => choice is :start_with(_)
+    :name(_, names) => allows_for_name(names, choice)
+    :number(number) => allows_for_number(number, choice)
+    :answered(_) => false
+  }
+}
+
+spec fn allows_for_name(names: Speller, choice: Choice) -> Bool {
+  match choice {
+    :letter(letter) => names.next_letters.has(letter)
+    :name(name) => names.matches.has(name)
+    else => choice is :list_names
+  }
+}
+
+spec fn allows_for_number(number: NumberSpeller, choice: Choice) -> Bool {
+  match choice {
+    :digit(digit) => number.next_digits.has(digit)
+    :house(house) => number.has_left(house)
+    else => choice is :exact_number and any house: House { number.is_exactly(house) }
+  }
+}
+
+pub spec fn has_every_letter(choices: [Choice], names: Speller) -> Bool {
+  choices.has(:list_names) and every letter in names.next_letters { choices.has(:letter(letter)) }
+}
+
+pub spec fn has_every_name(choices: [Choice], names: Speller) -> Bool {
+  every name in names.matches { choices.has(:name(name)) }
+}
+
+// OK is there too, if a house's whole number has been typed.
+pub spec fn has_every_digit(choices: [Choice], number: NumberSpeller) -> Bool {
+  every digit in number.next_digits { choices.has(:digit(digit)) } and every house: House {
+    if number.is_exactly(house) { choices.has(:exact_number) }
+  }
+}
+
+pub spec fn has_every_house(choices: [Choice], number: NumberSpeller) -> Bool {
+  every house: House {
+    if number.has_left(house) { choices.has(:house(house)) }
+  }
+}
+
 // `chosen_at` has the positions of the typed letters or digits that the driver chose. The others
 // were filled in.
 pub type Step {
@@ -30,6 +77,13 @@ pub type Step {
   pub readonly choices: List<Choice>,
   pub readonly chosen_at: List<Size> = [],
 }
+  claim every choice in @choices { @question.allows(choice) }
+  claim if @question is :order {
+    every field: Field { @choices.has(:start_with(field)) }
+  }
+  claim if @question is :name(_, names) {
+    has_every_letter(@choices, names) or has_every_name(@choices, names)
+  }
 
 pub fn Step.first() -> Step {
   Step { question: :order, choices: [:start_with(:town), :start_with(:street)] }
@@ -123,13 +177,8 @@ fn spell_number(take number: NumberSpeller, town: Text?, street: Text?, chosen_a
 // Many names may be left with no letter to tell them apart, as after STREET. They're listed too.
 fn name_choices(names: Speller) -> List<Choice> {
   // The dial has no dead letter, and it has either every live letter or every name that's left.
-  claim every choice in result {
-    if choice is :letter(letter) { names.next_letters.has(letter) }
-  }
-
-  claim (every letter in names.next_letters { result.has(:letter(letter)) }
-      and result.has(:list_names))
-    or every name in names.matches { result.has(:name(name)) }
+  claim every choice in result { allows_for_name(names, choice) }
+  claim has_every_letter(result, names) or has_every_name(result, names)
 
   if names.matches.size <= few or names.next_letters.is_empty() { return name_list(names) }
   letters = names.next_letters.keys().sorted_by(letter => dial_order(letter))
@@ -137,9 +186,8 @@ fn name_choices(names: Speller) -> List<Choice> {
 }
 
 fn number_choices(number: NumberSpeller) -> List<Choice> {
-  claim every choice in result {
-    if choice is :digit(digit) { number.next_digits.has(digit) }
-  }
+  claim every choice in result { allows_for_number(number, choice) }
+  claim has_every_digit(result, number) or has_every_house(result, number)
 
   if number.count() <= few or number.next_digits.is_empty() { return house_list(number.houses()) }
   var choices = number.next_digits.map(digit => Choice.digit(digit))
