@@ -18,6 +18,11 @@ pub type Picker {
   pub readonly history: List<Screen> = [],
   pub readonly movements: Movements = Movements {},
 }
+  claim @screen.step.is_from(@map.roads)
+  claim @screen.step.question is :answered(_) or @screen.pointer < @screen.step.choices.size
+  claim every past in @history {
+    past.step.is_from(@map.roads) and past.pointer < past.step.choices.size
+  }
 
 pub fn Picker.new(take map: Atlas) -> Picker {
   Picker { map: Frozen.of(map), screen: Screen { step: Frozen.of(Step.first()) } }

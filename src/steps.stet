@@ -4,7 +4,7 @@ import ./atlas { Atlas }
 import ./names { Name }
 import ./numbers { Digit, NumberSpeller }
 import ./ranges { House }
-import ./roads { Field }
+import ./roads { Address, Field, Roads, has_label }
 import ./speller { Speller }
 
 // Spelling gives way to a list when no more than this many remain.
@@ -78,14 +78,93 @@ pub type Step {
   pub readonly chosen_at: List<Size> = [],
 }
   claim every choice in @choices { @question.allows(choice) }
+  claim @choices.is_empty() == (@question is :answered(_))
   claim if @question is :order {
     every field: Field { @choices.has(:start_with(field)) }
   }
   claim if @question is :name(_, names) {
-    has_every_letter(@choices, names) or has_every_name(@choices, names)
+    names.matches.size > 0
+      and (has_every_letter(@choices, names) or has_every_name(@choices, names))
   }
 
+// Whether the address has the town and the street that were chosen, if they have been.
+spec fn agrees(address: Address, town: Text?, street: Text?) -> Bool {
+  (town is none or town == address.town) and (street is none or street == address.street)
+}
+
+// Whether a driver who wants this address could rightly make this choice.
+pub spec fn Step.leads_to(self, choice: Choice, address: Address) -> Bool {
+  agrees(address, @town, @street) and match @question {
+    :order => true
+    :name(field, names) => leads_to_label(names, choice, address.label(field))
+    :number(number) => leads_to_house(number, choice, address.house)
+    :answered(_) => false
+  }
+}
+
+spec fn leads_to_label(names: Speller, choice: Choice, label: Text) -> Bool {
+  match choice {
+    :letter(letter) => any name in names.matches {
+      name.label == label and name.has_word_from(names.typed + [letter])
+    }
+    :name(name) => name.label == label
+    else => choice is :list_names and has_label(names.matches, label)
+  }
+}
+
+spec fn leads_to_house(number: NumberSpeller, choice: Choice, house: House) -> Bool {
+  match choice {
+    :digit(digit) =>
+      number.has_left(house) and numbers.goes_on_with(house.number, number.typed, digit)
+    :house(chosen) => chosen == house
+    else => choice is :exact_number and number.is_exactly(house)
+  }
+}
+
+// Whether this address is the result, or one of the choices leads to it.
+pub spec fn Step.is_open_to(self, address: Address) -> Bool {
+  if @question is :answered(house) {
+    @town == address.town and @street == address.street and house == address.house
+  } else {
+    any choice in @choices { @leads_to(choice, address) }
+  }
+}
+
+// Whether all that this step has left is on the map.
+pub spec fn Step.is_from(self, map: Roads) -> Bool {
+  match @question {
+    :order => @town is none and @street is none
+    :name(field, names) => names_are_from(map, field, names, @town, @street)
+    :number(number) =>
+      @town is some(town) and @street is some(street) and houses_are_from(map, number, town, street)
+    :answered(house) =>
+      @town is some(town) and @street is some(street) and map.has(Address { town, street, house })
+  }
+}
+
+spec fn names_are_from(
+  map: Roads,
+  field: Field,
+  names: Speller,
+  town: Text?,
+  street: Text?,
+) -> Bool {
+  (if field is :town { town } else { street }) is none and every name in names.matches {
+    any address: Address {
+      map.has(address) and agrees(address, town, street) and address.label(field) == name.label
+    }
+  }
+}
+
+spec fn houses_are_from(map: Roads, number: NumberSpeller, town: Text, street: Text) -> Bool {
+  every house: House {
+    if number.has_left(house) { map.has(Address { town, street, house }) }
+  }
+}
+
 pub fn Step.first() -> Step {
+  claim result.question is :order and result.town is none and result.street is none
+
   Step { question: :order, choices: [:start_with(:town), :start_with(:street)] }
 }
 
@@ -100,6 +179,16 @@ pub fn Step.typed(self) -> List<Char> {
 
 // Returns the step that follows the choice at this position.
 pub fn Step.after(self, position: Size, map: Atlas) -> Step {
+  proved require position < @choices.size and @is_from(map.roads)
+  claim result.is_from(map.roads)
+
+  // A choice rules out just the addresses that it doesn't lead to.
+  claim every address: Address {
+    if map.roads.has(address) {
+      result.is_open_to(address) == @leads_to(@choices[position], address)
+    }
+  }
+
   chosen_at = @chosen_at + [@typed().size]
   match (@question, @choices[position]) {
     (:order, :start_with(field)) => ask_for_name(map, field, none, none)
@@ -148,14 +237,29 @@ fn Step.answered_by(self, house: House) -> Step {
 }
 
 fn ask_for_rest(map: Atlas, town: Text?, street: Text?) -> Step {
+  proved require any address: Address { map.roads.has(address) and agrees(address, town, street) }
+  claim result.is_from(map.roads)
+  claim every address: Address {
+    if map.roads.has(address) { result.is_open_to(address) == agrees(address, town, street) }
+  }
+
   town_label = town else return ask_for_name(map, :town, town, street)
   street_label = street else return ask_for_name(map, :street, town, street)
   spell_number(NumberSpeller.new(map.roads.ranges(town_label, street_label)), town, street, [])
 }
 
 fn ask_for_name(map: Atlas, field: Field, town: Text?, street: Text?) -> Step {
+  proved require (if field is :town { town } else { street }) is none
+  proved require any address: Address { map.roads.has(address) and agrees(address, town, street) }
+  claim result.is_from(map.roads)
+  claim every address: Address {
+    if map.roads.has(address) { result.is_open_to(address) == agrees(address, town, street) }
+  }
+
   other = if field is :town { street } else { town }
-  spell_name(field, Speller.new(map.roads.names(field, other)), town, street, [])
+  all = map.roads.names(field, other)
+  prove every name in all { has_label(all, name.label) }
+  spell_name(field, Speller.new(all), town, street, [])
 }
 
 fn spell_name(
@@ -165,11 +269,29 @@ fn spell_name(
   street: Text?,
   chosen_at: [Size],
 ) -> Step {
+  proved require names.matches.size > 0
+  claim identical(result.question, :name(field, old names))
+    and result.town == town
+    and result.street == street
+  claim every address: Address {
+    result.is_open_to(address)
+      == (agrees(address, town, street) and has_label((old names).matches, address.label(field)))
+  }
+
   choices = name_choices(names)
   Step { town, street, question: :name(field, names), choices, chosen_at }
 }
 
 fn spell_number(take number: NumberSpeller, town: Text?, street: Text?, chosen_at: [Size]) -> Step {
+  proved require any house: House { number.has_left(house) }
+  claim identical(result.question, :number(old number))
+    and result.town == town
+    and result.street == street
+  claim every address: Address {
+    result.is_open_to(address)
+      == (agrees(address, town, street) and (old number).has_left(address.house))
+  }
+
   choices = number_choices(number)
   Step { town, street, question: :number(number), choices, chosen_at }
 }
@@ -179,6 +301,9 @@ fn name_choices(names: Speller) -> List<Choice> {
   // The dial has no dead letter, and it has either every live letter or every name that's left.
   claim every choice in result { allows_for_name(names, choice) }
   claim has_every_letter(result, names) or has_every_name(result, names)
+  claim every label: Text {
+    has_label(names.matches, label) == any choice in result { leads_to_label(names, choice, label) }
+  }
 
   if names.matches.size <= few or names.next_letters.is_empty() { return name_list(names) }
   letters = names.next_letters.keys().sorted_by(letter => dial_order(letter))
@@ -188,6 +313,13 @@ fn name_choices(names: Speller) -> List<Choice> {
 fn number_choices(number: NumberSpeller) -> List<Choice> {
   claim every choice in result { allows_for_number(number, choice) }
   claim has_every_digit(result, number) or has_every_house(result, number)
+  claim every house: House {
+    number.has_left(house) == any choice in result { leads_to_house(number, choice, house) }
+  } by {
+    if number.has_left(house) and number.typed != house.number {
+      numbers.next_digit_is_offered(number, house)
+    }
+  }
 
   if number.count() <= few or number.next_digits.is_empty() { return house_list(number.houses()) }
   var choices = number.next_digits.map(digit => Choice.digit(digit))
