@@ -1,6 +1,7 @@
 // The dial and the back button: where the dial points, what can be undone, and how many movements
 // the driver has made.
 import ./atlas { Atlas }
+import ./roads { Address }
 import ./steps { Choice, Step }
 
 pub type Direction = clockwise | counterclockwise
@@ -25,17 +26,36 @@ pub type Picker {
   }
 
 pub fn Picker.new(take map: Atlas) -> Picker {
+  claim identical(result.map.value, old map) and result.history.is_empty()
+  claim result.screen.step.question is :order and result.screen.pointer == 0
+  claim result.movements == Movements { turns: 0, presses: 0, backs: 0 }
+
   Picker { map: Frozen.of(map), screen: Screen { step: Frozen.of(Step.first()) } }
 }
 
 // Once there's a result the dial has nothing to choose, and its movements no longer count.
 pub fn Picker.is_done(self) -> Bool { @screen.step.question is :answered(_) }
 
-pub fn Picker.highlighted(self) -> Choice? { @screen.step.choices.get(@screen.pointer) }
+pub fn Picker.highlighted(self) -> Choice? {
+  claim result == if @is_done() { none } else { some(@screen.step.choices[@screen.pointer]) }
+
+  @screen.step.choices.get(@screen.pointer)
+}
+
+// Whether `next` is one place clockwise of `position`, on a dial with this many choices.
+spec fn follows(position: Int, next: Int, count: Int) -> Bool {
+  next == if position == count - 1 { 0 } else { position + 1 }
+}
 
 // Moves to the next choice, and goes round from the last to the first.
 pub fn Picker.turn(edit self, direction: Direction) {
   claim identical(@screen.step, old @screen.step) and identical(@history, old @history)
+  claim identical(@map, old @map) and if old @is_done() { identical(self, old self) }
+  claim old @is_done() or match direction {
+    :clockwise => follows(old @screen.pointer, @screen.pointer, @screen.step.choices.size)
+    :counterclockwise => follows(@screen.pointer, old @screen.pointer, @screen.step.choices.size)
+  }
+
   claim old @is_done()
     or @movements == Movements { ..old @movements, turns: old @movements.turns + 1 }
 
@@ -46,6 +66,20 @@ pub fn Picker.turn(edit self, direction: Direction) {
 }
 
 pub fn Picker.press(edit self) {
+  claim identical(@map, old @map) and if old @is_done() { identical(self, old self) }
+
+  // It takes the choice that's highlighted, and then points at the first of the next ones.
+  claim old @is_done()
+    or (@screen.pointer == 0
+      and identical(@screen.step.value, (old @screen.step).after(old @screen.pointer, @map.value)))
+  claim if old @highlighted() is some(choice) {
+    every address: Address {
+      if @map.roads.has(address) {
+        @screen.step.is_open_to(address) == (old @screen.step).leads_to(choice, address)
+      }
+    }
+  }
+
   claim old @is_done() or identical(@history, old @history + [old @screen])
   claim old @is_done()
     or @movements == Movements { ..old @movements, presses: old @movements.presses + 1 }
@@ -58,6 +92,7 @@ pub fn Picker.press(edit self) {
 
 // Filled-in letters are part of the step that a choice led to, so they go along with it.
 pub fn Picker.back(edit self) {
+  claim identical(@map, old @map)
   claim identical(@screen, (old @history).last() else old @screen)
   claim identical(@history, (old @history)[..max(old @history.size - 1, 0)])
   claim @movements == Movements { ..old @movements, backs: old @movements.backs + 1 }
