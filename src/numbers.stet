@@ -89,7 +89,14 @@ pub fn NumberSpeller.after(self, digit: Digit) -> NumberSpeller {
 // A number that's in two ranges counts as two houses.
 pub fn NumberSpeller.count(self) -> Int { @matches.sum(run => run.count()) }
 
-// Lists every house that's left, so look at `count` first.
+// Every run has a house, so this needn't add up a long list of them.
+pub fn NumberSpeller.has_at_most(self, limit: u8) -> Bool {
+  claim never panics
+
+  @matches.size <= limit and @matches.sum(run => run.count()) <= limit
+}
+
+// Lists every house that's left, so see how many there are first.
 pub fn NumberSpeller.houses(self) -> List<House> {
   claim every house: House { result.has(house) == @has_left(house) }
 
@@ -130,6 +137,7 @@ fn NumberSpeller.with_forced_digits(take self) -> NumberSpeller {
 
   var speller = self
   while speller.forced_digit() is some(digit) {
+    decreases 999_999_999 - (speller.typed else -1)
     invariant every house: House { speller.has_left(house) == (old self).has_left(house) }
 
     speller = narrow(speller.ranges, extended(speller.typed, digit))

@@ -123,6 +123,11 @@ pub fn Roads.names(self, field: Field, other: Text?) -> [Frozen<Name>] {
 }
 
 pub fn Roads.ranges(self, town: Text, street: Text) -> [Range] {
+  proved require any address: Address {
+    @has(address) and address.town == town and address.street == street
+  }
+
+  claim never panics
   claim every house: House {
     is_on(result, house) == @has(Address { town, street, house })
   }

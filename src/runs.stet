@@ -55,6 +55,7 @@ pub fn beginning_with(range: Range, prefix: Number) -> List<Run> {
 
   var found = List<Run>(), low: Int = prefix, high: Int = prefix
   while low <= range.highest() {
+    invariant high < 2 * low or high == 0
     invariant every number: Int {
       (range.holds(number) and begins_with(number, prefix))
         == (found.any(run => run.holds(number))

@@ -23,6 +23,13 @@ pub spec fn is_only_way(all: [Frozen<Name>], before: [Char], after: [Char]) -> B
   }
 }
 
+// No more letters than this can still be typed.
+pub spec fn Speller.letters_left(self) -> Int {
+  claim if @matches.size > 0 { result >= 0 }
+
+  @matches.sum(name => name.letters.size) - @typed.size
+}
+
 pub fn Speller.new(all: [Frozen<Name>]) -> Speller {
   claim result.matches == all and is_only_way(all, [], result.typed)
 
@@ -79,6 +86,8 @@ fn Speller.with_forced_letters(take self) -> Speller {
 
   var speller = self
   while speller.forced_letter() is some(letter) {
+    decreases speller.letters_left()
+
     speller = narrow(speller.matches, speller.typed + [letter])
   }
 

@@ -180,6 +180,8 @@ pub fn Step.typed(self) -> List<Char> {
 // Returns the step that follows the choice at this position.
 pub fn Step.after(self, position: Size, map: Atlas) -> Step {
   proved require position < @choices.size and @is_from(map.roads)
+  claim never panics
+  claim terminates
   claim result.is_from(map.roads)
 
   // A choice rules out just the addresses that it doesn't lead to.
@@ -321,7 +323,7 @@ fn number_choices(number: NumberSpeller) -> List<Choice> {
     }
   }
 
-  if number.count() <= few or number.next_digits.is_empty() { return house_list(number.houses()) }
+  if number.has_at_most(few) or number.next_digits.is_empty() { return house_list(number.houses()) }
   var choices = number.next_digits.map(digit => Choice.digit(digit))
   if not number.exact_houses().is_empty() { choices.push(:exact_number) }
   choices
