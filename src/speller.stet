@@ -41,7 +41,9 @@ pub fn Speller.after(self, letter: Char) -> Speller {
   claim result.matches == @matches.filter(name => name.has_word_from(@typed + [letter]))
   claim result.typed.starts_with(@typed + [letter])
   claim is_only_way(@matches, @typed + [letter], result.typed)
-  claim if @next_letters.has(letter) { result.matches.size > 0 }
+  claim if @next_letters.has(letter) {
+    result.matches.size > 0 and result.letters_left() < @letters_left()
+  }
 
   narrow(@matches, @typed + [letter]).with_forced_letters()
 }

@@ -162,6 +162,29 @@ spec fn houses_are_from(map: Roads, number: NumberSpeller, town: Text, street: T
   }
 }
 
+// How far a step is from a result: in questions, then in letters or digits, and then in whether
+// there's still List or OK to press.
+pub spec fn Step.questions_left(self) -> Int {
+  match @question {
+    :order => 4
+    :name(_, _) => if @town is none and @street is none { 3 } else { 2 }
+    :number(_) => 1
+    :answered(_) => 0
+  }
+}
+
+pub spec fn Step.keys_left(self) -> Int {
+  match @question {
+    :name(_, names) => names.letters_left()
+    :number(number) => 999_999_999 - (number.typed else -1)
+    :order | :answered(_) => 0
+  }
+}
+
+pub spec fn Step.buttons_left(self) -> Int {
+  if @choices.has(:list_names) or @choices.has(:exact_number) { 1 } else { 0 }
+}
+
 pub fn Step.first() -> Step {
   claim result.question is :order and result.town is none and result.street is none
 
@@ -190,6 +213,10 @@ pub fn Step.after(self, position: Size, map: Atlas) -> Step {
       result.is_open_to(address) == @leads_to(@choices[position], address)
     }
   }
+
+  // Every choice brings the result nearer.
+  claim (result.questions_left(), result.keys_left(), result.buttons_left())
+    < (@questions_left(), @keys_left(), @buttons_left())
 
   chosen_at = @chosen_at + [@typed().size]
   match (@question, @choices[position]) {
