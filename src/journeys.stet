@@ -1,8 +1,10 @@
 // Whole journeys from the first step to a result, for the prover to check on every map. The program
 // doesn't run these.
 import ./atlas { Atlas }
-import ./roads { Address }
-import ./steps { Step }
+import ./numbers
+import ./ranges { Number }
+import ./roads { Address, Field }
+import ./steps { Choice, Step }
 
 // Whatever a driver chooses, there's a next choice until there's a result, and that's on the map.
 // `turns` says how far to turn before each press.
@@ -20,6 +22,107 @@ pub fn wander(map: Atlas, turns: [Size]) -> Address {
   }
 
   result_of(step)
+}
+
+// A driver can get to any address, by either field first and from any word of each name. `words`
+// says which word to spell the first name from, and which the second, counting round.
+pub fn enter(map: Atlas, address: Address, first: Field, words: (Size, Size)) -> Address {
+  proved require map.roads.has(address)
+  claim never panics
+  claim terminates
+  claim result == address
+
+  var step = Step.first()
+  choose(edit step, :start_with(first), map)
+  prove step.question is :name(field, _) and field == first
+  enter_name(edit step, address, words.0, map)
+  enter_name(edit step, address, words.1, map)
+  enter_house(edit step, address, map)
+  result_of(step)
+}
+
+// Dials the name's letters for as long as there's a dial, and then takes the name from the list.
+fn enter_name(edit step: Step, address: Address, word: Size, map: Atlas) {
+  proved require step.question is :name(_, _) and step.is_unspelled()
+  proved require is_on_course(step, address, map)
+  claim never panics
+  claim terminates
+  claim is_on_course(step, address, map) and step.is_unspelled()
+  claim step.questions_left() == (old step).questions_left() - 1
+
+  :name(field, offered) = copy step.question else panic("it isn't asking for a name")
+  label = if field is :town { address.town } else { address.street }
+  name = offered.matches.first_where(name => name.label == label) else panic("the name is missing")
+  start = name.word_starts[word % name.word_starts.size]
+
+  while step.choices.has(:list_names) {
+    invariant is_on_course(step, address, map)
+    invariant step.town == old step.town and step.street == old step.street
+    invariant step.question is :name(asked, names)
+      and asked == field
+      and names.matches.has(name)
+      and name.reads_as(start, names.typed)
+    decreases (step.keys_left(), step.buttons_left())
+
+    next = name.letters.get(start + step.typed().size)
+    prove if next is some(letter) and step.question is :name(_, names) {
+      name.reads_as(start, names.typed + [letter])
+        and name.has_word_from(names.typed + [letter])
+        and names.next_letters.has(letter)
+    }
+
+    prove if next is some(letter) { step.choices.has(:letter(letter)) }
+    choose(edit step, if next is some(letter) { :letter(letter) } else { :list_names }, map)
+  }
+
+  prove step.choices.has(:name(name))
+  choose(edit step, :name(name), map)
+}
+
+// Dials the number's digits until the house is listed, or OK takes it.
+fn enter_house(edit step: Step, address: Address, map: Atlas) {
+  proved require step.question is :number(_) and is_on_course(step, address, map)
+  claim never panics
+  claim terminates
+  claim step.question is :answered(_) and is_on_course(step, address, map)
+
+  house = address.house
+  while step.question is :number(number) {
+    invariant is_on_course(step, address, map) and step.questions_left() <= 1
+    decreases (step.questions_left(), step.keys_left(), step.buttons_left())
+
+    choice: Choice = if step.choices.has(:house(house)) {
+      :house(house)
+    } else if number.typed == house.number {
+      :exact_number
+    } else {
+      proof numbers.next_digit_is_offered(number, house)
+      :digit(digit_after(house.number, number.typed))
+    }
+
+    choose(edit step, choice, map)
+  }
+}
+
+spec fn is_on_course(step: Step, address: Address, map: Atlas) -> Bool {
+  map.roads.has(address) and step.is_from(map.roads) and step.is_open_to(address)
+}
+
+fn digit_after(number: Number, typed: Number?) -> numbers.Digit {
+  claim result == numbers.next_digit(number, typed)
+
+  var prefix = number
+  while prefix >= 10 and typed != prefix / 10 {
+    invariant numbers.next_digit(prefix, typed) == numbers.next_digit(number, typed)
+
+    prefix /= 10
+  }
+
+  prefix % 10
+}
+
+inline fn choose(edit step: Step, choice: Choice, map: Atlas) {
+  choose_at(edit step, step.choices.find(choice) else panic("that isn't offered"), map)
 }
 
 inline fn choose_at(edit step: Step, position: Size, map: Atlas) {

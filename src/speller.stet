@@ -23,6 +23,14 @@ pub spec fn is_only_way(all: [Frozen<Name>], before: [Char], after: [Char]) -> B
   }
 }
 
+// Exactly the names that go on with this letter are left, whatever has been filled in after it.
+pub spec fn Speller.follows(self, before: Speller, letter: Char) -> Bool {
+  chosen = before.typed + [letter]
+  @matches == before.matches.filter(name => name.has_word_from(chosen))
+    and @typed.starts_with(chosen)
+    and is_only_way(before.matches, chosen, @typed)
+}
+
 // No more letters than this can still be typed.
 pub spec fn Speller.letters_left(self) -> Int {
   claim if @matches.size > 0 { result >= 0 }
@@ -37,10 +45,7 @@ pub fn Speller.new(all: [Frozen<Name>]) -> Speller {
 }
 
 pub fn Speller.after(self, letter: Char) -> Speller {
-  // Exactly the names that go on with this letter are left, whatever is filled in after it.
-  claim result.matches == @matches.filter(name => name.has_word_from(@typed + [letter]))
-  claim result.typed.starts_with(@typed + [letter])
-  claim is_only_way(@matches, @typed + [letter], result.typed)
+  claim result.follows(self, letter)
   claim if @next_letters.has(letter) {
     result.matches.size > 0 and result.letters_left() < @letters_left()
   }

@@ -47,22 +47,23 @@ spec fn allows_for_number(number: NumberSpeller, choice: Choice) -> Bool {
   }
 }
 
-pub spec fn has_every_letter(choices: [Choice], names: Speller) -> Bool {
-  choices.has(:list_names) and every letter in names.next_letters { choices.has(:letter(letter)) }
-}
-
-pub spec fn has_every_name(choices: [Choice], names: Speller) -> Bool {
-  every name in names.matches { choices.has(:name(name)) }
+// A dial has List and every live letter, and a list has every name that's left.
+spec fn has_dial_or_list(choices: [Choice], names: Speller) -> Bool {
+  if choices.has(:list_names) {
+    every letter in names.next_letters { choices.has(:letter(letter)) }
+  } else {
+    every name in names.matches { choices.has(:name(name)) }
+  }
 }
 
 // OK is there too, if a house's whole number has been typed.
-pub spec fn has_every_digit(choices: [Choice], number: NumberSpeller) -> Bool {
+spec fn has_every_digit(choices: [Choice], number: NumberSpeller) -> Bool {
   every digit in number.next_digits { choices.has(:digit(digit)) } and every house: House {
     if number.is_exactly(house) { choices.has(:exact_number) }
   }
 }
 
-pub spec fn has_every_house(choices: [Choice], number: NumberSpeller) -> Bool {
+spec fn has_every_house(choices: [Choice], number: NumberSpeller) -> Bool {
   every house: House {
     if number.has_left(house) { choices.has(:house(house)) }
   }
@@ -83,8 +84,11 @@ pub type Step {
     every field: Field { @choices.has(:start_with(field)) }
   }
   claim if @question is :name(_, names) {
-    names.matches.size > 0
-      and (has_every_letter(@choices, names) or has_every_name(@choices, names))
+    names.matches.size > 0 and has_dial_or_list(@choices, names)
+  }
+
+  claim if @question is :number(number) and @choices.any(choice => choice is not :house(_)) {
+    has_every_digit(@choices, number)
   }
 
 // Whether the address has the town and the street that were chosen, if they have been.
@@ -162,6 +166,15 @@ spec fn houses_are_from(map: Roads, number: NumberSpeller, town: Text, street: T
   }
 }
 
+// Whether every name that's left could still be spelled from any of its words.
+pub spec fn Step.is_unspelled(self) -> Bool {
+  if @question is :name(_, names) {
+    speller.is_only_way(names.matches, [], names.typed)
+  } else {
+    true
+  }
+}
+
 // How far a step is from a result: in questions, then in letters or digits, and then in whether
 // there's still List or OK to press.
 pub spec fn Step.questions_left(self) -> Int {
@@ -212,6 +225,24 @@ pub fn Step.after(self, position: Size, map: Atlas) -> Step {
     if map.roads.has(address) {
       result.is_open_to(address) == @leads_to(@choices[position], address)
     }
+  }
+
+  claim match (@question, @choices[position]) {
+    (:name(field, names), :letter(letter)) => {
+      result.question is :name(asked, next)
+        and asked == field
+        and next.follows(names, letter)
+        and result.town == @town
+        and result.street == @street
+    }
+    (_, :list_names) =>
+      identical(result.question, @question) and result.town == @town and result.street == @street
+    (_, :start_with(field)) => result.question is :name(asked, _)
+      and asked == field
+      and result.is_unspelled()
+      and result.questions_left() == 3
+    (_, :name(_)) => result.is_unspelled() and result.questions_left() == @questions_left() - 1
+    else => true
   }
 
   // Every choice brings the result nearer.
@@ -329,7 +360,7 @@ fn spell_number(take number: NumberSpeller, town: Text?, street: Text?, chosen_a
 fn name_choices(names: Speller) -> List<Choice> {
   // The dial has no dead letter, and it has either every live letter or every name that's left.
   claim every choice in result { allows_for_name(names, choice) }
-  claim has_every_letter(result, names) or has_every_name(result, names)
+  claim has_dial_or_list(result, names)
   claim every label: Text {
     has_label(names.matches, label) == any choice in result { leads_to_label(names, choice, label) }
   }
@@ -341,7 +372,12 @@ fn name_choices(names: Speller) -> List<Choice> {
 
 fn number_choices(number: NumberSpeller) -> List<Choice> {
   claim every choice in result { allows_for_number(number, choice) }
-  claim has_every_digit(result, number) or has_every_house(result, number)
+  claim if result.all(choice => choice is :house(_)) {
+    has_every_house(result, number)
+  } else {
+    has_every_digit(result, number)
+  }
+
   claim every house: House {
     number.has_left(house) == any choice in result { leads_to_house(number, choice, house) }
   } by {
