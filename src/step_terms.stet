@@ -1,0 +1,157 @@
+// The terms that the claims about steps are written in. The program doesn't run any of this.
+part of steps
+
+// Whether this choice answers the question, and leaves a name or a house.
+spec fn Question.allows(self, choice: Choice) -> Bool {
+  match self {
+    :order => choice is :start_with(_)
+    :name(_, names) => allows_for_name(names, choice)
+    :number(number) => allows_for_number(number, choice)
+    :answered(_) => false
+  }
+}
+
+spec fn allows_for_name(names: Speller, choice: Choice) -> Bool {
+  match choice {
+    :letter(letter) => names.next_letters.has(letter)
+    :name(name) => names.matches.has(name)
+    else => choice is :list_names
+  }
+}
+
+spec fn allows_for_number(number: NumberSpeller, choice: Choice) -> Bool {
+  match choice {
+    :digit(digit) => number.next_digits.has(digit)
+    :house(house) => number.has_left(house)
+    else => choice is :exact_number and any house: House { number.is_exactly(house) }
+  }
+}
+
+// A dial has List and every live letter, and a list has every name that's left.
+spec fn has_dial_or_list(choices: [Choice], names: Speller) -> Bool {
+  if choices.has(:list_names) {
+    every letter in names.next_letters { choices.has(:letter(letter)) }
+  } else {
+    every name in names.matches { choices.has(:name(name)) }
+  }
+}
+
+// OK is there too, if a house's whole number has been typed.
+spec fn has_every_digit(choices: [Choice], number: NumberSpeller) -> Bool {
+  every digit in number.next_digits { choices.has(:digit(digit)) } and every house: House {
+    if number.is_exactly(house) { choices.has(:exact_number) }
+  }
+}
+
+spec fn has_every_house(choices: [Choice], number: NumberSpeller) -> Bool {
+  every house: House {
+    if number.has_left(house) { choices.has(:house(house)) }
+  }
+}
+
+// Whether the address has the town and the street that were chosen, if they have been.
+spec fn agrees(address: Address, town: Text?, street: Text?) -> Bool {
+  (town is none or town == address.town) and (street is none or street == address.street)
+}
+
+// Whether a driver who wants this address could rightly make this choice.
+pub spec fn Step.leads_to(self, choice: Choice, address: Address) -> Bool {
+  agrees(address, @town, @street) and match @question {
+    :order => true
+    :name(field, names) => leads_to_label(names, choice, address.label(field))
+    :number(number) => leads_to_house(number, choice, address.house)
+    :answered(_) => false
+  }
+}
+
+spec fn leads_to_label(names: Speller, choice: Choice, label: Text) -> Bool {
+  match choice {
+    :letter(letter) => any name in names.matches {
+      name.label == label and name.has_word_from(names.typed + [letter])
+    }
+    :name(name) => name.label == label
+    else => choice is :list_names and has_label(names.matches, label)
+  }
+}
+
+spec fn leads_to_house(number: NumberSpeller, choice: Choice, house: House) -> Bool {
+  match choice {
+    :digit(digit) =>
+      number.has_left(house) and numbers.goes_on_with(house.number, number.typed, digit)
+    :house(chosen) => chosen == house
+    else => choice is :exact_number and number.is_exactly(house)
+  }
+}
+
+// Whether this address is the result, or one of the choices leads to it.
+pub spec fn Step.is_open_to(self, address: Address) -> Bool {
+  if @question is :answered(house) {
+    @town == address.town and @street == address.street and house == address.house
+  } else {
+    any choice in @choices { @leads_to(choice, address) }
+  }
+}
+
+// Whether all that this step has left is on the map.
+pub spec fn Step.is_from(self, map: Roads) -> Bool {
+  match @question {
+    :order => @town is none and @street is none
+    :name(field, names) => names_are_from(map, field, names, @town, @street)
+    :number(number) =>
+      @town is some(town) and @street is some(street) and houses_are_from(map, number, town, street)
+    :answered(house) =>
+      @town is some(town) and @street is some(street) and map.has(Address { town, street, house })
+  }
+}
+
+spec fn names_are_from(
+  map: Roads,
+  field: Field,
+  names: Speller,
+  town: Text?,
+  street: Text?,
+) -> Bool {
+  (if field is :town { town } else { street }) is none and every name in names.matches {
+    any address: Address {
+      map.has(address) and agrees(address, town, street) and address.label(field) == name.label
+    }
+  }
+}
+
+spec fn houses_are_from(map: Roads, number: NumberSpeller, town: Text, street: Text) -> Bool {
+  every house: House {
+    if number.has_left(house) { map.has(Address { town, street, house }) }
+  }
+}
+
+// Whether every name that's left could still be spelled from any of its words.
+pub spec fn Step.is_unspelled(self) -> Bool {
+  if @question is :name(_, names) {
+    speller.is_only_way(names.matches, [], names.typed)
+  } else {
+    true
+  }
+}
+
+// How far a step is from a result: in questions, then in letters or digits, and then in whether
+// there's still List or OK to press.
+pub spec fn Step.questions_left(self) -> Int {
+  match @question {
+    :order => 4
+    :name(_, _) => if @town is none and @street is none { 3 } else { 2 }
+    :number(_) => 1
+    :answered(_) => 0
+  }
+}
+
+pub spec fn Step.keys_left(self) -> Int {
+  match @question {
+    :name(_, names) => names.letters_left()
+    :number(number) => 999_999_999 - (number.typed else -1)
+    :order | :answered(_) => 0
+  }
+}
+
+pub spec fn Step.buttons_left(self) -> Int {
+  if @choices.has(:list_names) or @choices.has(:exact_number) { 1 } else { 0 }
+}
