@@ -118,6 +118,25 @@ pub fn Step.after(self, position: Size, map: Atlas) -> Step {
   }
 }
 
+// Nothing that's offered is a dead end: not a letter, a digit, List, OK, a name or a house.
+pub proof fn each_choice_leads_to_an_address(step: Step, map: Atlas) {
+  require step.is_from(map.roads)
+  claim every choice in step.choices {
+    any address: Address { map.roads.has(address) and step.leads_to(choice, address) }
+  } by {
+    if step.question is :number(number)
+        and step.town is some(town)
+        and step.street is some(street) {
+      prove every house: House {
+        if leads_to_house(number, choice, house) {
+          map.roads.has(Address { town, street, house })
+            and step.leads_to(choice, Address { town, street, house })
+        }
+      }
+    }
+  }
+}
+
 // Every letter or digit on the dial's face, whether or not it's offered. It's empty at a list.
 pub fn Step.face(self, map: Atlas) -> List<Choice> {
   match @choices.first() {
