@@ -18,6 +18,8 @@
 
 ## Other rules
 - Case and accents aren't dialed, nor are apostrophes. Other punctuation is a space between words.
+- A numeral that's one character is dialed as if it were written out, so Ⅲ is III and ½ is 1 2.
+  Characters that can't be seen aren't dialed.
 - The spelling runs on from the chosen word to the end of the name, and doesn't go round to its start.
 - The dial has A to Z if the map uses any of them, and any other letter or digit that the map's names
   use. If they don't fit on the screen they're shown a page at a time, and a very small terminal

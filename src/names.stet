@@ -12,7 +12,7 @@ pub type Name {
 // Returns none if the label has no letter or digit, so that there's nothing to dial.
 pub fn Name.from_label(label: Str) -> Name? {
   var letters = List<Char>(), word_starts = List<Size>()
-  plain = unicode.upper(text_search.fold(label))
+  plain = unicode.upper(text_search.fold(with_plain_numerals(label)))
   for word in unicode.split_where(plain, char => not is_in_word(char)) {
     var is_new_word = true
     for part in unicode.split_where(word, char => is_apostrophe(char)) {
@@ -73,7 +73,24 @@ pub fn Name.add_next_letters(self, typed: [Char], edit next: Set<Char>) {
   }
 }
 
-fn is_dialed(char: Char) -> Bool { unicode.is_letter(char) or unicode.is_digit(char) }
+// Writes Ⅲ as III, and ½ as 1/2.
+fn with_plain_numerals(label: Str) -> Text {
+  var plain = ""
+  for char in label.chars {
+    match unicode.category(char) {
+      :letter_number => plain.add(unicode.nfkc("{char}"))
+      :other_number => plain.add(" {unicode.nfkc("{char}")} ")
+      else => plain.push_char(char)
+    }
+  }
+
+  plain
+}
+
+fn is_dialed(char: Char) -> Bool {
+  is_numeral = unicode.category(char) is :decimal_number | :letter_number | :other_number
+  (unicode.is_letter(char) or is_numeral) and not unicode.is_default_ignorable(char)
+}
 
 fn is_apostrophe(char: Char) -> Bool { char is '\'' | '’' }
 

@@ -25,6 +25,16 @@ test "accents are dropped, and other alphabets are kept" {
   expect spellings("दिल्ली") == ["दलल"] and spellings("Ash\u{ad}by") == ["ASHBY"]
 }
 
+test "a Roman numeral or a fraction that's one character is dialed as if it were written out" {
+  expect spellings("Rue Napoléon Ⅲ") == ["RUE NAPOLEON III", "NAPOLEON III", "III"]
+  expect spellings("8½ Mile") == ["8 1 2 MILE", "1 2 MILE", "2 MILE", "MILE"]
+  expect spellings("ⅩⅣ") == ["XIV"] and spellings("二〇") == ["二〇"]
+}
+
+test "a letter that can't be seen isn't dialed" {
+  expect spellings("A\u{3164}B") == ["AB"] and Name.from_label("\u{3164}") is none
+}
+
 test "a name needs something to dial" {
   expect Name.from_label("") is none and Name.from_label("?! '") is none
 }
