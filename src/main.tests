@@ -72,6 +72,10 @@ test "it says so if the map is missing" {
   expect main() == 2 and Log.lines.any(line => line.contains("no such file"))
 }
 
+test "it can't start without a map" with Env = FakeEnv { vars: Map(), arguments: [] } {
+  expect main() == 2 and Log.lines.any(line => line.contains("MAP"))
+}
+
 test "keys that follow the last press don't change the result" {
   run_as_written()
   Stdin.after(1s, "\r\r\r\r\r\x7f")

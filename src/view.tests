@@ -1,5 +1,5 @@
 // A Session runs the view with no terminal.
-import ./helpers { sample_map }
+import ./helpers { map_of, sample_map, word_for }
 
 const right = "\x1b[C"
 const left = "\x1b[D"
@@ -73,21 +73,79 @@ test "a small terminal lists the offered letters" {
 type Key = turn | turn_back | press | go_back
 type Extent = Int where 0 <= it <= 100
 
+fn Key.text(self) -> Str {
+  match self {
+    :turn => right
+    :turn_back => left
+    :press => "\r"
+    :go_back => back
+  }
+}
+
 test "any keys can be shown at any size" (keys: List<Key>, columns: Extent, rows: Extent) {
   var state = Picker.new(sample_map()), session = ui.Session.new((columns, rows))
   for key in keys {
-    session.send_keys(match key {
-      :turn => right
-      :turn_back => left
-      :press => "\r"
-      :go_back => back
-    })
-
+    session.send_keys(key.text())
     frame = session.render((edit provider) => with ui.View = edit provider { show(edit state) })
     if columns >= 20 and rows >= 10 and not state.is_done() {
       expect not ui.highlighted_text(frame).is_blank()
     }
   }
+}
+
+// How a choice looks on the dial, or how its line in a list begins.
+fn look_of(choice: Choice, is_on_dial: Bool) -> Text {
+  match choice {
+    :start_with(field) => if field is :town { "Town first" } else { "Street first" }
+    :letter(' ') => if is_on_dial { "␣" } else { "Space" }
+    :list_names => "List"
+    :exact_number => "OK"
+    :house(house) => "{house.number} segment {house.segment}, {house.side.name} side,"
+    else => word_for(choice)
+  }
+}
+
+// The proofs end at the picker, so this checks that the keys reach it and that the screen shows it.
+test "each key is one movement, and the screen shows what a press would take" (
+  keys: [(Key, Bool); 12],
+) {
+  // The last is too small for the dial, and the second for the preview beside it.
+  (size, has_room) = each(((80, 24), true), ((60, 24), true), ((60, 14), false))
+  var state = Picker.new(sample_map()), session = ui.Session.new(size)
+  var expected = copy state
+  for key in keys.flat_map(((key, is_pressed)) => [key] + List.filled(Int(is_pressed), Key.press)) {
+    match key {
+      :turn => expected.turn(:clockwise)
+      :turn_back => expected.turn(:counterclockwise)
+      :press => if expected.is_done() { continue } else { expected.press() }
+      :go_back => expected.back()
+    }
+
+    session.send_keys(key.text())
+    frame = session.render((edit provider) => with ui.View = edit provider { show(edit state) })
+    expect state.screen == expected.screen and state.movements == expected.movements
+    expect frame.text().contains(wording.movements(expected.movements))
+
+    choice = expected.highlighted() else continue
+    choices = expected.screen.step.choices
+    is_on_dial = has_room and choices[0] is :letter(_) | :digit(_)
+    shown = ui.highlighted_text(frame).words().list().join(" ")
+    look = look_of(choice, is_on_dial)
+    expect if choice is :house(_) { shown.starts_with(look) } else { shown == look }
+    if is_on_dial {
+      lit = choices.filter(other => other != choice).map(other => look_of(other, true)).join("")
+      expect text_in(frame, offered).char_list().sorted() == lit.char_list().sorted()
+    }
+  }
+}
+
+test "the space between two words can be seen on the dial, and in a small terminal's list" {
+  map = map_of(["A", "B", "C", "D", "E", ""].map(letter => "York {letter},S,s,left,1,9"))
+  (size, expected) = each(((80, 24), "␣"), ((40, 14), "Space"))
+  var state = Picker.new(map), session = ui.Session.new(size)
+  session.send_keys("\r{left}{left}\r")
+  frame = session.render((edit provider) => with ui.View = edit provider { show(edit state) })
+  expect frame.text().contains("Town    YORK_") and ui.highlighted_text(frame).trim() == expected
 }
 
 test "the picture puts the house on its own side of the road, as far along as it is" {
