@@ -16,6 +16,7 @@ test "a run of punctuation is one space, or nothing at either end" {
 test "an apostrophe isn't dialed, and a word may follow it" {
   expect spellings("John's Way") == ["JOHNS WAY", "WAY"]
   expect spellings("L’Église") == ["LEGLISE", "EGLISE"]
+  expect spellings("Val d'Or") == ["VAL DOR", "DOR", "OR"]
   expect spellings("' 't Hof") == ["T HOF", "HOF"]
 }
 

@@ -34,6 +34,11 @@ test "a number in two ranges is two houses" {
   expect speller.exact_houses().map(house => house.segment) == ["from 1", "from 7"]
 }
 
+test "the numbers that are left are previewed from the lowest" {
+  expect speller_after([(101, 109), (19, 1), (10, 12)], [1]).matches.map(run => run.lowest)
+    == [1, 10, 11, 101]
+}
+
 test "a huge range is counted without being listed" {
   expect speller_after([(1, 999_999_999)], []).count() == 500_000_000
   expect speller_after([(1, 999_999_999)], [7]).count() == 55_555_556

@@ -63,6 +63,13 @@ test "the driver chooses between two segments that hold the number" {
   expect step_after(map, ["town", "T", "S", "1", "ok"]).offered() == "1 north left,1 south right"
 }
 
+test "the dial has all of A to Z only if the map uses one of them" {
+  (street, latin) = each(("Я", ""), ("Q", "ABCDEFGHIJKLMNOPQRSTUVWXYZ"))
+  map = map_of(["Б", "В", "Г", "Д", "Ж", "1 Я"].map(town => "{town},{street},s,left,1,9"))
+  face = step_after(map, ["town"]).face(map)
+  expect face.map(choice => word_for(choice)).join("") == "{latin}БВГДЖЯ1 "
+}
+
 test "a step knows which letters were chosen, and which were filled in" {
   step = step_after(sample_map(), ["town", "A", "F"])
   expect step.typed() == "ASHFORD".char_list() and step.chosen_at == [0, 3]

@@ -53,6 +53,30 @@ test "the result has the segment, the side, the position and the movements" {
   expect screen.contains("10 dial movements (2 turns, 8 presses), 0 backs")
 }
 
+test "the screen says what's been chosen, and what it's asking for" {
+  (keys, texts) = each(
+    ("\r", ["Town    _", "Choose the town"]),
+    ("{right}\r", ["Street  _", "Choose the street"]),
+    ("\r\r\r\r{right}\r\r\r", ["Street  Church Street", "Choose the house"]),
+    ("\r\r\r\r{right}\r\r\r", ["Town    Ashby ", "Number  1_"]),
+    (whole_address, ["Street  Church Street", "Number  1 "]),
+  )
+  expect texts.all(text => frame_after(keys).text().contains(text))
+}
+
+test "the picture's sign has the house number" { expect highlighted_after(whole_address) == "1" }
+
+test "a dial with several pages turns to the one that has the highlighted letter" {
+  towns = List.filled_by(150, index => "{Char.of(u32(0x4e00 + index)) else panic("it's CJK")}")
+  var state = Picker.new(map_of(towns.map(town => "{town},{town},s,left,1,9")))
+  var session = ui.Session.new((60, 24))
+  for index, town in towns {
+    session.send_keys(if index == 0 { "\r" } else { right })
+    frame = session.render((edit provider) => with ui.View = edit provider { show(edit state) })
+    expect ui.highlighted_text(frame).trim() == town and not frame.text().contains("of 151")
+  }
+}
+
 test "impossible letters are dimmed" {
   frame = frame_after("\r\r")
   expect ui.highlighted_text(frame).trim() == "B"
