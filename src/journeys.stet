@@ -15,7 +15,6 @@ pub fn wander(map: Atlas, turns: [Size]) -> Address {
 
   var step = Step.first(), to_come = turns.reversed()
   while step.question is not :answered(_) {
-    invariant step.is_from(map.roads)
     decreases (step.questions_left(), step.keys_left(), step.buttons_left())
 
     choose_at(edit step, (to_come.pop() else 0) % step.choices.size, map)
@@ -34,6 +33,8 @@ pub fn enter(map: Atlas, address: Address, first: Field, words: (Size, Size)) ->
 
   var step = Step.first()
   choose(edit step, :start_with(first), map)
+
+  // enter_name answers whichever field is asked, so this shows that the driver had the choice.
   prove step.question is :name(field, _) and field == first
   enter_name(edit step, address, words.0, map)
   enter_name(edit step, address, words.1, map)
@@ -57,7 +58,6 @@ fn enter_name(edit step: Step, address: Address, word: Size, map: Atlas) {
 
   while step.choices.has(:list_names) {
     invariant is_on_course(step, address, map)
-    invariant step.town == old step.town and step.street == old step.street
     invariant step.question is :name(asked, names)
       and asked == field
       and names.matches.has(name)
@@ -112,11 +112,7 @@ fn digit_after(number: Number, typed: Number?) -> numbers.Digit {
   claim result == numbers.next_digit(number, typed)
 
   var prefix = number
-  while prefix >= 10 and typed != prefix / 10 {
-    invariant numbers.next_digit(prefix, typed) == numbers.next_digit(number, typed)
-
-    prefix /= 10
-  }
+  while prefix >= 10 and typed != prefix / 10 { prefix /= 10 }
 
   prefix % 10
 }

@@ -183,7 +183,6 @@ fn has_house(street: [Range], prefix: Number) -> Bool {
 
   for range in street {
     if runs.beginning_with(range, prefix).first() is some(run) {
-      prove run.holds(run.lowest)
       prove range.house(run.lowest) is some(house) and is_on(street, house)
       return true
     }

@@ -62,6 +62,7 @@ pub fn beginning_with(range: Range, prefix: Number) -> List<Run> {
           or (range.holds(number) and begins_between(number, low, high)))
     }
 
+    // What's still to find is either as long as `low` and `high`, or longer.
     prove every number: Int { prefix == 0 or is_here_or_longer(number, low, high) } by {
       if prefix > 0 { here_or_longer(number, low, high) }
     }

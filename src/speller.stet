@@ -76,12 +76,6 @@ fn Speller.forced_letter(self) -> Char? {
     every start in name.word_starts {
       if name.reads_as(start, @typed) { name.reads_as(start, @typed + [only]) }
     }
-  } by {
-    prove not name.is_finished_by(@typed)
-    if name.reads_as(start, @typed) {
-      prove name.has_word_from(@typed + [name.letters[start + @typed.size]])
-      prove @next_letters.has(name.letters[start + @typed.size])
-    }
   }
 
   only
