@@ -24,12 +24,13 @@
 - The dial has A to Z if the map uses any of them, and any other letter or digit that the map's names
   use. If they don't fit on the screen they're shown a page at a time, and a very small terminal
   lists the offered ones.
+- On the dial, letters come first, then digits, then the space, and then List or OK.
 - The dial goes round at both ends. After a press it points at the first choice, and after Back at
   the choice that was undone.
 - Filling in stops where a name or a number could end, as at YORK beside YORK HEATH.
 - More than five are listed if no letter can tell them apart, as after STREET.
 - A list has a name that was spelled in full first, then those spelled from their first word, and
-  then the rest. Each group is alphabetical.
+  then the rest. Each group is alphabetical. Houses are listed by number.
 - A name is never picked for the driver, so a list of one still takes a press.
 - Opening the list is a choice, which Back undoes.
 - At the result, turns and the finishing press aren't counted. q prints the result there too.

@@ -43,21 +43,40 @@ both even, and the range has every second number between them. `side` and the re
 are as seen from the start. A map of a million rows loads in about two seconds, and takes 400 MB.
 
 ## What's proved
-- A letter is offered only if it continues one of the names that are left. Every such letter is
-  offered, unless all those names are listed. Choosing a letter keeps exactly the names that go on
-  with it, and filling in letters drops none.
-- A digit is offered only if a house number on the street goes on with it.
+These hold for every map that has loaded. Most are claims on `Step.after` and on the `Picker` that
+the program runs, and src/journeys.stet joins the steps into whole journeys.
+- Everything that's offered leads to an address on the map, whether it's a letter, a digit, List,
+  OK, a name or a house. Whatever is chosen, there's another choice until there's a result, which
+  comes after finitely many presses and is an address on the map.
+- Every address can be entered, by town or by street first, and from any word of each name. A dial
+  has every letter or digit that goes on, and OK once a whole number is typed. A list has every name
+  or house that's left, or after OK, every house with that number.
+- A choice rules out just the addresses that don't go with it. A letter is filled in only if every
+  name that's left goes on with it, from each of its words that fits so far. Filling in digits drops
+  no house.
 - A range matches a number exactly when the number is between its ends and on its odd or even side.
-  The house has that range's segment and side, and a range's houses are placed in order.
+  The result has such a range's segment and side, and stands in the middle of its plot, rounded down.
+  A range's houses are placed in order.
+- A turn moves to the next or the previous choice, and goes round at the ends. A press takes the
+  choice that the dial points at, and then points at the first of the next ones.
 - Back returns to the very screen on which the last choice was made, however the dial has been
-  turned since. Until there's a result, each turn, press and back adds one to its own count.
+  turned since. Each back adds one to its own count, and so does each turn and press until there's a
+  result. After that, turns and presses change nothing in the picker.
+- Working out where a choice leads never panics or hangs, unless memory runs out.
+- Adding a range to the map adds its houses and no others. Dropping repeated rows and sorting the
+  names loses no address.
 
-The proofs don't rule out a panic.
+The proofs begin at the names and ranges that the loader hands over, and take each name's letters
+and words as given. They end at the picker, before anything is drawn or printed. Elsewhere than in
+a choice, they don't rule out a panic.
 
 ## What's only tested
-- That these parts add up, so that every path ends at an address and every address has a path. The
-  tests take each path through generated maps, and compare each step with a plain model. That also
-  covers the filling in of digits, and when the list takes over.
-- Loading a map, turning a name into letters and words, and finding the streets of a town or the
-  towns of a street.
-- The exact position, the screen, the keys and the printed result.
+- Reading the CSV into names and ranges, and turning a name into letters and words.
+- That every forced letter and digit is filled in, that the list takes over at five, the order of the
+  choices, and that a name or a repeated row is offered only once.
+- The keys, the screen and the printed result. That includes which letters are dimmed, and that the
+  one that's highlighted is the one that the dial points at.
+
+src/model.tests works the dial and the back button along every path through generated maps, and
+compares each step with a plain model. Its names have accents, apostrophes, digits and shared
+spellings, and its numbers have up to nine digits.

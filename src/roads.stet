@@ -5,7 +5,7 @@ import ./ranges { House, Range, is_on }
 
 pub type Field = town | street
 
-pub fn Field.other(self) -> Field {
+pub spec fn Field.other(self) -> Field {
   if self is :town { :street } else { :town }
 }
 
