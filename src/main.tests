@@ -81,3 +81,12 @@ test "keys that follow the last press don't change the result" {
   Stdin.after(1s, "\r\r\r\r\r\x7f")
   expect main() == 0 and Stdout.out.contains("number: 2\n")
 }
+
+// Until the picker has taken it over, the terminal turns Enter into a line feed.
+test "presses that are made while the map loads are played along with the turns" {
+  run_as_written()
+  Stdin.input = copy "\n\n\n\x1b[C\n".bytes
+  Stdin.after(1s, "q")
+  expect main() == 0 and Stdout.out.contains("number: 4\n")
+  expect Stdout.out.contains("5 dial movements (1 turn, 4 presses)")
+}

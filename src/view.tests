@@ -35,6 +35,10 @@ test "Enter or Space presses, and Backspace or Escape goes back" {
   expect frame_after("\r\r" + each(back, "\x1b")).text().contains("Town    _")
 }
 
+test "Backspace goes back on a terminal that sends it as Ctrl-H" {
+  expect frame_after("\r\r\x08").text().contains("Town    _")
+}
+
 test "other keys do nothing, and aren't counted" {
   expect frame_after("\r\rb7\t\x1b[F\x1b[6~").text() == frame_after("\r\r").text()
 }
