@@ -101,12 +101,23 @@ test "a small terminal lists the offered letters" {
 type Key = turn | turn_back | press | go_back
 type Extent = Int where 0 <= it <= 100
 
-fn Key.text(self) -> Str {
+// Every way that a terminal sends the keys that README.md gives for this.
+fn Key.forms(self) -> List<Text> {
   match self {
-    :turn => right
-    :turn_back => left
-    :press => "\r"
-    :go_back => back
+    :turn => [right, down, "\x1bOC", "\x1bOB"]
+    :turn_back => [left, up, "\x1bOD", "\x1bOA"]
+    :press => ["\r", "\n", "\x1bOM", " "]
+    :go_back => [back, "\x08", "\x1b"]
+  }
+}
+
+fn Key.text(self) -> Text { @forms()[0] }
+
+test "a key does the same in every form that a terminal sends" (before: [Key; 4]) {
+  key = each(Key.all)
+  start = "\r" + before.map(earlier => earlier.text()).join("")
+  for form in key.forms() {
+    expect frame_after(start + form).runs() == frame_after(start + key.text()).runs()
   }
 }
 
