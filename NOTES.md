@@ -32,6 +32,8 @@
 - A list has a name that was spelled in full first, then those spelled from their first word, and
   then the rest. Each group is alphabetical. Houses are listed by number.
 - A name is never picked for the driver, so a list of one still takes a press.
+- Keys that are pressed while the map loads are played once it has. The exception is Backspace, which
+  the terminal takes until then, to rub out what was typed.
 - Opening the list is a choice, which Back undoes.
 - At the result, turns and the finishing press aren't counted. q prints the result there too.
 - A range's houses share its side in equal plots, and each stands in the middle of its own. The

@@ -19,7 +19,7 @@ const min_columns_for_preview = 70
 // This runs again after every key, so it changes the picker only inside the key handler.
 pub fn show(edit state: Picker) {
   ui.intercept_keys(event => {
-    :key(key, :plain) = event else return false
+    key = key_of(event) else return false
     handle_key(edit state, key)
     true
   })
@@ -35,6 +35,17 @@ pub fn show(edit state: Picker) {
   ui.label(" {wording.movements(state.movements)}")
   press = if state.is_done() { "finish" } else { "press" }
   ui.label(" ←/→ turn   Enter {press}   Backspace back   q quit", style: muted)
+}
+
+// Enter arrives as Ctrl-J if it was pressed while the map was loading, and some terminals send
+// Ctrl-H for Backspace.
+fn key_of(event: tui.Event) -> tui.Key? {
+  match event {
+    :key(key, :plain) => key
+    :key(:char('j'), :ctrl) => :enter
+    :key(:char('h'), :ctrl) => :backspace
+    else => none
+  }
 }
 
 fn handle_key(edit state: Picker, key: tui.Key) {
