@@ -28,6 +28,12 @@ test "stray spaces and the form of an accent don't make a second name" {
     and atlas.roads.ranges("Le Pré", "A").size == 2
 }
 
+test "a soft hyphen or a direction mark doesn't make a second town" {
+  atlas = atlas_of(["Ashby,A,a,left,1,1", "Ash\u{ad}by,B,b,left,1,1", "Ashby\u{200e},C,c,left,1,1"])
+  expect labels(atlas.roads.names(:town, none)) == ["Ashby"]
+  expect labels(atlas.roads.names(:street, "Ashby")) == ["A", "B", "C"]
+}
+
 test "a repeated row counts once" {
   expect atlas_of(["A,B,a,left,1,9", "A,B,b,left,1,9", "A,B,a,left,1,9"]).roads
       .ranges("A", "B").size
@@ -44,6 +50,7 @@ test "a bad row is refused, with its line" {
     ("?,B,a,left,1,9", :bad_town),
     ("A,,a,left,1,9", :bad_street),
     ("A,B, ,left,1,9", :blank_segment),
+    ("A,B,\u{200b},left,1,9", :blank_segment),
     ("A,B\x1b[2J,a,left,1,9", :control_character),
     ("A,B,a,north,1,9", :bad_side),
     ("A,B,a,left,-1,9", :bad_number),
