@@ -34,6 +34,48 @@ test "a soft hyphen or a direction mark doesn't make a second town" {
   expect labels(atlas.roads.names(:street, "Ashby")) == ["A", "B", "C"]
 }
 
+const invisibles: List<Char> = find_invisibles()
+
+// Every character that Unicode says can't be seen.
+fn find_invisibles() -> List<Char> {
+  var found = List<Char>()
+  for code in 0..0x110000 {
+    if Char.of(u32(code)) is some(char) and unicode.is_default_ignorable(char) { found.push(char) }
+  }
+
+  found
+}
+
+// Puts an invisible character at each of these places, counting round.
+fn with_invisibles(cell: Str, additions: [(u8, u16)]) -> Text {
+  var chars = cell.char_list()
+  for (place, which) in additions {
+    chars.insert(Int(place) % (chars.size + 1), invisibles[Int(which) % invisibles.size])
+  }
+
+  chars.map(char => "{char}").join("")
+}
+
+test "rows that look the same are one row" (additions: [List<(u8, u16)>; 6]) {
+  cells = [" Le  Pre\u{301}", "Mill Lane ", "S 1"]
+  rows = [0, 3].map(from => {
+    List.filled_by(3, at => with_invisibles(cells[at], additions[from + at])).join(",")
+      + ",left,1,9"
+  })
+
+  map = atlas_of([rows[0], rows[1]]).roads
+  [town] = map.names(:town, none) else panic("there are two towns")
+  [street] = map.names(:street, none) else panic("there are two streets")
+  expect map.ranges(town.label, street.label).size == 1
+}
+
+test "a cell that looks blank is refused" (additions: List<(u8, u16)>) {
+  blank = with_invisibles(each("", "  "), additions)
+  expect atlas_of(["{blank},B,a,left,1,9"]) fails MapError { line: 2, problem: :bad_town }
+  expect atlas_of(["A,{blank},a,left,1,9"]) fails MapError { line: 2, problem: :bad_street }
+  expect atlas_of(["A,B,{blank},left,1,9"]) fails MapError { line: 2, problem: :blank_segment }
+}
+
 test "a repeated row counts once" {
   expect atlas_of(["A,B,a,left,1,9", "A,B,b,left,1,9", "A,B,a,left,1,9"]).roads
       .ranges("A", "B").size
