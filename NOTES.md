@@ -39,6 +39,7 @@
 - A range's houses share its side in equal plots, and each stands in the middle of its own. The
   position is rounded down to a tenth of a percent.
 - House numbers are whole numbers from 0 to 999,999,999, so there's no 12A.
-- Names that differ only in spacing are one name. Two towns with one name need different labels, such
-  as Newport (Gwent), or their streets are offered together.
+- Names that differ only in spacing, or in characters that can't be seen, are one name, and so are
+  segments. Two towns with one name need different labels, such as Newport (Gwent), or their streets
+  are offered together.
 - A repeated row counts once. A map with a bad row is refused whole, with that row's line.

@@ -51,14 +51,23 @@ pub fn Atlas.from_csv(text: Str) -> Atlas {
   Atlas { roads: found, letters_used }
 }
 
-// The names that have been read, by label, so that each is spelled and stored only once.
+// The names that have been read, by how they look, so that each is spelled and stored only once.
 type KnownNames = Map<Text, Frozen<Name>>
 
+// Labels that differ only in what can't be seen are one name. It keeps the first of them as it is,
+// since a joiner that can't be seen may still shape the letters beside it.
 fn intern(edit known: KnownNames, label: Str) -> Frozen<Name>? {
-  if known.get(label) is some(name) { return name }
+  seen = visible(label)
+  if known.get(seen) is some(name) { return name }
   name = Frozen.of(try Name.from_label(label))
-  known[label] = name
+  known[seen] = name
   name
+}
+
+// What can be seen of a cell that has been tidied.
+fn visible(cell: Str) -> Text {
+  if cell.is_ascii() { return cell }
+  tidy(unicode.split_where(cell, char => unicode.is_default_ignorable(char)).join(""))
 }
 
 // Cells that look alike mean the same, however their spaces and accents were typed.
@@ -69,7 +78,7 @@ fn tidy(cell: Str) -> Text {
 }
 
 fn parse_range(row: Row) -> Range {
-  segment = tidy(row.segment)
+  segment = visible(tidy(row.segment))
   if segment.is_empty() { fail Problem.blank_segment }
   side = Side.from_name(row.side.trim().lower_ascii()) else fail Problem.bad_side
   first = parse_number(row.first) else fail Problem.bad_number

@@ -34,6 +34,11 @@ test "a soft hyphen or a direction mark doesn't make a second town" {
   expect labels(atlas.roads.names(:street, "Ashby")) == ["A", "B", "C"]
 }
 
+test "a name keeps a joiner that shapes its letters" {
+  label = "لاله\u{200c}زار"
+  expect labels(atlas_of(["A,{label},a,left,1,1"]).roads.names(:street, none)) == [label]
+}
+
 const invisibles: List<Char> = find_invisibles()
 
 // Every character that Unicode says can't be seen.
