@@ -20,6 +20,17 @@ test "an apostrophe isn't dialed, and a word may follow it" {
   expect spellings("' 't Hof") == ["T HOF", "HOF"]
 }
 
+test "a word of one letter may follow an apostrophe" {
+  expect spellings("Rue d'O") == ["RUE DO", "DO", "O"]
+}
+
+test "a mark that stands for an apostrophe is taken as one" {
+  expect spellings("Al \u{2bf}Ayn") == ["AL AYN", "AYN"]
+  expect spellings("Tver\u{2b9}") == ["TVER"]
+  expect spellings(each("John\u{b4}s Way", "John`s Way")) == ["JOHNS WAY", "WAY"]
+  expect spellings("ז\u{5f3}בוטינסקי") == spellings("ז'בוטינסקי")
+}
+
 test "accents are dropped, and other alphabets are kept" {
   expect spellings("Große Łódź") == ["GROSSE LODZ", "LODZ"]
   expect spellings("Новая улица") == ["НОВАЯ УЛИЦА", "УЛИЦА"]
