@@ -14,7 +14,8 @@ table Word | text: Str | letters: Str | after_apostrophe: Str {
   b        | "b"       | "B"          | ""
   bab      | "Bab"     | "BAB"        | ""
   accented | "Àb"      | "AB"         | ""
-  owner    | "A'b"     | "AB"         | ""
+  owner    | "A's"     | "AS"         | ""
+  initial  | "A'b"     | "AB"         | "B"
   elided   | "B’ába"   | "BABA"       | "ABA"
   sharp_s  | "Aß"      | "ASS"        | ""
   one      | "1"       | "1"          | ""
@@ -336,7 +337,7 @@ test "so they do with many streets in one town, or many ranges on one street" (r
 
 // Generated rows seldom have more than five of a kind, where no letter or digit can help.
 test "so they do with nine labels that are dialed alike, or nine ranges that hold one number" {
-  alike = Gap.all.flat_map(gap => [Word.ab, :accented, :owner].map(word => {
+  alike = Gap.all.flat_map(gap => [Word.ab, :accented, :initial].map(word => {
     Label { first: word, second: (gap, word), third: none }
   }))
 

@@ -31,6 +31,23 @@ test "a mark that stands for an apostrophe is taken as one" {
   expect spellings("ז\u{5f3}בוטינסקי") == spellings("ז'בוטינסקי")
 }
 
+// Whether a reader would see a letter or a digit in this, as in é, ² or ᵉ.
+fn looks_like_a_letter(char: Char) -> Bool {
+  unicode.nfkd("{char}").chars
+    .any(part => { unicode.category(part).label is "Lu" | "Ll" | "Lo" | "Nd" })
+}
+
+// These are all of Latin's signs, and the marks that are used to write other scripts in Latin.
+test "no sign is dialed, or keeps a name from being started at the word after it" {
+  for code in 0x20..0x300 {
+    sign = Char.of(u32(code)) else panic("that's a character")
+    if looks_like_a_letter(sign) or unicode.is_default_ignorable(sign) { continue }
+    for word in "ABCDEFGHIJKLMNOPQRTUVWXYZ1".chars.map(first => "{first}") + ["SE", "AYN"] {
+      expect spellings("{sign}{word}") == [word] and spellings("d{sign}{word}").has(word)
+    }
+  }
+}
+
 test "accents are dropped, and other alphabets are kept" {
   expect spellings("Große Łódź") == ["GROSSE LODZ", "LODZ"]
   expect spellings("Новая улица") == ["НОВАЯ УЛИЦА", "УЛИЦА"]
