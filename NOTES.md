@@ -17,7 +17,9 @@
 6. Every movement that I make on the way to the result is counted once, even if I go back afterward.
 
 ## Other rules
-- Case and accents aren't dialed, nor are apostrophes. Other punctuation is a space between words.
+- Case and accents aren't dialed, nor are apostrophes and marks like them, as in John´s and ʿAyn.
+  Other punctuation is a space between words.
+- What follows an apostrophe is a word too, as in Rue d'O, unless it's a lone S, as in John's.
 - A numeral that's one character is dialed as if it were written out, so Ⅲ is III and ½ is 1 2.
   Characters that can't be seen aren't dialed.
 - The spelling runs on from the chosen word to the end of the name, and doesn't go round to its start.

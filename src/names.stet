@@ -20,8 +20,8 @@ pub fn Name.from_label(label: Str) -> Name? {
       if part_letters.is_empty() { continue }
       if is_new_word and not letters.is_empty() { letters.push(' ') }
 
-      // What follows an apostrophe is a word in L'Église, but not in John's.
-      if is_new_word or part_letters.size > 1 { word_starts.push(letters.size) }
+      // What follows an apostrophe is a word in L'Église and in d'O, but not in John's.
+      if is_new_word or part_letters != ['S'] { word_starts.push(letters.size) }
       letters.extend(part_letters)
       is_new_word = false
     }
@@ -89,10 +89,19 @@ fn with_plain_numerals(label: Str) -> Text {
 
 fn is_dialed(char: Char) -> Bool {
   is_numeral = unicode.category(char) is :decimal_number | :letter_number | :other_number
-  (unicode.is_letter(char) or is_numeral) and not unicode.is_default_ignorable(char)
+  (unicode.is_letter(char) or is_numeral)
+    and not is_apostrophe(char)
+    and not unicode.is_default_ignorable(char)
 }
 
-fn is_apostrophe(char: Char) -> Bool { char is '\'' | '’' }
+fn is_apostrophe(char: Char) -> Bool {
+  match char {
+    '\'' | '’' | '`' | '\u{b4}' => true  // The grave and the acute are often typed for one.
+    '\u{2b9}'..='\u{2df}' | '\u{2e5}'..='\u{2ff}' => true  // half rings, primes and loose accents
+    '\u{5f3}' => true  // Hebrew's geresh
+    else => false
+  }
+}
 
 // A vowel sign or a soft hyphen isn't dialed, but it doesn't end a word either.
 fn is_in_word(char: Char) -> Bool {
