@@ -70,6 +70,11 @@ test "the dial has all of A to Z only if the map uses one of them" {
   expect face.map(choice => word_for(choice)).join("") == "{latin}БВГДЖЯ1 "
 }
 
+test "digits follow letters on the dial, in any script" {
+  map = map_of(["A", "B", "C", "D", "\u{be9}", "\u{d85}"].map(town => "{town},S,s,left,1,9"))
+  expect step_after(map, ["town"]).offered() == "A,B,C,D,\u{d85},\u{be9},list"
+}
+
 test "a step knows which letters were chosen, and which were filled in" {
   step = step_after(sample_map(), ["town", "A", "F"])
   expect step.typed() == "ASHFORD".char_list() and step.chosen_at == [0, 3]
