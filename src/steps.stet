@@ -2,6 +2,7 @@
 // leads. This module knows nothing about the dial or the screen.
 part step_terms
 
+import unicode
 import ./atlas { Atlas }
 import ./names { Name }
 import ./numbers { Digit, NumberSpeller }
@@ -157,7 +158,9 @@ fn alphabet(map: Atlas) -> List<Char> {
 }
 
 // Letters come first on the dial, then digits, and then the space.
-fn dial_order(letter: Char) -> (Bool, Bool, Char) { (letter == ' ', letter.is_digit(), letter) }
+fn dial_order(letter: Char) -> (Bool, Bool, Char) {
+  (letter == ' ', unicode.is_digit(letter), letter)
+}
 
 fn Step.answered_by(self, house: House) -> Step {
   Step { town: @town, street: @street, question: :answered(house), choices: [] }
