@@ -67,6 +67,13 @@ test "it says what's wrong with a map, and where" {
   ]
 }
 
+test "it says which line of a map isn't UTF-8" {
+  Fs.files["map.csv"] =
+    concat(["{header}York,A,S1,left,1,9\nLe Pr", [u8(0xe9)], ",A,S2,left,1,9\n"])
+  expect main() == 2
+  expect Log.lines == ["dial: can't load the map: line 3: the text isn't UTF-8"]
+}
+
 test "it says so if the map is missing" {
   Fs.files.clear()
   expect main() == 2 and Log.lines.any(line => line.contains("no such file"))
