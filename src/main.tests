@@ -74,6 +74,20 @@ test "it says which line of a map isn't UTF-8" {
   expect Log.lines == ["dial: can't load the map: line 3: the text isn't UTF-8"]
 }
 
+type CellIndex = Int where 0 <= it < 6
+
+test "whatever spoils a row, the message has its line" (blank_lines: [Bool; 4], at: CellIndex) {
+  run_as_written()
+  spoiler: List<u8> = each([0xe9], [0xe2, 0x80], [0xff], [0x00], ['x', '"'], [','], ['\r', 'x'])
+  ending = each("\n", "\r\n")
+  lines =
+    [header.trim()] + blank_lines.map(is_blank => if is_blank { "" } else { "É,B,s,left,1,9" })
+  var cells = ["A", "B", "s", "left", "1", "9"].map(cell => copy cell.bytes)
+  cells[at].extend(spoiler)
+  Fs.files["map.csv"] = concat([lines.join(ending), ending, cells.join(","), ending])
+  expect main() == 2 and Log.lines.any(line => line.contains("line 6"))
+}
+
 test "it says so if the map is missing" {
   Fs.files.clear()
   expect main() == 2 and Log.lines.any(line => line.contains("no such file"))
