@@ -10,6 +10,7 @@ pub type Atlas { pub readonly roads: Roads, pub readonly letters_used: Set<Char>
 
 pub table Problem   | message: LogLine {
   no_rows           | "the map has no addresses"
+  not_utf8          | "the text isn't UTF-8"
   bad_town          | "the town needs a letter or a digit"
   bad_street        | "the street needs a letter or a digit"
   blank_segment     | "the segment is blank"
@@ -28,6 +29,12 @@ MapError is Shown {
 data Row { town: Text, street: Text, segment: Text, side: Text, first: Text, last: Text }
 
 Row is csv.Csv
+
+pub fn Atlas.from_bytes(file: [u8]) -> Atlas {
+  if file.utf8() is some(text) { return Atlas.from_csv(text) }
+  bad_at = file.find_invalid_utf8() else panic("it isn't UTF-8")
+  fail MapError { line: 1 + file[..bad_at].count(byte => byte == '\n'), problem: :not_utf8 }
+}
 
 pub fn Atlas.from_csv(text: Str) -> Atlas {
   var found = Roads.new(), known_towns = KnownNames(), known_streets = KnownNames()

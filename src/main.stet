@@ -38,7 +38,7 @@ fn run_on_screen(edit state: Picker) -> ui.Ending {
 
 fn main() -> u8 {
   options = cli.read<Options>("dial") catch e { return cli.report(e) }
-  map = Atlas.from_csv(io.read_text(options.map.path())) catch e {
+  map = Atlas.from_bytes(io.read(options.map.path())) catch e {
     return io.report(2, "dial: can't load the map: {e}")
   }
 
