@@ -1,13 +1,26 @@
 #!/usr/bin/env python3
-"""Holds a key down on a dial of 20,000 letters, as a map of China would nearly have."""
-from driver import BACK, PRESS, RIGHT, started
+"""Holds a key down on each kind of screen, with a great many letters, names or houses left."""
+from driver import LEFT, PRESS, RIGHT, started
 
+MANY = 20_000
+
+# Each town is a letter of its own, as in Chinese. The first has many ranges that hold one number.
 with open("map.csv", "w", encoding="utf-8") as file:
     file.write("town,street,segment,side,first,last\n")
-    for row in range(20_000):
+    for row in range(MANY):
         file.write(f"{chr(0x4E00 + row)},Road,S{row},left,1,9\n")
+        file.write(f"{chr(0x4E00)},Road,T{row},left,1,999999999\n")
 
 with started("map.csv") as (_, send):
+
+    def hold_and_press(expected):
+        """The turns cancel out, and have to be over well before a slow machine's limit."""
+        send(RIGHT * 50 + LEFT * 50 + PRESS, expected, seconds=15)
+
     send("", "Town first")
-    send(PRESS, "20,000 towns")
-    send(RIGHT * 100 + BACK, "Town first", seconds=15)
+    send(PRESS + LEFT, "20,000 towns")
+    hold_and_press("(1 of 20,000)")  # on the dial of letters
+    hold_and_press("Choose the street")  # on the list of names
+    send(PRESS + PRESS + LEFT, "houses")
+    hold_and_press("(1 of 20,001)")  # on the dial of digits
+    hold_and_press("Destination")  # on the list of houses
