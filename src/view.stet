@@ -106,9 +106,10 @@ fn draw_dial(edit frame: tui.Frame, step: Step, pointer: Size, face: [Choice]) {
   if frame.columns < ring.min_columns or frame.rows < ring.min_rows { return }
 
   highlighted = step.choices[pointer]
-  letters = face.map(choice => dial_mark(choice, step.choices.has(choice), choice == highlighted))
+  choices = Set.of(step.choices)
+  letters = face.map(choice => dial_mark(choice, choices.has(choice), choice == highlighted))
   button: Choice = if step.question is :number(_) { :exact_number } else { :list_names }
-  hub = dial_mark(button, step.choices.has(button), button == highlighted)
+  hub = dial_mark(button, choices.has(button), button == highlighted)
   ring.draw(edit frame, letters, face.find(highlighted) else face.size - 1, hub)
 }
 
