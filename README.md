@@ -54,6 +54,8 @@ the program runs, and src/journeys.stet joins the steps into whole journeys.
 - A choice rules out just the addresses that don't go with it. A letter is filled in only if every
   name that's left goes on with it, from each of its words that fits so far. Filling in digits drops
   no house.
+- Filling in goes as far as it can. The dial never has a single letter or digit to choose, unless a
+  name or a number could also end there.
 - A range matches a number exactly when the number is between its ends and on its odd or even side.
   The result has such a range's segment and side, and stands in the middle of its plot, rounded down.
   A range's houses are placed in order.
@@ -72,8 +74,8 @@ a choice, they don't rule out a panic.
 
 ## What's only tested
 - Reading the CSV into names and ranges, and turning a name into letters and words.
-- That every forced letter and digit is filled in, that the list takes over at five, the order of the
-  choices, and that a name or a repeated row is offered only once.
+- That the list takes over at five, the order of the choices, and that a name or a repeated row is
+  offered only once.
 - The keys, the screen and the printed result. That includes which letters are dimmed, and that the
   one that's highlighted is the one that the dial points at.
 

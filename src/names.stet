@@ -41,6 +41,13 @@ pub spec fn Name.reads_as(self, start: Int, typed: [Char]) -> Bool {
   0 <= start <= @letters.size - typed.size and @letters[start..start + typed.size] == typed
 }
 
+// Whether the name has no letter after `typed`, from one of its words.
+pub spec fn Name.ends_after(self, typed: [Char]) -> Bool {
+  any start in @word_starts {
+    @reads_as(start, typed) and start + typed.size == @letters.size
+  }
+}
+
 // Whether the name reads as `typed` from the start of one of its words.
 pub fn Name.matches(self, typed: [Char]) -> Bool {
   claim result == @has_word_from(typed)
@@ -51,6 +58,7 @@ pub fn Name.matches(self, typed: [Char]) -> Bool {
 // Whether `typed` spells the name to its end, from one of its words.
 pub fn Name.is_finished_by(self, typed: [Char]) -> Bool {
   claim never panics
+  claim result == @ends_after(typed)
   claim every start in @word_starts {
     if @reads_as(start, typed) and not result {
       start + typed.size < @letters.size

@@ -25,7 +25,8 @@ pub type NumberSpeller {
     }
   }
 
-  // A digit is offered if, and only if, it leads to a house.
+  // A digit is offered once if it leads to a house, and otherwise not at all.
+  claim every at in 1..@next_digits.size { @next_digits[at - 1] < @next_digits[at] }
   claim every digit: Digit {
     @next_digits.has(digit) == any house: House {
       is_on(@ranges, house) and goes_on_with(house.number, @typed, digit)
@@ -54,6 +55,12 @@ pub spec fn NumberSpeller.is_exactly(self, house: House) -> Bool {
   @has_left(house) and @typed == house.number
 }
 
+// Whether filling in has gone as far as it can: a number ends here, or no one digit is the only way
+// on.
+pub spec fn NumberSpeller.is_filled_in(self) -> Bool {
+  any house: House { @is_exactly(house) } or @next_digits.size != 1
+}
+
 // The digit of this number that comes straight after `typed`.
 pub spec fn next_digit(number: Number, typed: Number?) -> Digit {
   claim if starts_as(number, typed) and typed != number { goes_on_with(number, typed, result) }
@@ -69,6 +76,7 @@ pub proof fn next_digit_is_offered(speller: NumberSpeller, house: House) {
 
 pub fn NumberSpeller.new(street: [Range]) -> NumberSpeller {
   claim every house: House { result.has_left(house) == is_on(street, house) }
+  claim result.is_filled_in()
 
   narrow(street, none).with_forced_digits()
 }
@@ -81,7 +89,7 @@ pub fn NumberSpeller.after(self, digit: Digit) -> NumberSpeller {
     result.has_left(house) == (@has_left(house) and goes_on_with(house.number, @typed, digit))
   }
 
-  claim (result.typed else -1) > (@typed else -1)
+  claim (result.typed else -1) > (@typed else -1) and result.is_filled_in()
 
   narrow(@ranges, extended(@typed, digit)).with_forced_digits()
 }
@@ -115,6 +123,7 @@ pub fn NumberSpeller.exact_houses(self) -> List<House> {
 
 // A digit isn't forced if the driver might want to stop here, as at 1 beside 11.
 fn NumberSpeller.forced_digit(self) -> Digit? {
+  claim (result is none) == @is_filled_in()
   claim if result is some(forced) {
     @next_digits.has(forced) and every house: House {
       if @has_left(house) { goes_on_with(house.number, @typed, forced) }
@@ -133,7 +142,7 @@ fn NumberSpeller.forced_digit(self) -> Digit? {
 
 fn NumberSpeller.with_forced_digits(take self) -> NumberSpeller {
   claim every house: House { result.has_left(house) == (old self).has_left(house) }
-  claim (result.typed else -1) >= (old @typed else -1)
+  claim (result.typed else -1) >= (old @typed else -1) and result.is_filled_in()
 
   var speller = self
   while speller.forced_digit() is some(digit) {

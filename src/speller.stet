@@ -23,6 +23,12 @@ pub spec fn is_only_way(all: [Frozen<Name>], before: [Char], after: [Char]) -> B
   }
 }
 
+// Whether filling in has gone as far as it can: a name ends here, or no one letter is the only way
+// on.
+pub spec fn Speller.is_filled_in(self) -> Bool {
+  any name in @matches { name.ends_after(@typed) } or @next_letters.size != 1
+}
+
 // Exactly the names that go on with this letter are left, whatever has been filled in after it.
 pub spec fn Speller.follows(self, before: Speller, letter: Char) -> Bool {
   chosen = before.typed + [letter]
@@ -40,12 +46,13 @@ pub spec fn Speller.letters_left(self) -> Int {
 
 pub fn Speller.new(all: [Frozen<Name>]) -> Speller {
   claim result.matches == all and is_only_way(all, [], result.typed)
+  claim result.is_filled_in()
 
   narrow(all, []).with_forced_letters()
 }
 
 pub fn Speller.after(self, letter: Char) -> Speller {
-  claim result.follows(self, letter)
+  claim result.follows(self, letter) and result.is_filled_in()
   claim if @next_letters.has(letter) {
     result.matches.size > 0 and result.letters_left() < @letters_left()
   }
@@ -63,6 +70,7 @@ pub fn Speller.ranked(self) -> List<Frozen<Name>> {
 
 // A letter isn't forced if the driver might want to stop here, as at YORK beside YORK HEATH.
 fn Speller.forced_letter(self) -> Char? {
+  claim (result is none) == @is_filled_in()
   claim if result is some(forced) {
     every name in @matches { name.has_word_from(@typed + [forced]) }
       and every letter: Char { @next_letters.has(letter) == (letter == forced) }
@@ -83,7 +91,7 @@ fn Speller.forced_letter(self) -> Char? {
 
 fn Speller.with_forced_letters(take self) -> Speller {
   claim result.matches == old @matches and result.typed.starts_with(old @typed)
-  claim is_only_way(old @matches, old @typed, result.typed)
+  claim is_only_way(old @matches, old @typed, result.typed) and result.is_filled_in()
 
   var speller = self
   while speller.forced_letter() is some(letter) {

@@ -46,6 +46,10 @@ pub type Step {
     has_every_digit(@choices, number)
   }
 
+  // The driver is never asked for a forced letter or digit.
+  claim if @question is :name(_, names) { names.is_filled_in() }
+  claim if @question is :number(number) { number.is_filled_in() }
+
 pub fn Step.first() -> Step {
   claim result.question is :order and result.town is none and result.street is none
 
@@ -199,7 +203,7 @@ fn spell_name(
   street: Text?,
   chosen_at: [Size],
 ) -> Step {
-  proved require names.matches.size > 0
+  proved require names.matches.size > 0 and names.is_filled_in()
   claim identical(result.question, :name(field, old names))
     and result.town == town
     and result.street == street
@@ -213,7 +217,7 @@ fn spell_name(
 }
 
 fn spell_number(take number: NumberSpeller, town: Text?, street: Text?, chosen_at: [Size]) -> Step {
-  proved require any house: House { number.has_left(house) }
+  proved require any house: House { number.has_left(house) } and number.is_filled_in()
   claim identical(result.question, :number(old number))
     and result.town == town
     and result.street == street
