@@ -7,6 +7,18 @@
 - Can one side have both odd and even numbers? A range is always one or the other, so such a side
   takes two rows of the map.
 - Is the back button a dial movement? It's counted, but apart from the dial's turns and presses.
+- In what order should two houses with one number be listed? No order is promised. After OK it's the
+  map's, and in other lists it may not be. They could be sorted by segment and side.
+- Should ranges that overlap on one side of one segment be refused? They're loaded, so 1 to 9 and
+  3 to 7 give two places for 3, and list 5 twice in the same words.
+- Are High Street and HIGH STREET one street, or John's and John’s? They're two, each with its own
+  houses. They could be merged, as names that differ in spacing are.
+- Should a list be allowed to grow long? After STREET it has every name that ends that way, and only
+  Back gets out of it. The spelling could instead go round to the start of the name.
+- Where do words begin in a script that has no spaces, such as Thai or Chinese? Only after a space or
+  punctuation. A zero-width space could count too.
+- How small a terminal has to work? Under 10 rows no choice is shown, though the keys still work, and
+  a line that's too wide is cut at its end. The picker could ask for a larger window.
 
 ## Rules that must always hold
 1. Every letter or digit that I'm offered leads to at least one address.

@@ -29,7 +29,8 @@ Enter, ← and Enter for number 1. One more Enter prints this, which can be redi
     position: 2.5%
     movements: 10 dial movements (2 turns, 8 presses), 0 backs
 
-It exits with 0 after a result, 1 if you quit without one, 2 if it can't start and 130 at Ctrl-C.
+It exits with 0 after a result, 1 if you quit without one, 2 if it can't start, 101 if the result
+can't be written and 130 at Ctrl-C.
 
 ## The map
 A map is a UTF-8 CSV file, with a row for each range of numbers on one side of a street segment.
@@ -73,11 +74,13 @@ and words as given. They end at the picker, before anything is drawn or printed.
 a choice, they don't rule out a panic.
 
 ## What's only tested
-- Reading the CSV into names and ranges, and turning a name into letters and words.
+- Reading the CSV into names and ranges, which labels count as one name, and turning a name into
+  letters and words.
 - That the list takes over at five, the order of the choices, and that a name or a repeated row is
   offered only once.
 - The keys, the screen and the printed result. That includes which letters are dimmed, and that the
   one that's highlighted is the one that the dial points at.
+- That the screen keeps up with a key that's held down.
 
 src/model.tests works the dial and the back button along every path through generated maps, and
 compares each step with a plain model. Its names have accents, apostrophes, digits and shared
