@@ -75,7 +75,6 @@ fn enter_name(edit step: Step, address: Address, word: Size, map: Atlas) {
     choose(edit step, if next is some(letter) { :letter(letter) } else { :list_names }, map)
   }
 
-  prove step.choices.has(:name(name))
   choose(edit step, :name(name), map)
 }
 

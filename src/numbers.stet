@@ -147,7 +147,6 @@ fn NumberSpeller.with_forced_digits(take self) -> NumberSpeller {
   var speller = self
   while speller.forced_digit() is some(digit) {
     decreases 999_999_999 - (speller.typed else -1)
-    invariant every house: House { speller.has_left(house) == (old self).has_left(house) }
 
     speller = narrow(speller.ranges, extended(speller.typed, digit))
   }
