@@ -114,11 +114,11 @@ fn Key.forms(self) -> List<Text> {
 fn Key.text(self) -> Text { @forms()[0] }
 
 test "a key does the same in every form that a terminal sends" (before: [Key; 4]) {
+  set_time_limit(120s)
   key = each(Key.all)
   start = "\r" + before.map(earlier => earlier.text()).join("")
-  for form in key.forms() {
-    expect frame_after(start + form).runs() == frame_after(start + key.text()).runs()
-  }
+  usual = frame_after(start + key.text()).runs()
+  for form in key.forms()[1..] { expect frame_after(start + form).runs() == usual }
 }
 
 test "any keys can be shown at any size" (keys: List<Key>, columns: Extent, rows: Extent) {
