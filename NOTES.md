@@ -1,22 +1,12 @@
 # Notes
 
 ## Open questions about the spec
-- How few is "few"? The picker switches to a list at five.
-- What if two ranges on a street hold the same number? Both are offered, each with its segment and
-  side, since dropping one would block an address.
-- Can one side have both odd and even numbers? A range is always one or the other, so such a side
-  takes two rows of the map.
-- Is the back button a dial movement? It's counted, but apart from the dial's turns and presses.
 - In what order should two houses with one number be listed? No order is promised. After OK it's the
   map's, and in other lists it may not be. They could be sorted by segment and side.
 - Should ranges that overlap on one side of one segment be refused? They're loaded, so 1 to 9 and
   3 to 7 give two places for 3, and list 5 twice in the same words.
 - Are High Street and HIGH STREET one street, or John's and John’s? They're two, each with its own
   houses. They could be merged, as names that differ in spacing are.
-- Should a list be allowed to grow long? After STREET it has every name that ends that way, and only
-  Back gets out of it. The spelling could instead go round to the start of the name.
-- Where do words begin in a script that has no spaces, such as Thai or Chinese? Only after a space or
-  punctuation. A zero-width space could count too.
 - How small a terminal has to work? Under 10 rows no choice is shown, though the keys still work, and
   a line that's too wide is cut at its end. The picker could ask for a larger window.
 
@@ -31,6 +21,7 @@
 ## Other rules
 - Case and accents aren't dialed, nor are apostrophes and marks like them, as in John´s and ʿAyn.
   Other punctuation is a space between words.
+- Words begin only after a space or punctuation, in any script.
 - What follows an apostrophe is a word too, as in Rue d'O, unless it's a lone S, as in John's.
 - A numeral that's one character is dialed as if it were written out, so Ⅲ is III and ½ is 1 2.
   Characters that can't be seen aren't dialed.
@@ -42,14 +33,18 @@
 - The dial goes round at both ends. After a press it points at the first choice, and after Back at
   the choice that was undone.
 - Filling in stops where a name or a number could end, as at YORK beside YORK HEATH.
-- More than five are listed if no letter can tell them apart, as after STREET.
+- Few is five: the list takes over when five or fewer names or houses are left.
+- A list may be long. More than five are listed if no letter can tell them apart, as after STREET.
 - A list has a name that was spelled in full first, then those spelled from their first word, and
   then the rest. Each group is alphabetical. Houses are listed by number.
 - A name is never picked for the driver, so a list of one still takes a press.
 - Keys that are pressed while the map loads are played once it has. The exception is Backspace, which
   the terminal takes until then, to rub out what was typed.
 - Opening the list is a choice, which Back undoes.
+- Back is counted apart from the dial's turns and presses.
 - At the result, turns and the finishing press aren't counted. q prints the result there too.
+- A number that's on two segments or two sides is offered at each.
+- A range is all odd or all even, so a side that has both takes two rows of the map.
 - A range's houses share its side in equal plots, and each stands in the middle of its own. The
   position is rounded down to a tenth of a percent.
 - House numbers are whole numbers from 0 to 999,999,999, so there's no 12A.

@@ -43,6 +43,14 @@ A map is a UTF-8 CSV file, with a row for each range of numbers on one side of a
 both even, and the range has every second number between them. `side` and the result's position
 are as seen from the start. A map of a million rows loads in about two seconds, and takes 400 MB.
 
+## Limits
+- A list may be long. After STREET it has every name that ends that way, since no letter can tell
+  them apart.
+- Words begin only after a space or punctuation, in any script. So a Thai or Chinese name that has
+  neither can only be spelled from its start.
+- Every range is spread over its whole side, even where two share a side. With 1 to 9 and 11 to 19
+  on one side, 1 and 11 are both at 10.0%.
+
 ## What's proved
 These hold for every map that has loaded. Most are claims on `Step.after` and on the `Picker` that
 the program runs, and src/journeys.stet joins the steps into whole journeys.
