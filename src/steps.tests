@@ -26,6 +26,36 @@ test "the first name limits the second" {
     == "Ashby,Great Ashby"
 }
 
+test "a town or a street is offered once, whatever its case or its apostrophe" {
+  map = map_of([
+    "York,High Street,S1,left,1,3",
+    "YORK,HIGH STREET,S1,right,2,4",
+    "york,St John's Way,S2,left,1,1",
+    "York,St John’s Way,S2,right,2,2",
+  ])
+  expect step_after(map, ["town"]).offered() == "York"
+  expect step_after(map, ["town", "York"]).offered() == "High Street,St John's Way"
+  expect step_after(map, ["town", "York", "High Street"]).offered()
+    == "1 S1 left,2 S1 right,3 S1 left,4 S1 right"
+
+  last = step_after(map, ["town", "York", "High Street", "4 S1 right"])
+  expect last.town == "York" and last.street == "High Street"
+  expect last.question is :answered(House { position: 750, .. })
+}
+
+test "ß is ss, but an accent or an apostrophe makes another name" {
+  map = map_of([
+    "Münster,Große Straße,S1,left,1,1",
+    "MÜNSTER,GROSSE STRASSE,S1,right,2,2",
+    "Munster,Johns Way,S2,left,1,1",
+    "Munster,John's Way,S3,left,1,1",
+  ])
+  expect step_after(map, ["town"]).offered() == "Munster,Münster"
+  expect step_after(map, ["town", "Münster"]).offered() == "Große Straße"
+  expect step_after(map, ["town", "Münster", "Große Straße"]).offered() == "1 S1 left,2 S1 right"
+  expect step_after(map, ["town", "Munster"]).offered() == "John's Way,Johns Way"
+}
+
 test "five names are listed, and six are spelled" {
   rows = ["A", "B", "C", "D", "E", "1"].map(town => "{town},High Street,s,left,1,9")
   expect step_after(map_of(rows[..5]), ["town"]).offered() == "A,B,C,D,E"
