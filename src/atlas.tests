@@ -34,6 +34,41 @@ test "a soft hyphen or a direction mark doesn't make a second town" {
   expect labels(atlas.roads.names(:street, "Ashby")) == ["A", "B", "C"]
 }
 
+// The names that a map has if each of these labels is the town and the street of a row.
+fn names_from(written: [Text]) -> List<Text> {
+  map = Atlas.from_csv(header + written.map(label => "{label},{label},a,left,1,1\n").join("")).roads
+  expect labels(map.names(:town, none)) == labels(map.names(:street, none))
+  labels(map.names(:town, none))
+}
+
+// Unicode's folding pairs I with i, and so leaves Turkish's dotless ı apart from it.
+test "a letter of any script is one name in either case" {
+  for code in 0x41..0x20000 {
+    char = Char.of(u32(code)) else continue
+    if not (unicode.is_upper(char) or unicode.is_lower(char)) or char == 'ı' { continue }
+    label = unicode.nfc("1{char}")
+    expect names_from([label, unicode.upper(label), unicode.lower(label)]) == [label]
+  }
+}
+
+const apostrophes = "'’‘‛`´ʼʻʹ′＇՚׳"
+
+test "any two marks for an apostrophe make one name, which is dialed alike whichever is first" {
+  (first, second) = (each(apostrophes.char_list()), each(apostrophes.char_list()))
+  expect names_from(["d{first}Or{first}s", "D{second}OR{first}S"]) == ["d{first}Or{first}s"]
+  expect Name.from_label("d{first}Or{first}s")?.letters == "DORS".char_list()
+}
+
+test "an accent, other punctuation or having an apostrophe at all keeps names apart" {
+  written: List<Text> = ["Ab", "Àb", "Áb", "A'b", "A''b", "Ab'", "A b", "A-b", "A–b", "A.b", "A”b"]
+  expect names_from(written).sorted() == written.sorted()
+}
+
+test "case matters in a segment" {
+  ranges = atlas_of(["A,B,s1,left,1,9", "A,B,S1,left,1,9"]).roads.ranges("A", "B")
+  expect ranges.map(range => range.segment) == ["s1", "S1"]
+}
+
 test "a name keeps a joiner that shapes its letters" {
   label = "لاله\u{200c}زار"
   expect labels(atlas_of(["A,{label},a,left,1,1"]).roads.names(:street, none)) == [label]

@@ -7,20 +7,25 @@ import ./ranges
 
 // Words that begin alike or are dialed alike, so that names overlap, repeat a word, begin with one
 // another and share a spelling. `after_apostrophe` is the part that counts as a word of its own.
-table Word | text: Str | letters: Str | after_apostrophe: Str {
-  a        | "A"       | "A"          | ""
-  ab       | "Ab"      | "AB"         | ""
-  abba     | "ABBA"    | "ABBA"       | ""
-  b        | "b"       | "B"          | ""
-  bab      | "Bab"     | "BAB"        | ""
-  accented | "Àb"      | "AB"         | ""
-  owner    | "A's"     | "AS"         | ""
-  initial  | "A'b"     | "AB"         | "B"
-  elided   | "B’ába"   | "BABA"       | "ABA"
-  sharp_s  | "Aß"      | "ASS"        | ""
-  one      | "1"       | "1"          | ""
-  a1       | "A1"      | "A1"         | ""
-  cyrillic | "Бя"      | "БЯ"         | ""
+// Those with one `identity` are the same word, written in different ways.
+table Word | text: Str | identity: Str | letters: Str | after_apostrophe: Str {
+  a        | "A"       | "a"           | "A"          | ""
+  small_a  | "a"       | "a"           | "A"          | ""
+  ab       | "Ab"      | "ab"          | "AB"         | ""
+  abba     | "ABBA"    | "abba"        | "ABBA"       | ""
+  b        | "b"       | "b"           | "B"          | ""
+  bab      | "Bab"     | "bab"         | "BAB"        | ""
+  accented | "Àb"      | "àb"          | "AB"         | ""
+  swapped  | "àB"      | "àb"          | "AB"         | ""
+  owner    | "A's"     | "a's"         | "AS"         | ""
+  curly    | "A’S"     | "a's"         | "AS"         | ""
+  initial  | "A'b"     | "a'b"         | "AB"         | "B"
+  elided   | "B’ába"   | "b'ába"       | "BABA"       | "ABA"
+  sharp_s  | "Aß"      | "ass"         | "ASS"        | ""
+  double_s | "ASS"     | "ass"         | "ASS"        | ""
+  one      | "1"       | "1"           | "1"          | ""
+  a1       | "A1"      | "a1"          | "A1"         | ""
+  cyrillic | "Бя"      | "бя"          | "БЯ"         | ""
 }
 
 table Gap | text: Str {
@@ -66,6 +71,17 @@ fn Label.answer(self) -> Answer {
   Answer { offer: :name(text), spellings }
 }
 
+fn Label.identity(self) -> Text {
+  later = [@second, @third].filter_map(part => part)
+  @first.identity + later.map(((gap, word)) => gap.text + word.identity).join("")
+}
+
+// The name that this label stands for, as it's first written in its column.
+fn Label.answer_in(self, column: [Label]) -> Answer {
+  first = column.first_where(label => label.identity() == @identity()) else panic("it's in there")
+  first.answer()
+}
+
 fn Answer.label(self) -> Text {
   if @offer is :name(label) { label } else { panic("a house has no label") }
 }
@@ -87,11 +103,13 @@ fn side_of(index: Int) -> Str {
 
 fn every_address(rows: [Row]) -> List<Address> {
   var addresses = List<Address>()
+  (towns, streets) = (rows.map(row => row.town), rows.map(row => row.street))
   for index, row in rows {
+    (town, street) = (row.town.answer_in(towns), row.street.answer_in(streets))
     for plot, number in row.numbers() {
       position = 1000 * (2 * plot + 1) / (2 * row.houses)
       house = House { number, place: "s{index} {side_of(index)} {position}" }
-      addresses.push(Address { town: row.town.answer(), street: row.street.answer(), house })
+      addresses.push(Address { town, street, house })
     }
   }
 
@@ -347,6 +365,14 @@ test "so they do with nine labels that are dialed alike, or nine ranges that hol
   })
 
   for map in crowded(rows) { check_every_path(map) }
+}
+
+test "so they do with every word as a town, and in the opposite order as a street" {
+  labels = Word.all.map(first => Label { first, second: none, third: none })
+  check_every_path(List.filled_by(labels.size, at => {
+    (town, street) = (labels[at], labels[labels.size - 1 - at])
+    Row { town, street, base: :zero, above: 1, houses: 2, goes_down: false }
+  }))
 }
 
 // Each move is followed by a press now and then, so that many drives get as far as a result.
