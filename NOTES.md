@@ -5,8 +5,6 @@
   map's, and in other lists it may not be. They could be sorted by segment and side.
 - Should ranges that overlap on one side of one segment be refused? They're loaded, so 1 to 9 and
   3 to 7 give two places for 3, and list 5 twice in the same words.
-- Are High Street and HIGH STREET one street, or John's and John’s? They're two, each with its own
-  houses. They could be merged, as names that differ in spacing are.
 - How small a terminal has to work? Under 10 rows no choice is shown, though the keys still work, and
   a line that's too wide is cut at its end. The picker could ask for a larger window.
 
@@ -17,10 +15,11 @@
 4. My house number is matched only to a range that holds it, on the right odd or even side.
 5. Back undoes my last choice and the letters filled in after it, and nothing more.
 6. Every movement that I make on the way to the result is counted once, even if I go back afterward.
+7. However a name's case or apostrophes are written, I find all of its addresses under one entry.
 
 ## Other rules
-- Case and accents aren't dialed, nor are apostrophes and marks like them, as in John´s and ʿAyn.
-  Other punctuation is a space between words.
+- Case and accents aren't dialed, nor are apostrophes and marks like them, as in John´s, ‘t Hof and
+  ʿAyn. Other punctuation is a space between words.
 - Words begin only after a space or punctuation, in any script.
 - What follows an apostrophe is a word too, as in Rue d'O, unless it's a lone S, as in John's.
 - A numeral that's one character is dialed as if it were written out, so Ⅲ is III and ½ is 1 2.
@@ -48,6 +47,11 @@
 - A range's houses share its side in equal plots, and each stands in the middle of its own. The
   position is rounded down to a tenth of a percent.
 - House numbers are whole numbers from 0 to 999,999,999, so there's no 12A.
+- Labels that differ only in case, or in which of the marks above stands for an apostrophe, are one
+  name. Case is ignored by Unicode's full case folding, so ß is ss, and Turkish's ı and İ aren't I
+  and i. Case matters in a segment.
+- Labels that differ in an accent, in other punctuation or in having an apostrophe at all stay apart.
+- A name is shown and printed as it's first written in its column of the map.
 - Names that differ only in spacing, or in characters that can't be seen, are one name, and so are
   segments. Two towns with one name need different labels, such as Newport (Gwent), or their streets
   are offered together.

@@ -43,6 +43,9 @@ A map is a UTF-8 CSV file, with a row for each range of numbers on one side of a
 both even, and the range has every second number between them. `side` and the result's position
 are as seen from the start. A map of a million rows loads in about two seconds, and takes 400 MB.
 
+York and YORK are one name, and so are John's and John’s. It's shown as it's first written in its
+column.
+
 ## Limits
 - A list may be long. After STREET it has every name that ends that way, since no letter can tell
   them apart.

@@ -58,16 +58,16 @@ pub fn Atlas.from_csv(text: Str) -> Atlas {
   Atlas { roads: found, letters_used }
 }
 
-// The names that have been read, by how they look, so that each is spelled and stored only once.
+// The names that have been read, by their keys, so that each is spelled and stored only once.
 type KnownNames = Map<Text, Frozen<Name>>
 
-// Labels that differ only in what can't be seen are one name. It keeps the first of them as it is,
-// since a joiner that can't be seen may still shape the letters beside it.
+// Labels that differ only in case, in their apostrophes' marks or in what can't be seen are one
+// name. It keeps the first of them as it is, since even a joiner may shape the letters beside it.
 fn intern(edit known: KnownNames, label: Str) -> Frozen<Name>? {
-  seen = visible(label)
-  if known.get(seen) is some(name) { return name }
+  key = names.key_of(visible(label))
+  if known.get(key) is some(name) { return name }
   name = Frozen.of(try Name.from_label(label))
-  known[seen] = name
+  known[key] = name
   name
 }
 

@@ -31,6 +31,11 @@ pub fn Name.from_label(label: Str) -> Name? {
   Name { label, letters, word_starts }
 }
 
+// Labels with the same key differ only in case, or in which mark stands for an apostrophe.
+pub fn key_of(label: Str) -> Text {
+  unicode.split_where(unicode.name_key(label), char => is_apostrophe(char)).join("'")
+}
+
 // What it means for `typed` to lead to this name. Only claims use this.
 pub spec fn Name.has_word_from(self, typed: [Char]) -> Bool {
   any start in @word_starts { @reads_as(start, typed) }
@@ -105,6 +110,8 @@ fn is_dialed(char: Char) -> Bool {
 fn is_apostrophe(char: Char) -> Bool {
   match char {
     '\'' | '’' | '`' | '\u{b4}' => true  // The grave and the acute are often typed for one.
+    '‘' | '‛' | '\u{2032}' => true  // So are an opening quote and a prime.
+    '\u{ff07}' | '\u{55a}' => true  // the full-width one, and Armenian's
     '\u{2b9}'..='\u{2df}' | '\u{2e5}'..='\u{2ff}' => true  // half rings, primes and loose accents
     '\u{5f3}' => true  // Hebrew's geresh
     else => false
