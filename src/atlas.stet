@@ -37,13 +37,13 @@ pub fn Atlas.from_bytes(file: [u8]) -> Atlas {
 }
 
 pub fn Atlas.from_csv(text: Str) -> Atlas {
-  var found = Roads.new(), known_towns = KnownNames(), known_streets = KnownNames()
+  var found = Roads.new(), known_towns = KnownNames {}, known_streets = KnownNames {}
   var reader = csv.named_reader(text, ',')
   while reader.next() {
     row = reader.decode<Row>()
     {
-      town = intern(edit known_towns, tidy(row.town)) else fail Problem.bad_town
-      street = intern(edit known_streets, tidy(row.street)) else fail Problem.bad_street
+      town = known_towns.intern(row.town) else fail Problem.bad_town
+      street = known_streets.intern(row.street) else fail Problem.bad_street
       found.add(town, street, parse_range(row))
     } catch problem {
       fail MapError { line: reader.line, problem }
@@ -53,22 +53,32 @@ pub fn Atlas.from_csv(text: Str) -> Atlas {
   found.finish()
   if found.is_empty() { fail MapError { line: 1, problem: :no_rows } }
 
-  var letters_used = Set<Char>()
-  for name in known_towns.values() + known_streets.values() { letters_used.extend(name.letters) }
-  Atlas { roads: found, letters_used }
+  Atlas { roads: found, letters_used: known_towns.letters().union(known_streets.letters()) }
 }
 
-// The names that have been read, by their keys, so that each is spelled and stored only once.
-type KnownNames = Map<Text, Frozen<Name>>
+// The names that have been read, so that each is spelled and stored only once. Most cells repeat an
+// earlier one exactly, and `by_cell` saves working out their keys again.
+type KnownNames {
+  by_key: Map<Text, Frozen<Name>> = Map(),
+  by_cell: Map<Text, Frozen<Name>> = Map(),
+}
 
 // Labels that differ only in case, in their apostrophes' marks or in what can't be seen are one
 // name. It keeps the first of them as it is, since even a joiner may shape the letters beside it.
-fn intern(edit known: KnownNames, label: Str) -> Frozen<Name>? {
+fn KnownNames.intern(edit self, cell: Str) -> Frozen<Name>? {
+  if @by_cell.get(cell) is some(name) { return name }
+  label = tidy(cell)
   key = names.key_of(visible(label))
-  if known.get(key) is some(name) { return name }
-  name = Frozen.of(try Name.from_label(label))
-  known[key] = name
+  name = @by_key.get(key) else Frozen.of(try Name.from_label(label))
+  @by_key[key] = name
+  @by_cell[cell] = name
   name
+}
+
+fn KnownNames.letters(self) -> Set<Char> {
+  var letters = Set<Char>()
+  for _, name in @by_key { letters.extend(name.letters) }
+  letters
 }
 
 // What can be seen of a cell that has been tidied.
