@@ -67,6 +67,18 @@ test "it says what's wrong with a map, and where" {
   ]
 }
 
+test "it gives the lines of two rows that hold the same house" {
+  ends = each("9,15", "9,1")
+  Fs.files["map.csv"] =
+    copy "{header}York,High Street,S1,left,1,9\nYork,HIGH STREET,S1,left,{ends}\n".bytes
+  run_as_written()
+  Stdin.after(1s, "q")
+  expect main() == 2
+  expect Log.lines == [
+    "dial: can't load the map: line 3: line 2 has one of these numbers, on the same segment and side",
+  ]
+}
+
 test "it says which line of a map isn't UTF-8" {
   Fs.files["map.csv"] =
     concat(["{header}York,A,S1,left,1,9\nLe Pr", [u8(0xe9)], ",A,S2,left,1,9\n"])

@@ -93,6 +93,20 @@ test "the driver chooses between two segments that hold the number" {
   expect step_after(map, ["town", "T", "S", "1", "ok"]).offered() == "1 north left,1 south right"
 }
 
+test "rows that hold no house in common are loaded, and so is one that's repeated" {
+  (rest, count) = each(
+    ("S1,left,11,15", 8),
+    ("S1,left,2,8", 9),
+    ("S1,right,9,15", 9),
+    ("S2,left,9,15", 9),
+    ("S1,left,1,9", 5),
+  )
+  map = map_of(["York,High Street,S1,left,1,9", "York,HIGH STREET,{rest}"])
+  step = step_after(map, ["town", "York", "High Street"])
+  expect step.question is :number(number) and number.count() == count
+  expect count > 5 or step.offered() == "1 S1 left,3 S1 left,5 S1 left,7 S1 left,9 S1 left"
+}
+
 test "the dial has all of A to Z only if the map uses one of them" {
   (street, latin) = each(("Я", ""), ("Q", "ABCDEFGHIJKLMNOPQRSTUVWXYZ"))
   map = map_of(["Б", "В", "Г", "Д", "Ж", "1 Я"].map(town => "{town},{street},s,left,1,9"))
