@@ -7,6 +7,7 @@ import ./roads { Address, Roads }
 
 pub type Atlas { pub readonly roads: Roads, pub readonly letters_used: Set<Char> }
   claim any address: Address { @roads.has(address) }
+  claim @roads.has_each_house_once()
 
 pub table Problem   | message: LogLine {
   no_rows           | "the map has no addresses"

@@ -122,6 +122,96 @@ test "a repeated row counts once" {
     == 2
 }
 
+type Spelling = Int where 0 <= it < 3
+type Low = Int where 0 <= it <= 9
+type Length = Int where 1 <= it <= 4
+
+// A row of a map so small that rows often meet. The first two spellings of a name are one name.
+type SmallRow {
+  town: Spelling = 0,
+  street: Spelling = 0,
+  is_capital: Bool = false,
+  side: Side = :left,
+  low: Low,
+  length: Length,
+  goes_down: Bool,
+  has_blank_line: Bool = false,
+}
+
+fn SmallRow.numbers(self) -> List<Int> {
+  rising = List.filled_by(@length, at => @low + 2 * at)
+  if @goes_down { rising.reversed() } else { rising }
+}
+
+fn SmallRow.segment(self) -> Str {
+  if @is_capital { "S" } else { "s" }
+}
+
+fn SmallRow.text(self) -> Text {
+  labels = "{["York", "YORK", "Bath"][@town]},{["A's", "a’s", "As"][@street]}"
+  "{labels},{@segment()},{@side.name},{@numbers()[0]},{@numbers()[@length - 1]}"
+}
+
+fn SmallRow.place(self) -> (Bool, Bool, Bool, Side) { (@town < 2, @street < 2, @is_capital, @side) }
+
+fn SmallRow.clashes_with(self, other: SmallRow) -> Bool {
+  @place() == other.place()
+    and @numbers() != other.numbers()
+    and @numbers().any(number => other.numbers().has(number))
+}
+
+// Either the map is refused with the lines of two rows that clash, or it has each house just once.
+fn check_houses(rows: [SmallRow]) {
+  var text = "{header}", lines = List<Int>(), messages = List<Text>(), houses = Set<Text>()
+  for at, row in rows {
+    if row.has_blank_line { text.add("\n") }
+    lines.push(text.count("\n") + 1)
+    text.add(row.text() + "\n")
+    houses.extend(row.numbers().map(number => "{row.place()} {number}"))
+    for earlier in 0..at {
+      if row.clashes_with(rows[earlier]) {
+        messages.push("line {lines[at]}: line {lines[earlier]} has one of these numbers")
+      }
+    }
+  }
+
+  map = Atlas.from_csv(text).roads catch e {
+    expect messages.any(message => "{e}".starts_with(message))
+    return
+  }
+
+  var count = 0
+  for town in labels(map.names(:town, none)) {
+    for street in labels(map.names(:street, town)) {
+      count += map.ranges(town, street).sum(range => (range.highest() - range.lowest()) / 2 + 1)
+    }
+  }
+
+  expect messages == [] and count == houses.size
+}
+
+test "a map is refused just if it has a house twice" (first: SmallRow, others: List<SmallRow>) {
+  rows = [first] + others
+  check_houses(rows)
+  check_houses(rows.map(row => SmallRow { ..row, town: first.town, street: first.street }))
+  check_houses(rows + rows.reversed())
+}
+
+test "so it is with any three short ranges on one side" {
+  var ranges = List<SmallRow>()
+  for low in 0..5 {
+    for (length, goes_down) in [(1, false), (2, false), (2, true), (3, false)] {
+      ranges.push(SmallRow { low, length, goes_down })
+    }
+  }
+
+  for a in ranges {
+    for b in ranges {
+      for c in ranges { check_houses([a, b, c]) }
+    }
+  }
+}
+
 test "columns are found by name, and others are ignored" {
   atlas = Atlas.from_csv("note,last,first,side,segment,street,town\nx,9,1,left,a,\"B, C\",D")
   expect atlas.roads.ranges("D", "B, C") == [Range { segment: "a", side: :left, first: 1, last: 9 }]

@@ -42,6 +42,20 @@ pub spec fn is_on(street: [Range], house: House) -> Bool {
   any range in street { range.has(house) }
 }
 
+// Whether these are two different ranges that both have one house.
+pub spec fn Range.clashes_with(self, other: Range) -> Bool {
+  self != other
+    and @segment == other.segment
+    and @side == other.side
+    and any number: Int { @holds(number) and other.holds(number) }
+}
+
+pub spec fn has_clash(street: [Range]) -> Bool {
+  any a in street {
+    any b in street { a.clashes_with(b) }
+  }
+}
+
 pub fn Range.house(self, number: Number) -> House? {
   claim never panics
   claim (result is not none) == @holds(number)

@@ -1,7 +1,7 @@
 // Which streets each town has, which towns have each street, and the ranges on each. A road is one
 // street in one town.
 import ./names { Name }
-import ./ranges { House, Range, is_on }
+import ./ranges { House, Range, has_clash, is_on }
 
 pub type Field = town | street
 
@@ -48,6 +48,11 @@ pub type Roads {
 // What it means for an address to be on the map.
 pub spec fn Roads.has(self, address: Address) -> Bool {
   @ranges_by_road.get((address.town, address.street)) is some(road) and is_on(road, address.house)
+}
+
+// Whether no house is in two different ranges.
+pub spec fn Roads.has_each_house_once(self) -> Bool {
+  every _, road in @ranges_by_road { not has_clash(road) }
 }
 
 // The first house of a road's first range is an address.
