@@ -3,8 +3,6 @@
 ## Open questions about the spec
 - In what order should two houses with one number be listed? No order is promised. After OK it's the
   map's, and in other lists it may not be. They could be sorted by segment and side.
-- Should ranges that overlap on one side of one segment be refused? They're loaded, so 1 to 9 and
-  3 to 7 give two places for 3, and list 5 twice in the same words.
 - How small a terminal has to work? Under 10 rows no choice is shown, though the keys still work, and
   a line that's too wide is cut at its end. The picker could ask for a larger window.
 
@@ -16,6 +14,7 @@
 5. Back undoes my last choice and the letters filled in after it, and nothing more.
 6. Every movement that I make on the way to the result is counted once, even if I go back afterward.
 7. However a name's case or apostrophes are written, I find all of its addresses under one entry.
+8. No list offers me the same house twice.
 
 ## Other rules
 - Case and accents aren't dialed, nor are apostrophes and marks like them, as in John´s, ‘t Hof and
@@ -55,4 +54,7 @@
 - Names that differ only in spacing, or in characters that can't be seen, are one name, and so are
   segments. Two towns with one name need different labels, such as Newport (Gwent), or their streets
   are offered together.
-- A repeated row counts once. A map with a bad row is refused whole, with that row's line.
+- A repeated row counts once, even if its names are written another way. A range that's given in
+  both directions isn't a repeat.
+- A map with a bad row is refused whole, with that row's line. If two rows overlap, the message has
+  the first line on which each is written.

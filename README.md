@@ -41,7 +41,8 @@ A map is a UTF-8 CSV file, with a row for each range of numbers on one side of a
 
 `first` is the number at the segment's start, and `last` the one at its end. They're both odd or
 both even, and the range has every second number between them. `side` and the result's position
-are as seen from the start. A map of a million rows loads in about two seconds, and takes 400 MB.
+are as seen from the start. A map is refused if two different rows hold one number on the same side
+of the same segment of a town's street. A map of a million rows loads in about two seconds, and takes 400 MB.
 
 York and YORK are one name, and so are John's and John’s. It's shown as it's first written in its
 column.
@@ -79,6 +80,8 @@ the program runs, and src/journeys.stet joins the steps into whole journeys.
 - Working out where a choice leads never panics or hangs, unless memory runs out.
 - Adding a range to the map adds its houses and no others. Dropping repeated rows and sorting the
   names loses no address.
+- No two different ranges of a town's street hold one number on the same side of a segment. That's
+  checked on every load, and the check is proved to find such a pair if, and only if, there is one.
 
 The proofs begin at the names and ranges that the loader hands over, and take each name's letters
 and words as given. They end at the picker, before anything is drawn or printed. Elsewhere than in
@@ -86,7 +89,7 @@ a choice, they don't rule out a panic.
 
 ## What's only tested
 - Reading the CSV into names and ranges, which labels count as one name, and turning a name into
-  letters and words.
+  letters and words. The lines that a refusal gives.
 - That the list takes over at five, the order of the choices, and that a name or a repeated row is
   offered only once.
 - The keys, the screen and the printed result. That includes which letters are dimmed, and that the

@@ -3,7 +3,7 @@ import csv
 import unicode
 import ./names { Name }
 import ./ranges { Number, Range, Side }
-import ./roads { Address, Roads }
+import ./roads { Address, Clash, Roads }
 
 pub type Atlas { pub readonly roads: Roads, pub readonly letters_used: Set<Char> }
   claim any address: Address { @roads.has(address) }
@@ -27,6 +27,14 @@ MapError is Shown {
   fn text(self) -> LogLine { "line {@line}: {@problem.message}" }
 }
 
+pub data Overlap { earlier_line: Int, line: Int }
+
+Overlap is Shown {
+  fn text(self) -> LogLine {
+    "line {@line}: line {@earlier_line} has one of these numbers, on the same segment and side"
+  }
+}
+
 data Row { town: Text, street: Text, segment: Text, side: Text, first: Text, last: Text }
 
 Row is csv.Csv
@@ -38,23 +46,47 @@ pub fn Atlas.from_bytes(file: [u8]) -> Atlas {
 }
 
 pub fn Atlas.from_csv(text: Str) -> Atlas {
-  var found = Roads.new(), known_towns = KnownNames {}, known_streets = KnownNames {}
-  var reader = csv.named_reader(text, ',')
-  while reader.next() {
-    row = reader.decode<Row>()
-    {
-      town = known_towns.intern(row.town) else fail Problem.bad_town
-      street = known_streets.intern(row.street) else fail Problem.bad_street
-      found.add(town, street, parse_range(row))
-    } catch problem {
-      fail MapError { line: reader.line, problem }
-    }
-  }
+  var found = Roads.new(), reader = MapReader.new(text)
+  while reader.next() is some(entry) { found.add(entry.town, entry.street, entry.range) }
 
   found.finish()
   if found.is_empty() { fail MapError { line: 1, problem: :no_rows } }
+  if found.clash() is some(clash) { fail find_lines(text, clash) }
 
-  Atlas { roads: found, letters_used: known_towns.letters().union(known_streets.letters()) }
+  Atlas { roads: found, letters_used: reader.towns.letters().union(reader.streets.letters()) }
+}
+
+// This reads the map again, so that a good map needn't keep a line for each of its ranges.
+fn find_lines(text: Str, clash: Clash) -> Overlap {
+  var reader = MapReader.new(text), lines = Map<Range, Int>()
+  while reader.next() is some(entry) {
+    is_on_road = entry.town.label == clash.town and entry.street.label == clash.street
+    if is_on_road and (entry.range == clash.ranges.0 or entry.range == clash.ranges.1) {
+      _ = lines.get_or_insert(entry.range, entry.line)
+    }
+  }
+
+  [earlier_line, line] = lines.values() else panic("both ranges came from this text")
+  Overlap { earlier_line, line }
+}
+
+type MapReader { rows: csv.Reader, towns: KnownNames, streets: KnownNames }
+type Entry { line: Int, town: Frozen<Name>, street: Frozen<Name>, range: Range }
+
+fn MapReader.new(text: Str) -> MapReader {
+  MapReader { rows: csv.named_reader(text, ','), towns: KnownNames {}, streets: KnownNames {} }
+}
+
+fn MapReader.next(edit self) -> Entry? {
+  if not @rows.next() { return none }
+  (row, line) = (@rows.decode<Row>(), @rows.line)
+  {
+    town = @towns.intern(row.town) else fail Problem.bad_town
+    street = @streets.intern(row.street) else fail Problem.bad_street
+    Entry { line, town, street, range: parse_range(row) }
+  } catch problem {
+    fail MapError { line, problem }
+  }
 }
 
 // The names that have been read, so that each is spelled and stored only once. Most cells repeat an

@@ -74,3 +74,32 @@ pub proof fn houses_are_in_order(range: Range, near: Number, far: Number) {
 
   claim if range.house(near) is some(a) and range.house(far) is some(b) { a.position <= b.position }
 }
+
+// Returns two ranges that clash, if any do. In this order, ranges that could clash are together and
+// begin ever higher, so it's enough to compare each with the one before.
+pub fn find_clash(street: [Range]) -> (Range, Range)? {
+  claim (result is not none) == has_clash(street)
+  claim if result is some((a, b)) { street.has(a) and street.has(b) and a.clashes_with(b) }
+
+  sorted = street.sorted_by(range => (range.lane(), range.lowest()))
+  for at in 1..sorted.size {
+    invariant every i in 0..min(at, sorted.size) {
+      every j in 0..i {
+        sorted[j].lane() != sorted[i].lane()
+          or sorted[j] == sorted[i]
+          or sorted[j].highest() < sorted[i].lowest()
+      }
+    }
+
+    (before, range) = (sorted[at - 1], sorted[at])
+    if before.lane() == range.lane() and range.lowest() <= before.highest() and before != range {
+      prove before.holds(range.lowest()) and range.holds(range.lowest())
+      return (before, range)
+    }
+  }
+
+  none
+}
+
+// Ranges can only have a house in common if they have the same segment, side and parity.
+fn Range.lane(self) -> (Str, Int, Int) { (@segment, Int(@side), @first % 2) }

@@ -1,7 +1,7 @@
 // Which streets each town has, which towns have each street, and the ranges on each. A road is one
 // street in one town.
 import ./names { Name }
-import ./ranges { House, Range, has_clash, is_on }
+import ./ranges { House, Range, find_clash, has_clash, is_on }
 
 pub type Field = town | street
 
@@ -14,6 +14,9 @@ pub data Address { town: Text, street: Text, house: House }
 pub spec fn Address.label(self, field: Field) -> Text {
   if field is :town { @town } else { @street }
 }
+
+// Two different ranges of one road that have a house in common.
+pub data Clash { town: Text, street: Text, ranges: (Range, Range) }
 
 pub spec fn has_label(list: [Frozen<Name>], label: Text) -> Bool {
   any name in list { name.label == label }
@@ -106,6 +109,16 @@ pub fn Roads.finish(edit self) {
   drop_repeats(edit @ranges_by_road)
   @towns.alphabetize()
   @streets.alphabetize()
+}
+
+pub fn Roads.clash(self) -> Clash? {
+  claim (result is none) == @has_each_house_once()
+
+  for (town, street), road in @ranges_by_road {
+    if find_clash(road) is some(pair) { return Clash { town, street, ranges: pair } }
+  }
+
+  none
 }
 
 // Returns all the towns or all the streets, or just those that go with `other`, which is the label
