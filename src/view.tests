@@ -1,4 +1,5 @@
 // A Session runs the view with no terminal.
+import ./atlas { Atlas }
 import ./helpers { map_of, sample_map, word_for }
 
 const right = "\x1b[C"
@@ -11,7 +12,11 @@ const back = "\x7f"
 const whole_address = "\r\r\r\r{right}\r\r\r{left}\r"
 
 fn frame_after(keys: Str, size: (Int, Int) = (80, 24)) -> tui.Frame {
-  var state = Picker.new(sample_map()), session = ui.Session.new(size)
+  frame_on(sample_map(), keys, size)
+}
+
+fn frame_on(map: Atlas, keys: Str, size: (Int, Int)) -> tui.Frame {
+  var state = Picker.new(map), session = ui.Session.new(size)
   session.send_keys(keys, uses_alt: false)
   session.render((edit provider) => with ui.View = edit provider { show(edit state) })
 }
@@ -98,6 +103,46 @@ test "a small terminal lists the offered letters" {
   expect frame_after("\r\r", (40, 14)).text().contains("Choose the town (1 of 5)")
 }
 
+// The highlighted words, on however many lines they are.
+fn highlighted_words(frame: tui.Frame) -> Text {
+  ui.highlighted_text(frame).words().list().join(" ")
+}
+
+test "a short window shows each choice on the way, and then the result" {
+  size = each((80, 8), (40, 2))
+  var keys = ""
+  for (choice, key) in [
+    ("Town first", "\r"),
+    ("A", "\r"),
+    ("B", "\r"),
+    ("Ashby", "\r"),
+    ("A", right),
+    ("C", "\r"),
+    ("Church Street", "\r"),
+    ("1", "\r"),
+    ("0", left),
+    ("OK", "\r"),
+  ] {
+    expect highlighted_words(frame_after(keys, size)) == choice
+    keys.add(key)
+  }
+
+  expect frame_after(keys, size).text().contains("segment S104, left side, 2.5% along")
+}
+
+test "a name that's too wide is shown on several lines when it's pointed at" {
+  avenue = "Avenue du General Charles de Gaulle"
+  map = map_of(["Nord", "Sud"].map(end => "Paris,{avenue} {end},s,left,1,9"))
+  expect highlighted_words(frame_on(map, "\r\r", (36, 14))) == "{avenue} Nord"
+  expect highlighted_words(frame_on(map, "\r\r{right}", (36, 14))) == "{avenue} Sud"
+}
+
+test "a picture that has no room for its road is left out" {
+  frame = frame_after(whole_address, (40, 12))
+  expect frame.text().contains("segment S104, left side, 2.5% along")
+  expect highlighted_words(frame) == "" and not frame.text().contains("━")
+}
+
 type Key = turn | turn_back | press | go_back
 type Extent = Int where 0 <= it <= 100
 
@@ -168,7 +213,7 @@ test "each key is one movement, and the screen shows what a press would take" (
     choice = expected.highlighted() else continue
     choices = expected.screen.step.choices
     is_on_dial = has_room and choices[0] is :letter(_) | :digit(_)
-    shown = ui.highlighted_text(frame).words().list().join(" ")
+    shown = highlighted_words(frame)
     look = look_of(choice, is_on_dial)
     expect if choice is :house(_) { shown.starts_with(look) } else { shown == look }
     if is_on_dial {
