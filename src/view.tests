@@ -1,4 +1,5 @@
 // A Session runs the view with no terminal.
+import unicode
 import ./atlas { Atlas }
 import ./helpers { map_of, sample_map, word_for }
 
@@ -187,6 +188,126 @@ fn look_of(choice: Choice, is_on_dial: Bool) -> Text {
     :house(house) => "{house.number} segment {house.segment}, {house.side.name} side,"
     else => word_for(choice)
   }
+}
+
+// Whether the text fits if every cell is used. A space isn't needed between two rows.
+fn can_hold(columns: Int, rows: Int, text: Str) -> Bool {
+  var row = 0, column = 0
+  for char in text.chars {
+    width = unicode.char_width(char)
+    if width > columns { return false }
+    if column + width > columns {
+      (row, column) = (row + 1, 0)
+      if char == ' ' { continue }
+    }
+
+    column += width
+  }
+
+  row < rows
+}
+
+fn without_spaces(text: Str) -> Text { text.words().list().join("") }
+
+fn check_result(frame: tui.Frame, house: House) {
+  screen = frame.text()
+  place = wording.place(house)
+  if can_hold(frame.columns, frame.rows, place) {
+    expect without_spaces(screen.replace("│", "")).contains(without_spaces(place))
+  }
+
+  parts = [
+    highlighted_words(frame) == "{house.number}",
+    screen.contains(if house.side is :left { "▼" } else { "▲" }),
+    screen.contains("start → ") and screen.contains(" → end"),
+    screen.lines().count(line => line.contains("━")) == 2,
+  ]
+  is_left_out = highlighted_words(frame) == "" and not "▼▲━╴".chars.any(c => screen.contains("{c}"))
+  expect is_left_out or parts.all(is_shown => is_shown)
+}
+
+// The choice that's pointed at, or the result, is whole if the window can hold it.
+fn check_readable(state: Picker, frame: tui.Frame) {
+  if state.screen.step.question is :answered(house) { return check_result(frame, house) }
+  choice = state.highlighted() else panic("there's a choice until there's a result")
+  whole = if choice is :house(house) {
+    "{house.number} {wording.place(house)}"
+  } else {
+    look_of(choice, false)
+  }
+
+  shown = without_spaces(ui.highlighted_text(frame))
+  if can_hold(frame.columns, frame.rows, whole) {
+    expect shown == without_spaces(whole) or (choice == :letter(' ') and shown == "␣")
+  } else if frame.columns >= 2 and frame.rows >= 1 {
+    expect shown.ends_with("…") and without_spaces(whole).starts_with(shown.trim_suffix("…"))
+  }
+}
+
+// Its names and segments have many words, one long word, wide letters and loose accents.
+fn long_names_map() -> Atlas {
+  labels: List<Text> = [
+    "Avenue du General Charles de Gaulle Nord",
+    "Llanfairpwllgwyngyllgogerychwyrndrobwllllantysiliogogogoch",
+    "東京都 千代田区丸の内1丁目 中央通り",
+    "Ọ\u{300}yọ\u{301}-Ọ\u{300}ṣun a b c d e f g h i j k l m n",
+  ]
+  map_of(labels.flat_map(town => labels.flat_map(street => {
+    ["{town},{street},{street},left,1,3", "{town},{street},s,right,999999998,999999998"]
+  })))
+}
+
+test "the choice can be read after any keys, while the window is resized" (
+  steps: [(Key, Bool, Extent, Extent); 12],
+) {
+  var state = Picker.new(if each(true, false) { long_names_map() } else { sample_map() })
+  var session = ui.Session.new((80, 24)), size = (80, 24)
+  for (key, is_resized, columns, rows) in steps {
+    if is_resized { size = (columns, rows / 4) }
+    session.resize(size)
+    for made in [key, :press] {
+      if state.is_done() and made is :press { continue }
+      session.send_keys(made.text())
+      frame = session.render((edit provider) => with ui.View = edit provider { show(edit state) })
+      check_readable(state, frame)
+    }
+  }
+}
+
+test "each kind of screen can be read in every small window" {
+  set_time_limit(120s)
+  (map, keys) = each(
+    (sample_map(), "\r\r"),
+    (long_names_map(), "\r{right}"),
+    (long_names_map(), "\r{left}"),
+    (long_names_map(), "\r\r\r{right}"),
+    (long_names_map(), "\r\r\r\r"),
+    (long_names_map(), "\r\r\r{left}\r"),
+  )
+  var state = Picker.new(map), session = ui.Session.new((80, 24))
+  session.send_keys(keys)
+  for columns in 0..=44 {
+    for rows in 0..=20 {
+      session.resize((columns, rows))
+      frame = session.render((edit provider) => with ui.View = edit provider { show(edit state) })
+      check_readable(state, frame)
+    }
+  }
+}
+
+test "a screen that only just fits keeps its frames and its key help" {
+  name = "Avenue du General Charles de Gaulle Nord-Ouest"
+  map = map_of(["{name},A,s,left,1,1"])
+  expect frame_on(map, "\r", (50, 10)).text().lines()[5..] == [
+    "╭ Choose the town (1 of 1) ──────────────────────╮",
+    "│ {name} │",
+    "╰────────────────────────────────────────────────╯",
+    " 1 dial movement (0 turns, 1 press), 0 backs",
+    " ←/→ turn   Enter press   Backspace back   q quit",
+  ]
+
+  last = frame_on(map, "\r\r\r\r", (60, 16)).text()
+  expect ["╭ Destination", "▼", "start →", "q quit"].all(text => last.contains(text))
 }
 
 // The proofs end at the picker, so this checks that the keys reach it and that the screen shows it.
