@@ -3,8 +3,6 @@
 ## Open questions about the spec
 - In what order should two houses with one number be listed? No order is promised. After OK it's the
   map's, and in other lists it may not be. They could be sorted by segment and side.
-- How small a terminal has to work? Under 10 rows no choice is shown, though the keys still work, and
-  a line that's too wide is cut at its end. The picker could ask for a larger window.
 
 ## Rules that must always hold
 1. Every letter or digit that I'm offered leads to at least one address.
@@ -15,6 +13,7 @@
 6. Every movement that I make on the way to the result is counted once, even if I go back afterward.
 7. However a name's case or apostrophes are written, I find all of its addresses under one entry.
 8. No list offers me the same house twice.
+9. I can read the choice that my next press will take, if the window can hold it.
 
 ## Other rules
 - Case and accents aren't dialed, nor are apostrophes and marks like them, as in John´s, ‘t Hof and
@@ -27,6 +26,12 @@
 - The dial has A to Z if the map uses any of them, and any other letter or digit that the map's names
   use. If they don't fit on the screen they're shown a page at a time, and a very small terminal
   lists the offered ones.
+- The choice that's pointed at is shown whole, on several lines if need be, and other lines are cut
+  at their ends. At the result, so are the segment, side and position. They're broken inside a word
+  if that's the only way to fit, and end in … if the whole window can't hold them.
+- If they don't fit inside the frames, the frames and the key help are left out. The other choices
+  give way next, then the movements, and then the headings. The line that's being spelled goes last.
+- The result's picture is shown only inside the frames, and only if it fits whole.
 - On the dial, letters come first, then digits, then the space, and then List or OK.
 - The dial goes round at both ends. After a press it points at the first choice, and after Back at
   the choice that was undone.

@@ -18,6 +18,9 @@ houses are left.
 The middle of the dial is one turn back from its first letter. **List** shows every name that's
 left, and **OK** takes a house number as it stands, such as 1 on a street that also has 12.
 
+In a small window, everything gives way to the choice that the dial points at, which takes several
+lines if it needs them.
+
 For example, press Enter four times for Ashby, then → and Enter twice for Church Street, then
 Enter, ← and Enter for number 1. One more Enter prints this, which can be redirected to a file:
 
@@ -94,6 +97,8 @@ a choice, they don't rule out a panic.
   offered only once.
 - The keys, the screen and the printed result. That includes which letters are dimmed, and that the
   one that's highlighted is the one that the dial points at.
+- That the choice and the result are whole in any window that can hold them, and that the picture is
+  whole or left out.
 - That the screen keeps up with a key that's held down.
 
 src/model.tests works the dial and the back button along every path through generated maps, and

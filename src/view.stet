@@ -1,6 +1,7 @@
 // What the screen shows, and which keys play the dial and the back button.
 import extra/term_ui as ui
 import extra/tui { Run, Style }
+import ./fitting
 import ./picker { Picker }
 import ./ranges { House }
 import ./ring
@@ -16,6 +17,13 @@ const pointed_at = Style { color: :cyan, bold: true, reverse: true }
 
 const min_columns_for_preview = 70
 
+// The rows of the address's panel, the movements and the key help.
+const rows_around_question = 7
+
+// The sign, its arrow and the road, which is wide enough for the words at its ends.
+const picture_rows = 5
+const picture_columns = 14
+
 // This runs again after every key, so it changes the picker only inside the key handler.
 pub fn show(edit state: Picker) {
   ui.intercept_keys(event => {
@@ -24,17 +32,78 @@ pub fn show(edit state: Picker) {
     true
   })
 
+  ui.with_size((columns, rows) => {
+    // Inside its panel's border, the text has a spare column on each side.
+    text = main_text(state)
+    if fitting.wrapped(text, columns - 4, rows - rows_around_question - 2) is some(lines) {
+      framed_screen(state, lines, columns, rows - rows_around_question)
+    } else {
+      bare_screen(state, fitting.squeezed(text, columns, rows), columns, rows)
+    }
+  })
+}
+
+// What everything else gives way to: the choice that's pointed at, or the result's place.
+fn main_text(state: Picker) -> Text {
   step = state.screen.step
-  ui.panel("Dial an Address", padding: (1, 0), () => address_lines(step.value))
+  if step.question is :answered(house) { return wording.place(house) }
+  describe(step.choices[state.screen.pointer])
+}
+
+fn framed_screen(state: Picker, main_lines: [Text], columns: Size, question_rows: Size) {
+  step = state.screen.step
+  ui.panel("Dial an Address", padding: (1, 0), () => {
+    for line in address_lines(step.value) { ui.styled_text(line.runs, wraps: false) }
+  })
+
   if step.question is :answered(house) {
-    destination(house)
+    destination(house, main_lines, columns, question_rows)
   } else {
-    ui.with_size((columns, rows) => question(state, columns, rows))
+    question(state, main_lines, columns, question_rows)
   }
 
   ui.label(" {wording.movements(state.movements)}")
   press = if state.is_done() { "finish" } else { "press" }
   ui.label(" ←/→ turn   Enter {press}   Backspace back   q quit", style: muted)
+}
+
+// This has no frames and no key help. The rows that the main text leaves go to the headings, then
+// to the movements, and then to the other choices.
+fn bare_screen(state: Picker, main_lines: [Text], columns: Size, rows: Size) {
+  (step, pointer) = (state.screen.step, state.screen.pointer)
+  var headings = address_lines(step.value), spare = rows - main_lines.size
+  if not state.is_done() {
+    headings.push(Heading { runs: [Run { text: list_title(step.value, pointer) }] })
+  }
+
+  while headings.size > spare {
+    headings.remove(headings.find_where(it => not it.is_asked) else 0)
+  }
+
+  for heading in headings { ui.styled_text(heading.runs, wraps: false) }
+  spare -= headings.size
+
+  if state.is_done() {
+    for line in main_lines { ui.label(line) }
+  } else {
+    bare_list(step.value, pointer, main_lines, columns, max(spare, 1))
+  }
+
+  ui.spacer()
+  if spare > 0 { ui.label(wording.movements(state.movements)) }
+}
+
+// Shows the page of choices that has the one that's pointed at.
+fn bare_list(step: Step, pointer: Size, main_lines: [Text], columns: Size, page_size: Size) {
+  margin = if main_lines.all(line => tui.display_width(line) < columns) { " " } else { "" }
+  first = pointer - pointer % page_size
+  for offset, choice in step.choices[first..].first_items(page_size) {
+    if first + offset == pointer {
+      for line in main_lines { ui.label(margin + line, style: pointed_at) }
+    } else {
+      ui.label(margin + describe(choice))
+    }
+  }
 }
 
 // Enter arrives as Ctrl-J if it was pressed while the map was loading, and some terminals send
@@ -59,14 +128,18 @@ fn handle_key(edit state: Picker, key: tui.Key) {
   }
 }
 
-fn address_lines(step: Step) {
+type Heading { runs: List<Run>, is_asked: Bool = false }
+
+fn address_lines(step: Step) -> List<Heading> {
   number = if step.question is :answered(house) { some("{house.number}") } else { none }
-  address_line("Town", step.town, step.question is :name(:town, _), step)
-  address_line("Street", step.street, step.question is :name(:street, _), step)
-  address_line("Number", number, step.question is :number(_), step)
+  [
+    address_line("Town", step.town, step.question is :name(:town, _), step),
+    address_line("Street", step.street, step.question is :name(:street, _), step),
+    address_line("Number", number, step.question is :number(_), step),
+  ]
 }
 
-fn address_line(title: Str, answer: Text?, is_asked: Bool, step: Step) {
+fn address_line(title: Str, answer: Text?, is_asked: Bool, step: Step) -> Heading {
   var line: List<Run> = [
     Run { text: title.pad_end(8), style: if is_asked { chosen } else { muted } },
   ]
@@ -80,15 +153,15 @@ fn address_line(title: Str, answer: Text?, is_asked: Bool, step: Step) {
     line.push(Run { text: "_", style: muted })
   }
 
-  ui.styled_text(line, wraps: false)
+  Heading { runs: line, is_asked }
 }
 
 // On a terminal that's too small for the ring, the offered letters are shown as a list.
-fn question(state: Picker, columns: Size, rows: Size) {
+fn question(state: Picker, main_lines: [Text], columns: Size, rows: Size) {
   (step, pointer) = (state.screen.step, state.screen.pointer)
   face = step.face(state.map.value)
   if face.is_empty() or columns - 2 < ring.min_columns or rows - 2 < ring.min_rows {
-    return choice_list(step.value, pointer)
+    return choice_list(step.value, pointer, main_lines)
   }
 
   has_preview = columns >= min_columns_for_preview
@@ -143,16 +216,19 @@ fn describe_run(run: runs.Run) -> Text {
   "{run.lowest} to {run.highest}, {if run.lowest % 2 == 0 { "even" } else { "odd" }}"
 }
 
-fn destination(house: House) {
+fn destination(house: House, main_lines: [Text], columns: Size, rows: Size) {
+  has_picture = columns - 4 >= picture_columns and rows - 2 >= main_lines.size + 1 + picture_rows
   ui.panel("Destination", height: :fill, gap: 1, padding: (1, 0), () => {
-    ui.text(wording.place(house))
-    ui.canvas((edit frame) => draw_segment(edit frame, house))
+    ui.text(main_lines.join("\n"))
+    if has_picture { ui.canvas((edit frame) => draw_segment(edit frame, house)) }
   })
 }
 
 // The segment runs from left to right, so its left side is above it.
 fn draw_segment(edit frame: tui.Frame, house: House) {
-  road = max(frame.rows / 2, 3)
+  // The sign is three rows from the middle of the road.
+  middle = frame.rows / 2
+  road = if house.side is :left { max(middle, 3) } else { min(middle, frame.rows - 4) }
   frame.put(0, road - 1, "━".repeat(frame.columns), Style {})
   frame.put(0, road, "╴ ".repeat(frame.columns / 2), muted)
   frame.put(0, road + 1, "━".repeat(frame.columns), Style {})
@@ -167,14 +243,21 @@ fn draw_segment(edit frame: tui.Frame, house: House) {
   frame.put(sign_column, road + 3 * outward, sign, pointed_at)
 }
 
-fn choice_list(step: Step, pointer: Size) {
-  place = "{(pointer + 1).with_commas()} of {step.choices.size.with_commas()}"
-  ui.panel("{prompt(step)} ({place})", height: :fill, () => {
+fn choice_list(step: Step, pointer: Size, main_lines: [Text]) {
+  ui.panel(list_title(step, pointer), height: :fill, () => {
     // Only the dial moves the pointer, so the list's own idea of it isn't kept.
     _ = ui.list("choices", step.choices.size, pointer, position => {
-      ui.label(" {describe(step.choices[position])}")
+      if position == pointer {
+        for line in main_lines { ui.label(" {line}") }
+      } else {
+        ui.label(" {describe(step.choices[position])}")
+      }
     })
   })
+}
+
+fn list_title(step: Step, pointer: Size) -> Text {
+  "{prompt(step)} ({(pointer + 1).with_commas()} of {step.choices.size.with_commas()})"
 }
 
 fn prompt(step: Step) -> Text {
