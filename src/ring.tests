@@ -39,3 +39,15 @@ test "the hub hides no letter of a small ring" {
   (screen, letters) = drawn(min_columns, min_rows, each(1..=12), 0)
   expect letters.all(letter => screen.contains(letter))
 }
+
+test "a long page number doesn't hide the letter that has the focus" {
+  letters = List.filled(40_000, Run { text: "漢" })
+  for columns in min_columns..=40 {
+    for focus in letters.size - 30..letters.size {
+      var runs = copy letters, frame = Frame.new((columns, min_rows))
+      runs[focus].text = " 字 "
+      draw(edit frame, runs, focus, Run { text: "List" })
+      expect frame.text().contains("字")
+    }
+  }
+}
