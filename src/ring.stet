@@ -22,6 +22,11 @@ pub fn draw(edit frame: Frame, letters: [Run], focus: Size, hub: Run) {
   page = focus / page_size
   shown = letters[page * page_size..].first_items(page_size)
 
+  // This is drawn first, since a long one reaches the letters and has to give way to them.
+  if pages > 1 {
+    frame.put(0, 0, "{page + 1}/{pages}", tui.Style { dim: true })
+  }
+
   center = frame.columns / 2
   count = max(shown.size, min_places)
   side = max(min(max_side, count * 3 / 8), count.ceil_div(2) - max_top)
@@ -30,10 +35,6 @@ pub fn draw(edit frame: Frame, letters: [Run], focus: Size, hub: Run) {
   }
 
   put_centered(edit frame, center, (frame.rows - 1) / 2, hub)
-
-  if pages > 1 {
-    frame.put(0, 0, "{page + 1}/{pages}", tui.Style { dim: true })
-  }
 }
 
 // How many columns the sides of a ring of this height curve out past the ends of its top row. Even
