@@ -1,4 +1,5 @@
 import ./helpers { map_of, sample_map, word_for }
+import ./ranges { Side }
 
 fn Step.offered(self) -> Text { @choices.map(choice => word_for(choice)).join(",") }
 
@@ -91,6 +92,34 @@ test "a number that many others begin with can be taken as it stands" {
 test "the driver chooses between two segments that hold the number" {
   map = map_of(["T,S,north,left,1,99", "T,S,south,right,1,9"])
   expect step_after(map, ["town", "T", "S", "1", "ok"]).offered() == "1 north left,1 south right"
+}
+
+fn Step.houses(self) -> List<(Int, Text, Side, Int)> {
+  @choices.map(choice => {
+    :house(house) = choice else panic("it isn't a list of houses")
+    (house.number, house.segment, house.side, house.position)
+  })
+}
+
+test "houses with one number are listed by segment and then by side, also after OK" {
+  rows: List<Text> = ["T,S,S9,right,1,3", "T,S,S10,left,3,1", "T,S,S9,left,3,3"]
+  houses = step_after(map_of(rows), ["town", "T", "S"]).houses()
+  expect houses == [
+    (1, "S10", :left, 750),
+    (1, "S9", :right, 250),
+    (3, "S10", :left, 250),
+    (3, "S9", :left, 500),
+    (3, "S9", :right, 750),
+  ]
+
+  longer = map_of(rows + ["T,S,S11,left,31,39"])
+  expect step_after(longer, ["town", "T", "S", "3", "ok"]).houses() == houses[2..]
+}
+
+test "segments are compared by their characters' codes" {
+  segments: List<Text> = ["B", "Z", "a", "é", "\u{ff21}", "\u{10400}"]
+  map = map_of(segments.reversed().map(segment => "T,S,{segment},left,1,1"))
+  expect step_after(map, ["town", "T", "S"]).houses().map(house => house.1) == segments
 }
 
 test "rows that hold no house in common are loaded, and so is one that's repeated" {
