@@ -94,11 +94,14 @@ fn Row.numbers(self) -> List<Int> {
 
 fn csv_row(index: Int, row: Row) -> Text {
   ends = "{row.numbers()[0]},{row.numbers()[row.houses - 1]}"
-  "{row.town.answer().label()},{row.street.answer().label()},s{index},{side_of(index)},{ends}"
+  "{row.town.answer().label()},{row.street.answer().label()},{segment_of(index)},{side_of(index)},{ends}"
 }
 
+// Two rows share each segment. Neither the segments nor the sides come in the order of a list.
+fn segment_of(index: Int) -> Text { "s{8 + index / 2}" }
+
 fn side_of(index: Int) -> Str {
-  if index % 2 == 0 { "left" } else { "right" }
+  if index % 2 == 0 { "right" } else { "left" }
 }
 
 fn every_address(rows: [Row]) -> List<Address> {
@@ -108,7 +111,7 @@ fn every_address(rows: [Row]) -> List<Address> {
     (town, street) = (row.town.answer_in(towns), row.street.answer_in(streets))
     for plot, number in row.numbers() {
       position = 1000 * (2 * plot + 1) / (2 * row.houses)
-      house = House { number, place: "s{index} {side_of(index)} {position}" }
+      house = House { number, place: "{segment_of(index)} {side_of(index)} {position}" }
       addresses.push(Address { town, street, house })
     }
   }
@@ -184,7 +187,7 @@ fn listed(left: [Answer], typed: Str) -> List<Offer> {
 }
 
 fn place_in_list(answer: Answer, typed: Str) -> (Int, Text, Text) {
-  if answer.offer is :house(house) { return (house.number, "", "") }
+  if answer.offer is :house(house) { return (house.number, house.place, "") }
   whole = answer.spellings[0]
   group = if whole == typed { 0 } else if whole.starts_with(typed) { 1 } else { 2 }
   (group, whole, answer.label())
@@ -227,11 +230,6 @@ fn offer_of(choice: Choice) -> Offer {
   }
 }
 
-// No rule says which of two houses with one number is listed first.
-fn without_place(offer: Offer) -> Offer {
-  if offer is :house(house) { :house(House { ..house, place: "" }) } else { offer }
-}
-
 // The program and the model, side by side. The last of `pages` is the one on the screen.
 type Drive {
   picker: Picker,
@@ -261,8 +259,7 @@ fn Drive.compare(self) {
   expect step.typed() == page.typed.char_list() and step.chosen_at == page.chosen_at
 
   offers = step.choices.map(choice => offer_of(choice))
-  expect offers.map(offer => without_place(offer)) == page.offers.map(offer => without_place(offer))
-  expect page.offers.all(offer => offers.has(offer)) and offers.is_empty() == @picker.is_done()
+  expect offers == page.offers and offers.is_empty() == @picker.is_done()
 
   // A letter or a digit that's missing from the dial's face couldn't be seen.
   face = step.face(@picker.map.value).map(choice => offer_of(choice))

@@ -49,6 +49,21 @@ spec fn has_every_house(choices: [Choice], number: NumberSpeller) -> Bool {
   }
 }
 
+spec fn has_houses_in_order(choices: [Choice]) -> Bool {
+  every at in 1..choices.size {
+    if choices[at - 1] is :house(above) and choices[at] is :house(below) {
+      not is_listed_before(below, above)
+    }
+  }
+}
+
+// Houses go by number, then by segment, and then left before right.
+spec fn is_listed_before(a: House, b: House) -> Bool {
+  if a.number != b.number { return a.number < b.number }
+  if a.segment != b.segment { return a.segment < b.segment }
+  a.side is :left and b.side is :right
+}
+
 // Whether the address has the town and the street that were chosen, if they have been.
 spec fn agrees(address: Address, town: Text?, street: Text?) -> Bool {
   (town is none or town == address.town) and (street is none or street == address.street)

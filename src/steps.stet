@@ -46,6 +46,8 @@ pub type Step {
     has_every_digit(@choices, number)
   }
 
+  claim has_houses_in_order(@choices)
+
   // The driver is never asked for a forced letter or digit.
   claim if @question is :name(_, names) { names.is_filled_in() }
   claim if @question is :number(number) { number.is_filled_in() }
