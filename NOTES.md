@@ -1,8 +1,7 @@
 # Notes
 
 ## Open questions about the spec
-- In what order should two houses with one number be listed? No order is promised. After OK it's the
-  map's, and in other lists it may not be. They could be sorted by segment and side.
+None.
 
 ## Rules that must always hold
 1. Every letter or digit that I'm offered leads to at least one address.
@@ -39,7 +38,8 @@
 - Few is five: the list takes over when five or fewer names or houses are left.
 - A list may be long. More than five are listed if no letter can tell them apart, as after STREET.
 - A list has a name that was spelled in full first, then those spelled from their first word, and
-  then the rest. Each group is alphabetical. Houses are listed by number.
+  then the rest. Each group is alphabetical.
+- Houses are listed by number, then by segment, comparing character codes, and then left before right.
 - A name is never picked for the driver, so a list of one still takes a press.
 - Keys that are pressed while the map loads are played once it has. The exception is Backspace, which
   the terminal takes until then, to rub out what was typed.

@@ -67,6 +67,7 @@ the program runs, and src/journeys.stet joins the steps into whole journeys.
 - Every address can be entered, by town or by street first, and from any word of each name. A dial
   has every letter or digit that goes on, and OK once a whole number is typed. A list has every name
   or house that's left, or after OK, every house with that number.
+- Every list has its houses by number, then by segment, and then left before right.
 - A choice rules out just the addresses that don't go with it. A letter is filled in only if every
   name that's left goes on with it, from each of its words that fits so far. Filling in digits drops
   no house.
@@ -93,8 +94,8 @@ a choice, they don't rule out a panic.
 ## What's only tested
 - Reading the CSV into names and ranges, which labels count as one name, and turning a name into
   letters and words. The lines that a refusal gives.
-- That the list takes over at five, the order of the choices, and that a name or a repeated row is
-  offered only once.
+- That the list takes over at five, the order of letters and names, and that a name or a house is
+  offered only once, even if its row is repeated.
 - The keys, the screen and the printed result. That includes which letters are dimmed, and that the
   one that's highlighted is the one that the dial points at.
 - That the choice and the result are whole in any window that can hold them, and that the picture is

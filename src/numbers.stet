@@ -108,9 +108,7 @@ pub fn NumberSpeller.has_at_most(self, limit: u8) -> Bool {
 pub fn NumberSpeller.houses(self) -> List<House> {
   claim every house: House { result.has(house) == @has_left(house) }
 
-  var found = @matches.flat_map(run => run.houses())
-  found.sort_by_int(house => house.number)
-  found
+  @matches.flat_map(run => run.houses())
 }
 
 // The houses whose whole number has been typed. There's one for each range that holds it.

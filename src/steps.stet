@@ -270,4 +270,11 @@ fn number_choices(number: NumberSpeller) -> List<Choice> {
 
 fn name_list(names: Speller) -> List<Choice> { names.ranked().map(name => Choice.name(name)) }
 
-fn house_list(houses: [House]) -> List<Choice> { houses.map(house => Choice.house(house)) }
+fn house_list(houses: [House]) -> List<Choice> {
+  claim every choice in result { choice is :house(house) and houses.has(house) }
+  claim every house in houses { result.has(:house(house)) }
+  claim has_houses_in_order(result)
+
+  sorted = houses.sorted_by(house => (house.number, house.segment[..], house.side is :right))
+  sorted.map(house => Choice.house(house))
+}
