@@ -86,6 +86,19 @@ test "it says which line of a map isn't UTF-8" {
   expect Log.lines == ["dial: can't load the map: line 3: the text isn't UTF-8"]
 }
 
+test "a spreadsheet's header is read" {
+  run_as_written()
+  Fs.files["map.csv"] = copy "Town, Street, Segment, Side, First, LAST\nA,B,S1,left,1,1\n".bytes
+  Stdin.after(1s, "\r\r\r\r\r")
+  expect main() == 0 and Stdout.out.contains("segment: S1\n")
+}
+
+test "it names a column that's missing, and the header's line" {
+  Fs.files["map.csv"] = copy "town,street,segment,side,first\nYork,High Street,S1,left,1\n".bytes
+  expect main() == 2
+  expect Log.lines == ["dial: can't load the map: line 1: the header has no column for last"]
+}
+
 type CellIndex = Int where 0 <= it < 6
 
 test "whatever spoils a row, the message has its line" (blank_lines: [Bool; 4], at: CellIndex) {
