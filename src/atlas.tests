@@ -217,6 +217,57 @@ test "columns are found by name, and others are ignored" {
   expect atlas.roads.ranges("D", "B, C") == [Range { segment: "a", side: :left, first: 1, last: 9 }]
 }
 
+type Padding = Int where 0 <= it < 4
+type Column { place: u8, capitals: [Bool; 7], before: Padding, after: Padding, is_missing: Bool }
+
+fn Column.heading(self, name: Str) -> Text {
+  spaces = ["", " ", " \t ", "\u{a0}"]
+  var heading = "{spaces[@before]}"
+  for at, letter in name.char_list() {
+    heading.push_char(if @capitals[at] { unicode.upper_char(letter) } else { letter })
+  }
+
+  heading + spaces[@after]
+}
+
+test "a header is read however it's written, or refused on its own line for the columns it lacks" (
+  columns: [Column; 6],
+) {
+  cells = [
+    ("town", "A"),
+    ("street", "B"),
+    ("segment", "s"),
+    ("side", "left"),
+    ("first", "1"),
+    ("last", "9"),
+  ]
+  (start, line) = each(("", 1), ("\u{feff}", 1), ("\r\n\n", 3))
+  may_lack = each(false, true)
+  all = List.filled_by(6, at => at)
+  missing = all.filter(at => may_lack and columns[at].is_missing)
+  kept = all.filter(at => not missing.has(at)).sorted_by(at => columns[at].place)
+
+  // The columns that aren't used needn't differ in more than their case.
+  headings = kept.map(at => columns[at].heading(cells[at].0) + ",").join("") + "note,Note\n"
+  row = kept.map(at => "{cells[at].1},").join("") + "x,y\n"
+  rows = if missing == [] { row } else { row.repeat(each(0, 1)) }
+  atlas = Atlas.from_csv(start + headings + rows) catch e {
+    lacks = missing.map(at => cells[at].0).join(", ")
+    expect missing != [] and "{e}" == "line {line}: the header has no column for {lacks}"
+    return
+  }
+
+  expect missing == []
+  expect atlas.roads.ranges("A", "B") == [Range { segment: "s", side: :left, first: 1, last: 9 }]
+}
+
+test "a column that's there twice is refused, whatever its case" {
+  expect Atlas.from_csv("\n{each("town", " Town")},{header}A,A,B,s,left,1,9") fails csv.ParseError {
+    line: 2,
+    kind: :duplicate_column,
+  }
+}
+
 test "a bad row is refused, with its line" {
   cases: List<(Text, Problem)> = [
     ("?,B,a,left,1,9", :bad_town),
