@@ -61,5 +61,7 @@ None.
   are offered together.
 - A repeated row counts once, even if its names are written another way. A range that's given in
   both directions isn't a repeat.
+- Case and surrounding spaces are ignored in the header, and so are columns that aren't used. A header
+  is refused, with its line, if it has one of the six twice or lacks any. All that it lacks are named.
 - A map with a bad row is refused whole, with that row's line. If two rows overlap, the message has
   the first line on which each is written.

@@ -42,6 +42,8 @@ A map is a UTF-8 CSV file, with a row for each range of numbers on one side of a
     Ashby,Mill Lane,S105,left,1,27
     Ashby,Mill Lane,S105,right,30,2
 
+Case and surrounding spaces don't matter in the header.
+
 `first` is the number at the segment's start, and `last` the one at its end. They're both odd or
 both even, and the range has every second number between them. `side` and the result's position
 are as seen from the start. A map is refused if two different rows hold one number on the same side

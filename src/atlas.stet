@@ -1,5 +1,6 @@
 // The map: its towns, their streets and each street's ranges, as read from CSV.
 import csv
+import system
 import unicode
 import ./names { Name }
 import ./ranges { Number, Range, Side }
@@ -25,6 +26,14 @@ pub data MapError { line: Int, problem: Problem }
 
 MapError is Shown {
   fn text(self) -> LogLine { "line {@line}: {@problem.message}" }
+}
+
+pub data MissingColumns { line: Int, columns: List<Text> }
+
+MissingColumns is Shown {
+  fn text(self) -> LogLine {
+    "line {@line}: the header has no column for {system.unquoted_line(@columns.join(", "))}"
+  }
 }
 
 pub data Overlap { earlier_line: Int, line: Int }
@@ -74,7 +83,22 @@ type MapReader { rows: csv.Reader, towns: KnownNames, streets: KnownNames }
 type Entry { line: Int, town: Frozen<Name>, street: Frozen<Name>, range: Range }
 
 fn MapReader.new(text: Str) -> MapReader {
-  MapReader { rows: csv.named_reader(text, ','), towns: KnownNames {}, streets: KnownNames {} }
+  columns = csv.column_names<Row>()
+  var rows = csv.named_reader(text, ',')
+
+  // Other headings stay as they are, so that two of them can't become the same.
+  rows.rename_columns(heading => {
+    plain = unicode.trim(heading).lower_ascii()
+    if columns.has(plain) { plain } else { heading }
+  })
+
+  // An empty file has no header to blame.
+  missing = columns.filter(column => not rows.names.has(column))
+  if not missing.is_empty() and not rows.names.is_empty() {
+    fail MissingColumns { line: rows.line, columns: missing }
+  }
+
+  MapReader { rows, towns: KnownNames {}, streets: KnownNames {} }
 }
 
 fn MapReader.next(edit self) -> Entry? {

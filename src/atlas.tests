@@ -289,6 +289,7 @@ test "a bad row is refused, with its line" {
 
 test "a map needs an address, and all six columns" {
   expect atlas_of([]) fails MapError { line: 1, problem: :no_rows }
-  expect Atlas.from_csv("town,street\nA,B") fails csv.RecordError { .. }
+  expect Atlas.from_csv("") fails MapError { line: 1, problem: :no_rows }
+  expect Atlas.from_csv("town,street\nA,B") fails MissingColumns { line: 1, .. }
   expect atlas_of(["A,B,a,left,1"]) fails csv.ParseError { .. }
 }
