@@ -1,7 +1,11 @@
 # Notes
 
 ## Open questions about the spec
-None.
+- Should Turkish names be folded by Turkish rules? Unicode's folding pairs I with i, so IŞIK and Işık
+  are two names, and so are İZMİR and İzmir.
+- Which marks stand for an apostrophe? All that are dialed as one: the straight, curly, full-width
+  and Armenian ones, a grave or an acute, a prime, a geresh, and loose modifiers such as ʿ and ˇ. So
+  ʿAyn and ʾAyn are one name. A shorter list would keep those apart.
 
 ## Rules that must always hold
 1. Every letter or digit that I'm offered leads to at least one address.
@@ -25,9 +29,9 @@ None.
 - The dial has A to Z if the map uses any of them, and any other letter or digit that the map's names
   use. If they don't fit on the screen they're shown a page at a time, and a very small terminal
   lists the offered ones.
-- The choice that's pointed at is shown whole, on several lines if need be, and other lines are cut
-  at their ends. At the result, so are the segment, side and position. They're broken inside a word
-  if that's the only way to fit, and end in … if the whole window can't hold them.
+- The choice that's pointed at is shown whole, on several lines if need be. At the result, so are the
+  segment, side and position. They're broken inside a word if that's the only way to fit, and end in
+  … if the whole window can't hold them. Other lines that are too wide are cut at their ends.
 - If they don't fit inside the frames, the frames and the key help are left out. The other choices
   give way next, then the movements, and then the headings. The line that's being spelled goes last.
 - The result's picture is shown only inside the frames, and only if it fits whole.
@@ -51,9 +55,8 @@ None.
 - A range's houses share its side in equal plots, and each stands in the middle of its own. The
   position is rounded down to a tenth of a percent.
 - House numbers are whole numbers from 0 to 999,999,999, so there's no 12A.
-- Labels that differ only in case, or in which of the marks above stands for an apostrophe, are one
-  name. Case is ignored by Unicode's full case folding, so ß is ss, and Turkish's ı and İ aren't I
-  and i. Case matters in a segment.
+- Labels that differ only in case, or in which mark stands for an apostrophe, are one name. Case is
+  ignored by Unicode's full case folding, so ß is ss. It matters in a segment.
 - Labels that differ in an accent, in other punctuation or in having an apostrophe at all stay apart.
 - A name is shown and printed as it's first written in its column of the map.
 - Names that differ only in spacing, or in characters that can't be seen, are one name, and so are

@@ -42,15 +42,15 @@ A map is a UTF-8 CSV file, with a row for each range of numbers on one side of a
     Ashby,Mill Lane,S105,left,1,27
     Ashby,Mill Lane,S105,right,30,2
 
-Case and surrounding spaces don't matter in the header.
-
 `first` is the number at the segment's start, and `last` the one at its end. They're both odd or
 both even, and the range has every second number between them. `side` and the result's position
-are as seen from the start. A map is refused if two different rows hold one number on the same side
-of the same segment of a town's street. A map of a million rows loads in about two seconds, and takes 400 MB.
+are as seen from the start. A map of a million rows loads in about two seconds, and takes 420 MB.
 
-York and YORK are one name, and so are John's and John’s. It's shown as it's first written in its
-column.
+Case and surrounding spaces don't matter in the header. York and YORK are one name, and so are John's
+and John’s. A name is shown as it's first written in its column.
+
+A repeated row counts once. A map is refused if two different rows have the same town, street, segment
+and side, and hold a number in common.
 
 ## Limits
 - A list may be long. After STREET it has every name that ends that way, since no letter can tell
@@ -105,5 +105,5 @@ a choice, they don't rule out a panic.
 - That the screen keeps up with a key that's held down.
 
 src/model.tests works the dial and the back button along every path through generated maps, and
-compares each step with a plain model. Its names have accents, apostrophes, digits and shared
-spellings, and its numbers have up to nine digits.
+compares each step with a plain model. Its names have accents, apostrophes, digits, mixed case and
+shared spellings, and its numbers have up to nine digits.
