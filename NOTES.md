@@ -1,15 +1,12 @@
 # Notes
 
 ## Open questions about the spec
-- Should Turkish names be folded by Turkish rules? Unicode's folding pairs I with i, so IŞIK and Işık
-  are two names, and so are İZMİR and İzmir.
-- Which marks stand for an apostrophe? All that are dialed as one: the straight, curly, full-width
-  and Armenian ones, a grave or an acute, a prime, a geresh, and loose modifiers such as ʿ and ˇ. So
-  ʿAyn and ʾAyn are one name. A shorter list would keep those apart.
+None.
 
 ## Rules that must always hold
-1. Every letter or digit that I'm offered leads to at least one address.
-2. I can reach every address on the map, by town or by street first, from any word of either name.
+1. Everything that I'm offered leads to a destination.
+2. I can reach every house, junction and street on the map, by town or by street first, from any word
+   of each name.
 3. A letter is filled in for me only if I had no other way to go.
 4. My house number is matched only to a range that holds it, on the right odd or even side.
 5. Back undoes my last choice and the letters filled in after it, and nothing more.
@@ -17,6 +14,9 @@
 7. However a name's case or apostrophes are written, I find all of its addresses under one entry.
 8. No list offers me the same house twice.
 9. I can read the choice that my next press will take, if the window can hold it.
+10. I'm offered a junction just where two streets meet, and whichever of them I start from, I can get
+    to that same point.
+11. My result is on a segment of the street that I chose, in the town that I chose.
 
 ## Other rules
 - Case and accents aren't dialed, nor are apostrophes and marks like them, as in John´s, ‘t Hof and
@@ -35,7 +35,7 @@
 - If they don't fit inside the frames, the frames and the key help are left out. The other choices
   give way next, then the movements, and then the headings. The line that's being spelled goes last.
 - The result's picture is shown only inside the frames, and only if it fits whole.
-- On the dial, letters come first, then digits, then the space, and then List or OK.
+- On the dial, letters come first, then digits, then the space, then List or OK, and then No number.
 - The dial goes round at both ends. After a press it points at the first choice, and after Back at
   the choice that was undone.
 - Filling in stops where a name or a number could end, as at YORK beside YORK HEATH.
@@ -45,6 +45,21 @@
   then the rest. Each group is alphabetical.
 - Houses are listed by number, then by segment, comparing character codes, and then left before right.
 - A name is never picked for the driver, so a list of one still takes a press.
+- No number is the last choice on the first screen of the house question, dial or list, even if digits
+  were filled in. It's gone once the driver chooses anything. It doesn't count toward the five, or stop
+  digits being filled in.
+- No number lists Middle of the street, and then Junction if the street meets another. A street with
+  no houses in the chosen town goes straight to that list.
+- Two streets with different names meet at each point where both have the end of a segment. The other
+  street may be in any town, and is spelled and listed by all the rules for names.
+- If two streets meet at one point, choosing the other's name gives the result. Otherwise each point
+  is listed once, with its segment, position and name, by segment and then by position.
+- A junction is on the first of the street's segments, by character codes, that has an end at the
+  point. It's at 0.0% if the segment starts there, even if it ends there too, and otherwise at 100.0%.
+- The middle of a street is at 50.0% of its middle segment, or of the earlier of two, in the order in
+  which the street's rows in that town first give them.
+- A middle or a junction has no side. The last heading says which it is, and the picture marks the
+  road itself.
 - Keys that are pressed while the map loads are played once it has. The exception is Backspace, which
   the terminal takes until then, to rub out what was typed.
 - Opening the list is a choice, which Back undoes.
@@ -56,15 +71,24 @@
   position is rounded down to a tenth of a percent.
 - House numbers are whole numbers from 0 to 999,999,999, so there's no 12A.
 - Labels that differ only in case, or in which mark stands for an apostrophe, are one name. Case is
-  ignored by Unicode's full case folding, so ß is ss. It matters in a segment.
+  ignored by Unicode's full case folding, so ß is ss. It matters in a segment or a point.
+- Every mark that's dialed as an apostrophe counts as one, so ʿAyn and ʾAyn are one name. Those are the
+  straight, curly, full-width and Armenian ones, a grave or an acute, a prime, a geresh, and loose
+  modifiers such as ʿ and ˇ.
 - Labels that differ in an accent, in other punctuation or in having an apostrophe at all stay apart.
 - A name is shown and printed as it's first written in its column of the map.
 - Names that differ only in spacing, or in characters that can't be seen, are one name, and so are
-  segments. Two towns with one name need different labels, such as Newport (Gwent), or their streets
-  are offered together.
+  segments and points. Two towns with one name need different labels, such as Newport (Gwent), or
+  their streets are offered together.
 - A repeated row counts once, even if its names are written another way. A range that's given in
-  both directions isn't a repeat.
+  both directions isn't a repeat. Points play no part in whether rows repeat or overlap.
+- A row whose first and last are both blank gives a segment with no houses, and its side is left, right
+  or blank. One blank number is refused. A cell is blank if nothing in it can be seen.
+- A row gives both points or neither. A segment's points hold for all of its rows, in any town or
+  street. If a row gives it other ones, even just swapped, the map is refused with that row's line and
+  the line that first gave them.
 - Case and surrounding spaces are ignored in the header, and so are columns that aren't used. A header
-  is refused, with its line, if it has one of the six twice or lacks any. All that it lacks are named.
+  is refused, with its line, if it repeats a column, lacks any of the six, or has only
+  one of start and end. All that it lacks are named.
 - A map with a bad row is refused whole, with that row's line. If two rows overlap, the message has
   the first line on which each is written.

@@ -57,6 +57,7 @@ and side, and hold a number in common.
   them apart.
 - Words begin only after a space or punctuation, in any script. So a Thai or Chinese name that has
   neither can only be spelled from its start.
+- Case isn't folded by Turkish rules. I is paired with i, so IŞIK and Işık are two names.
 - Every range is spread over its whole side, even where two share a side. With 1 to 9 and 11 to 19
   on one side, 1 and 11 are both at 10.0%.
 
