@@ -10,6 +10,18 @@ pub fn map_of(rows: [Text]) -> Atlas {
   Atlas.from_csv("town,street,segment,side,first,last\n" + rows.join("\n"))
 }
 
+// The map of the cases for junctions, and for streets without a number.
+pub const york_rows: List<Text> = [
+  "York,High Street,S1,left,1,9",
+  "York,High Street,S1,right,2,10",
+  "York,High Street,S2,left,11,19",
+  "York,High Street,S3,left,21,29",
+  "York,Mill Lane,S4,left,1,3",
+  "Acomb,High Street,S6,left,1,5",
+  "Acomb,Ferry Road,S7,right,2,4",
+  "York,Park Row,S8,left,1,1",
+]
+
 pub fn word_for(choice: Choice) -> Text {
   match choice {
     :start_with(field) => field.name
@@ -19,5 +31,7 @@ pub fn word_for(choice: Choice) -> Text {
     :exact_number => "ok"
     :name(name) => name.label
     :house(house) => "{house.number} {house.segment} {house.side.name}"
+    :no_number => "no number"
+    :middle => "middle"
   }
 }

@@ -2,7 +2,7 @@
 // doesn't run these.
 import ./atlas { Atlas }
 import ./numbers
-import ./ranges { Number }
+import ./ranges { House, Number }
 import ./roads { Address, Field }
 import ./steps { Choice, Step }
 
@@ -38,7 +38,14 @@ pub fn enter(map: Atlas, address: Address, first: Field, words: (Size, Size)) ->
   prove step.question is :name(field, _) and field == first
   enter_name(edit step, address, words.0, map)
   enter_name(edit step, address, words.1, map)
-  enter_house(edit step, address, map)
+  match address.place {
+    :house(house) => enter_house(edit step, address, house, map)
+    :middle(_) => {
+      choose(edit step, :no_number, map)
+      choose(edit step, :middle, map)
+    }
+  }
+
   result_of(step)
 }
 
@@ -49,7 +56,7 @@ fn enter_name(edit step: Step, address: Address, word: Size, map: Atlas) {
   claim never panics
   claim terminates
   claim is_on_course(step, address, map) and step.is_unspelled()
-  claim step.questions_left() == (old step).questions_left() - 1
+  claim step.names_left() == (old step).names_left() - 1
 
   :name(field, offered) = copy step.question else panic("it isn't asking for a name")
   label = if field is :town { address.town } else { address.street }
@@ -79,15 +86,15 @@ fn enter_name(edit step: Step, address: Address, word: Size, map: Atlas) {
 }
 
 // Dials the number's digits until the house is listed, or OK takes it.
-fn enter_house(edit step: Step, address: Address, map: Atlas) {
+fn enter_house(edit step: Step, address: Address, house: House, map: Atlas) {
+  proved require address.place == :house(house)
   proved require step.question is :number(_) and is_on_course(step, address, map)
   claim never panics
   claim terminates
   claim step.question is :answered(_) and is_on_course(step, address, map)
 
-  house = address.house
   while step.question is :number(number) {
-    invariant is_on_course(step, address, map) and step.questions_left() <= 1
+    invariant is_on_course(step, address, map) and step.question is :number(_) | :answered(_)
     decreases (step.questions_left(), step.keys_left(), step.buttons_left())
 
     choice: Choice = if step.choices.has(:house(house)) {
@@ -126,7 +133,7 @@ inline fn choose_at(edit step: Step, position: Size, map: Atlas) {
 }
 
 inline fn result_of(step: Step) -> Address {
-  (some(town), some(street), :answered(house)) =
+  (some(town), some(street), :answered(place)) =
     (step.town, step.street, step.question) else panic("there's no result")
-  Address { town, street, house }
+  Address { town, street, place }
 }

@@ -1,13 +1,16 @@
 import ./helpers { sample_map }
+import ./places { Place }
 import ./ranges { House }
 
 test "a driver who only presses gets the first of everything" {
   address = wander(sample_map(), [])
-  expect (address.town, address.street, address.house.number) == ("Ashby", "Kings Avenue", 1)
+  expect (address.town, address.street) == ("Ashby", "Kings Avenue")
+  expect address.place is :house(House { number: 1, .. })
 }
 
 test "an address is entered by either field first, and from any word" {
   house = House { number: 34, segment: "S101", side: :right, position: 970 }
-  address = Address { town: "Ashby", street: "High Street", house }
+  place: Place = each(:house(house), :middle("S102"))
+  address = Address { town: "Ashby", street: "High Street", place }
   expect enter(sample_map(), address, each(Field.all), (each(0..2), each(0..2))) == address
 }

@@ -2,6 +2,7 @@
 import sockets { FakeSignals }
 import system { FakeDisk, FakeEnv, FakeLog, FakeStdin, FakeStdout }
 import unix { FakeTerminal }
+import ./helpers { york_rows }
 
 const header = "town,street,segment,side,first,last\n"
 
@@ -31,6 +32,23 @@ test "the result is printed, and the terminal is put back" {
     side: right
     position: 70.0%
     movements: 6 dial movements (1 turn, 5 presses), 1 back
+
+    """)
+}
+
+test "the middle of a street is printed with no number and no side" {
+  run_as_written()
+  Fs.files["map.csv"] = copy "{header}{york_rows.join("\n")}".bytes
+  Stdin.after(1s, "\r\x1b[C\r\r\x1b[D\r\r\r")
+  expect main() == 0
+  expect Stdout.out.ends_with("""
+    town: York
+    street: High Street
+    number: none
+    segment: S2
+    side: none
+    position: 50.0%
+    movements: 7 dial movements (2 turns, 5 presses), 0 backs
 
     """)
 }

@@ -3,7 +3,7 @@
 import ./helpers { map_of }
 import ./picker { Direction, Movements, Picker }
 import ./steps { Choice }
-import ./ranges
+import ./places
 
 // Words that begin alike or are dialed alike, so that names overlap, repeat a word, begin with one
 // another and share a spelling. `after_apostrophe` is the part that counts as a word of its own.
@@ -51,8 +51,18 @@ type Answer { offer: Offer, spellings: List<Text> }
 
 // `place` is the house's segment, side and position.
 type House { number: Int, place: Text }
-type Address { town: Answer, street: Answer, house: House }
-type Offer = start_with(Text) | key(Char) | list | ok | name(Text) | house(House)
+type Goal = house(House) | middle(place: Text)
+type Address { town: Answer, street: Answer, goal: Goal }
+
+type Offer =
+  | start_with(Text)
+  | key(Char)
+  | list
+  | ok
+  | name(Text)
+  | house(House)
+  | no_number
+  | middle
 
 fn Label.answer(self) -> Answer {
   var text = "{@first.text}", words = [@first] + List<Word>()
@@ -112,15 +122,26 @@ fn every_address(rows: [Row]) -> List<Address> {
     for plot, number in row.numbers() {
       position = 1000 * (2 * plot + 1) / (2 * row.houses)
       house = House { number, place: "{segment_of(index)} {side_of(index)} {position}" }
-      addresses.push(Address { town, street, house })
+      addresses.push(Address { town, street, goal: :house(house) })
     }
+
+    var segments = List<Text>()
+    for at, other in rows {
+      if other.town.identity() == row.town.identity()
+          and other.street.identity() == row.street.identity() {
+        segments.push_unique(segment_of(at))
+      }
+    }
+
+    while segments.size > 2 { segments = copy segments[1..segments.size - 1] }
+    addresses.push_unique(Address { town, street, goal: :middle("{segments[0]} none 500") })
   }
 
   addresses
 }
 
-// What the model expects on a screen. `asking` is order, town, street or number, or else the
-// result.
+// What the model expects on a screen. `asking` is order, town, street, number or kind, or else
+// the result.
 type Page {
   asking: Text,
   town: Text? = none,
@@ -141,14 +162,17 @@ fn ask(addresses: [Address], asking: Str, town: Text?, street: Text?) -> Page {
   for address in addresses {
     if town is some(label) and label != address.town.label() { continue }
     if street is some(label) and label != address.street.label() { continue }
-    left.push_unique(match asking {
-      "town" => address.town
-      "street" => address.street
-      else => Answer { offer: :house(address.house), spellings: ["{address.house.number}"] }
+    left.push_unique(match (asking, address.goal) {
+      ("town", _) => address.town
+      ("street", _) => address.street
+      ("number", :house(house)) => Answer { offer: :house(house), spellings: ["{house.number}"] }
+      else => continue
     })
   }
 
-  Page { asking, town, street, left }.spelled("")
+  var page = Page { asking, town, street, left }.spelled("")
+  if asking == "number" { page.offers.push(:no_number) }
+  page
 }
 
 // What can follow `typed`. None stands for stopping here.
@@ -208,14 +232,39 @@ fn Page.after(self, offer: Offer, addresses: [Address]) -> Page {
       ask(addresses, if @street is none { "street" } else { "number" }, label, @street)
     }
     :name(label) => ask(addresses, if @town is none { "town" } else { "number" }, @town, label)
-    :house(house) => Page { asking: house.text(), town: @town, street: @street }
+    :house(house) => @arrived_at(:house(house))
+    :no_number => Page { asking: "kind", town: @town, street: @street, offers: [:middle] }
+    :middle => @arrived_at(@goals(addresses).filter(goal => goal is :middle(_))[0])
   }
 }
 
-fn House.text(self) -> Text { "{@number} {@place}" }
+// Everywhere on the street that has been chosen.
+fn Page.goals(self, addresses: [Address]) -> List<Goal> {
+  addresses
+    .filter(it => @town == it.town.label() and @street == it.street.label())
+    .map(it => it.goal)
+}
 
-fn house_of(house: ranges.House) -> House {
-  House { number: house.number, place: "{house.segment} {house.side.name} {house.position}" }
+fn Page.arrived_at(self, goal: Goal) -> Page {
+  Page { asking: goal.text(), town: @town, street: @street }
+}
+
+fn Goal.text(self) -> Text {
+  match self {
+    :house(house) => "{house.number} {house.place}"
+    :middle(place) => "middle {place}"
+  }
+}
+
+fn place_of(at: places.Place) -> Text {
+  "{at.segment()} {at.side()?.name else "none"} {at.position()}"
+}
+
+fn goal_of(at: places.Place) -> Goal {
+  match at {
+    :house(house) => :house(House { number: house.number, place: place_of(at) })
+    :middle(_) => :middle(place_of(at))
+  }
 }
 
 fn offer_of(choice: Choice) -> Offer {
@@ -226,7 +275,9 @@ fn offer_of(choice: Choice) -> Offer {
     :list_names => :list
     :exact_number => :ok
     :name(name) => :name(name.label)
-    :house(house) => :house(house_of(house))
+    :house(house) => :house(House { number: house.number, place: place_of(:house(house)) })
+    :no_number => :no_number
+    :middle => :middle
   }
 }
 
@@ -252,7 +303,8 @@ fn Drive.compare(self) {
     :order => "order"
     :name(field, _) => field.name
     :number(_) => "number"
-    :answered(house) => house_of(house).text()
+    :kind_of_place => "kind"
+    :answered(place) => goal_of(place).text()
   }
 
   expect (asking, step.town, step.street) == (page.asking, page.town, page.street)
@@ -298,19 +350,19 @@ fn Drive.make(edit self, move: Move) {
   @compare()
 }
 
-// `asked` has the towns and streets whose next question has been walked already.
-type Walk { asked: Set<(Text?, Text?)> = Set(), reached: Set<(Text?, Text?, Text)> = Set() }
+// `asked` has the questions that have been walked already, each with its town and street.
+type Walk { asked: Set<(Text?, Text?, Text)> = Set(), reached: Set<(Text?, Text?, Text)> = Set() }
 
 // Takes each path from this screen, and comes back to it.
 fn Walk.take_every_choice(edit self, edit drive: Drive) {
   (asking, count) = (drive.page().asking, drive.page().offers.size)
   for _ in 0..count {
     drive.make(:press)
-    (town, street) = (drive.page().town, drive.page().street)
+    now = (drive.page().town, drive.page().street, drive.page().asking)
     if drive.picker.is_done() {
-      @reached.add((town, street, drive.page().asking))
-    } else if drive.page().asking == asking or not @asked.has((town, street)) {
-      @asked.add((town, street))
+      @reached.add(now)
+    } else if drive.page().asking == asking or not @asked.has(now) {
+      @asked.add(now)
       @take_every_choice(edit drive)
     }
 
@@ -322,7 +374,7 @@ fn Walk.take_every_choice(edit self, edit drive: Drive) {
 fn check_every_path(rows: [Row]) {
   var drive = Drive.new(rows)
   expected =
-    drive.addresses.map(it => (some(it.town.label()), some(it.street.label()), it.house.text()))
+    drive.addresses.map(it => (some(it.town.label()), some(it.street.label()), it.goal.text()))
   for _ in ["by town", "by street"] {
     var walk = Walk {}
     drive.make(:press)

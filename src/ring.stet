@@ -11,8 +11,9 @@ const pitch = 3
 // A smaller ring would run into its hub, so it has empty places.
 const min_places = 8
 
-// If the letters don't all fit, this draws the page of them that has the one at `focus`.
-pub fn draw(edit frame: Frame, letters: [Run], focus: Size, hub: Run) {
+// If the letters don't all fit, this draws the page of them that has the one at `focus`. A ring of
+// ten has room for 11 columns under its hub.
+pub fn draw(edit frame: Frame, letters: [Run], focus: Size, hub: Run, under_hub: Run? = none) {
   require frame.columns >= min_columns and frame.rows >= min_rows and focus < letters.size
 
   max_side = min(frame.rows - 2, frame.columns / 3 - 3)
@@ -35,6 +36,9 @@ pub fn draw(edit frame: Frame, letters: [Run], focus: Size, hub: Run) {
   }
 
   put_centered(edit frame, center, (frame.rows - 1) / 2, hub)
+  if under_hub is some(run) {
+    put_centered(edit frame, center, (frame.rows - 1) / 2 + 1, run)
+  }
 }
 
 // How many columns the sides of a ring of this height curve out past the ends of its top row. Even

@@ -40,6 +40,23 @@ test "the hub hides no letter of a small ring" {
   expect letters.all(letter => screen.contains(letter))
 }
 
+test "No number fits under the hub of the digits, whichever is highlighted" {
+  for focus in 0..=10 {
+    var runs = "0123456789".char_list().map(digit => Run { text: "{digit}" })
+    runs.push(Run { text: "No number" })
+    runs[focus].text = " {runs[focus].text} "
+    for columns in min_columns..=50 {
+      for rows in min_rows..=15 {
+        var frame = Frame.new((columns, rows))
+        draw(edit frame, runs[..10], min(focus, 9), Run { text: " OK " }, runs[10])
+        screen = frame.text().replace("\n", " ")
+        expect screen.contains(" OK ") and screen.contains(" No number ")
+        expect runs.all(run => screen.contains(run.text.trim()))
+      }
+    }
+  }
+}
+
 test "a long page number doesn't hide the letter that has the focus" {
   letters = List.filled(40_000, Run { text: "漢" })
   for columns in min_columns..=40 {

@@ -1,6 +1,7 @@
 // Which streets each town has, which towns have each street, and the ranges on each. A road is one
 // street in one town.
 import ./names { Name }
+import ./places { Place }
 import ./ranges { House, Range, find_clash, has_clash, is_on }
 
 pub type Field = town | street
@@ -9,7 +10,7 @@ pub spec fn Field.other(self) -> Field {
   if self is :town { :street } else { :town }
 }
 
-pub data Address { town: Text, street: Text, house: House }
+pub data Address { town: Text, street: Text, place: Place }
 
 pub spec fn Address.label(self, field: Field) -> Text {
   if field is :town { @town } else { @street }
@@ -50,7 +51,29 @@ pub type Roads {
 
 // What it means for an address to be on the map.
 pub spec fn Roads.has(self, address: Address) -> Bool {
-  @ranges_by_road.get((address.town, address.street)) is some(road) and is_on(road, address.house)
+  @ranges_by_road.get((address.town, address.street)) is some(road) and match address.place {
+    :house(house) => is_on(road, house)
+    :middle(segment) => middle_of(road) == segment
+  }
+}
+
+pub spec fn Roads.has_road(self, town: Text, street: Text) -> Bool {
+  @ranges_by_road.has((town, street))
+}
+
+// A road's segments, in the order in which its rows first give them.
+spec fn segments_of(road: [Range]) -> [Text] {
+  claim result.is_empty() == road.is_empty()
+
+  last = road.last() else return []
+  earlier = segments_of(road[..road.size - 1])
+  if earlier.has(last.segment) { earlier } else { earlier + [last.segment] }
+}
+
+// The middle segment, or the earlier of two.
+spec fn middle_of(road: [Range]) -> Text? {
+  segments = segments_of(road)
+  segments.get(if segments.size % 2 == 0 { segments.size / 2 - 1 } else { segments.size / 2 })
 }
 
 // Whether no house is in two different ranges.
@@ -58,13 +81,13 @@ pub spec fn Roads.has_each_house_once(self) -> Bool {
   every _, road in @ranges_by_road { not has_clash(road) }
 }
 
-// The first house of a road's first range is an address.
+// The middle of a road is an address.
 proof fn each_road_has_an_address(map: Roads) {
   claim every key, road in map.ranges_by_road {
     any address: Address { map.has(address) and (address.town, address.street) == key }
   } by {
-    if road[0].house(road[0].first) is some(house) {
-      prove map.has(Address { town: key.0, street: key.1, house })
+    if middle_of(road) is some(segment) {
+      prove map.has(Address { town: key.0, street: key.1, place: :middle(segment) })
     }
   }
 }
@@ -84,11 +107,13 @@ pub fn Roads.is_empty(self) -> Bool {
 
 pub fn Roads.add(edit self, town: Frozen<Name>, street: Frozen<Name>, take range: Range) {
   claim every address: Address {
-    @has(address)
-      == ((old self).has(address)
-        or (address.town == town.label
-          and address.street == street.label
-          and (old range).has(address.house)))
+    if address.place is :house(house) {
+      @has(address)
+        == ((old self).has(address)
+          or (address.town == town.label
+            and address.street == street.label
+            and (old range).has(house)))
+    }
   }
 
   edit road = @ranges_by_road.get_or_insert((town.label, street.label), [])
@@ -141,16 +166,24 @@ pub fn Roads.names(self, field: Field, other: Text?) -> [Frozen<Name>] {
 }
 
 pub fn Roads.ranges(self, town: Text, street: Text) -> [Range] {
-  proved require any address: Address {
-    @has(address) and address.town == town and address.street == street
-  }
-
+  proved require @has_road(town, street)
   claim never panics
   claim every house: House {
-    is_on(result, house) == @has(Address { town, street, house })
+    is_on(result, house) == @has(Address { town, street, place: :house(house) })
   }
 
   @ranges_by_road.get((town, street)) else panic("that street was offered for that town")
+}
+
+// The segment that the middle of this road is on.
+pub fn Roads.middle(self, town: Text, street: Text) -> Text {
+  proved require @has_road(town, street)
+  claim never panics
+  claim @has(Address { town, street, place: :middle(result) })
+
+  road = @ranges_by_road.get((town, street)) else panic("that street was offered for that town")
+  segments = Set.of(road.map(range => range.segment)).keys()
+  segments[(segments.size - 1) / 2]
 }
 
 fn drop_repeats(edit ranges_by_road: Map<(Text, Text), List<Range>>) {

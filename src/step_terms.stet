@@ -6,7 +6,8 @@ spec fn Question.allows(self, choice: Choice) -> Bool {
   match self {
     :order => choice is :start_with(_)
     :name(_, names) => allows_for_name(names, choice)
-    :number(number) => allows_for_number(number, choice)
+    :number(number) => choice is :no_number or allows_for_number(number, choice)
+    :kind_of_place => choice is :middle
     :answered(_) => false
   }
 }
@@ -74,7 +75,12 @@ pub spec fn Step.leads_to(self, choice: Choice, address: Address) -> Bool {
   agrees(address, @town, @street) and match @question {
     :order => true
     :name(field, names) => leads_to_label(names, choice, address.label(field))
-    :number(number) => leads_to_house(number, choice, address.house)
+    :number(number) => if address.place is :house(house) {
+      leads_to_house(number, choice, house)
+    } else {
+      choice is :no_number
+    }
+    :kind_of_place => choice is :middle and address.place is :middle(_)
     :answered(_) => false
   }
 }
@@ -100,8 +106,8 @@ spec fn leads_to_house(number: NumberSpeller, choice: Choice, house: House) -> B
 
 // Whether this address is the result, or one of the choices leads to it.
 pub spec fn Step.is_open_to(self, address: Address) -> Bool {
-  if @question is :answered(house) {
-    @town == address.town and @street == address.street and house == address.house
+  if @question is :answered(place) {
+    @town == address.town and @street == address.street and place == address.place
   } else {
     any choice in @choices { @leads_to(choice, address) }
   }
@@ -114,8 +120,9 @@ pub spec fn Step.is_from(self, map: Roads) -> Bool {
     :name(field, names) => names_are_from(map, field, names, @town, @street)
     :number(number) =>
       @town is some(town) and @street is some(street) and houses_are_from(map, number, town, street)
-    :answered(house) =>
-      @town is some(town) and @street is some(street) and map.has(Address { town, street, house })
+    :kind_of_place => @town is some(town) and @street is some(street) and map.has_road(town, street)
+    :answered(place) =>
+      @town is some(town) and @street is some(street) and map.has(Address { town, street, place })
   }
 }
 
@@ -134,8 +141,8 @@ spec fn names_are_from(
 }
 
 spec fn houses_are_from(map: Roads, number: NumberSpeller, town: Text, street: Text) -> Bool {
-  every house: House {
-    if number.has_left(house) { map.has(Address { town, street, house }) }
+  map.has_road(town, street) and every house: House {
+    if number.has_left(house) { map.has(Address { town, street, place: :house(house) }) }
   }
 }
 
@@ -148,13 +155,17 @@ pub spec fn Step.is_unspelled(self) -> Bool {
   }
 }
 
+// How many of the town and the street are still to be chosen.
+pub spec fn Step.names_left(self) -> Int { Int(@town is none) + Int(@street is none) }
+
 // How far a step is from a result: in questions, then in letters or digits, and then in whether
 // there's still List or OK to press.
 pub spec fn Step.questions_left(self) -> Int {
   match @question {
-    :order => 4
-    :name(_, _) => if @town is none and @street is none { 3 } else { 2 }
-    :number(_) => 1
+    :order => 5
+    :name(_, _) => 2 + @names_left()
+    :number(_) => 2
+    :kind_of_place => 1
     :answered(_) => 0
   }
 }
@@ -163,7 +174,7 @@ pub spec fn Step.keys_left(self) -> Int {
   match @question {
     :name(_, names) => names.letters_left()
     :number(number) => 999_999_999 - (number.typed else -1)
-    :order | :answered(_) => 0
+    :order | :kind_of_place | :answered(_) => 0
   }
 }
 

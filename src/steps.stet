@@ -6,6 +6,7 @@ import unicode
 import ./atlas { Atlas }
 import ./names { Name }
 import ./numbers { Digit, NumberSpeller }
+import ./places { Place }
 import ./ranges { House }
 import ./roads { Address, Field, Roads, has_label }
 import ./speller { Speller }
@@ -13,7 +14,12 @@ import ./speller { Speller }
 // Spelling gives way to a list when no more than this many remain.
 const few = 5
 
-pub type Question = order | name(Field, Speller) | number(NumberSpeller) | answered(House)
+pub type Question =
+  | order
+  | name(Field, Speller)
+  | number(NumberSpeller)
+  | kind_of_place  // Where on the street, with no house number?
+  | answered(Place)
 
 pub type Choice =
   | start_with(Field)
@@ -23,6 +29,8 @@ pub type Choice =
   | exact_number  // Take the number as it stands, though longer ones begin that way.
   | name(Frozen<Name>)
   | house(House)
+  | no_number
+  | middle
 
 // `chosen_at` has the positions of the typed letters or digits that the driver chose. The others
 // were filled in.
@@ -42,9 +50,10 @@ pub type Step {
     names.matches.size > 0 and has_dial_or_list(@choices, names)
   }
 
-  claim if @question is :number(number) and @choices.any(choice => choice is not :house(_)) {
-    has_every_digit(@choices, number)
-  }
+  claim if @question is :number(number)
+      and @choices.any(choice => choice is not :house(_) | :no_number) {
+        has_every_digit(@choices, number)
+      }
 
   claim has_houses_in_order(@choices)
 
@@ -63,7 +72,7 @@ pub fn Step.typed(self) -> List<Char> {
   match @question {
     :name(_, names) => names.typed
     :number(number) => if number.typed is some(typed) { "{typed}".char_list() } else { [] }
-    :order | :answered(_) => []
+    :order | :kind_of_place | :answered(_) => []
   }
 }
 
@@ -95,9 +104,17 @@ pub fn Step.after(self, position: Size, map: Atlas) -> Step {
     (_, :start_with(field)) => result.question is :name(asked, _)
       and asked == field
       and result.is_unspelled()
-      and result.questions_left() == 3
-    (_, :name(_)) => result.is_unspelled() and result.questions_left() == @questions_left() - 1
+      and result.names_left() == 2
+    (_, :name(_)) => result.is_unspelled() and result.names_left() == @names_left() - 1
     else => true
+  }
+
+  // No number is the last choice on the first screen of the house question, and is on no other.
+  claim every at, choice in result.choices {
+    (choice is :no_number)
+      == (result.question is :number(_)
+        and @question is not :number(_)
+        and at == result.choices.size - 1)
   }
 
   // Every choice brings the result nearer.
@@ -117,15 +134,23 @@ pub fn Step.after(self, position: Size, map: Atlas) -> Step {
       spell_number(number.after(digit), @town, @street, chosen_at)
     }
     (:number(number), :exact_number) => match number.exact_houses() {
-      [only] => @answered_by(only)
+      [only] => @answered_by(:house(only))
       several => Step { ..self, choices: house_list(several) }
     }
-    (:number(_), :house(house)) => @answered_by(house)
+    (:number(_), :house(house)) => @answered_by(:house(house))
+    (:number(_), :no_number) => {
+      (town, street) = @road()
+      ask_for_kind(town, street)
+    }
+    (:kind_of_place, :middle) => {
+      (town, street) = @road()
+      @answered_by(:middle(map.roads.middle(town, street)))
+    }
     else => panic("a step offers only choices that answer its question")
   }
 }
 
-// Nothing that's offered is a dead end: not a letter, a digit, List, OK, a name or a house.
+// Nothing that's offered is a dead end: not a letter, a digit, a button, a name or a place.
 pub proof fn each_choice_leads_to_an_address(step: Step, map: Atlas) {
   require step.is_from(map.roads)
   claim every choice in step.choices {
@@ -136,8 +161,8 @@ pub proof fn each_choice_leads_to_an_address(step: Step, map: Atlas) {
         and step.street is some(street) {
       prove every house: House {
         if leads_to_house(number, choice, house) {
-          map.roads.has(Address { town, street, house })
-            and step.leads_to(choice, Address { town, street, house })
+          map.roads.has(Address { town, street, place: :house(house) })
+            and step.leads_to(choice, Address { town, street, place: :house(house) })
         }
       }
     }
@@ -168,8 +193,13 @@ fn dial_order(letter: Char) -> (Bool, Bool, Char) {
   (letter == ' ', unicode.is_digit(letter), letter)
 }
 
-fn Step.answered_by(self, house: House) -> Step {
-  Step { town: @town, street: @street, question: :answered(house), choices: [] }
+fn Step.road(self) -> (Text, Text) {
+  (some(town), some(street)) = (@town, @street) else panic("both names have been chosen")
+  (town, street)
+}
+
+fn Step.answered_by(self, place: Place) -> Step {
+  Step { town: @town, street: @street, question: :answered(place), choices: [] }
 }
 
 fn ask_for_rest(map: Atlas, town: Text?, street: Text?) -> Step {
@@ -181,7 +211,13 @@ fn ask_for_rest(map: Atlas, town: Text?, street: Text?) -> Step {
 
   town_label = town else return ask_for_name(map, :town, town, street)
   street_label = street else return ask_for_name(map, :street, town, street)
-  spell_number(NumberSpeller.new(map.roads.ranges(town_label, street_label)), town, street, [])
+  number = NumberSpeller.new(map.roads.ranges(town_label, street_label))
+  choices = number_choices(number) + [:no_number]
+  Step { town, street, question: :number(number), choices }
+}
+
+fn ask_for_kind(town: Text, street: Text) -> Step {
+  Step { town, street, question: :kind_of_place, choices: [:middle] }
 }
 
 fn ask_for_name(map: Atlas, field: Field, town: Text?, street: Text?) -> Step {
@@ -225,7 +261,9 @@ fn spell_number(take number: NumberSpeller, town: Text?, street: Text?, chosen_a
     and result.street == street
   claim every address: Address {
     result.is_open_to(address)
-      == (agrees(address, town, street) and (old number).has_left(address.house))
+      == (agrees(address, town, street)
+        and address.place is :house(house)
+        and (old number).has_left(house))
   }
 
   choices = number_choices(number)

@@ -1,4 +1,4 @@
-import ./helpers { map_of, sample_map, word_for }
+import ./helpers { map_of, sample_map, word_for, york_rows }
 import ./ranges { Side }
 
 fn Step.offered(self) -> Text { @choices.map(choice => word_for(choice)).join(",") }
@@ -37,11 +37,11 @@ test "a town or a street is offered once, whatever its case or its apostrophe" {
   expect step_after(map, ["town"]).offered() == "York"
   expect step_after(map, ["town", "York"]).offered() == "High Street,St John's Way"
   expect step_after(map, ["town", "York", "High Street"]).offered()
-    == "1 S1 left,2 S1 right,3 S1 left,4 S1 right"
+    == "1 S1 left,2 S1 right,3 S1 left,4 S1 right,no number"
 
   last = step_after(map, ["town", "York", "High Street", "4 S1 right"])
   expect last.town == "York" and last.street == "High Street"
-  expect last.question is :answered(House { position: 750, .. })
+  expect last.question is :answered(:house(House { position: 750, .. }))
 }
 
 test "ß is ss, but an accent or an apostrophe makes another name" {
@@ -53,7 +53,8 @@ test "ß is ss, but an accent or an apostrophe makes another name" {
   ])
   expect step_after(map, ["town"]).offered() == "Munster,Münster"
   expect step_after(map, ["town", "Münster"]).offered() == "Große Straße"
-  expect step_after(map, ["town", "Münster", "Große Straße"]).offered() == "1 S1 left,2 S1 right"
+  expect step_after(map, ["town", "Münster", "Große Straße"]).offered()
+    == "1 S1 left,2 S1 right,no number"
   expect step_after(map, ["town", "Munster"]).offered() == "John's Way,Johns Way"
 }
 
@@ -66,8 +67,8 @@ test "five names are listed, and six are spelled" {
 test "five houses are listed, and six are spelled" {
   words = ["town", "T", "S"]
   expect step_after(map_of(["T,S,s,left,8,2", "T,S,s,right,5,5"]), words).offered()
-    == "2 s left,4 s left,5 s right,6 s left,8 s left"
-  expect step_after(map_of(["T,S,s,left,2,12"]), words).offered() == "1,2,4,6,8"
+    == "2 s left,4 s left,5 s right,6 s left,8 s left,no number"
+  expect step_after(map_of(["T,S,s,left,2,12"]), words).offered() == "1,2,4,6,8,no number"
 }
 
 test "names that end in the same word are listed, however many there are" {
@@ -85,7 +86,7 @@ test "a name that many others begin with can be taken from the list" {
 test "a number that many others begin with can be taken as it stands" {
   map = map_of(["T,S,s,left,1,199"])
   expect step_after(map, ["town", "T", "S", "1", "ok"]).question
-    is :answered(House { number: 1, position: 5, .. })
+    is :answered(:house(House { number: 1, position: 5, .. }))
   expect step_after(map, ["town", "T", "S", "1", "0"]).offered().starts_with("101 s left,")
 }
 
@@ -95,7 +96,7 @@ test "the driver chooses between two segments that hold the number" {
 }
 
 fn Step.houses(self) -> List<(Int, Text, Side, Int)> {
-  @choices.map(choice => {
+  @choices.filter(choice => choice is not :no_number).map(choice => {
     :house(house) = choice else panic("it isn't a list of houses")
     (house.number, house.segment, house.side, house.position)
   })
@@ -133,7 +134,8 @@ test "rows that hold no house in common are loaded, and so is one that's repeate
   map = map_of(["York,High Street,S1,left,1,9", "York,HIGH STREET,{rest}"])
   step = step_after(map, ["town", "York", "High Street"])
   expect step.question is :number(number) and number.count() == count
-  expect count > 5 or step.offered() == "1 S1 left,3 S1 left,5 S1 left,7 S1 left,9 S1 left"
+  expect count > 5
+    or step.offered() == "1 S1 left,3 S1 left,5 S1 left,7 S1 left,9 S1 left,no number"
 }
 
 test "the dial has all of A to Z only if the map uses one of them" {
@@ -151,4 +153,30 @@ test "digits follow letters on the dial, in any script" {
 test "a step knows which letters were chosen, and which were filled in" {
   step = step_after(sample_map(), ["town", "A", "F"])
   expect step.typed() == "ASHFORD".char_list() and step.chosen_at == [0, 3]
+}
+
+test "No number comes last on the first screen of the house question, and then is gone" {
+  words: List<Str> = ["town", "York", "High Street"]
+  expect step_after(map_of(york_rows), words).offered() == "1,2,3,4,5,6,7,8,9,no number"
+  expect step_after(map_of(york_rows), words + ["1"]).offered() == "0,1,3,5,7,9,ok"
+
+  park_row: List<Str> = ["town", "York", "Park Row"]
+  expect step_after(map_of(york_rows), park_row).offered() == "1 S8 left,no number"
+  expect step_after(map_of(york_rows), park_row + ["no number"]).offered() == "middle"
+}
+
+test "No number doesn't stop digits being filled in, and comes after OK" {
+  step = step_after(map_of(["York,1st Avenue,S1,left,101,127"]), ["town", "York", "1st Avenue"])
+  expect step.typed() == ['1'] and step.offered() == "0,1,2,no number"
+
+  map = map_of(["T,S,a,left,11,19", "T,S,b,left,1,1", "T,S,c,left,1,1"])
+  expect step_after(map, ["town", "T", "S"]).offered() == "1,3,5,7,9,ok,no number"
+  expect step_after(map, ["town", "T", "S", "ok"]).offered() == "1 b left,1 c left"
+}
+
+test "the middle is the middle segment in the order of the rows, or the earlier of two" {
+  without_s3 = york_rows.filter(row => not row.contains("S3"))
+  (rows, segment) = each((york_rows, "S2"), (without_s3, "S1"), ([york_rows[3]] + without_s3, "S1"))
+  step = step_after(map_of(rows), ["town", "York", "High Street", "no number", "middle"])
+  expect step.question == :answered(:middle(segment))
 }

@@ -3,10 +3,11 @@ import extra/term_ui as ui
 import extra/tui { Run, Style }
 import ./fitting
 import ./picker { Picker }
-import ./ranges { House }
+import ./places { Place }
+import ./ranges { Side }
 import ./ring
 import ./runs
-import ./steps { Choice, Step }
+import ./steps { Choice, Question, Step }
 import ./wording
 
 const muted = Style { dim: true }
@@ -46,7 +47,7 @@ pub fn show(edit state: Picker) {
 // What everything else gives way to: the choice that's pointed at, or the result's place.
 fn main_text(state: Picker) -> Text {
   step = state.screen.step
-  if step.question is :answered(house) { return wording.place(house) }
+  if step.question is :answered(place) { return wording.place(place) }
   describe(step.choices[state.screen.pointer])
 }
 
@@ -56,8 +57,8 @@ fn framed_screen(state: Picker, main_lines: [Text], columns: Size, question_rows
     for line in address_lines(step.value) { ui.styled_text(line.runs, wraps: false) }
   })
 
-  if step.question is :answered(house) {
-    destination(house, main_lines, columns, question_rows)
+  if step.question is :answered(place) {
+    destination(place, main_lines, columns, question_rows)
   } else {
     question(state, main_lines, columns, question_rows)
   }
@@ -131,12 +132,22 @@ fn handle_key(edit state: Picker, key: tui.Key) {
 type Heading { runs: List<Run>, is_asked: Bool = false }
 
 fn address_lines(step: Step) -> List<Heading> {
-  number = if step.question is :answered(house) { some("{house.number}") } else { none }
+  (title, answer) = place_heading(step.question)
   [
     address_line("Town", step.town, step.question is :name(:town, _), step),
     address_line("Street", step.street, step.question is :name(:street, _), step),
-    address_line("Number", number, step.question is :number(_), step),
+    address_line(title, answer, step.question is :number(_), step),
   ]
+}
+
+// The last heading's title and answer, which say what kind of destination it is.
+fn place_heading(asked: Question) -> (Text, Text?) {
+  match asked {
+    :order | :name(_, _) | :number(_) => ("Number", none)
+    :kind_of_place => ("Number", "none")
+    :answered(:house(house)) => ("Number", "{house.number}")
+    :answered(:middle(_)) => ("Place", describe(:middle))
+  }
 }
 
 fn address_line(title: Str, answer: Text?, is_asked: Bool, step: Step) -> Heading {
@@ -183,7 +194,13 @@ fn draw_dial(edit frame: tui.Frame, step: Step, pointer: Size, face: [Choice]) {
   letters = face.map(choice => dial_mark(choice, choices.has(choice), choice == highlighted))
   button: Choice = if step.question is :number(_) { :exact_number } else { :list_names }
   hub = dial_mark(button, choices.has(button), button == highlighted)
-  ring.draw(edit frame, letters, face.find(highlighted) else face.size - 1, hub)
+  under_hub = if choices.has(:no_number) {
+    some(dial_mark(:no_number, true, highlighted is :no_number))
+  } else {
+    none
+  }
+
+  ring.draw(edit frame, letters, face.find(highlighted) else face.size - 1, hub, under_hub)
 }
 
 fn dial_mark(choice: Choice, is_offered: Bool, is_highlighted: Bool) -> Run {
@@ -203,7 +220,7 @@ fn preview(step: Step, rows: Size) {
       number.count().with_noun("house", "houses"),
       number.matches.first_items(rows).map(run => describe_run(run)),
     )
-    :order | :answered(_) => panic("those have no dial")
+    :order | :kind_of_place | :answered(_) => panic("those have no dial")
   }
 
   ui.panel(title, width: :fill, padding: (1, 0), () => {
@@ -216,31 +233,52 @@ fn describe_run(run: runs.Run) -> Text {
   "{run.lowest} to {run.highest}, {if run.lowest % 2 == 0 { "even" } else { "odd" }}"
 }
 
-fn destination(house: House, main_lines: [Text], columns: Size, rows: Size) {
+fn destination(place: Place, main_lines: [Text], columns: Size, rows: Size) {
   has_picture = columns - 4 >= picture_columns and rows - 2 >= main_lines.size + 1 + picture_rows
   ui.panel("Destination", height: :fill, gap: 1, padding: (1, 0), () => {
     ui.text(main_lines.join("\n"))
-    if has_picture { ui.canvas((edit frame) => draw_segment(edit frame, house)) }
+    if has_picture { ui.canvas((edit frame) => draw_place(edit frame, place)) }
   })
 }
 
 // The segment runs from left to right, so its left side is above it.
-fn draw_segment(edit frame: tui.Frame, house: House) {
+fn draw_place(edit frame: tui.Frame, place: Place) {
+  column = place.position() * (frame.columns - 1) / 1000
+  match place {
+    :house(house) => draw_beside_road(edit frame, column, house.side, "{house.number}")
+    :middle(_) => draw_on_road(edit frame, column, "Middle")
+  }
+}
+
+fn draw_beside_road(edit frame: tui.Frame, column: Int, side: Side, sign: Str) {
   // The sign is three rows from the middle of the road.
   middle = frame.rows / 2
-  road = if house.side is :left { max(middle, 3) } else { min(middle, frame.rows - 4) }
+  road = if side is :left { max(middle, 3) } else { min(middle, frame.rows - 4) }
+  (arrow, outward) = if side is :left { ("▼", -1) } else { ("▲", 1) }
+  draw_road(edit frame, road, words_row: road)
+  frame.put(column, road + 2 * outward, arrow, offered)
+  draw_sign(edit frame, column, road + 3 * outward, sign)
+}
+
+// The words for the ends go below the road, where the mark can't cover them.
+fn draw_on_road(edit frame: tui.Frame, column: Int, sign: Str) {
+  road = frame.rows / 2
+  draw_road(edit frame, road, words_row: road + 2)
+  frame.put(column, road, "◆", offered)
+  draw_sign(edit frame, column, road - 2, sign)
+}
+
+fn draw_road(edit frame: tui.Frame, road: Int, words_row: Int) {
   frame.put(0, road - 1, "━".repeat(frame.columns), Style {})
   frame.put(0, road, "╴ ".repeat(frame.columns / 2), muted)
   frame.put(0, road + 1, "━".repeat(frame.columns), Style {})
-  frame.put(0, road, "start → ", muted)
-  frame.put(frame.columns - 6, road, " → end", muted)
+  frame.put(0, words_row, "start → ", muted)
+  frame.put(frame.columns - 6, words_row, " → end", muted)
+}
 
-  column = house.position * (frame.columns - 1) / 1000
-  (arrow, outward) = if house.side is :left { ("▼", -1) } else { ("▲", 1) }
-  sign = " {house.number} "
-  sign_column = max(min(column - sign.size / 2, frame.columns - sign.size), 0)
-  frame.put(column, road + 2 * outward, arrow, offered)
-  frame.put(sign_column, road + 3 * outward, sign, pointed_at)
+fn draw_sign(edit frame: tui.Frame, column: Int, row: Int, text: Str) {
+  sign = " {text} "
+  frame.put(max(min(column - sign.size / 2, frame.columns - sign.size), 0), row, sign, pointed_at)
 }
 
 fn choice_list(step: Step, pointer: Size, main_lines: [Text]) {
@@ -265,6 +303,7 @@ fn prompt(step: Step) -> Text {
     :order => "Where do you want to start?"
     :name(field, _) => "Choose the {field.name}"
     :number(_) | :answered(_) => "Choose the house"
+    :kind_of_place => "Where on the street?"
   }
 }
 
@@ -278,6 +317,8 @@ fn describe(choice: Choice) -> Text {
     :list_names => "List"
     :exact_number => "OK"
     :name(name) => name.label
-    :house(house) => "{"{house.number}".pad_end(5)} {wording.place(house)}"
+    :house(house) => "{"{house.number}".pad_end(5)} {wording.place(:house(house))}"
+    :no_number => "No number"
+    :middle => "Middle of the street"
   }
 }

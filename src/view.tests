@@ -185,6 +185,8 @@ fn look_of(choice: Choice, is_on_dial: Bool) -> Text {
     :letter(' ') => if is_on_dial { "␣" } else { "Space" }
     :list_names => "List"
     :exact_number => "OK"
+    :no_number => "No number"
+    :middle => "Middle of the street"
     :house(house) => "{house.number} segment {house.segment}, {house.side.name} side,"
     else => word_for(choice)
   }
@@ -209,29 +211,35 @@ fn can_hold(columns: Int, rows: Int, text: Str) -> Bool {
 
 fn without_spaces(text: Str) -> Text { text.words().list().join("") }
 
-fn check_result(frame: tui.Frame, house: House) {
+fn check_result(frame: tui.Frame, at: Place) {
   screen = frame.text()
-  place = wording.place(house)
+  place = wording.place(at)
   if can_hold(frame.columns, frame.rows, place) {
     expect without_spaces(screen.replace("│", "")).contains(without_spaces(place))
   }
 
+  (sign, mark) = match at {
+    :house(house) => ("{house.number}", if house.side is :left { "▼" } else { "▲" })
+    :middle(_) => ("Middle", "◆")
+  }
+
   parts = [
-    highlighted_words(frame) == "{house.number}",
-    screen.contains(if house.side is :left { "▼" } else { "▲" }),
+    highlighted_words(frame) == sign,
+    screen.contains(mark),
     screen.contains("start → ") and screen.contains(" → end"),
     screen.lines().count(line => line.contains("━")) == 2,
   ]
-  is_left_out = highlighted_words(frame) == "" and not "▼▲━╴".chars.any(c => screen.contains("{c}"))
+  is_left_out =
+    highlighted_words(frame) == "" and not "▼▲◆━╴".chars.any(c => screen.contains("{c}"))
   expect is_left_out or parts.all(is_shown => is_shown)
 }
 
 // The choice that's pointed at, or the result, is whole if the window can hold it.
 fn check_readable(state: Picker, frame: tui.Frame) {
-  if state.screen.step.question is :answered(house) { return check_result(frame, house) }
+  if state.screen.step.question is :answered(place) { return check_result(frame, place) }
   choice = state.highlighted() else panic("there's a choice until there's a result")
   whole = if choice is :house(house) {
-    "{house.number} {wording.place(house)}"
+    "{house.number} {wording.place(:house(house))}"
   } else {
     look_of(choice, false)
   }
@@ -243,6 +251,8 @@ fn check_readable(state: Picker, frame: tui.Frame) {
     expect shown.ends_with("…") and without_spaces(whole).starts_with(shown.trim_suffix("…"))
   }
 }
+
+fn first_avenue() -> Atlas { map_of(["York,1st Avenue,S1,left,101,127"]) }
 
 // Its names and segments have many words, one long word, wide letters and loose accents.
 fn long_names_map() -> Atlas {
@@ -282,7 +292,11 @@ test "each kind of screen can be read in every small window" {
     (long_names_map(), "\r{left}"),
     (long_names_map(), "\r\r\r{right}"),
     (long_names_map(), "\r\r\r\r"),
+    (long_names_map(), "\r\r\r{left}{left}\r"),
+    (long_names_map(), "\r\r\r{left}"),
     (long_names_map(), "\r\r\r{left}\r"),
+    (long_names_map(), "\r\r\r{left}\r\r"),
+    (first_avenue(), "\r\r\r{left}"),
   )
   var state = Picker.new(map), session = ui.Session.new((80, 24))
   session.send_keys(keys)
@@ -364,4 +378,29 @@ test "the picture puts the house on its own side of the road, as far along as it
     and near_left[above + 1].contains("━")
   expect far_right.find_where(line => line.contains("▲")) is some(below)
     and far_right[below - 1].contains("━")
+}
+
+test "a digit that was filled in isn't shown as the number of a street's middle" {
+  keys = "\r\r\r{left}"
+  expect frame_on(first_avenue(), keys, (80, 24)).text().contains("Number  1_")
+  expect frame_on(first_avenue(), "{keys}\r", (80, 24)).text().contains("Number  none ")
+
+  screen = frame_on(first_avenue(), "{keys}\r\r", each((80, 24), (40, 2))).text()
+  expect screen.contains("segment S1, no side, 50.0% along")
+  expect screen.contains("Middle of the street") and not screen.contains("Number")
+}
+
+test "a window of 40 by 2 shows No number and Middle of the street whole" {
+  (keys, choice) = each(("{left}", "No number"), ("{left}\r", "Middle of the street"))
+  expect highlighted_words(frame_on(first_avenue(), "\r\r\r{keys}", (40, 2))) == choice
+}
+
+test "the picture of a street's middle marks the road itself" {
+  expect frame_on(first_avenue(), "\r\r\r{left}\r\r", (37, 16)).text().lines()[8..13] == [
+    "│              Middle               │",
+    "│ ━━━━━━━━━━━━━━━━━━━━━━━━━━━━━━━━━ │",
+    "│ ╴ ╴ ╴ ╴ ╴ ╴ ╴ ╴ ◆ ╴ ╴ ╴ ╴ ╴ ╴ ╴   │",
+    "│ ━━━━━━━━━━━━━━━━━━━━━━━━━━━━━━━━━ │",
+    "│ start →                     → end │",
+  ]
 }

@@ -1,11 +1,11 @@
 // The words for a result and for the movements, on the screen and in what's printed afterward.
 import ./picker { Movements, Picker }
-import ./ranges { House }
+import ./places { Place }
 
-pub fn position(house: House) -> Text { "{house.position / 10}.{house.position % 10}%" }
+fn percent(at: Place) -> Text { "{at.position() / 10}.{at.position() % 10}%" }
 
-pub fn place(house: House) -> Text {
-  "segment {house.segment}, {house.side.name} side, {position(house)} along"
+pub fn place(at: Place) -> Text {
+  "segment {at.segment()}, {at.side()?.name else "no"} side, {percent(at)} along"
 }
 
 pub fn movements(made: Movements) -> Text {
@@ -18,14 +18,19 @@ pub fn movements(made: Movements) -> Text {
 // Returns none until an address has been entered.
 pub fn report(finished: Picker) -> Text? {
   step = finished.screen.step
-  :answered(house) = step.question else return none
+  :answered(at) = step.question else return none
+  kind: Text = match at {
+    :house(house) => "number: {house.number}"
+    :middle(_) => "number: none"
+  }
+
   """
     town: {try step.town}
     street: {try step.street}
-    number: {house.number}
-    segment: {house.segment}
-    side: {house.side.name}
-    position: {position(house)}
+    {kind}
+    segment: {at.segment()}
+    side: {at.side()?.name else "none"}
+    position: {percent(at)}
     movements: {movements(finished.movements)}
     """
 }
