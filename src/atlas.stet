@@ -4,7 +4,7 @@ import system
 import unicode
 import ./names { Name }
 import ./ranges { Number, Range, Side }
-import ./roads { Address, Clash, Roads }
+import ./roads { Address, Clash, Roads, Stretch }
 
 pub type Atlas { pub readonly roads: Roads, pub readonly letters_used: Set<Char> }
   claim any address: Address { @roads.has(address) }
@@ -56,7 +56,7 @@ pub fn Atlas.from_bytes(file: [u8]) -> Atlas {
 
 pub fn Atlas.from_csv(text: Str) -> Atlas {
   var found = Roads.new(), reader = MapReader.new(text)
-  while reader.next() is some(entry) { found.add(entry.town, entry.street, entry.range) }
+  while reader.next() is some(entry) { found.add(entry.town, entry.street, entry.stretch) }
 
   found.finish()
   if found.is_empty() { fail MapError { line: 1, problem: :no_rows } }
@@ -70,8 +70,9 @@ fn find_lines(text: Str, clash: Clash) -> Overlap {
   var reader = MapReader.new(text), lines = Map<Range, Int>()
   while reader.next() is some(entry) {
     is_on_road = entry.town.label == clash.town and entry.street.label == clash.street
-    if is_on_road and (entry.range == clash.ranges.0 or entry.range == clash.ranges.1) {
-      _ = lines.get_or_insert(entry.range, entry.line)
+    range = entry.stretch.range() else continue
+    if is_on_road and (range == clash.ranges.0 or range == clash.ranges.1) {
+      _ = lines.get_or_insert(range, entry.line)
     }
   }
 
@@ -80,7 +81,7 @@ fn find_lines(text: Str, clash: Clash) -> Overlap {
 }
 
 type MapReader { rows: csv.Reader, towns: KnownNames, streets: KnownNames }
-type Entry { line: Int, town: Frozen<Name>, street: Frozen<Name>, range: Range }
+type Entry { line: Int, town: Frozen<Name>, street: Frozen<Name>, stretch: Stretch }
 
 fn MapReader.new(text: Str) -> MapReader {
   columns = csv.column_names<Row>()
@@ -107,7 +108,7 @@ fn MapReader.next(edit self) -> Entry? {
   {
     town = @towns.intern(row.town) else fail Problem.bad_town
     street = @streets.intern(row.street) else fail Problem.bad_street
-    Entry { line, town, street, range: parse_range(row) }
+    Entry { line, town, street, stretch: parse_stretch(row) }
   } catch problem {
     fail MapError { line, problem }
   }
@@ -151,14 +152,21 @@ fn tidy(cell: Str) -> Text {
   text
 }
 
-fn parse_range(row: Row) -> Range {
+fn looks_blank(cell: Str) -> Bool {
+  cell.chars.all(char => char.is_space() or unicode.is_default_ignorable(char))
+}
+
+fn parse_stretch(row: Row) -> Stretch {
   segment = visible(tidy(row.segment))
   if segment.is_empty() { fail Problem.blank_segment }
+  has_houses = not (looks_blank(row.first) and looks_blank(row.last))
+  if not has_houses and looks_blank(row.side) { return :no_houses(segment) }
   side = Side.from_name(row.side.trim().lower_ascii()) else fail Problem.bad_side
+  if not has_houses { return :no_houses(segment) }
   first = parse_number(row.first) else fail Problem.bad_number
   last = parse_number(row.last) else fail Problem.bad_number
   if first % 2 != last % 2 { fail Problem.mixed_parity }
-  Range { segment, side, first, last }
+  :houses(Range { segment, side, first, last })
 }
 
 fn parse_number(cell: Str) -> Number? { Number.of(try cell.trim().parse_digits(10)) }

@@ -116,6 +116,18 @@ test "a cell that looks blank is refused" (additions: List<(u8, u16)>) {
   expect atlas_of(["A,B,{blank},left,1,9"]) fails MapError { line: 2, problem: :blank_segment }
 }
 
+test "a row with both numbers blank gives a segment with no houses" {
+  blank = each("", " ", "\u{a0}\t", "\u{200b}")
+  map = atlas_of(["A,B,a,{each(blank, "left", " Right")},{blank},{blank}"]).roads
+  expect labels(map.names(:town, "B")) == ["A"] and labels(map.names(:street, "A")) == ["B"]
+  expect map.ranges("A", "B") == [] and map.middle("A", "B") == "a"
+}
+
+test "rows with and without houses give a street's segments in one order" {
+  map = atlas_of(["A,B,c,,,", "A,B,a,left,1,9", "A,B,c,left,1,9", "A,B,b,,,", "A,B,a,left,,"]).roads
+  expect map.middle("A", "B") == "a" and map.ranges("A", "B").size == 2
+}
+
 test "a repeated row counts once" {
   expect atlas_of(["A,B,a,left,1,9", "A,B,b,left,1,9", "A,B,a,left,1,9"]).roads
       .ranges("A", "B").size
@@ -281,6 +293,12 @@ test "a bad row is refused, with its line" {
     ("A,B,a,left,2,1000000000", :bad_number),
     ("A,B,a,left,2,99999999999999999999998", :bad_number),
     ("A,B,a,left,1,10", :mixed_parity),
+    ("A,B,a,left,1,", :bad_number),
+    ("A,B,a,left, ,9", :bad_number),
+    ("A,B,a,,1,9", :bad_side),
+    ("A,B,a,,1,", :bad_side),
+    ("A,B,a,north,,", :bad_side),
+    ("A,B,,,,", :blank_segment),
   ]
   for (row, problem) in cases {
     expect atlas_of(["A,B,a,left,1,9", row]) fails MapError { line: 3, problem }

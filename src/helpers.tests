@@ -17,6 +17,7 @@ pub const york_rows: List<Text> = [
   "York,High Street,S2,left,11,19",
   "York,High Street,S3,left,21,29",
   "York,Mill Lane,S4,left,1,3",
+  "York,The Crescent,S5,,,",
   "Acomb,High Street,S6,left,1,5",
   "Acomb,Ferry Road,S7,right,2,4",
   "York,Park Row,S8,left,1,1",

@@ -41,7 +41,7 @@ pub fn enter(map: Atlas, address: Address, first: Field, words: (Size, Size)) ->
   match address.place {
     :house(house) => enter_house(edit step, address, house, map)
     :middle(_) => {
-      choose(edit step, :no_number, map)
+      if step.question is :number(_) { choose(edit step, :no_number, map) }
       choose(edit step, :middle, map)
     }
   }

@@ -43,7 +43,7 @@ table Base  | number: Int {
 }
 
 type Label { first: Word, second: (Gap, Word)?, third: (Gap, Word)? }
-type HouseCount = Int where 1 <= it <= 12
+type HouseCount = Int where 0 <= it <= 12
 type Row { town: Label, street: Label, base: Base, above: u8, houses: HouseCount, goes_down: Bool }
 
 // Something that could answer a question, and each way to spell it. The first is the whole of it.
@@ -103,7 +103,12 @@ fn Row.numbers(self) -> List<Int> {
 }
 
 fn csv_row(index: Int, row: Row) -> Text {
-  ends = "{row.numbers()[0]},{row.numbers()[row.houses - 1]}"
+  ends: Text = if row.houses == 0 {
+    ","
+  } else {
+    "{row.numbers()[0]},{row.numbers()[row.houses - 1]}"
+  }
+
   "{row.town.answer().label()},{row.street.answer().label()},{segment_of(index)},{side_of(index)},{ends}"
 }
 
@@ -170,7 +175,9 @@ fn ask(addresses: [Address], asking: Str, town: Text?, street: Text?) -> Page {
     })
   }
 
-  var page = Page { asking, town, street, left }.spelled("")
+  var page = Page { asking, town, street, left }
+  if asking == "number" and left.is_empty() { return page.after(:no_number, addresses) }
+  page = page.spelled("")
   if asking == "number" { page.offers.push(:no_number) }
   page
 }
@@ -408,7 +415,7 @@ test "so they do with nine labels that are dialed alike, or nine ranges that hol
     Label { first: word, second: (gap, word), third: none }
   }))
 
-  houses: HouseCount = each(1, 12)
+  houses: HouseCount = each(0, 1, 12)
   rows = alike.map(label => {
     Row { town: label, street: label, base: :zero, above: 1, houses, goes_down: false }
   })

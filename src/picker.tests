@@ -1,4 +1,4 @@
-import ./helpers { sample_map, word_for }
+import ./helpers { map_of, sample_map, word_for, york_rows }
 
 fn Picker.word(self) -> Text? { @highlighted().map(choice => word_for(choice)) }
 
@@ -68,4 +68,14 @@ test "the dial does nothing once there's a result" {
   picker.turn(:clockwise)
   picker.press()
   expect picker.movements == before.movements and picker.history.size == before.history.size
+}
+
+test "a street with no houses goes straight to the list, and one back leaves it" {
+  var picker = Picker.new(map_of(york_rows))
+  picker.choose(["street", "The Crescent", "York"])
+  expect picker.screen.step.choices == [:middle]
+  picker.back()
+  expect picker.word() == "York"
+  picker.choose(["York", "middle"])
+  expect picker.screen.step.question == :answered(:middle("S5"))
 }

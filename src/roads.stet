@@ -1,8 +1,8 @@
-// Which streets each town has, which towns have each street, and the ranges on each. A road is one
+// Which streets each town has, which towns have each street, and the rows of each. A road is one
 // street in one town.
 import ./names { Name }
 import ./places { Place }
-import ./ranges { House, Range, find_clash, has_clash, is_on }
+import ./ranges { House, Range, find_clash, is_on }
 
 pub type Field = town | street
 
@@ -14,6 +14,20 @@ pub data Address { town: Text, street: Text, place: Place }
 
 pub spec fn Address.label(self, field: Field) -> Text {
   if field is :town { @town } else { @street }
+}
+
+// What one row of the map gives a road.
+pub type Stretch = houses(Range) | no_houses(segment: Text)
+
+pub fn Stretch.segment(self) -> Text {
+  match self {
+    :houses(range) => range.segment
+    :no_houses(segment) => segment
+  }
+}
+
+pub fn Stretch.range(self) -> Range? {
+  if self is :houses(range) { range } else { none }
 }
 
 // Two different ranges of one road that have a house in common.
@@ -30,17 +44,18 @@ spec fn Directory.pairs(self, label: Text, other: Text) -> Bool {
   @beside.get(other) is some(list) and has_label(list, label)
 }
 
+// A road's stretches are in the order of the map's rows, and may repeat.
 pub type Roads {
   towns: Directory = Directory {},
   streets: Directory = Directory {},
-  ranges_by_road: Map<(Text, Text), List<Range>> = Map(),
+  stretches_by_road: Map<(Text, Text), List<Stretch>> = Map(),
 }
-  // Every name leads to a range, and every range can be found from both of its names.
-  claim every _, road in @ranges_by_road { road.size > 0 }
+  // Every name leads to a road, and every road can be found from both of its names.
+  claim every _, road in @stretches_by_road { road.size > 0 }
   claim every town: Text {
     every street: Text {
-      @towns.pairs(town, street) == @ranges_by_road.has((town, street))
-        and @streets.pairs(street, town) == @ranges_by_road.has((town, street))
+      @towns.pairs(town, street) == @stretches_by_road.has((town, street))
+        and @streets.pairs(street, town) == @stretches_by_road.has((town, street))
     }
   }
 
@@ -51,39 +66,49 @@ pub type Roads {
 
 // What it means for an address to be on the map.
 pub spec fn Roads.has(self, address: Address) -> Bool {
-  @ranges_by_road.get((address.town, address.street)) is some(road) and match address.place {
-    :house(house) => is_on(road, house)
+  @stretches_by_road.get((address.town, address.street)) is some(road) and match address.place {
+    :house(house) => has_house(road, house)
     :middle(segment) => middle_of(road) == segment
   }
 }
 
 pub spec fn Roads.has_road(self, town: Text, street: Text) -> Bool {
-  @ranges_by_road.has((town, street))
+  @stretches_by_road.has((town, street))
+}
+
+spec fn has_house(road: [Stretch], house: House) -> Bool {
+  any stretch in road { stretch is :houses(range) and range.has(house) }
 }
 
 // A road's segments, in the order in which its rows first give them.
-spec fn segments_of(road: [Range]) -> [Text] {
+spec fn segments_of(road: [Stretch]) -> [Text] {
   claim result.is_empty() == road.is_empty()
 
   last = road.last() else return []
   earlier = segments_of(road[..road.size - 1])
-  if earlier.has(last.segment) { earlier } else { earlier + [last.segment] }
+  if earlier.has(last.segment()) { earlier } else { earlier + [last.segment()] }
 }
 
 // The middle segment, or the earlier of two.
-spec fn middle_of(road: [Range]) -> Text? {
+spec fn middle_of(road: [Stretch]) -> Text? {
   segments = segments_of(road)
   segments.get(if segments.size % 2 == 0 { segments.size / 2 - 1 } else { segments.size / 2 })
 }
 
 // Whether no house is in two different ranges.
 pub spec fn Roads.has_each_house_once(self) -> Bool {
-  every _, road in @ranges_by_road { not has_clash(road) }
+  every _, road in @stretches_by_road {
+    every a in road {
+      every b in road {
+        not (a is :houses(one) and b is :houses(other) and one.clashes_with(other))
+      }
+    }
+  }
 }
 
 // The middle of a road is an address.
 proof fn each_road_has_an_address(map: Roads) {
-  claim every key, road in map.ranges_by_road {
+  claim every key, road in map.stretches_by_road {
     any address: Address { map.has(address) and (address.town, address.street) == key }
   } by {
     if middle_of(road) is some(segment) {
@@ -102,21 +127,27 @@ pub fn Roads.is_empty(self) -> Bool {
   claim result == not any address: Address { @has(address) }
 
   proof each_road_has_an_address(self)
-  @ranges_by_road.is_empty()
+  @stretches_by_road.is_empty()
 }
 
-pub fn Roads.add(edit self, town: Frozen<Name>, street: Frozen<Name>, take range: Range) {
+pub fn Roads.add(edit self, town: Frozen<Name>, street: Frozen<Name>, take stretch: Stretch) {
   claim every address: Address {
     if address.place is :house(house) {
       @has(address)
         == ((old self).has(address)
           or (address.town == town.label
             and address.street == street.label
-            and (old range).has(house)))
+            and (old stretch) is :houses(range)
+            and range.has(house)))
     }
   }
 
-  edit road = @ranges_by_road.get_or_insert((town.label, street.label), [])
+  claim every key: (Text, Text) {
+    @has_road(key.0, key.1)
+      == ((old self).has_road(key.0, key.1) or key == (town.label, street.label))
+  }
+
+  edit road = @stretches_by_road.get_or_insert((town.label, street.label), [])
   if road.is_empty() {
     if not @streets.beside.has(town.label) { @towns.all.push(town) }
     if not @towns.beside.has(street.label) { @streets.all.push(street) }
@@ -124,14 +155,13 @@ pub fn Roads.add(edit self, town: Frozen<Name>, street: Frozen<Name>, take range
     @streets.pair(street, town.label)
   }
 
-  road.push(range)
+  road.push(stretch)
 }
 
-// Drops repeated ranges, and puts the names in alphabetical order.
+// Puts the names in alphabetical order.
 pub fn Roads.finish(edit self) {
   claim every address: Address { @has(address) == (old self).has(address) }
 
-  drop_repeats(edit @ranges_by_road)
   @towns.alphabetize()
   @streets.alphabetize()
 }
@@ -139,8 +169,8 @@ pub fn Roads.finish(edit self) {
 pub fn Roads.clash(self) -> Clash? {
   claim (result is none) == @has_each_house_once()
 
-  for (town, street), road in @ranges_by_road {
-    if find_clash(road) is some(pair) { return Clash { town, street, ranges: pair } }
+  for (town, street), road in @stretches_by_road {
+    if find_clash(ranges_of(road)) is some(pair) { return Clash { town, street, ranges: pair } }
   }
 
   none
@@ -158,21 +188,22 @@ pub fn Roads.names(self, field: Field, other: Text?) -> [Frozen<Name>] {
   }
 
   proof each_road_has_an_address(self)
-  prove every town, list in @streets.beside { @ranges_by_road.has((town, list[0].label)) }
-  prove every street, list in @towns.beside { @ranges_by_road.has((list[0].label, street)) }
+  prove every town, list in @streets.beside { @stretches_by_road.has((town, list[0].label)) }
+  prove every street, list in @towns.beside { @stretches_by_road.has((list[0].label, street)) }
   directory = if field is :town { @towns } else { @streets }
   label = other else return directory.all
   directory.beside.get(label) else panic("that label came from this map")
 }
 
-pub fn Roads.ranges(self, town: Text, street: Text) -> [Range] {
+// A range that's repeated is here once.
+pub fn Roads.ranges(self, town: Text, street: Text) -> List<Range> {
   proved require @has_road(town, street)
   claim never panics
   claim every house: House {
     is_on(result, house) == @has(Address { town, street, place: :house(house) })
   }
 
-  @ranges_by_road.get((town, street)) else panic("that street was offered for that town")
+  without_repeats(ranges_of(@road(town, street)))
 }
 
 // The segment that the middle of this road is on.
@@ -181,24 +212,21 @@ pub fn Roads.middle(self, town: Text, street: Text) -> Text {
   claim never panics
   claim @has(Address { town, street, place: :middle(result) })
 
-  road = @ranges_by_road.get((town, street)) else panic("that street was offered for that town")
-  segments = Set.of(road.map(range => range.segment)).keys()
+  segments = Set.of(@road(town, street).map(stretch => stretch.segment())).keys()
   segments[(segments.size - 1) / 2]
 }
 
-fn drop_repeats(edit ranges_by_road: Map<(Text, Text), List<Range>>) {
-  claim every key: (Text, Text) { ranges_by_road.has(key) == (old ranges_by_road).has(key) }
-  claim every key, road in ranges_by_road {
-    road.is_empty() == (old ranges_by_road)[key].is_empty() and every house: House {
-      is_on(road, house) == is_on((old ranges_by_road)[key], house)
-    }
-  }
+fn Roads.road(self, town: Text, street: Text) -> [Stretch] {
+  @stretches_by_road.get((town, street)) else panic("that street was offered for that town")
+}
 
-  for _, edit road in ranges_by_road { road = without_repeats(road) }
+fn ranges_of(road: [Stretch]) -> List<Range> {
+  claim every range: Range { result.has(range) == road.has(:houses(range)) }
+
+  road.filter_map(stretch => stretch.range())
 }
 
 fn without_repeats(road: [Range]) -> List<Range> {
-  claim result.is_empty() == road.is_empty()
   claim every house: House { is_on(result, house) == is_on(road, house) }
 
   Set.of(road).keys()

@@ -211,7 +211,9 @@ fn ask_for_rest(map: Atlas, town: Text?, street: Text?) -> Step {
 
   town_label = town else return ask_for_name(map, :town, town, street)
   street_label = street else return ask_for_name(map, :street, town, street)
-  number = NumberSpeller.new(map.roads.ranges(town_label, street_label))
+  road = map.roads.ranges(town_label, street_label)
+  if road.is_empty() { return ask_for_kind(town_label, street_label) }
+  number = NumberSpeller.new(road)
   choices = number_choices(number) + [:no_number]
   Step { town, street, question: :number(number), choices }
 }
