@@ -1,10 +1,10 @@
-// The map: its towns, their streets and each street's ranges, as read from CSV.
+// The map: its towns, their streets and each street's ranges and segments, as read from CSV.
 import csv
 import system
 import unicode
 import ./names { Name }
 import ./ranges { Number, Range, Side }
-import ./roads { Address, Clash, Roads, Stretch }
+import ./roads { Address, Clash, Ends, Roads, Stretch }
 
 pub type Atlas { pub readonly roads: Roads, pub readonly letters_used: Set<Char> }
   claim any address: Address { @roads.has(address) }
@@ -20,6 +20,7 @@ pub table Problem   | message: LogLine {
   bad_side          | "the side has to be left or right"
   bad_number        | "a house number has to be a whole number from 0 to 999,999,999"
   mixed_parity      | "the first and last numbers have to be both odd or both even"
+  one_point         | "the start and the end have to be both given or both blank"
 }
 
 pub data MapError { line: Int, problem: Problem }
@@ -44,7 +45,27 @@ Overlap is Shown {
   }
 }
 
-data Row { town: Text, street: Text, segment: Text, side: Text, first: Text, last: Text }
+pub data DifferentEnds { earlier_line: Int, line: Int }
+
+DifferentEnds is Shown {
+  fn text(self) -> LogLine {
+    "line {@line}: line {@earlier_line} gives this segment a different start or end"
+  }
+}
+
+data Row {
+  town: Text,
+  street: Text,
+  segment: Text,
+  side: Text,
+  first: Text,
+  last: Text,
+  start: Text = "",
+  end: Text = "",
+}
+
+// A map has both of these columns or neither.
+const point_columns: [Str] = ["start", "end"]
 
 Row is csv.Csv
 
@@ -56,7 +77,14 @@ pub fn Atlas.from_bytes(file: [u8]) -> Atlas {
 
 pub fn Atlas.from_csv(text: Str) -> Atlas {
   var found = Roads.new(), reader = MapReader.new(text)
-  while reader.next() is some(entry) { found.add(entry.town, entry.street, entry.stretch) }
+  while reader.next() is some(entry) {
+    if entry.ends is some(ends) and not found.set_ends(entry.stretch.segment(), ends) {
+      earlier_line = first_line_with_ends(text, entry.stretch.segment())
+      fail DifferentEnds { earlier_line, line: entry.line }
+    }
+
+    found.add(entry.town, entry.street, entry.stretch)
+  }
 
   found.finish()
   if found.is_empty() { fail MapError { line: 1, problem: :no_rows } }
@@ -80,8 +108,17 @@ fn find_lines(text: Str, clash: Clash) -> Overlap {
   Overlap { earlier_line, line }
 }
 
+fn first_line_with_ends(text: Str, segment: Text) -> Int {
+  var reader = MapReader.new(text)
+  while reader.next() is some(entry) {
+    if entry.ends is not none and entry.stretch.segment() == segment { return entry.line }
+  }
+
+  panic("the segment's ends came from this text")
+}
+
 type MapReader { rows: csv.Reader, towns: KnownNames, streets: KnownNames }
-type Entry { line: Int, town: Frozen<Name>, street: Frozen<Name>, stretch: Stretch }
+type Entry { line: Int, town: Frozen<Name>, street: Frozen<Name>, stretch: Stretch, ends: Ends? }
 
 fn MapReader.new(text: Str) -> MapReader {
   columns = csv.column_names<Row>()
@@ -93,8 +130,11 @@ fn MapReader.new(text: Str) -> MapReader {
     if columns.has(plain) { plain } else { heading }
   })
 
+  has_points = point_columns.any(column => rows.names.has(column))
+  needed = columns.filter(column => has_points or not point_columns.has(column))
+
   // An empty file has no header to blame.
-  missing = columns.filter(column => not rows.names.has(column))
+  missing = needed.filter(column => not rows.names.has(column))
   if not missing.is_empty() and not rows.names.is_empty() {
     fail MissingColumns { line: rows.line, columns: missing }
   }
@@ -104,11 +144,11 @@ fn MapReader.new(text: Str) -> MapReader {
 
 fn MapReader.next(edit self) -> Entry? {
   if not @rows.next() { return none }
-  (row, line) = (@rows.decode<Row>(), @rows.line)
+  (row, line) = (@rows.decode<Row>(csv.RecordOptions { allow_missing: point_columns }), @rows.line)
   {
     town = @towns.intern(row.town) else fail Problem.bad_town
     street = @streets.intern(row.street) else fail Problem.bad_street
-    Entry { line, town, street, stretch: parse_stretch(row) }
+    Entry { line, town, street, stretch: parse_stretch(row), ends: parse_ends(row) }
   } catch problem {
     fail MapError { line, problem }
   }
@@ -167,6 +207,13 @@ fn parse_stretch(row: Row) -> Stretch {
   last = parse_number(row.last) else fail Problem.bad_number
   if first % 2 != last % 2 { fail Problem.mixed_parity }
   :houses(Range { segment, side, first, last })
+}
+
+fn parse_ends(row: Row) -> Ends? {
+  if looks_blank(row.start) and looks_blank(row.end) { return none }
+  ends = Ends { start: visible(tidy(row.start)), end: visible(tidy(row.end)) }
+  if ends.start.is_empty() or ends.end.is_empty() { fail Problem.one_point }
+  ends
 }
 
 fn parse_number(cell: Str) -> Number? { Number.of(try cell.trim().parse_digits(10)) }

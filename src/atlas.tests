@@ -1,3 +1,5 @@
+import ./helpers { map_with_points, york, york_rows }
+
 const header = "town,street,segment,side,first,last\n"
 
 fn atlas_of(rows: [Str]) -> Atlas { Atlas.from_csv(header + rows.join("\n")) }
@@ -310,4 +312,45 @@ test "a map needs an address, and all six columns" {
   expect Atlas.from_csv("") fails MapError { line: 1, problem: :no_rows }
   expect Atlas.from_csv("town,street\nA,B") fails MissingColumns { line: 1, .. }
   expect atlas_of(["A,B,a,left,1"]) fails csv.ParseError { .. }
+}
+
+test "points play no part in whether rows repeat or overlap" {
+  repeated = map_with_points(york_rows + ["York,High Street,S2,left,11,19,{each(",", "B,C")}"])
+  expect repeated.roads.ranges("York", "High Street") == york().roads.ranges("York", "High Street")
+  expect map_with_points(
+    york_rows + ["York,High Street,S2,left,19,21,{each(",", "B,C")}"]
+  ) fails Overlap { earlier_line: 4, line: 11 }
+}
+
+test "points are compared as segments are" {
+  rows: List<Text> = ["A,B,s,,,,,", "A,B,s,,,,Pré 1,Q", "A,B,s,,,,Pré 1,Q"]
+  _ = map_with_points(rows + ["C,D, s\u{ad},,,, Pre\u{301}  1,Q\u{200e}"])
+  expect map_with_points(rows + ["A,B,s,,,,Pré 1,q"]) fails DifferentEnds {
+    earlier_line: 3,
+    line: 5,
+  }
+
+  expect map_with_points(["A,B,s,,,,P,Q\x1b"]) fails MapError {
+    line: 2,
+    problem: :control_character,
+  }
+}
+
+test "a point that looks blank isn't given" (additions: List<(u8, u16)>) {
+  blank = with_invisibles(each("", " \u{a0}"), additions)
+  _ = map_with_points(["A,B,s,,,,{blank},{blank}", "A,B,s,,,,P,Q"])
+  expect map_with_points(["A,B,s,,,,{each("{blank},Q", "P,{blank}")}"]) fails MapError {
+    line: 2,
+    problem: :one_point,
+  }
+}
+
+test "start and end are found as the other columns are" {
+  text = " END,{header.trim()},Start\nQ,A,B,s,,,,P\nP,A,B,s,,,,Q"
+  expect Atlas.from_csv(text) fails DifferentEnds { earlier_line: 2, line: 3 }
+  expect Atlas.from_csv("end,{text}") fails csv.ParseError { line: 1, kind: :duplicate_column }
+  expect Atlas.from_csv("town,street,segment,side,first,start\n") fails MissingColumns {
+    line: 1,
+    columns: ["last", "end"],
+  }
 }

@@ -10,18 +10,26 @@ pub fn map_of(rows: [Text]) -> Atlas {
   Atlas.from_csv("town,street,segment,side,first,last\n" + rows.join("\n"))
 }
 
+pub fn csv_with_points(rows: [Text]) -> Text {
+  "town,street,segment,side,first,last,start,end\n" + rows.join("\n")
+}
+
+pub fn map_with_points(rows: [Text]) -> Atlas { Atlas.from_csv(csv_with_points(rows)) }
+
 // The map of the cases for junctions, and for streets without a number.
 pub const york_rows: List<Text> = [
-  "York,High Street,S1,left,1,9",
-  "York,High Street,S1,right,2,10",
-  "York,High Street,S2,left,11,19",
-  "York,High Street,S3,left,21,29",
-  "York,Mill Lane,S4,left,1,3",
-  "York,The Crescent,S5,,,",
-  "Acomb,High Street,S6,left,1,5",
-  "Acomb,Ferry Road,S7,right,2,4",
-  "York,Park Row,S8,left,1,1",
+  "York,High Street,S1,left,1,9,A,B",
+  "York,High Street,S1,right,2,10,,",
+  "York,High Street,S2,left,11,19,B,C",
+  "York,High Street,S3,left,21,29,C,D",
+  "York,Mill Lane,S4,left,1,3,B,E",
+  "York,The Crescent,S5,,,,C,A",
+  "Acomb,High Street,S6,left,1,5,D,F",
+  "Acomb,Ferry Road,S7,right,2,4,G,D",
+  "York,Park Row,S8,left,1,1,H,I",
 ]
+
+pub fn york() -> Atlas { map_with_points(york_rows) }
 
 pub fn word_for(choice: Choice) -> Text {
   match choice {

@@ -12,7 +12,7 @@ import ./view
 import ./wording
 
 // Picks an address with one dial and a back button. MAP is a CSV file with the columns town,
-// street, segment, side, first and last.
+// street, segment, side, first and last, and perhaps start and end.
 data Options { map: cli.File }
 
 Options is cli.Cli { map as "MAP" }

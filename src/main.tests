@@ -2,7 +2,7 @@
 import sockets { FakeSignals }
 import system { FakeDisk, FakeEnv, FakeLog, FakeStdin, FakeStdout }
 import unix { FakeTerminal }
-import ./helpers { york_rows }
+import ./helpers { csv_with_points, york_rows }
 
 const header = "town,street,segment,side,first,last\n"
 
@@ -38,7 +38,7 @@ test "the result is printed, and the terminal is put back" {
 
 test "the middle of a street is printed with no number and no side" {
   run_as_written()
-  Fs.files["map.csv"] = copy "{header}{york_rows.join("\n")}".bytes
+  Fs.files["map.csv"] = csv_with_points(york_rows).into_bytes()
   Stdin.after(1s, "\r\x1b[C\r\r\x1b[D\r\r\r")
   expect main() == 0
   expect Stdout.out.ends_with("""
@@ -95,6 +95,28 @@ test "it gives the lines of two rows that hold the same house" {
   expect Log.lines == [
     "dial: can't load the map: line 3: line 2 has one of these numbers, on the same segment and side",
   ]
+}
+
+test "it gives the lines of a row whose points or numbers are wrong" {
+  different = "line 4 gives this segment a different start or end"
+  (row, message) = each(
+    ("York,High Street,S2,right,12,20,C,B", different),
+    ("Acomb,Long Lane,S2,,,,B,X", different),
+    ("York,New Road,S9,left,1,3,A,", "the start and the end have to be both given or both blank"),
+    (
+      "York,New Road,S9,left,1,,A,B",
+      "a house number has to be a whole number from 0 to 999,999,999",
+    ),
+  )
+  Fs.files["map.csv"] = csv_with_points(york_rows + [row]).into_bytes()
+  expect main() == 2 and Log.lines == ["dial: can't load the map: line 11: {message}"]
+}
+
+test "it names the other column, if the header has only a start or only an end" {
+  (given, missing) = each(("start", "end"), (" End", "start"))
+  Fs.files["map.csv"] = copy "{header.trim()},{given}\nYork,High Street,S1,left,1,9,A\n".bytes
+  expect main() == 2
+  expect Log.lines == ["dial: can't load the map: line 1: the header has no column for {missing}"]
 }
 
 test "it says which line of a map isn't UTF-8" {

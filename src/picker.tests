@@ -1,4 +1,4 @@
-import ./helpers { map_of, sample_map, word_for, york_rows }
+import ./helpers { sample_map, word_for, york }
 
 fn Picker.word(self) -> Text? { @highlighted().map(choice => word_for(choice)) }
 
@@ -71,7 +71,7 @@ test "the dial does nothing once there's a result" {
 }
 
 test "a street with no houses goes straight to the list, and one back leaves it" {
-  var picker = Picker.new(map_of(york_rows))
+  var picker = Picker.new(york())
   picker.choose(["street", "The Crescent", "York"])
   expect picker.screen.step.choices == [:middle]
   picker.back()

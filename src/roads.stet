@@ -30,6 +30,9 @@ pub fn Stretch.range(self) -> Range? {
   if self is :houses(range) { range } else { none }
 }
 
+// The points at a segment's two ends.
+pub data Ends { start: Text, end: Text }
+
 // Two different ranges of one road that have a house in common.
 pub data Clash { town: Text, street: Text, ranges: (Range, Range) }
 
@@ -49,6 +52,7 @@ pub type Roads {
   towns: Directory = Directory {},
   streets: Directory = Directory {},
   stretches_by_road: Map<(Text, Text), List<Stretch>> = Map(),
+  ends_by_segment: Map<Text, Ends> = Map(),
 }
   // Every name leads to a road, and every road can be found from both of its names.
   claim every _, road in @stretches_by_road { road.size > 0 }
@@ -157,6 +161,21 @@ pub fn Roads.add(edit self, town: Frozen<Name>, street: Frozen<Name>, take stret
 
   road.push(stretch)
 }
+
+// Returns false, and changes nothing, if the segment already has other ends.
+pub fn Roads.set_ends(edit self, segment: Text, ends: Ends) -> Bool {
+  claim result == ((old self).ends_of(segment) is none or (old self).ends_of(segment) == ends)
+  claim every other: Text {
+    @ends_of(other)
+      == if result and other == segment { some(ends) } else { (old self).ends_of(other) }
+  }
+
+  claim identical(self, Roads { ..old self, ends_by_segment: @ends_by_segment })
+
+  @ends_by_segment.get_or_insert(segment, ends) == ends
+}
+
+pub spec fn Roads.ends_of(self, segment: Text) -> Ends? { @ends_by_segment.get(segment) }
 
 // Puts the names in alphabetical order.
 pub fn Roads.finish(edit self) {

@@ -1,4 +1,4 @@
-import ./helpers { map_of, sample_map, word_for, york_rows }
+import ./helpers { map_of, map_with_points, sample_map, word_for, york, york_rows }
 import ./ranges { Side }
 
 fn Step.offered(self) -> Text { @choices.map(choice => word_for(choice)).join(",") }
@@ -157,12 +157,12 @@ test "a step knows which letters were chosen, and which were filled in" {
 
 test "No number comes last on the first screen of the house question, and then is gone" {
   words: List<Str> = ["town", "York", "High Street"]
-  expect step_after(map_of(york_rows), words).offered() == "1,2,3,4,5,6,7,8,9,no number"
-  expect step_after(map_of(york_rows), words + ["1"]).offered() == "0,1,3,5,7,9,ok"
+  expect step_after(york(), words).offered() == "1,2,3,4,5,6,7,8,9,no number"
+  expect step_after(york(), words + ["1"]).offered() == "0,1,3,5,7,9,ok"
 
   park_row: List<Str> = ["town", "York", "Park Row"]
-  expect step_after(map_of(york_rows), park_row).offered() == "1 S8 left,no number"
-  expect step_after(map_of(york_rows), park_row + ["no number"]).offered() == "middle"
+  expect step_after(york(), park_row).offered() == "1 S8 left,no number"
+  expect step_after(york(), park_row + ["no number"]).offered() == "middle"
 }
 
 test "No number doesn't stop digits being filled in, and comes after OK" {
@@ -177,6 +177,6 @@ test "No number doesn't stop digits being filled in, and comes after OK" {
 test "the middle is the middle segment in the order of the rows, or the earlier of two" {
   without_s3 = york_rows.filter(row => not row.contains("S3"))
   (rows, segment) = each((york_rows, "S2"), (without_s3, "S1"), ([york_rows[3]] + without_s3, "S1"))
-  step = step_after(map_of(rows), ["town", "York", "High Street", "no number", "middle"])
+  step = step_after(map_with_points(rows), ["town", "York", "High Street", "no number", "middle"])
   expect step.question == :answered(:middle(segment))
 }
