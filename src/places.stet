@@ -1,6 +1,16 @@
 // The kinds of place on a street that a driver can go to.
 import ./ranges { House, Position, Side }
 
+// A point, as the start or the end of one segment.
+pub data Corner { point: Text, segment: Text, position: Position }
+
+pub fn Corner.order(self) -> (Str, Int) { (@segment, @position) }
+
+// Corners go by segment, and then by position. Only claims use this.
+pub spec fn Corner.is_before(self, other: Corner) -> Bool {
+  if @segment != other.segment { @segment < other.segment } else { @position < other.position }
+}
+
 pub type Place = house(House) | middle(segment: Text)
 
 pub fn Place.segment(self) -> Str {

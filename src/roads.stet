@@ -1,7 +1,9 @@
 // Which streets each town has, which towns have each street, and the rows of each. A road is one
 // street in one town.
+part junctions
+
 import ./names { Name }
-import ./places { Place }
+import ./places { Corner, Place }
 import ./ranges { House, Range, find_clash, is_on }
 
 pub type Field = town | street
@@ -19,7 +21,7 @@ pub spec fn Address.label(self, field: Field) -> Text {
 // What one row of the map gives a road.
 pub type Stretch = houses(Range) | no_houses(segment: Text)
 
-pub fn Stretch.segment(self) -> Text {
+pub fn Stretch.segment(self) -> read Text {
   match self {
     :houses(range) => range.segment
     :no_houses(segment) => segment

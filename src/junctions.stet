@@ -1,0 +1,103 @@
+// Where streets meet. This is worked out for one road when the driver asks, by a pass over the map,
+// since 100,000 streets at one point make five billion pairs.
+part of roads
+
+// Whether the corner is the start or the end of one of this road's segments.
+spec fn Roads.has_end(self, road: [Stretch], corner: Corner) -> Bool {
+  any stretch in road { stretch.segment() == corner.segment }
+    and @ends_of(corner.segment) is some(ends)
+    and ((corner.position == 0 and corner.point == ends.start)
+      or (corner.position == 1000 and corner.point == ends.end))
+}
+
+// Of the road's ends that are at its point, this is on the first segment, and a start if it can be.
+spec fn Roads.is_first_end(self, road: [Stretch], corner: Corner) -> Bool {
+  @has_end(road, corner) and every other: Corner {
+    if @has_end(road, other) and other.point == corner.point { not other.is_before(corner) }
+  }
+}
+
+spec fn Roads.touches(self, road: [Stretch], point: Text) -> Bool {
+  any stretch in road {
+    @ends_of(stretch.segment()) is some(ends) and (ends.start == point or ends.end == point)
+  }
+}
+
+// Whether this street has the end of a segment at the point, in this town.
+pub spec fn Roads.reaches(self, town: Text, street: Text, point: Text) -> Bool {
+  @stretches_by_road.get((town, street)) is some(road) and @touches(road, point)
+}
+
+// What it means for a road to meet another street, which may be in any town.
+pub spec fn Roads.meets(self, town: Text, street: Text, other: Text, point: Text) -> Bool {
+  other != street
+    and @reaches(town, street, point)
+    and any other_town: Text { @reaches(other_town, other, point) }
+}
+
+// What it means for a junction to be on the map, in its right place.
+pub spec fn Roads.has_junction(self, town: Text, street: Text, other: Text, at: Corner) -> Bool {
+  @meets(town, street, other, at.point)
+    and @stretches_by_road.get((town, street)) is some(road)
+    and @is_first_end(road, at)
+}
+
+// They're in alphabetical order, as all the streets are.
+pub fn Roads.streets_that_meet(self, town: Text, street: Text) -> List<Frozen<Name>> {
+  proved require @has_road(town, street)
+  claim every other: Text {
+    has_label(result, other) == any at: Corner { @has_junction(town, street, other, at) }
+  }
+
+  corners = @corners(@road(town, street))
+  if corners.is_empty() { return [] }
+  var others = Set<Text>()
+  for (_, other), road in @stretches_by_road {
+    if other != street and @touches_any(road, corners) { others.add(other) }
+  }
+
+  @streets.all.filter(name => others.has(name.label))
+}
+
+// There's one for each point where this road meets the other street.
+pub fn Roads.junctions(self, town: Text, street: Text, other: Text) -> List<Corner> {
+  proved require @has_road(town, street) and other != street
+  claim every at: Corner { result.has(at) == @has_junction(town, street, other, at) }
+
+  var points = Set<Text>()
+  for (_, label), road in @stretches_by_road {
+    if label == other { points.extend(@corners(road).keys()) }
+  }
+
+  @corners(@road(town, street)).values().filter(corner => points.has(corner.point))
+}
+
+// Each point that the road touches, with the first of its ends that's there.
+fn Roads.corners(self, road: [Stretch]) -> Map<Text, Corner> {
+  claim every point: Text { result.has(point) == @touches(road, point) }
+  claim every point, corner in result { corner.point == point and @is_first_end(road, corner) }
+
+  var corners = Map<Text, Corner>()
+  for stretch in road {
+    segment = stretch.segment()
+    ends = @ends_by_segment.get(segment) else continue
+    keep_first(edit corners, Corner { point: ends.start, segment, position: 0 })
+    keep_first(edit corners, Corner { point: ends.end, segment, position: 1000 })
+  }
+
+  corners
+}
+
+fn keep_first(edit corners: Map<Text, Corner>, corner: Corner) {
+  edit kept = corners.get_or_insert(corner.point, corner)
+  if corner.order() < kept.order() { kept = corner }
+}
+
+fn Roads.touches_any(self, road: [Stretch], corners: Map<Text, Corner>) -> Bool {
+  claim result == any point: Text { corners.has(point) and @touches(road, point) }
+
+  road.any(stretch => {
+    @ends_by_segment.get(stretch.segment()) is some(ends)
+      and (corners.has(ends.start) or corners.has(ends.end))
+  })
+}
