@@ -31,6 +31,19 @@ pub const york_rows: List<Text> = [
 
 pub fn york() -> Atlas { map_with_points(york_rows) }
 
+// High Street meets six streets, each at a point of its own, and doesn't meet two others.
+pub fn six_junctions() -> Atlas {
+  var rows: List<Text> = ["York,Zion Place,Z,left,1,9,Z1,Z2", "York,Market Street,M,left,1,9,,"]
+  for at, street in [
+    "Ash Road", "Ash Grove", "Bell Lane", "Old Mill Road", "Mill Lane", "Park Row",
+  ] {
+    rows.push("York,High Street,H{at},,,,P{at},P{at + 1}")
+    rows.push("York,{street},S{at},left,1,9,P{at},Q{at}")
+  }
+
+  map_with_points(rows)
+}
+
 pub fn word_for(choice: Choice) -> Text {
   match choice {
     :start_with(field) => field.name
@@ -42,5 +55,7 @@ pub fn word_for(choice: Choice) -> Text {
     :house(house) => "{house.number} {house.segment} {house.side.name}"
     :no_number => "no number"
     :middle => "middle"
+    :junction => "junction"
+    :point(corner) => "{corner.segment} {corner.position}"
   }
 }

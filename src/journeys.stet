@@ -24,8 +24,8 @@ pub fn wander(map: Atlas, turns: [Size]) -> Address {
 }
 
 // A driver can get to any address, by either field first and from any word of each name. `words`
-// says which word to spell the first name from, and which the second, counting round.
-pub fn enter(map: Atlas, address: Address, first: Field, words: (Size, Size)) -> Address {
+// says which word to spell the first name from, the second and any third, counting round.
+pub fn enter(map: Atlas, address: Address, first: Field, words: (Size, Size, Size)) -> Address {
   proved require map.roads.has(address)
   claim never panics
   claim terminates
@@ -35,14 +35,16 @@ pub fn enter(map: Atlas, address: Address, first: Field, words: (Size, Size)) ->
   choose(edit step, :start_with(first), map)
 
   // enter_name answers whichever field is asked, so this shows that the driver had the choice.
-  prove step.question is :name(field, _) and field == first
+  prove step.question is :name(asked, _) and asked == steps.subject_of(first)
   enter_name(edit step, address, words.0, map)
   enter_name(edit step, address, words.1, map)
   match address.place {
     :house(house) => enter_house(edit step, address, house, map)
-    :middle(_) => {
-      if step.question is :number(_) { choose(edit step, :no_number, map) }
-      choose(edit step, :middle, map)
+    :middle(_) => enter_kind(edit step, address, :middle, map)
+    :junction(_, corner) => {
+      enter_kind(edit step, address, :junction, map)
+      enter_name(edit step, address, words.2, map)
+      if step.question is :point(_) { choose(edit step, :point(corner), map) }
     }
   }
 
@@ -56,17 +58,27 @@ fn enter_name(edit step: Step, address: Address, word: Size, map: Atlas) {
   claim never panics
   claim terminates
   claim is_on_course(step, address, map) and step.is_unspelled()
-  claim step.names_left() == (old step).names_left() - 1
+  claim if (old step).question is :name(:other_street, _) {
+    step.question is :point(_) | :answered(_)
+  } else {
+    step.names_left() == (old step).names_left() - 1
+  }
 
-  :name(field, offered) = copy step.question else panic("it isn't asking for a name")
-  label = if field is :town { address.town } else { address.street }
+  :name(subject, offered) = copy step.question else panic("it isn't asking for a name")
+  label = match (subject, address.place) {
+    (:town, _) => address.town
+    (:street, _) => address.street
+    (:other_street, :junction(other, _)) => other
+    else => panic("only a junction has another street")
+  }
+
   name = offered.matches.first_where(name => name.label == label) else panic("the name is missing")
   start = name.word_starts[word % name.word_starts.size]
 
   while step.choices.has(:list_names) {
     invariant is_on_course(step, address, map)
     invariant step.question is :name(asked, names)
-      and asked == field
+      and asked == subject
       and names.matches.has(name)
       and name.reads_as(start, names.typed)
     decreases (step.keys_left(), step.buttons_left())
@@ -108,6 +120,19 @@ fn enter_house(edit step: Step, address: Address, house: House, map: Atlas) {
 
     choose(edit step, choice, map)
   }
+}
+
+// Takes No number, unless the street has no houses, and then the middle or Junction.
+fn enter_kind(edit step: Step, address: Address, kind: Choice, map: Atlas) {
+  proved require (kind, address.place) is (:middle, :middle(_)) | (:junction, :junction(_, _))
+  proved require step.question is :number(_) | :kind_of_place and is_on_course(step, address, map)
+  claim never panics
+  claim terminates
+  claim is_on_course(step, address, map) and step.is_unspelled()
+  claim (kind, step.question) is (:middle, :answered(_)) | (:junction, :name(:other_street, _))
+
+  if step.question is :number(_) { choose(edit step, :no_number, map) }
+  choose(edit step, kind, map)
 }
 
 spec fn is_on_course(step: Step, address: Address, map: Atlas) -> Bool {

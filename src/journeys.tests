@@ -1,5 +1,5 @@
-import ./helpers { sample_map }
-import ./places { Place }
+import ./helpers { sample_map, york }
+import ./places { Corner, Place }
 import ./ranges { House }
 
 test "a driver who only presses gets the first of everything" {
@@ -12,5 +12,21 @@ test "an address is entered by either field first, and from any word" {
   house = House { number: 34, segment: "S101", side: :right, position: 970 }
   place: Place = each(:house(house), :middle("S102"))
   address = Address { town: "Ashby", street: "High Street", place }
-  expect enter(sample_map(), address, each(Field.all), (each(0..2), each(0..2))) == address
+  expect enter(sample_map(), address, each(Field.all), (each(0..2), each(0..2), 0)) == address
+}
+
+test "so is a junction, and the middle of a street that has no houses" {
+  (street, place) = each(
+    (
+      "High Street",
+      Place.junction("Mill Lane", Corner { point: "B", segment: "S1", position: 1000 }),
+    ),
+    (
+      "The Crescent",
+      Place.junction("High Street", Corner { point: "A", segment: "S5", position: 1000 }),
+    ),
+    ("The Crescent", Place.middle("S5")),
+  )
+  address = Address { town: "York", street, place }
+  expect enter(york(), address, each(Field.all), (0, 0, each(0..2))) == address
 }

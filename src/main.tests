@@ -53,6 +53,23 @@ test "the middle of a street is printed with no number and no side" {
     """)
 }
 
+test "a junction is printed with the other street in place of the number" {
+  run_as_written()
+  Fs.files["map.csv"] = csv_with_points(york_rows).into_bytes()
+  Stdin.after(1s, "\r\x1b[C\r\r\x1b[D\r\x1b[C\r\x1b[C\r\r")
+  expect main() == 0
+  expect Stdout.out.ends_with("""
+    town: York
+    street: High Street
+    junction: Mill Lane
+    segment: S1
+    side: none
+    position: 100.0%
+    movements: 10 dial movements (4 turns, 6 presses), 0 backs
+
+    """)
+}
+
 test "quitting without an address isn't a success" {
   run_as_written()
   Stdin.after(1s, "\r\rq")

@@ -271,6 +271,7 @@ fn goal_of(at: places.Place) -> Goal {
   match at {
     :house(house) => :house(House { number: house.number, place: place_of(at) })
     :middle(_) => :middle(place_of(at))
+    :junction(_, _) => panic("these maps have no points")
   }
 }
 
@@ -285,6 +286,7 @@ fn offer_of(choice: Choice) -> Offer {
     :house(house) => :house(House { number: house.number, place: place_of(:house(house)) })
     :no_number => :no_number
     :middle => :middle
+    :junction | :point(_) => panic("these maps have no points")
   }
 }
 
@@ -311,6 +313,7 @@ fn Drive.compare(self) {
     :name(field, _) => field.name
     :number(_) => "number"
     :kind_of_place => "kind"
+    :point(_) => "point"
     :answered(place) => goal_of(place).text()
   }
 

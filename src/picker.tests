@@ -1,4 +1,4 @@
-import ./helpers { sample_map, word_for, york }
+import ./helpers { sample_map, six_junctions, word_for, york }
 
 fn Picker.word(self) -> Text? { @highlighted().map(choice => word_for(choice)) }
 
@@ -73,9 +73,29 @@ test "the dial does nothing once there's a result" {
 test "a street with no houses goes straight to the list, and one back leaves it" {
   var picker = Picker.new(york())
   picker.choose(["street", "The Crescent", "York"])
-  expect picker.screen.step.choices == [:middle]
+  expect picker.screen.step.choices == [:middle, :junction]
   picker.back()
   expect picker.word() == "York"
   picker.choose(["York", "middle"])
   expect picker.screen.step.question == :answered(:middle("S5"))
+}
+
+test "back undoes each press on the way to a junction" {
+  var picker = Picker.new(york())
+  picker.choose(["town", "York", "High Street", "no number", "junction", "The Crescent", "S2 1000"])
+  expect picker.is_done() and picker.movements == Movements { turns: 14, presses: 7 }
+  for word in ["S2 1000", "The Crescent", "junction", "no number"] {
+    picker.back()
+    expect picker.word() == word
+  }
+
+  expect picker.screen.step.choices[0] == :digit(1)
+}
+
+test "one back undoes a letter of the other street, and those filled in after it" {
+  var picker = Picker.new(six_junctions())
+  picker.choose(["town", "York", "H", "High Street", "junction", "M"])
+  expect picker.screen.step.typed() == "MILL ".char_list()
+  picker.back()
+  expect picker.screen.step.typed() == [] and picker.word() == "M"
 }

@@ -11,12 +11,13 @@ pub spec fn Corner.is_before(self, other: Corner) -> Bool {
   if @segment != other.segment { @segment < other.segment } else { @position < other.position }
 }
 
-pub type Place = house(House) | middle(segment: Text)
+pub type Place = house(House) | middle(segment: Text) | junction(other_street: Text, Corner)
 
 pub fn Place.segment(self) -> Str {
   match self {
     :house(house) => house.segment
     :middle(segment) => segment
+    :junction(_, corner) => corner.segment
   }
 }
 
@@ -29,5 +30,6 @@ pub fn Place.position(self) -> Position {
   match self {
     :house(house) => house.position
     :middle(_) => 500
+    :junction(_, corner) => corner.position
   }
 }

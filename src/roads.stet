@@ -75,6 +75,7 @@ pub spec fn Roads.has(self, address: Address) -> Bool {
   @stretches_by_road.get((address.town, address.street)) is some(road) and match address.place {
     :house(house) => has_house(road, house)
     :middle(segment) => middle_of(road) == segment
+    :junction(other, corner) => @has_junction(address.town, address.street, other, corner)
   }
 }
 

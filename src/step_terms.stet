@@ -7,7 +7,8 @@ spec fn Question.allows(self, choice: Choice) -> Bool {
     :order => choice is :start_with(_)
     :name(_, names) => allows_for_name(names, choice)
     :number(number) => choice is :no_number or allows_for_number(number, choice)
-    :kind_of_place => choice is :middle
+    :kind_of_place => choice is :middle | :junction
+    :point(_) => choice is :point(_)
     :answered(_) => false
   }
 }
@@ -65,6 +66,24 @@ spec fn is_listed_before(a: House, b: House) -> Bool {
   a.side is :left and b.side is :right
 }
 
+spec fn has_points_in_order(choices: [Choice]) -> Bool {
+  every at in 1..choices.size {
+    if choices[at - 1] is :point(above) and choices[at] is :point(below) {
+      not below.is_before(above)
+    }
+  }
+}
+
+// The name that a driver who wants this address would give. Only a junction has another street.
+pub spec fn label_for(subject: Subject, address: Address) -> Text? {
+  match (subject, address.place) {
+    (:town, _) => address.town
+    (:street, _) => address.street
+    (:other_street, :junction(other, _)) => other
+    else => none
+  }
+}
+
 // Whether the address has the town and the street that were chosen, if they have been.
 spec fn agrees(address: Address, town: Text?, street: Text?) -> Bool {
   (town is none or town == address.town) and (street is none or street == address.street)
@@ -74,13 +93,16 @@ spec fn agrees(address: Address, town: Text?, street: Text?) -> Bool {
 pub spec fn Step.leads_to(self, choice: Choice, address: Address) -> Bool {
   agrees(address, @town, @street) and match @question {
     :order => true
-    :name(field, names) => leads_to_label(names, choice, address.label(field))
+    :name(subject, names) =>
+      label_for(subject, address) is some(label) and leads_to_label(names, choice, label)
     :number(number) => if address.place is :house(house) {
       leads_to_house(number, choice, house)
     } else {
       choice is :no_number
     }
-    :kind_of_place => choice is :middle and address.place is :middle(_)
+    :kind_of_place =>
+      (choice, address.place) is (:middle, :middle(_)) | (:junction, :junction(_, _))
+    :point(other) => choice is :point(corner) and address.place == :junction(other, corner)
     :answered(_) => false
   }
 }
@@ -117,10 +139,16 @@ pub spec fn Step.is_open_to(self, address: Address) -> Bool {
 pub spec fn Step.is_from(self, map: Roads) -> Bool {
   match @question {
     :order => @town is none and @street is none
-    :name(field, names) => names_are_from(map, field, names, @town, @street)
+    :name(subject, names) => names_are_from(map, subject, names, @town, @street)
     :number(number) =>
       @town is some(town) and @street is some(street) and houses_are_from(map, number, town, street)
-    :kind_of_place => @town is some(town) and @street is some(street) and map.has_road(town, street)
+    :kind_of_place => @town is some(town)
+      and @street is some(street)
+      and map.has_road(town, street)
+      and (not @choices.has(:junction) or has_any_junction(map, town, street))
+    :point(other) => @town is some(town) and @street is some(street) and every choice in @choices {
+      choice is :point(corner) and map.has_junction(town, street, other, corner)
+    }
     :answered(place) =>
       @town is some(town) and @street is some(street) and map.has(Address { town, street, place })
   }
@@ -128,15 +156,29 @@ pub spec fn Step.is_from(self, map: Roads) -> Bool {
 
 spec fn names_are_from(
   map: Roads,
-  field: Field,
+  subject: Subject,
   names: Speller,
   town: Text?,
   street: Text?,
 ) -> Bool {
-  (if field is :town { town } else { street }) is none and every name in names.matches {
+  is_open = match subject {
+    :town => town is none
+    :street => street is none
+    :other_street => town is not none and street is not none
+  }
+
+  is_open and every name in names.matches {
     any address: Address {
-      map.has(address) and agrees(address, town, street) and address.label(field) == name.label
+      map.has(address)
+        and agrees(address, town, street)
+        and label_for(subject, address) == name.label
     }
+  }
+}
+
+spec fn has_any_junction(map: Roads, town: Text, street: Text) -> Bool {
+  any other: Text {
+    any corner: Corner { map.has_junction(town, street, other, corner) }
   }
 }
 
@@ -162,10 +204,12 @@ pub spec fn Step.names_left(self) -> Int { Int(@town is none) + Int(@street is n
 // there's still List or OK to press.
 pub spec fn Step.questions_left(self) -> Int {
   match @question {
-    :order => 5
-    :name(_, _) => 2 + @names_left()
-    :number(_) => 2
-    :kind_of_place => 1
+    :order => 7
+    :name(:town | :street, _) => 4 + @names_left()
+    :number(_) => 4
+    :kind_of_place => 3
+    :name(:other_street, _) => 2
+    :point(_) => 1
     :answered(_) => 0
   }
 }
@@ -174,7 +218,7 @@ pub spec fn Step.keys_left(self) -> Int {
   match @question {
     :name(_, names) => names.letters_left()
     :number(number) => 999_999_999 - (number.typed else -1)
-    :order | :kind_of_place | :answered(_) => 0
+    :order | :kind_of_place | :point(_) | :answered(_) => 0
   }
 }
 

@@ -6,7 +6,7 @@ import unicode
 import ./atlas { Atlas }
 import ./names { Name }
 import ./numbers { Digit, NumberSpeller }
-import ./places { Place }
+import ./places { Corner, Place }
 import ./ranges { House }
 import ./roads { Address, Field, Roads, has_label }
 import ./speller { Speller }
@@ -14,11 +14,23 @@ import ./speller { Speller }
 // Spelling gives way to a list when no more than this many remain.
 const few = 5
 
+// What a name is being asked for. The other street is the one that's met at a junction.
+pub table Subject | noun: Str {
+  town            | "town"
+  street          | "street"
+  other_street    | "street"
+}
+
+pub fn subject_of(field: Field) -> Subject {
+  if field is :town { :town } else { :street }
+}
+
 pub type Question =
   | order
-  | name(Field, Speller)
+  | name(Subject, Speller)
   | number(NumberSpeller)
   | kind_of_place  // Where on the street, with no house number?
+  | point(other_street: Text)
   | answered(Place)
 
 pub type Choice =
@@ -31,6 +43,8 @@ pub type Choice =
   | house(House)
   | no_number
   | middle
+  | junction
+  | point(Corner)
 
 // `chosen_at` has the positions of the typed letters or digits that the driver chose. The others
 // were filled in.
@@ -55,7 +69,7 @@ pub type Step {
         has_every_digit(@choices, number)
       }
 
-  claim has_houses_in_order(@choices)
+  claim has_houses_in_order(@choices) and has_points_in_order(@choices)
 
   // The driver is never asked for a forced letter or digit.
   claim if @question is :name(_, names) { names.is_filled_in() }
@@ -72,7 +86,7 @@ pub fn Step.typed(self) -> List<Char> {
   match @question {
     :name(_, names) => names.typed
     :number(number) => if number.typed is some(typed) { "{typed}".char_list() } else { [] }
-    :order | :kind_of_place | :answered(_) => []
+    :order | :kind_of_place | :point(_) | :answered(_) => []
   }
 }
 
@@ -92,9 +106,9 @@ pub fn Step.after(self, position: Size, map: Atlas) -> Step {
 
   // It leads to the right question, with no word of a name blocked by what's been filled in.
   claim match (@question, @choices[position]) {
-    (:name(field, names), :letter(letter)) => {
+    (:name(subject, names), :letter(letter)) => {
       result.question is :name(asked, next)
-        and asked == field
+        and asked == subject
         and next.follows(names, letter)
         and result.town == @town
         and result.street == @street
@@ -102,9 +116,12 @@ pub fn Step.after(self, position: Size, map: Atlas) -> Step {
     (_, :list_names) =>
       identical(result.question, @question) and result.town == @town and result.street == @street
     (_, :start_with(field)) => result.question is :name(asked, _)
-      and asked == field
+      and asked == subject_of(field)
       and result.is_unspelled()
       and result.names_left() == 2
+    (_, :no_number) => result.question is :kind_of_place
+    (_, :junction) => result.question is :name(:other_street, _) and result.is_unspelled()
+    (:name(:other_street, _), :name(_)) => result.question is :point(_) | :answered(_)
     (_, :name(_)) => result.is_unspelled() and result.names_left() == @names_left() - 1
     else => true
   }
@@ -124,8 +141,8 @@ pub fn Step.after(self, position: Size, map: Atlas) -> Step {
   chosen_at = @chosen_at + [@typed().size]
   match (@question, @choices[position]) {
     (:order, :start_with(field)) => ask_for_name(map, field, none, none)
-    (:name(field, names), :letter(letter)) => {
-      spell_name(field, names.after(letter), @town, @street, chosen_at)
+    (:name(subject, names), :letter(letter)) => {
+      spell_name(subject, names.after(letter), @town, @street, chosen_at)
     }
     (:name(_, names), :list_names) => Step { ..self, choices: name_list(names) }
     (:name(:town, _), :name(name)) => ask_for_rest(map, name.label, @street)
@@ -138,14 +155,13 @@ pub fn Step.after(self, position: Size, map: Atlas) -> Step {
       several => Step { ..self, choices: house_list(several) }
     }
     (:number(_), :house(house)) => @answered_by(:house(house))
-    (:number(_), :no_number) => {
-      (town, street) = @road()
-      ask_for_kind(town, street)
-    }
-    (:kind_of_place, :middle) => {
-      (town, street) = @road()
-      @answered_by(:middle(map.roads.middle(town, street)))
-    }
+    (:number(_), :no_number) => ask_for_kind(map, @chosen_town(), @chosen_street())
+    (:kind_of_place, :middle) =>
+      @answered_by(:middle(map.roads.middle(@chosen_town(), @chosen_street())))
+    (:kind_of_place, :junction) => ask_for_other_street(map, @chosen_town(), @chosen_street())
+    (:name(:other_street, _), :name(name)) =>
+      ask_for_point(map, @chosen_town(), @chosen_street(), name.label)
+    (:point(other), :point(corner)) => @answered_by(:junction(other, corner))
     else => panic("a step offers only choices that answer its question")
   }
 }
@@ -193,10 +209,8 @@ fn dial_order(letter: Char) -> (Bool, Bool, Char) {
   (letter == ' ', unicode.is_digit(letter), letter)
 }
 
-fn Step.road(self) -> (Text, Text) {
-  (some(town), some(street)) = (@town, @street) else panic("both names have been chosen")
-  (town, street)
-}
+fn Step.chosen_town(self) -> Text { @town else panic("the town comes before the place") }
+fn Step.chosen_street(self) -> Text { @street else panic("the street comes before the place") }
 
 fn Step.answered_by(self, place: Place) -> Step {
   Step { town: @town, street: @street, question: :answered(place), choices: [] }
@@ -212,14 +226,55 @@ fn ask_for_rest(map: Atlas, town: Text?, street: Text?) -> Step {
   town_label = town else return ask_for_name(map, :town, town, street)
   street_label = street else return ask_for_name(map, :street, town, street)
   road = map.roads.ranges(town_label, street_label)
-  if road.is_empty() { return ask_for_kind(town_label, street_label) }
+  if road.is_empty() { return ask_for_kind(map, town_label, street_label) }
   number = NumberSpeller.new(road)
   choices = number_choices(number) + [:no_number]
   Step { town, street, question: :number(number), choices }
 }
 
-fn ask_for_kind(town: Text, street: Text) -> Step {
-  Step { town, street, question: :kind_of_place, choices: [:middle] }
+fn ask_for_kind(map: Atlas, town: Text, street: Text) -> Step {
+  proved require map.roads.has_road(town, street)
+  claim result.is_from(map.roads) and result.question is :kind_of_place
+  claim every address: Address {
+    if map.roads.has(address) {
+      result.is_open_to(address)
+        == (agrees(address, town, street) and address.place is not :house(_))
+    }
+  }
+
+  var choices: List<Choice> = [:middle]
+  if not map.roads.streets_that_meet(town, street).is_empty() { choices.push(:junction) }
+  Step { town, street, question: :kind_of_place, choices }
+}
+
+fn ask_for_other_street(map: Atlas, town: Text, street: Text) -> Step {
+  proved require has_any_junction(map.roads, town, street)
+  claim result.is_from(map.roads)
+  claim every address: Address {
+    if map.roads.has(address) {
+      result.is_open_to(address)
+        == (agrees(address, town, street) and address.place is :junction(_, _))
+    }
+  }
+
+  others = map.roads.streets_that_meet(town, street)
+  spell_name(:other_street, Speller.new(others), town, street, [])
+}
+
+fn ask_for_point(map: Atlas, town: Text, street: Text, other: Text) -> Step {
+  proved require any corner: Corner { map.roads.has_junction(town, street, other, corner) }
+  claim result.is_from(map.roads)
+  claim every address: Address {
+    if map.roads.has(address) {
+      result.is_open_to(address)
+        == (agrees(address, town, street) and label_for(:other_street, address) == other)
+    }
+  }
+
+  match map.roads.junctions(town, street, other) {
+    [only] => Step { town, street, question: :answered(:junction(other, only)), choices: [] }
+    several => Step { town, street, question: :point(other), choices: point_list(several) }
+  }
 }
 
 fn ask_for_name(map: Atlas, field: Field, town: Text?, street: Text?) -> Step {
@@ -233,27 +288,29 @@ fn ask_for_name(map: Atlas, field: Field, town: Text?, street: Text?) -> Step {
   other = if field is :town { street } else { town }
   all = map.roads.names(field, other)
   prove every name in all { has_label(all, name.label) }
-  spell_name(field, Speller.new(all), town, street, [])
+  spell_name(subject_of(field), Speller.new(all), town, street, [])
 }
 
 fn spell_name(
-  field: Field,
+  subject: Subject,
   take names: Speller,
   town: Text?,
   street: Text?,
   chosen_at: [Size],
 ) -> Step {
   proved require names.matches.size > 0 and names.is_filled_in()
-  claim identical(result.question, :name(field, old names))
+  claim identical(result.question, :name(subject, old names))
     and result.town == town
     and result.street == street
   claim every address: Address {
     result.is_open_to(address)
-      == (agrees(address, town, street) and has_label((old names).matches, address.label(field)))
+      == (agrees(address, town, street)
+        and label_for(subject, address) is some(label)
+        and has_label((old names).matches, label))
   }
 
   choices = name_choices(names)
-  Step { town, street, question: :name(field, names), choices, chosen_at }
+  Step { town, street, question: :name(subject, names), choices, chosen_at }
 }
 
 fn spell_number(take number: NumberSpeller, town: Text?, street: Text?, chosen_at: [Size]) -> Step {
@@ -317,4 +374,12 @@ fn house_list(houses: [House]) -> List<Choice> {
 
   sorted = houses.sorted_by(house => (house.number, house.segment[..], house.side is :right))
   sorted.map(house => Choice.house(house))
+}
+
+fn point_list(corners: [Corner]) -> List<Choice> {
+  claim every choice in result { choice is :point(corner) and corners.has(corner) }
+  claim every corner in corners { result.has(:point(corner)) }
+  claim has_points_in_order(result)
+
+  corners.sorted_by(corner => corner.order()).map(corner => Choice.point(corner))
 }

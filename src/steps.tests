@@ -1,4 +1,4 @@
-import ./helpers { map_of, map_with_points, sample_map, word_for, york, york_rows }
+import ./helpers { map_of, map_with_points, sample_map, six_junctions, word_for, york, york_rows }
 import ./ranges { Side }
 
 fn Step.offered(self) -> Text { @choices.map(choice => word_for(choice)).join(",") }
@@ -179,4 +179,35 @@ test "the middle is the middle segment in the order of the rows, or the earlier 
   (rows, segment) = each((york_rows, "S2"), (without_s3, "S1"), ([york_rows[3]] + without_s3, "S1"))
   step = step_after(map_with_points(rows), ["town", "York", "High Street", "no number", "middle"])
   expect step.question == :answered(:middle(segment))
+}
+
+test "Junction lists the streets that meet this one, and then the points if there are several" {
+  words: List<Str> = ["town", "York", "High Street", "no number"]
+  expect step_after(york(), words).offered() == "middle,junction"
+  expect step_after(york(), words + ["junction"]).offered() == "Ferry Road,Mill Lane,The Crescent"
+  expect step_after(york(), words + ["junction", "The Crescent"]).offered() == "S1 0,S2 1000"
+  expect step_after(york(), ["street", "The Crescent", "York", "junction", "High Street"]).offered()
+    == "S5 0,S5 1000"
+}
+
+test "if two streets meet at one point, the other's name gives the result" {
+  (town, street, corner) = each(
+    ("York", "Mill Lane", Corner { point: "B", segment: "S4", position: 0 }),
+    ("Acomb", "Ferry Road", Corner { point: "D", segment: "S7", position: 1000 }),
+  )
+  words: List<Str> = ["town", town, street, "no number", "junction"]
+  expect step_after(york(), words).offered() == "High Street"
+  expect step_after(york(), words + ["High Street"]).question
+    == :answered(:junction("High Street", corner))
+}
+
+test "the other street is spelled as any name is" {
+  words: List<Str> = ["town", "York", "H", "High Street", "junction"]
+  expect step_after(six_junctions(), words).offered() == "A,B,G,L,M,O,P,R,list"
+  expect step_after(six_junctions(), words + ["M"]).offered() == "Mill Lane,Old Mill Road"
+}
+
+test "a map may have nothing but a street with no houses" {
+  map = map_with_points(["York,The Crescent,S5,,,,C,A"])
+  expect step_after(map, ["town", "York", "The Crescent"]).offered() == "middle"
 }

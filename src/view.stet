@@ -133,27 +133,33 @@ type Heading { runs: List<Run>, is_asked: Bool = false }
 
 fn address_lines(step: Step) -> List<Heading> {
   (title, answer) = place_heading(step.question)
+  width = max(title.size + 1, 8)
   [
-    address_line("Town", step.town, step.question is :name(:town, _), step),
-    address_line("Street", step.street, step.question is :name(:street, _), step),
-    address_line(title, answer, step.question is :number(_), step),
+    address_line("Town".pad_end(width), step.town, step.question is :name(:town, _), step),
+    address_line("Street".pad_end(width), step.street, step.question is :name(:street, _), step),
+    address_line(
+      title.pad_end(width),
+      answer,
+      step.question is :number(_) | :name(:other_street, _),
+      step,
+    ),
   ]
 }
 
 // The last heading's title and answer, which say what kind of destination it is.
 fn place_heading(asked: Question) -> (Text, Text?) {
   match asked {
-    :order | :name(_, _) | :number(_) => ("Number", none)
+    :order | :name(:town | :street, _) | :number(_) => ("Number", none)
     :kind_of_place => ("Number", "none")
     :answered(:house(house)) => ("Number", "{house.number}")
     :answered(:middle(_)) => ("Place", describe(:middle))
+    :name(:other_street, _) => ("Junction", none)
+    :point(other) | :answered(:junction(other, _)) => ("Junction", other)
   }
 }
 
 fn address_line(title: Str, answer: Text?, is_asked: Bool, step: Step) -> Heading {
-  var line: List<Run> = [
-    Run { text: title.pad_end(8), style: if is_asked { chosen } else { muted } },
-  ]
+  var line: List<Run> = [Run { text: title, style: if is_asked { chosen } else { muted } }]
   if answer is some(text) { line.push(Run { text, style: chosen }) }
   if is_asked {
     for position, letter in step.typed() {
@@ -212,15 +218,15 @@ fn dial_mark(choice: Choice, is_offered: Bool, is_highlighted: Bool) -> Run {
 // Shows the first of the names or house numbers that are left.
 fn preview(step: Step, rows: Size) {
   (title, lines) = match step.question {
-    :name(field, names) => (
-      names.matches.size.with_noun(field.name, "{field.name}s"),
+    :name(subject, names) => (
+      names.matches.size.with_noun(subject.noun, "{subject.noun}s"),
       names.matches.first_items(rows).map(name => name.label),
     )
     :number(number) => (
       number.count().with_noun("house", "houses"),
       number.matches.first_items(rows).map(run => describe_run(run)),
     )
-    :order | :kind_of_place | :answered(_) => panic("those have no dial")
+    :order | :kind_of_place | :point(_) | :answered(_) => panic("those have no dial")
   }
 
   ui.panel(title, width: :fill, padding: (1, 0), () => {
@@ -247,6 +253,7 @@ fn draw_place(edit frame: tui.Frame, place: Place) {
   match place {
     :house(house) => draw_beside_road(edit frame, column, house.side, "{house.number}")
     :middle(_) => draw_on_road(edit frame, column, "Middle")
+    :junction(_, _) => draw_on_road(edit frame, column, "Junction")
   }
 }
 
@@ -301,7 +308,10 @@ fn list_title(step: Step, pointer: Size) -> Text {
 fn prompt(step: Step) -> Text {
   match step.question {
     :order => "Where do you want to start?"
-    :name(field, _) => "Choose the {field.name}"
+    :name(:town, _) => "Choose the town"
+    :name(:street, _) => "Choose the street"
+    :name(:other_street, _) => "Choose the other street"
+    :point(_) => "Choose the junction"
     :number(_) | :answered(_) => "Choose the house"
     :kind_of_place => "Where on the street?"
   }
@@ -320,5 +330,7 @@ fn describe(choice: Choice) -> Text {
     :house(house) => "{"{house.number}".pad_end(5)} {wording.place(:house(house))}"
     :no_number => "No number"
     :middle => "Middle of the street"
+    :junction => "Junction"
+    :point(corner) => wording.point(corner)
   }
 }

@@ -187,6 +187,8 @@ fn look_of(choice: Choice, is_on_dial: Bool) -> Text {
     :exact_number => "OK"
     :no_number => "No number"
     :middle => "Middle of the street"
+    :junction => "Junction"
+    :point(at) => "segment {at.segment}, {at.position / 10}.0% along, at point {at.point}"
     :house(house) => "{house.number} segment {house.segment}, {house.side.name} side,"
     else => word_for(choice)
   }
@@ -221,6 +223,7 @@ fn check_result(frame: tui.Frame, at: Place) {
   (sign, mark) = match at {
     :house(house) => ("{house.number}", if house.side is :left { "▼" } else { "▲" })
     :middle(_) => ("Middle", "◆")
+    :junction(_, _) => ("Junction", "◆")
   }
 
   parts = [

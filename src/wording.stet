@@ -1,11 +1,16 @@
 // The words for a result and for the movements, on the screen and in what's printed afterward.
 import ./picker { Movements, Picker }
-import ./places { Place }
+import ./places { Corner, Place }
+import ./ranges { Position }
 
-fn percent(at: Place) -> Text { "{at.position() / 10}.{at.position() % 10}%" }
+fn percent(position: Position) -> Text { "{position / 10}.{position % 10}%" }
 
 pub fn place(at: Place) -> Text {
-  "segment {at.segment()}, {at.side()?.name else "no"} side, {percent(at)} along"
+  "segment {at.segment()}, {at.side()?.name else "no"} side, {percent(at.position())} along"
+}
+
+pub fn point(corner: Corner) -> Text {
+  "segment {corner.segment}, {percent(corner.position)} along, at point {corner.point}"
 }
 
 pub fn movements(made: Movements) -> Text {
@@ -22,6 +27,7 @@ pub fn report(finished: Picker) -> Text? {
   kind: Text = match at {
     :house(house) => "number: {house.number}"
     :middle(_) => "number: none"
+    :junction(other, _) => "junction: {other}"
   }
 
   """
@@ -30,7 +36,7 @@ pub fn report(finished: Picker) -> Text? {
     {kind}
     segment: {at.segment()}
     side: {at.side()?.name else "none"}
-    position: {percent(at)}
+    position: {percent(at.position())}
     movements: {movements(finished.movements)}
     """
 }
