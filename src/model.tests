@@ -1,6 +1,6 @@
 // Works the dial and the back button on generated maps, and compares each screen with a slow model.
 // The model spells out every address as text, and calls nothing of the program's.
-import ./helpers { map_of }
+import ./helpers { map_with_points }
 import ./picker { Direction, Movements, Picker }
 import ./steps { Choice }
 import ./places
@@ -44,14 +44,24 @@ table Base  | number: Int {
 
 type Label { first: Word, second: (Gap, Word)?, third: (Gap, Word)? }
 type HouseCount = Int where 0 <= it <= 12
-type Row { town: Label, street: Label, base: Base, above: u8, houses: HouseCount, goes_down: Bool }
+type Point = Int where 0 <= it < 6
+
+type Row {
+  town: Label,
+  street: Label,
+  base: Base,
+  above: u8,
+  houses: HouseCount,
+  goes_down: Bool,
+  points: (Point, Point)? = none,
+}
 
 // Something that could answer a question, and each way to spell it. The first is the whole of it.
 type Answer { offer: Offer, spellings: List<Text> }
 
 // `place` is the house's segment, side and position.
 type House { number: Int, place: Text }
-type Goal = house(House) | middle(place: Text)
+type Goal = house(House) | middle(place: Text) | junction(other: Answer, point: Text, place: Text)
 type Address { town: Answer, street: Answer, goal: Goal }
 
 type Offer =
@@ -63,6 +73,8 @@ type Offer =
   | house(House)
   | no_number
   | middle
+  | junction
+  | point(Text, place: Text)
 
 fn Label.answer(self) -> Answer {
   var text = "{@first.text}", words = [@first] + List<Word>()
@@ -102,18 +114,29 @@ fn Row.numbers(self) -> List<Int> {
   if @goes_down { rising.reversed() } else { rising }
 }
 
-fn csv_row(index: Int, row: Row) -> Text {
+// A row that has points gives those of its segment, so that the map isn't refused.
+fn csv_row(index: Int, rows: [Row]) -> Text {
+  row = rows[index]
+  points: Text = match (row.points, points_of(index, rows)) {
+    (some(_), some((start, end))) => "p{start},p{end}"
+    else => ","
+  }
+
   ends: Text = if row.houses == 0 {
     ","
   } else {
     "{row.numbers()[0]},{row.numbers()[row.houses - 1]}"
   }
 
-  "{row.town.answer().label()},{row.street.answer().label()},{segment_of(index)},{side_of(index)},{ends}"
+  "{row.town.answer().label()},{row.street.answer().label()},{segment_of(index)},{side_of(index)},{ends},{points}"
 }
 
 // Two rows share each segment. Neither the segments nor the sides come in the order of a list.
 fn segment_of(index: Int) -> Text { "s{8 + index / 2}" }
+
+fn points_of(index: Int, rows: [Row]) -> (Point, Point)? {
+  rows[index - index % 2..].first_items(2).filter_map(row => row.points).first()
+}
 
 fn side_of(index: Int) -> Str {
   if index % 2 == 0 { "right" } else { "left" }
@@ -132,21 +155,49 @@ fn every_address(rows: [Row]) -> List<Address> {
 
     var segments = List<Text>()
     for at, other in rows {
-      if other.town.identity() == row.town.identity()
-          and other.street.identity() == row.street.identity() {
-        segments.push_unique(segment_of(at))
-      }
+      if other.is_on_road_of(row) { segments.push_unique(segment_of(at)) }
     }
 
     while segments.size > 2 { segments = copy segments[1..segments.size - 1] }
     addresses.push_unique(Address { town, street, goal: :middle("{segments[0]} none 500") })
+
+    for goal in junctions_of(row, rows) { addresses.push_unique(Address { town, street, goal }) }
   }
 
   addresses
 }
 
-// What the model expects on a screen. `asking` is order, town, street, number or kind, or else
-// the result.
+fn Row.is_on_road_of(self, other: Row) -> Bool {
+  @town.identity() == other.town.identity() and @street.identity() == other.street.identity()
+}
+
+// The junctions of this row's street in its town, by segment and then by position.
+fn junctions_of(row: Row, rows: [Row]) -> List<Goal> {
+  var ends = List<(Text, Int, Point)>()
+  for at, other in rows {
+    if other.is_on_road_of(row) and points_of(at, rows) is some((start, end)) {
+      ends.extend([(segment_of(at), 0, start), (segment_of(at), 1000, end)])
+    }
+  }
+
+  var goals = List<Goal>(), seen = List<Point>()
+  for (segment, position, point) in ends.sorted() {
+    if seen.has(point) { continue }
+    seen.push(point)
+    for at, other in rows {
+      (start, end) = points_of(at, rows) else continue
+      if [start, end].has(point) and other.street.identity() != row.street.identity() {
+        name = other.street.answer_in(rows.map(it => it.street))
+        goals.push(:junction(name, "p{point}", "{segment} none {position}"))
+      }
+    }
+  }
+
+  goals
+}
+
+// What the model expects on a screen. `asking` is order, town, street, number, kind, other_street
+// or a point's other street, or else the result.
 type Page {
   asking: Text,
   town: Text? = none,
@@ -171,6 +222,7 @@ fn ask(addresses: [Address], asking: Str, town: Text?, street: Text?) -> Page {
       ("town", _) => address.town
       ("street", _) => address.street
       ("number", :house(house)) => Answer { offer: :house(house), spellings: ["{house.number}"] }
+      ("other_street", :junction(other, _, _)) => other
       else => continue
     })
   }
@@ -235,12 +287,33 @@ fn Page.after(self, offer: Offer, addresses: [Address]) -> Page {
       [only] => @after(only.offer, addresses)
       several => Page { ..self, offers: listed(several, @typed), pointer: 0 }
     }
+    :name(label) if @asking == "other_street" => {
+      goals =
+        @goals(addresses).filter(goal => goal is :junction(other, _, _) and other.label() == label)
+      if goals is [only] { return @arrived_at(only) }
+      Page {
+        asking: "point of {label}",
+        town: @town,
+        street: @street,
+        offers: goals.map(goal => goal.as_point()),
+      }
+    }
     :name(label) if @asking == "town" => {
       ask(addresses, if @street is none { "street" } else { "number" }, label, @street)
     }
     :name(label) => ask(addresses, if @town is none { "town" } else { "number" }, @town, label)
     :house(house) => @arrived_at(:house(house))
-    :no_number => Page { asking: "kind", town: @town, street: @street, offers: [:middle] }
+    :no_number => {
+      meets = @goals(addresses).any(goal => goal is :junction(_, _, _))
+      offers: List<Offer> = if meets { [:middle, :junction] } else { [:middle] }
+      Page { asking: "kind", town: @town, street: @street, offers }
+    }
+    :junction => ask(addresses, "other_street", @town, @street)
+    :point(point, place) => Page {
+      asking: "{@asking.trim_prefix("point of ")} at {point} {place}",
+      town: @town,
+      street: @street,
+    }
     :middle => @arrived_at(@goals(addresses).filter(goal => goal is :middle(_))[0])
   }
 }
@@ -260,18 +333,24 @@ fn Goal.text(self) -> Text {
   match self {
     :house(house) => "{house.number} {house.place}"
     :middle(place) => "middle {place}"
+    :junction(other, point, place) => "{other.label()} at {point} {place}"
   }
+}
+
+fn Goal.as_point(self) -> Offer {
+  :junction(_, point, place) = self else panic("only a junction has a point")
+  :point(point, place)
 }
 
 fn place_of(at: places.Place) -> Text {
   "{at.segment()} {at.side()?.name else "none"} {at.position()}"
 }
 
-fn goal_of(at: places.Place) -> Goal {
+fn result_text(at: places.Place) -> Text {
   match at {
-    :house(house) => :house(House { number: house.number, place: place_of(at) })
-    :middle(_) => :middle(place_of(at))
-    :junction(_, _) => panic("these maps have no points")
+    :house(house) => "{house.number} {place_of(at)}"
+    :middle(_) => "middle {place_of(at)}"
+    :junction(other, corner) => "{other} at {corner.point} {place_of(at)}"
   }
 }
 
@@ -286,7 +365,8 @@ fn offer_of(choice: Choice) -> Offer {
     :house(house) => :house(House { number: house.number, place: place_of(:house(house)) })
     :no_number => :no_number
     :middle => :middle
-    :junction | :point(_) => panic("these maps have no points")
+    :junction => :junction
+    :point(corner) => :point(corner.point, "{corner.segment} none {corner.position}")
   }
 }
 
@@ -299,7 +379,7 @@ type Drive {
 }
 
 fn Drive.new(rows: [Row]) -> Drive {
-  map = map_of(List.filled_by(rows.size, index => csv_row(index, rows[index])))
+  map = map_with_points(List.filled_by(rows.size, index => csv_row(index, rows)))
   Drive { picker: Picker.new(map), addresses: every_address(rows) }
 }
 
@@ -310,11 +390,11 @@ fn Drive.compare(self) {
   page = @page()
   asking: Text = match step.question {
     :order => "order"
-    :name(field, _) => field.name
+    :name(subject, _) => subject.name
     :number(_) => "number"
     :kind_of_place => "kind"
-    :point(_) => "point"
-    :answered(place) => goal_of(place).text()
+    :point(other) => "point of {other}"
+    :answered(place) => result_text(place)
   }
 
   expect (asking, step.town, step.street) == (page.asking, page.town, page.street)
@@ -410,6 +490,15 @@ fn crowded(rows: [Row]) -> List<List<Row>> {
 
 test "so they do with many streets in one town, or many ranges on one street" (rows: [Row; 9]) {
   for map in crowded(rows) { check_every_path(map) }
+}
+
+test "so they do where nine streets meet at one point, and some at others too" (rows: [Row; 9]) {
+  check_every_path(rows.map(row => Row {
+    ..row,
+    town: rows[0].town,
+    houses: 0,
+    points: (row.points?.0 else 0, 0),
+  }))
 }
 
 // Generated rows seldom have more than five of a kind, where no letter or digit can help.

@@ -1,7 +1,7 @@
 // A Session runs the view with no terminal.
 import unicode
 import ./atlas { Atlas }
-import ./helpers { map_of, sample_map, word_for }
+import ./helpers { map_of, map_with_points, sample_map, six_junctions, word_for, york }
 
 const right = "\x1b[C"
 const left = "\x1b[D"
@@ -11,6 +11,12 @@ const back = "\x7f"
 
 // Ashby, Church Street, 1.
 const whole_address = "\r\r\r\r{right}\r\r\r{left}\r"
+
+// On the map of York: York, High Street, No number, Junction.
+const york_junction = "\r{right}\r\r{left}\r{right}\r"
+
+// On the map of six junctions: York, H, High Street, Junction.
+const to_other_street = "\r\r{right.repeat(3)}\r\r{right}\r"
 
 fn frame_after(keys: Str, size: (Int, Int) = (80, 24)) -> tui.Frame {
   frame_on(sample_map(), keys, size)
@@ -265,8 +271,11 @@ fn long_names_map() -> Atlas {
     "東京都 千代田区丸の内1丁目 中央通り",
     "Ọ\u{300}yọ\u{301}-Ọ\u{300}ṣun a b c d e f g h i j k l m n",
   ]
-  map_of(labels.flat_map(town => labels.flat_map(street => {
-    ["{town},{street},{street},left,1,3", "{town},{street},s,right,999999998,999999998"]
+  map_with_points(labels.flat_map(town => labels.flat_map(street => {
+    [
+      "{town},{street},{street},left,1,3,,",
+      "{town},{street},s,right,999999998,999999998,P,{labels[1]}",
+    ]
   })))
 }
 
@@ -301,6 +310,24 @@ test "each kind of screen can be read in every small window" {
     (long_names_map(), "\r\r\r{left}\r\r"),
     (first_avenue(), "\r\r\r{left}"),
   )
+  check_every_small_window(map, keys)
+}
+
+test "so can each screen on the way to a junction" {
+  set_time_limit(120s)
+  to_junction = "\r\r\r{left}\r{right}"
+  (map, keys) = each(
+    (long_names_map(), to_junction),
+    (long_names_map(), "{to_junction}\r"),
+    (long_names_map(), "{to_junction}\r\r{right}"),
+    (long_names_map(), "{to_junction}\r\r\r"),
+    (six_junctions(), to_other_street),
+    (york(), "{york_junction}{right}\r"),
+  )
+  check_every_small_window(map, keys)
+}
+
+fn check_every_small_window(map: Atlas, keys: Str) {
   var state = Picker.new(map), session = ui.Session.new((80, 24))
   session.send_keys(keys)
   for columns in 0..=44 {
@@ -406,4 +433,44 @@ test "the picture of a street's middle marks the road itself" {
     "│ ━━━━━━━━━━━━━━━━━━━━━━━━━━━━━━━━━ │",
     "│ start →                     → end │",
   ]
+}
+
+test "the other street's dial dims the letters of streets that don't meet this one" {
+  frame = frame_on(six_junctions(), to_other_street, (80, 24))
+  expect highlighted_words(frame) == "A"
+  expect text_in(frame, offered).char_list().sorted() == "BGLMOPRList".char_list().sorted()
+  expect "SZ".chars.all(letter => text_in(frame, muted).contains("{letter}"))
+  expect ["Junction _", "Choose the other street", "6 streets"].all(
+    text => frame.text().contains(text)
+  )
+
+  after_m = frame_on(six_junctions(), "{to_other_street}{right.repeat(4)}\r", (80, 24))
+  expect after_m.text().contains("Junction MILL _") and text_in(after_m, filled_in) == "ILL "
+}
+
+test "each point is listed with its segment and position" {
+  screen = frame_on(york(), "{york_junction}{left}\r", (80, 24)).text()
+  expect screen.contains("Junction The Crescent")
+    and screen.contains("Choose the junction (1 of 2)")
+  expect screen.lines()[6].contains("segment S1, 0.0% along, at point A")
+  expect screen.lines()[7].contains("segment S2, 100.0% along, at point C")
+}
+
+test "a junction's screen names the other street, and marks the end of the road itself" {
+  expect frame_on(york(), "{york_junction}{right}\r", (37, 16)).text().lines()[1..13] == [
+    "│ Town     York                     │",
+    "│ Street   High Street              │",
+    "│ Junction Mill Lane                │",
+    "╰───────────────────────────────────╯",
+    "╭ Destination ──────────────────────╮",
+    "│ segment S1, no side, 100.0% along │",
+    "│                                   │",
+    "│                         Junction  │",
+    "│ ━━━━━━━━━━━━━━━━━━━━━━━━━━━━━━━━━ │",
+    "│ ╴ ╴ ╴ ╴ ╴ ╴ ╴ ╴ ╴ ╴ ╴ ╴ ╴ ╴ ╴ ╴ ◆ │",
+    "│ ━━━━━━━━━━━━━━━━━━━━━━━━━━━━━━━━━ │",
+    "│ start →                     → end │",
+  ]
+  expect frame_on(york(), "{york_junction}{right}\r", (40, 2)).text().lines()
+    == ["Junction Mill Lane", "segment S1, no side, 100.0% along"]
 }
