@@ -18,6 +18,11 @@ houses are left.
 The middle of the dial is one turn back from its first letter. **List** shows every name that's
 left, and **OK** takes a house number as it stands, such as 1 on a street that also has 12.
 
+**No number** is the last choice on the first screen of the house question, where one turn back
+reaches it. It leads to **Middle of the street**, or to **Junction** and the name of a street
+that meets this one. If the two meet at several points, those are listed. A street with no houses,
+such as Ashby's Ring Road, goes straight to the middle and Junction.
+
 In a small window, everything gives way to the choice that the dial points at, which takes several
 lines if it needs them.
 
@@ -32,19 +37,40 @@ Enter, ← and Enter for number 1. One more Enter prints this, which can be redi
     position: 2.5%
     movements: 10 dial movements (2 turns, 8 presses), 0 backs
 
+For a junction, choose Ashby and Church Street in the same way. Then press ← and Enter for No number,
+→ and Enter for Junction, and Enter for High Street. One more Enter prints this:
+
+    town: Ashby
+    street: Church Street
+    junction: High Street
+    segment: S104
+    side: none
+    position: 0.0%
+    movements: 12 dial movements (3 turns, 9 presses), 0 backs
+
+The middle of a street is printed with `number: none`, `side: none` and a position of 50.0%.
+
 It exits with 0 after a result, 1 if you quit without one, 2 if it can't start, 101 if the result
 can't be written and 130 at Ctrl-C.
 
 ## The map
 A map is a UTF-8 CSV file, with a row for each range of numbers on one side of a street segment.
 
-    town,street,segment,side,first,last
-    Ashby,Mill Lane,S105,left,1,27
-    Ashby,Mill Lane,S105,right,30,2
+    town,street,segment,side,first,last,start,end
+    Ashby,Mill Lane,S105,left,1,27,P3,P6
+    Ashby,Mill Lane,S105,right,30,2,,
+    Ashby,Ring Road,S168,,,,P1,P18
 
 `first` is the number at the segment's start, and `last` the one at its end. They're both odd or
 both even, and the range has every second number between them. `side` and the result's position
 are as seen from the start. A map of a million rows loads in about two seconds, and takes 420 MB.
+
+A row whose `first` and `last` are both blank gives a segment with no houses, and needs no `side`.
+
+`start` and `end` name the points at a segment's ends. The header has both or neither, and so does
+each row. A segment's points hold for all of its rows, in any town or street, and a map is refused if
+two rows give it different ones. Two streets with different names meet at each point where both have
+the end of a segment, even if they're in different towns.
 
 Case and surrounding spaces don't matter in the header. York and YORK are one name, and so are John's
 and John’s. A name is shown as it's first written in its column.
@@ -60,6 +86,8 @@ and side, and hold a number in common.
 - Case isn't folded by Turkish rules. I is paired with i, so IŞIK and Işık are two names.
 - Every range is spread over its whole side, even where two share a side. With 1 to 9 and 11 to 19
   on one side, 1 and 11 are both at 10.0%.
+- The map has no lengths. The middle of a street is halfway along its middle segment, or the earlier
+  of two, in the order of its rows. That may be far from halfway along the street.
 
 ## What's proved
 These hold for every map that has loaded. Most are claims on `Step.after` and on the `Picker` that

@@ -2,7 +2,7 @@
 import sockets { FakeSignals }
 import system { FakeDisk, FakeEnv, FakeLog, FakeStdin, FakeStdout }
 import unix { FakeTerminal }
-import ./helpers { csv_with_points, york_rows }
+import ./helpers { csv_with_points, sample_csv, york_rows }
 
 const header = "town,street,segment,side,first,last\n"
 
@@ -68,6 +68,28 @@ test "a junction is printed with the other street in place of the number" {
     movements: 10 dial movements (4 turns, 6 presses), 0 backs
 
     """)
+}
+
+test "README.md's examples give what it says" {
+  run_as_written()
+  Fs.files["map.csv"] = copy sample_csv.bytes
+  (keys, place, movements) = each(
+    (
+      "\r\x1b[D\r",
+      "number: 1\nsegment: S104\nside: left\nposition: 2.5%",
+      "10 dial movements (2 turns, 8 presses)",
+    ),
+    (
+      "\x1b[D\r\x1b[C\r\r",
+      "junction: High Street\nsegment: S104\nside: none\nposition: 0.0%",
+      "12 dial movements (3 turns, 9 presses)",
+    ),
+  )
+  Stdin.after(1s, "\r\r\r\r\x1b[C\r\r{keys}\r")
+  expect main() == 0
+  expect Stdout.out.ends_with(
+    "town: Ashby\nstreet: Church Street\n{place}\nmovements: {movements}, 0 backs\n"
+  )
 }
 
 test "quitting without an address isn't a success" {
