@@ -92,14 +92,21 @@ and side, and hold a number in common.
 ## What's proved
 These hold for every map that has loaded. Most are claims on `Step.after` and on the `Picker` that
 the program runs, and src/journeys.stet joins the steps into whole journeys.
-- Everything that's offered leads to an address on the map, whether it's a letter, a digit, List,
-  OK, a name or a house. Whatever is chosen, there's another choice until there's a result, which
-  comes after finitely many presses and is an address on the map.
-- Every address can be entered, by town or by street first, and from any word of each name. A dial
+- Everything that's offered leads to a destination on the map, which is a house, a junction or the
+  middle of a street. Whatever is chosen, there's another choice until there's a result, which comes
+  after finitely many presses and is such a destination, on a segment of its own street in its town.
+- Every destination can be entered, by town or by street first, and from any word of each name. A dial
   has every letter or digit that goes on, and OK once a whole number is typed. A list has every name
   or house that's left, or after OK, every house with that number.
-- Every list has its houses by number, then by segment, and then left before right.
-- A choice rules out just the addresses that don't go with it. A letter is filled in only if every
+- A junction is offered just where two streets with different names both have the end of a segment.
+  It can be entered from the other street too, at the same point, in each town where that has an end
+  there. It's on the street's first segment at that point, at 0.0% if that starts there, or else 100.0%.
+- The middle of a street is on its middle segment, or the earlier of two, in the order in which the
+  loader handed them over.
+- No number is the last choice on the first screen of the house question, and is on no other.
+- Every list has its houses by number, then by segment, and then left before right, and its points by
+  segment and then by position.
+- A choice rules out just the destinations that don't go with it. A letter is filled in only if every
   name that's left goes on with it, from each of its words that fits so far. Filling in digits drops
   no house.
 - Filling in goes as far as it can. The dial never has a single letter or digit to choose, unless a
@@ -113,20 +120,23 @@ the program runs, and src/journeys.stet joins the steps into whole journeys.
   turned since. Each back adds one to its own count, and so does each turn and press until there's a
   result. After that, turns and presses change nothing in the picker.
 - Working out where a choice leads never panics or hangs, unless memory runs out.
-- Adding a range to the map adds its houses and no others. Dropping repeated rows and sorting the
-  names loses no address.
+- Adding a row to the map adds its houses and no others. Dropping repeated rows loses no
+  house, and sorting the names loses no destination.
 - No two different ranges of a town's street hold one number on the same side of a segment. That's
   checked on every load, and the check is proved to find such a pair if, and only if, there is one.
 
-The proofs begin at the names and ranges that the loader hands over, and take each name's letters
+The proofs begin at the names, ranges, segments and points that the loader hands over, and take each name's letters
 and words as given. They end at the picker, before anything is drawn or printed. Elsewhere than in
 a choice, they don't rule out a panic.
 
 ## What's only tested
-- Reading the CSV into names and ranges, which labels count as one name, and turning a name into
-  letters and words. The lines that a refusal gives.
-- That the list takes over at five, the order of letters and names, and that a name or a house is
-  offered only once, even if its row is repeated.
+- Reading the CSV into names, ranges, segments and points, which labels count as one, and turning a
+  name into letters and words. That rows which disagree on points are refused, and the lines that a
+  refusal gives.
+- That the list takes over at five, the order of letters and names, and that a name, a house or a point
+  is offered only once, even if its row is repeated.
+- That Middle of the street comes before Junction and is at 50.0%, that a street with no houses goes
+  straight to them, and that two streets with one point in common need no list of points.
 - The keys, the screen and the printed result. That includes which letters are dimmed, and that the
   one that's highlighted is the one that the dial points at.
 - That the choice and the result are whole in any window that can hold them, and that the picture is
@@ -135,4 +145,5 @@ a choice, they don't rule out a panic.
 
 src/model.tests works the dial and the back button along every path through generated maps, and
 compares each step with a plain model. Its names have accents, apostrophes, digits, mixed case and
-shared spellings, and its numbers have up to nine digits.
+shared spellings, and its numbers have up to nine digits. Its streets meet at a few points, and some
+have no houses.

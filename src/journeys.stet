@@ -61,7 +61,7 @@ fn enter_name(edit step: Step, address: Address, word: Size, map: Atlas) {
   claim if (old step).question is :name(:other_street, _) {
     step.question is :point(_) | :answered(_)
   } else {
-    step.names_left() == (old step).names_left() - 1
+    step.names_left() == (old step).names_left() - 1 and step.follows_a_name()
   }
 
   :name(subject, offered) = copy step.question else panic("it isn't asking for a name")

@@ -42,6 +42,75 @@ pub spec fn Roads.has_junction(self, town: Text, street: Text, other: Text, at: 
     and @is_first_end(road, at)
 }
 
+// A road has a junction just where it meets another street, and only one for each point.
+pub proof fn junctions_are_where_streets_meet(
+  map: Roads,
+  town: Text,
+  street: Text,
+  other: Text,
+  point: Text,
+) {
+  claim map.meets(town, street, other, point) == any at: Corner {
+    at.point == point and map.has_junction(town, street, other, at)
+  }
+
+  claim every a: Corner {
+    every b: Corner {
+      if map.has_junction(town, street, other, a)
+          and map.has_junction(town, street, other, b)
+          and a.point == b.point {
+        a == b
+      }
+    }
+  }
+
+  if map.meets(town, street, other, point)
+      and map.first_end(map.road(town, street), point) is some(at) {
+    prove map.has_junction(town, street, other, at)
+  }
+}
+
+// This shows that a road has a first end at each point that it touches.
+spec fn Roads.first_end(self, road: [Stretch], point: Text) -> Corner? {
+  claim (result is not none) == @touches(road, point)
+  claim if result is some(at) { at.point == point and @is_first_end(road, at) }
+
+  last = road.last() else return none
+  earlier = @first_end(road[..road.size - 1], point)
+  ends = @ends_of(last.segment()) else return earlier
+  if ends.start != point and ends.end != point { return earlier }
+  here = Corner {
+    point,
+    segment: last.segment(),
+    position: if ends.start == point { 0 } else { 1000 },
+  }
+
+  if earlier is some(at) and at.is_before(here) { at } else { here }
+}
+
+// A junction is on the map from the other street too, in every town in which that reaches the
+// point.
+pub proof fn junctions_go_both_ways(map: Roads, town: Text, street: Text, other: Text, at: Corner) {
+  require map.has_junction(town, street, other, at)
+  claim any other_town: Text { map.reaches(other_town, other, at.point) }
+  claim every other_town: Text {
+    if map.reaches(other_town, other, at.point) {
+      any back: Corner {
+        back.point == at.point and map.has_junction(other_town, other, street, back)
+      }
+    }
+  } by {
+    junctions_are_where_streets_meet(map, other_town, other, street, at.point)
+  }
+}
+
+// A house, a middle or a junction is never on a segment of another street, or in another town.
+pub proof fn each_place_is_on_its_road(map: Roads, address: Address) {
+  require map.has(address)
+  claim map.stretches_by_road.get((address.town, address.street)) is some(road)
+    and any stretch in road { stretch.segment() == address.place.segment() }
+}
+
 // They're in alphabetical order, as all the streets are.
 pub fn Roads.streets_that_meet(self, town: Text, street: Text) -> List<Frozen<Name>> {
   proved require @has_road(town, street)
@@ -53,6 +122,14 @@ pub fn Roads.streets_that_meet(self, town: Text, street: Text) -> List<Frozen<Na
   if corners.is_empty() { return [] }
   var others = Set<Text>()
   for (_, other), road in @stretches_by_road {
+    invariant every label: Text {
+      others.has(label) == any other_town: Text {
+        not _rest.has((other_town, label))
+          and label != street
+          and any point: Text { corners.has(point) and @reaches(other_town, label, point) }
+      }
+    }
+
     if other != street and @touches_any(road, corners) { others.add(other) }
   }
 
@@ -66,10 +143,23 @@ pub fn Roads.junctions(self, town: Text, street: Text, other: Text) -> List<Corn
 
   var points = Set<Text>()
   for (_, label), road in @stretches_by_road {
+    invariant every point: Text {
+      points.has(point) == any other_town: Text {
+        not _rest.has((other_town, other)) and @reaches(other_town, other, point)
+      }
+    }
+
     if label == other { points.extend(@corners(road).keys()) }
   }
 
-  @corners(@road(town, street)).values().filter(corner => points.has(corner.point))
+  corners = @corners(@road(town, street))
+  prove every at: Corner {
+    if @has_junction(town, street, other, at) {
+      corners.get(at.point) == at and points.has(at.point)
+    }
+  }
+
+  corners.values().filter(corner => points.has(corner.point))
 }
 
 // Each point that the road touches, with the first of its ends that's there.
@@ -78,7 +168,12 @@ fn Roads.corners(self, road: [Stretch]) -> Map<Text, Corner> {
   claim every point, corner in result { corner.point == point and @is_first_end(road, corner) }
 
   var corners = Map<Text, Corner>()
-  for stretch in road {
+  for at, stretch in road {
+    invariant every point: Text { corners.has(point) == @touches(road[..at], point) }
+    invariant every point, corner in corners {
+      corner.point == point and @is_first_end(road[..at], corner)
+    }
+
     segment = stretch.segment()
     ends = @ends_by_segment.get(segment) else continue
     keep_first(edit corners, Corner { point: ends.start, segment, position: 0 })

@@ -90,6 +90,9 @@ spec fn has_house(road: [Stretch], house: House) -> Bool {
 // A road's segments, in the order in which its rows first give them.
 spec fn segments_of(road: [Stretch]) -> [Text] {
   claim result.is_empty() == road.is_empty()
+  claim every segment in result {
+    any stretch in road { stretch.segment() == segment }
+  }
 
   last = road.last() else return []
   earlier = segments_of(road[..road.size - 1])
@@ -121,6 +124,15 @@ proof fn each_road_has_an_address(map: Roads) {
     if middle_of(road) is some(segment) {
       prove map.has(Address { town: key.0, street: key.1, place: :middle(segment) })
     }
+  }
+}
+
+pub proof fn road_has_a_middle(map: Roads, town: Text, street: Text) {
+  require map.has_road(town, street)
+  claim any segment: Text { map.has(Address { town, street, place: :middle(segment) }) }
+
+  if middle_of(map.road(town, street)) is some(segment) {
+    prove map.has(Address { town, street, place: :middle(segment) })
   }
 }
 
@@ -234,7 +246,18 @@ pub fn Roads.middle(self, town: Text, street: Text) -> Text {
   claim never panics
   claim @has(Address { town, street, place: :middle(result) })
 
-  segments = Set.of(@road(town, street).map(stretch => stretch.segment())).keys()
+  road = @road(town, street)
+  var segments = List<Text>(), seen = Set<Text>()
+  for at, stretch in road {
+    invariant segments == segments_of(road[..at])
+    invariant every segment: Text { seen.has(segment) == segments.has(segment) }
+
+    if not seen.has(stretch.segment()) {
+      seen.add(stretch.segment())
+      segments.push(stretch.segment())
+    }
+  }
+
   segments[(segments.size - 1) / 2]
 }
 

@@ -107,6 +107,13 @@ pub spec fn Step.leads_to(self, choice: Choice, address: Address) -> Bool {
   }
 }
 
+// Whether this place is on the road that's been chosen, and the choice leads to it.
+spec fn Step.leads_to_place(self, choice: Choice, place: Place, map: Roads) -> Bool {
+  (some(town), some(street)) = (@town, @street) else return false
+  address = Address { town, street, place }
+  map.has(address) and @leads_to(choice, address)
+}
+
 spec fn leads_to_label(names: Speller, choice: Choice, label: Text) -> Bool {
   match choice {
     :letter(letter) => any name in names.matches {
@@ -199,6 +206,11 @@ pub spec fn Step.is_unspelled(self) -> Bool {
 
 // How many of the town and the street are still to be chosen.
 pub spec fn Step.names_left(self) -> Int { Int(@town is none) + Int(@street is none) }
+
+// After a town or a street comes the other of the two, or else the first question about the place.
+pub spec fn Step.follows_a_name(self) -> Bool {
+  @question is :name(:town | :street, _) | :number(_) | :kind_of_place
+}
 
 // How far a step is from a result: in questions, then in letters or digits, and then in whether
 // there's still List or OK to press.

@@ -122,7 +122,8 @@ pub fn Step.after(self, position: Size, map: Atlas) -> Step {
     (_, :no_number) => result.question is :kind_of_place
     (_, :junction) => result.question is :name(:other_street, _) and result.is_unspelled()
     (:name(:other_street, _), :name(_)) => result.question is :point(_) | :answered(_)
-    (_, :name(_)) => result.is_unspelled() and result.names_left() == @names_left() - 1
+    (_, :name(_)) =>
+      result.is_unspelled() and result.names_left() == @names_left() - 1 and result.follows_a_name()
     else => true
   }
 
@@ -172,14 +173,23 @@ pub proof fn each_choice_leads_to_an_address(step: Step, map: Atlas) {
   claim every choice in step.choices {
     any address: Address { map.roads.has(address) and step.leads_to(choice, address) }
   } by {
-    if step.question is :number(number)
-        and step.town is some(town)
-        and step.street is some(street) {
-      prove every house: House {
-        if leads_to_house(number, choice, house) {
-          map.roads.has(Address { town, street, place: :house(house) })
-            and step.leads_to(choice, Address { town, street, place: :house(house) })
+    if step.town is some(town) and step.street is some(street) {
+      match (step.question, choice) {
+        (_, :no_number | :middle) => roads.road_has_a_middle(map.roads, town, street)
+        (:number(number), _) => prove every house: House {
+          if leads_to_house(number, choice, house) {
+            step.leads_to_place(choice, :house(house), map.roads)
+          }
         }
+        (_, :junction) => prove every other: Text {
+          every corner: Corner {
+            if map.roads.has_junction(town, street, other, corner) {
+              step.leads_to_place(choice, :junction(other, corner), map.roads)
+            }
+          }
+        }
+        (:point(other), :point(corner)) => prove step.leads_to_place(choice, :junction(other, corner), map.roads)
+        else => {}
       }
     }
   }
@@ -242,8 +252,10 @@ fn ask_for_kind(map: Atlas, town: Text, street: Text) -> Step {
     }
   }
 
+  others = map.roads.streets_that_meet(town, street)
+  prove every name in others { has_label(others, name.label) }
   var choices: List<Choice> = [:middle]
-  if not map.roads.streets_that_meet(town, street).is_empty() { choices.push(:junction) }
+  if not others.is_empty() { choices.push(:junction) }
   Step { town, street, question: :kind_of_place, choices }
 }
 
@@ -258,6 +270,26 @@ fn ask_for_other_street(map: Atlas, town: Text, street: Text) -> Step {
   }
 
   others = map.roads.streets_that_meet(town, street)
+  prove every name in others { has_label(others, name.label) }
+  prove every other: Text {
+    every corner: Corner {
+      if map.roads.has_junction(town, street, other, corner) {
+        address = Address { town, street, place: :junction(other, corner) }
+        map.roads.has(address)
+          and agrees(address, town, street)
+          and label_for(:other_street, address) == other
+      }
+    }
+  }
+
+  prove every name in others {
+    any address: Address {
+      map.roads.has(address)
+        and agrees(address, town, street)
+        and label_for(:other_street, address) == name.label
+    }
+  }
+
   spell_name(:other_street, Speller.new(others), town, street, [])
 }
 
