@@ -19,9 +19,9 @@ The middle of the dial is one turn back from its first letter. **List** shows ev
 left, and **OK** takes a house number as it stands, such as 1 on a street that also has 12.
 
 **No number** is the last choice on the first screen of the house question, where one turn back
-reaches it. It leads to **Middle of the street**, or to **Junction** and the name of a street
-that meets this one. If the two meet at several points, those are listed. A street with no houses,
-such as Ashby's Ring Road, goes straight to the middle and Junction.
+reaches it. It leads to **Middle of the street**, or to **Junction** and the name of a street that
+meets this one. If the two meet at several points, those are listed. A street with no houses, such as
+Ashby's Ring Road, goes straight to the middle and Junction.
 
 In a small window, everything gives way to the choice that the dial points at, which takes several
 lines if it needs them.
@@ -63,7 +63,8 @@ A map is a UTF-8 CSV file, with a row for each range of numbers on one side of a
 
 `first` is the number at the segment's start, and `last` the one at its end. They're both odd or
 both even, and the range has every second number between them. `side` and the result's position
-are as seen from the start. A map of a million rows loads in about two seconds, and takes 420 MB.
+are as seen from the start. A map of a million rows loads in about two seconds, and takes 420 MB, or
+570 MB with points.
 
 A row whose `first` and `last` are both blank gives a segment with no houses, and needs no `side`.
 
@@ -125,9 +126,9 @@ the program runs, and src/journeys.stet joins the steps into whole journeys.
 - No two different ranges of a town's street hold one number on the same side of a segment. That's
   checked on every load, and the check is proved to find such a pair if, and only if, there is one.
 
-The proofs begin at the names, ranges, segments and points that the loader hands over, and take each name's letters
-and words as given. They end at the picker, before anything is drawn or printed. Elsewhere than in
-a choice, they don't rule out a panic.
+The proofs begin at the names, ranges, segments and points that the loader hands over, and take each
+name's letters and words as given. They end at the picker, before anything is drawn or printed.
+Elsewhere than in a choice, they don't rule out a panic.
 
 ## What's only tested
 - Reading the CSV into names, ranges, segments and points, which labels count as one, and turning a

@@ -188,7 +188,9 @@ pub proof fn each_choice_leads_to_an_address(step: Step, map: Atlas) {
             }
           }
         }
-        (:point(other), :point(corner)) => prove step.leads_to_place(choice, :junction(other, corner), map.roads)
+        (:point(other), :point(corner)) => {
+          prove step.leads_to_place(choice, :junction(other, corner), map.roads)
+        }
         else => {}
       }
     }
