@@ -121,8 +121,8 @@ the program runs, and src/journeys.stet joins the steps into whole journeys.
   turned since. Each back adds one to its own count, and so does each turn and press until there's a
   result. After that, turns and presses change nothing in the picker.
 - Working out where a choice leads never panics or hangs, unless memory runs out.
-- Adding a row to the map adds its houses and no others. Dropping repeated rows loses no
-  house, and sorting the names loses no destination.
+- Adding a row to the map adds its houses and no others, and puts its segment last on its street.
+  Dropping repeated rows loses no house, and sorting the names loses no destination.
 - No two different ranges of a town's street hold one number on the same side of a segment. That's
   checked on every load, and the check is proved to find such a pair if, and only if, there is one.
 

@@ -161,10 +161,17 @@ pub fn Roads.add(edit self, town: Frozen<Name>, street: Frozen<Name>, take stret
     }
   }
 
+  // The stretch goes last on its own road, since the middle depends on their order.
   claim every key: (Text, Text) {
-    @has_road(key.0, key.1)
-      == ((old self).has_road(key.0, key.1) or key == (town.label, street.label))
+    before = (old @stretches_by_road).get(key)
+    if key == (town.label, street.label) {
+      @stretches_by_road.get(key) is some(road) and road == (before else []) + [old stretch]
+    } else {
+      @stretches_by_road.get(key) == before
+    }
   }
+
+  claim identical(@ends_by_segment, old @ends_by_segment)
 
   edit road = @stretches_by_road.get_or_insert((town.label, street.label), [])
   if road.is_empty() {
