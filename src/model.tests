@@ -104,7 +104,7 @@ fn Label.answer_in(self, column: [Label]) -> Answer {
   first.answer()
 }
 
-fn Answer.label(self) -> Text {
+fn Answer.label(self) -> Str {
   if @offer is :name(label) { label } else { panic("a house has no label") }
 }
 
@@ -320,9 +320,12 @@ fn Page.after(self, offer: Offer, addresses: [Address]) -> Page {
 
 // Everywhere on the street that has been chosen.
 fn Page.goals(self, addresses: [Address]) -> List<Goal> {
-  addresses
-    .filter(it => @town == it.town.label() and @street == it.street.label())
-    .map(it => it.goal)
+  (some(town), some(street)) = (@town, @street) else panic("no street has been chosen")
+  addresses.filter_map(it => if it.town.label() == town and it.street.label() == street {
+    it.goal
+  } else {
+    none
+  })
 }
 
 fn Page.arrived_at(self, goal: Goal) -> Page {
@@ -463,8 +466,9 @@ fn Walk.take_every_choice(edit self, edit drive: Drive) {
 
 fn check_every_path(rows: [Row]) {
   var drive = Drive.new(rows)
-  expected =
-    drive.addresses.map(it => (some(it.town.label()), some(it.street.label()), it.goal.text()))
+  expected = drive.addresses.map(
+    it => (some(Text(it.town.label())), some(Text(it.street.label())), it.goal.text())
+  )
   for _ in ["by town", "by street"] {
     var walk = Walk {}
     drive.make(:press)
