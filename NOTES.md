@@ -7,16 +7,18 @@ None.
 1. Everything that I'm offered leads to a destination.
 2. I can reach every house, junction and street on the map, by town or by street first, from any word
    of each name.
-3. A letter is filled in for me only if I had no other way to go.
+3. A letter is filled in, or a choice is taken for me, only if I had no other way to go.
 4. My house number is matched only to a range that holds it, on the right odd or even side.
-5. Back undoes my last choice and the letters filled in after it, and nothing more.
+5. Back undoes my last choice and all that was filled in or taken after it, and nothing more.
 6. Every movement that I make on the way to the result is counted once, even if I go back afterward.
+   The count has only the movements that I really made.
 7. However a name's case or apostrophes are written, I find all of its addresses under one entry.
 8. No list offers me the same house twice.
 9. I can read the choice that my next press will take, if the window can hold it.
 10. I'm offered a junction just where two streets meet, and whichever of them I start from, I can get
     to that same point.
 11. My result is on a segment of the street that I chose, in the town that I chose.
+12. I'm never asked to choose from a list of one.
 
 ## Other rules
 - Case and accents aren't dialed, nor are apostrophes and marks like them, as in John´s, ‘t Hof and
@@ -44,14 +46,22 @@ None.
 - A list has a name that was spelled in full first, then those spelled from their first word, and
   then the rest. Each group is alphabetical.
 - Houses are listed by number, then by segment, comparing character codes, and then left before right.
-- A name is never picked for the driver, so a list of one still takes a press.
+- When just one town, street, other street or house is left, it's taken for the driver, whether it was
+  narrowed down or alone from the start. So is Middle of the street when there's no Junction. Several
+  may be taken in a row, as far as the result.
+- A name that's spelled in full isn't taken while another is left, as with York beside York Heath.
+- A street's only house isn't taken, since No number is beside it and the press decides between them.
+- What's taken is shown and printed as if the driver had chosen it.
+- The first screen always asks for Town first or Street first, and the result always waits for the
+  press that finishes.
 - No number is the last choice on the first screen of the house question, dial or list, even if digits
   were filled in. It's gone once the driver chooses anything. It doesn't count toward the five, or stop
   digits being filled in.
-- No number lists Middle of the street, and then Junction if the street meets another. A street with
-  no houses in the chosen town goes straight to that list.
+- No number lists Middle of the street and then Junction if the street meets another, and otherwise
+  gives the middle. A street with no houses in the chosen town goes on as if No number were chosen.
 - Two streets with different names meet at each point where both have the end of a segment. The other
-  street may be in any town, and is spelled and listed by all the rules for names.
+  street may be in any town, and is spelled and listed by all the rules for names. Streets that share
+  a segment meet at both of its ends.
 - If two streets meet at one point, choosing the other's name gives the result. Otherwise each point
   is listed once, with its segment, position and name, by segment and then by position.
 - A junction is on the first of the street's segments, by character codes, that has an end at the
@@ -89,6 +99,7 @@ None.
   the line that first gave them.
 - Case and surrounding spaces are ignored in the header, and so are columns that aren't used. A header
   is refused, with its line, if it repeats a column, lacks any of the six, or has only
-  one of start and end. All that it lacks are named.
+  one of start and end. All that it lacks are named. Columns called start and end are always read as
+  points.
 - A map with a bad row is refused whole, with that row's line. If two rows overlap, the message has
   the first line on which each is written.
