@@ -4,7 +4,7 @@ import ./atlas { Atlas }
 import ./numbers
 import ./ranges { House, Number }
 import ./roads { Address, Field }
-import ./steps { Choice, Step }
+import ./steps { Choice, Step, Subject }
 
 // Whatever a driver chooses, there's a next choice until there's a result, and that's on the map.
 // `turns` says how far to turn before each press.
@@ -34,16 +34,15 @@ pub fn enter(map: Atlas, address: Address, first: Field, words: (Size, Size, Siz
   var step = Step.first()
   choose(edit step, :start_with(first), map)
 
-  // enter_name answers whichever field is asked, so this shows that the driver had the choice.
-  prove step.question is :name(asked, _) and asked == steps.subject_of(first)
-  enter_name(edit step, address, words.0, map)
-  enter_name(edit step, address, words.1, map)
+  // Any of the questions may have been answered for the driver.
+  if step.question is :name(_, _) { enter_name(edit step, address, words.0, map) }
+  if step.question is :name(_, _) { enter_name(edit step, address, words.1, map) }
   match address.place {
     :house(house) => enter_house(edit step, address, house, map)
     :middle(_) => enter_kind(edit step, address, :middle, map)
     :junction(_, corner) => {
       enter_kind(edit step, address, :junction, map)
-      enter_name(edit step, address, words.2, map)
+      if step.question is :name(_, _) { enter_name(edit step, address, words.2, map) }
       if step.question is :point(_) { choose(edit step, :point(corner), map) }
     }
   }
@@ -51,7 +50,7 @@ pub fn enter(map: Atlas, address: Address, first: Field, words: (Size, Size, Siz
   result_of(step)
 }
 
-// Dials the name's letters for as long as there's a dial, and then takes the name from the list.
+// Dials the name's letters for as long as there's a dial, and then takes the name from any list.
 fn enter_name(edit step: Step, address: Address, word: Size, map: Atlas) {
   proved require step.question is :name(_, _) and step.is_unspelled()
   proved require is_on_course(step, address, map)
@@ -75,7 +74,7 @@ fn enter_name(edit step: Step, address: Address, word: Size, map: Atlas) {
   name = offered.matches.first_where(name => name.label == label) else panic("the name is missing")
   start = name.word_starts[word % name.word_starts.size]
 
-  while step.choices.has(:list_names) {
+  while asks_for(step, subject) and step.choices.has(:list_names) {
     invariant is_on_course(step, address, map)
     invariant step.question is :name(asked, names)
       and asked == subject
@@ -94,7 +93,7 @@ fn enter_name(edit step: Step, address: Address, word: Size, map: Atlas) {
     choose(edit step, if next is some(letter) { :letter(letter) } else { :list_names }, map)
   }
 
-  choose(edit step, :name(name), map)
+  if asks_for(step, subject) { choose(edit step, :name(name), map) }
 }
 
 // Dials the number's digits until the house is listed, or OK takes it.
@@ -132,7 +131,11 @@ fn enter_kind(edit step: Step, address: Address, kind: Choice, map: Atlas) {
   claim (kind, step.question) is (:middle, :answered(_)) | (:junction, :name(:other_street, _))
 
   if step.question is :number(_) { choose(edit step, :no_number, map) }
-  choose(edit step, kind, map)
+  if step.question is :kind_of_place { choose(edit step, kind, map) }
+}
+
+fn asks_for(step: Step, subject: Subject) -> Bool {
+  step.question is :name(asked, _) and asked == subject
 }
 
 spec fn is_on_course(step: Step, address: Address, map: Atlas) -> Bool {

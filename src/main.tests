@@ -22,7 +22,7 @@ with Env = FakeEnv { vars: Map(), arguments: ["map.csv"] },
 
 test "the result is printed, and the terminal is put back" {
   run_as_written()  // If a key were lost, the program would rightly keep running.
-  Stdin.after(1s, "\r\r\x7f\r\r\x1b[C\r\r")
+  Stdin.after(1s, "\r\x7f\r\x1b[C\r\r")
   expect main() == 0 and Terminal.mode is :normal
   expect Stdout.out.ends_with("""
     town: York
@@ -31,7 +31,7 @@ test "the result is printed, and the terminal is put back" {
     segment: S1
     side: right
     position: 70.0%
-    movements: 6 dial movements (1 turn, 5 presses), 1 back
+    movements: 4 dial movements (1 turn, 3 presses), 1 back
 
     """)
 }
@@ -94,13 +94,13 @@ test "README.md's examples give what it says" {
 
 test "quitting without an address isn't a success" {
   run_as_written()
-  Stdin.after(1s, "\r\rq")
+  Stdin.after(1s, "\rq")
   expect main() == 1 and Terminal.mode is :normal and not Stdout.out.contains("town: ")
 }
 
 test "Ctrl-C isn't a success, even at the result" {
   run_as_written()
-  Stdin.after(1s, "\r\r\r\r\x03")
+  Stdin.after(1s, "\r\r\x03")
   expect main() == 130 and not Stdout.out.contains("town: ")
 }
 
@@ -168,7 +168,7 @@ test "it says which line of a map isn't UTF-8" {
 test "a spreadsheet's header is read" {
   run_as_written()
   Fs.files["map.csv"] = copy "Town, Street, Segment, Side, First, LAST\nA,B,S1,left,1,1\n".bytes
-  Stdin.after(1s, "\r\r\r\r\r")
+  Stdin.after(1s, "\r\r\r")
   expect main() == 0 and Stdout.out.contains("segment: S1\n")
 }
 
@@ -203,15 +203,15 @@ test "it can't start without a map" with Env = FakeEnv { vars: Map(), arguments:
 
 test "keys that follow the last press don't change the result" {
   run_as_written()
-  Stdin.after(1s, "\r\r\r\r\r\x7f")
+  Stdin.after(1s, "\r\r\r\x7f")
   expect main() == 0 and Stdout.out.contains("number: 2\n")
 }
 
 // Until the picker has taken it over, the terminal turns Enter into a line feed.
 test "presses that are made while the map loads are played along with the turns" {
   run_as_written()
-  Stdin.input = copy "\n\n\n\x1b[C\n".bytes
+  Stdin.input = copy "\n\x1b[C\n".bytes
   Stdin.after(1s, "q")
   expect main() == 0 and Stdout.out.contains("number: 4\n")
-  expect Stdout.out.contains("5 dial movements (1 turn, 4 presses)")
+  expect Stdout.out.contains("3 dial movements (1 turn, 2 presses)")
 }

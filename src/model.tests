@@ -229,6 +229,7 @@ fn ask(addresses: [Address], asking: Str, town: Text?, street: Text?) -> Page {
 
   var page = Page { asking, town, street, left }
   if asking == "number" and left.is_empty() { return page.after(:no_number, addresses) }
+  if asking != "number" and left is [only] { return page.after(only.offer, addresses) }
   page = page.spelled("")
   if asking == "number" { page.offers.push(:no_number) }
   page
@@ -280,7 +281,8 @@ fn Page.after(self, offer: Offer, addresses: [Address]) -> Page {
   match offer {
     :start_with(field) => ask(addresses, field, none, none)
     :key(key) => {
-      Page { ..self, chosen_at: @chosen_at + [@typed.char_count()] }.spelled("{@typed}{key}")
+      page = Page { ..self, chosen_at: @chosen_at + [@typed.char_count()] }.spelled("{@typed}{key}")
+      if page.left is [only] { page.after(only.offer, addresses) } else { page }
     }
     :list => Page { ..self, offers: listed(@left, @typed), pointer: 0 }
     :ok => match @left.filter(answer => answer.spellings[0] == @typed) {
@@ -305,8 +307,8 @@ fn Page.after(self, offer: Offer, addresses: [Address]) -> Page {
     :house(house) => @arrived_at(:house(house))
     :no_number => {
       meets = @goals(addresses).any(goal => goal is :junction(_, _, _))
-      offers: List<Offer> = if meets { [:middle, :junction] } else { [:middle] }
-      Page { asking: "kind", town: @town, street: @street, offers }
+      if not meets { return @after(:middle, addresses) }
+      Page { asking: "kind", town: @town, street: @street, offers: [:middle, :junction] }
     }
     :junction => ask(addresses, "other_street", @town, @street)
     :point(point, place) => Page {
@@ -404,7 +406,7 @@ fn Drive.compare(self) {
   expect step.typed() == page.typed.char_list() and step.chosen_at == page.chosen_at
 
   offers = step.choices.map(choice => offer_of(choice))
-  expect offers == page.offers and offers.is_empty() == @picker.is_done()
+  expect offers == page.offers and offers.is_empty() == @picker.is_done() and offers.size != 1
 
   // A letter or a digit that's missing from the dial's face couldn't be seen.
   face = step.face(@picker.map.value).map(choice => offer_of(choice))
@@ -446,22 +448,22 @@ fn Drive.make(edit self, move: Move) {
 // `asked` has the questions that have been walked already, each with its town and street.
 type Walk { asked: Set<(Text?, Text?, Text)> = Set(), reached: Set<(Text?, Text?, Text)> = Set() }
 
-// Takes each path from this screen, and comes back to it.
-fn Walk.take_every_choice(edit self, edit drive: Drive) {
-  (asking, count) = (drive.page().asking, drive.page().offers.size)
-  for _ in 0..count {
-    drive.make(:press)
-    now = (drive.page().town, drive.page().street, drive.page().asking)
-    if drive.picker.is_done() {
-      @reached.add(now)
-    } else if drive.page().asking == asking or not @asked.has(now) {
-      @asked.add(now)
-      @take_every_choice(edit drive)
+// Takes each path that begins with a press on this screen, and comes back to it.
+fn Walk.take_choice(edit self, edit drive: Drive) {
+  asking = drive.page().asking
+  drive.make(:press)
+  now = (drive.page().town, drive.page().street, drive.page().asking)
+  if drive.picker.is_done() {
+    @reached.add(now)
+  } else if drive.page().asking == asking or not @asked.has(now) {
+    @asked.add(now)
+    for _ in 0..drive.page().offers.size {
+      @take_choice(edit drive)
+      drive.make(:turn(:clockwise))
     }
-
-    drive.make(:back)
-    drive.make(:turn(:clockwise))
   }
+
+  drive.make(:back)
 }
 
 fn check_every_path(rows: [Row]) {
@@ -471,10 +473,8 @@ fn check_every_path(rows: [Row]) {
   )
   for _ in ["by town", "by street"] {
     var walk = Walk {}
-    drive.make(:press)
-    walk.take_every_choice(edit drive)
+    walk.take_choice(edit drive)
     expect walk.reached == Set.of(expected)
-    drive.make(:back)
     drive.make(:turn(:counterclockwise))
   }
 }

@@ -39,11 +39,11 @@ test "back undoes one choice with its filled-in letters, and points at that choi
 
 test "back returns from the result, and from one question to the one before" {
   var picker = Picker.new(sample_map())
-  picker.choose(["town", "U", "Upper Norton", "Top Road", "3"])
+  picker.choose(["town", "U", "3"])
   picker.press()
   expect picker.is_done()
-  for _ in 0..4 { picker.back() }
-  expect picker.screen.step.town is none and picker.word() == "Upper Norton"
+  for _ in 0..3 { picker.back() }
+  expect picker.screen.step.town is none and picker.word() == "U"
 }
 
 test "back stays on the first screen" {
@@ -62,7 +62,7 @@ test "movements that were undone still count" {
 
 test "the dial does nothing once there's a result" {
   var picker = Picker.new(sample_map())
-  picker.choose(["town", "U", "Upper Norton", "Top Road", "3"])
+  picker.choose(["town", "U", "3"])
   picker.press()
   before = picker
   picker.turn(:clockwise)
@@ -72,11 +72,11 @@ test "the dial does nothing once there's a result" {
 
 test "a street with no houses goes straight to the list, and one back leaves it" {
   var picker = Picker.new(york())
-  picker.choose(["street", "The Crescent", "York"])
+  picker.choose(["street", "The Crescent"])
   expect picker.screen.step.choices == [:middle, :junction]
   picker.back()
-  expect picker.word() == "York"
-  picker.choose(["York", "middle"])
+  expect picker.word() == "The Crescent"
+  picker.choose(["The Crescent", "middle"])
   expect picker.screen.step.question == :answered(:middle("S5"))
 }
 
@@ -94,7 +94,7 @@ test "back undoes each press on the way to a junction" {
 
 test "one back undoes a letter of the other street, and those filled in after it" {
   var picker = Picker.new(six_junctions())
-  picker.choose(["town", "York", "H", "High Street", "junction", "M"])
+  picker.choose(["town", "H", "junction", "M"])
   expect picker.screen.step.typed() == "MILL ".char_list()
   picker.back()
   expect picker.screen.step.typed() == [] and picker.word() == "M"

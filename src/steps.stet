@@ -90,8 +90,22 @@ pub fn Step.typed(self) -> List<Char> {
   }
 }
 
-// Returns the step that follows the choice at this position.
+// Returns what the driver sees next, after making the choice at this position.
 pub fn Step.after(self, position: Size, map: Atlas) -> Step {
+  proved require position < @choices.size and @is_from(map.roads)
+
+  @just_after(position, map).with_forced_choices(map)
+}
+
+// A press on a list of one would decide nothing, so that choice is taken for the driver.
+fn Step.with_forced_choices(take self, map: Atlas) -> Step {
+  proved require @is_from(map.roads)
+
+  if @choices.size == 1 { @just_after(0, map).with_forced_choices(map) } else { self }
+}
+
+// Returns the step that follows the choice at this position, even if that's a list of one.
+fn Step.just_after(self, position: Size, map: Atlas) -> Step {
   proved require position < @choices.size and @is_from(map.roads)
   claim never panics
   claim terminates

@@ -15,14 +15,14 @@ fn step_after(map: Atlas, words: [Str]) -> Step {
 }
 
 test "an address can be entered by town or by street first" {
-  by_town = ["town", "A", "B", "Ashby", "K", "Kings Avenue"]
-  by_street = ["street", "K", "Kings Avenue", "Ashby"]
+  by_town = ["town", "A", "B", "Ashby", "K"]
+  by_street = ["street", "K", "Kings Avenue"]
   step = step_after(sample_map(), each(by_town, by_street))
   expect step.town == "Ashby" and step.street == "Kings Avenue" and step.question is :number(_)
 }
 
 test "the first name limits the second" {
-  expect step_after(sample_map(), ["town", "I", "St Ives"]).offered() == "Fore Street,Wharf Road"
+  expect step_after(sample_map(), ["town", "I"]).offered() == "Fore Street,Wharf Road"
   expect step_after(sample_map(), ["street", "M", "I", "Mill Lane"]).offered()
     == "Ashby,Great Ashby"
 }
@@ -34,12 +34,12 @@ test "a town or a street is offered once, whatever its case or its apostrophe" {
     "york,St John's Way,S2,left,1,1",
     "York,St John’s Way,S2,right,2,2",
   ])
-  expect step_after(map, ["town"]).offered() == "York"
-  expect step_after(map, ["town", "York"]).offered() == "High Street,St John's Way"
-  expect step_after(map, ["town", "York", "High Street"]).offered()
+  expect step_after(map, ["town"]).town == "York"
+  expect step_after(map, ["town"]).offered() == "High Street,St John's Way"
+  expect step_after(map, ["town", "High Street"]).offered()
     == "1 S1 left,2 S1 right,3 S1 left,4 S1 right,no number"
 
-  last = step_after(map, ["town", "York", "High Street", "4 S1 right"])
+  last = step_after(map, ["town", "High Street", "4 S1 right"])
   expect last.town == "York" and last.street == "High Street"
   expect last.question is :answered(:house(House { position: 750, .. }))
 }
@@ -52,9 +52,8 @@ test "ß is ss, but an accent or an apostrophe makes another name" {
     "Munster,John's Way,S3,left,1,1",
   ])
   expect step_after(map, ["town"]).offered() == "Munster,Münster"
-  expect step_after(map, ["town", "Münster"]).offered() == "Große Straße"
-  expect step_after(map, ["town", "Münster", "Große Straße"]).offered()
-    == "1 S1 left,2 S1 right,no number"
+  expect step_after(map, ["town", "Münster"]).street == "Große Straße"
+  expect step_after(map, ["town", "Münster"]).offered() == "1 S1 left,2 S1 right,no number"
   expect step_after(map, ["town", "Munster"]).offered() == "John's Way,Johns Way"
 }
 
@@ -65,7 +64,7 @@ test "five names are listed, and six are spelled" {
 }
 
 test "five houses are listed, and six are spelled" {
-  words = ["town", "T", "S"]
+  words = ["town"]
   expect step_after(map_of(["T,S,s,left,8,2", "T,S,s,right,5,5"]), words).offered()
     == "2 s left,4 s left,5 s right,6 s left,8 s left,no number"
   expect step_after(map_of(["T,S,s,left,2,12"]), words).offered() == "1,2,4,6,8,no number"
@@ -85,14 +84,14 @@ test "a name that many others begin with can be taken from the list" {
 
 test "a number that many others begin with can be taken as it stands" {
   map = map_of(["T,S,s,left,1,199"])
-  expect step_after(map, ["town", "T", "S", "1", "ok"]).question
+  expect step_after(map, ["town", "1", "ok"]).question
     is :answered(:house(House { number: 1, position: 5, .. }))
-  expect step_after(map, ["town", "T", "S", "1", "0"]).offered().starts_with("101 s left,")
+  expect step_after(map, ["town", "1", "0"]).offered().starts_with("101 s left,")
 }
 
 test "the driver chooses between two segments that hold the number" {
   map = map_of(["T,S,north,left,1,99", "T,S,south,right,1,9"])
-  expect step_after(map, ["town", "T", "S", "1", "ok"]).offered() == "1 north left,1 south right"
+  expect step_after(map, ["town", "1", "ok"]).offered() == "1 north left,1 south right"
 }
 
 fn Step.houses(self) -> List<(Int, Text, Side, Int)> {
@@ -104,7 +103,7 @@ fn Step.houses(self) -> List<(Int, Text, Side, Int)> {
 
 test "houses with one number are listed by segment and then by side, also after OK" {
   rows: List<Text> = ["T,S,S9,right,1,3", "T,S,S10,left,3,1", "T,S,S9,left,3,3"]
-  houses = step_after(map_of(rows), ["town", "T", "S"]).houses()
+  houses = step_after(map_of(rows), ["town"]).houses()
   expect houses == [
     (1, "S10", :left, 750),
     (1, "S9", :right, 250),
@@ -114,13 +113,13 @@ test "houses with one number are listed by segment and then by side, also after 
   ]
 
   longer = map_of(rows + ["T,S,S11,left,31,39"])
-  expect step_after(longer, ["town", "T", "S", "3", "ok"]).houses() == houses[2..]
+  expect step_after(longer, ["town", "3", "ok"]).houses() == houses[2..]
 }
 
 test "segments are compared by their characters' codes" {
   segments: List<Text> = ["B", "Z", "a", "é", "\u{ff21}", "\u{10400}"]
   map = map_of(segments.reversed().map(segment => "T,S,{segment},left,1,1"))
-  expect step_after(map, ["town", "T", "S"]).houses().map(house => house.1) == segments
+  expect step_after(map, ["town"]).houses().map(house => house.1) == segments
 }
 
 test "rows that hold no house in common are loaded, and so is one that's repeated" {
@@ -132,7 +131,7 @@ test "rows that hold no house in common are loaded, and so is one that's repeate
     ("S1,left,1,9", 5),
   )
   map = map_of(["York,High Street,S1,left,1,9", "York,HIGH STREET,{rest}"])
-  step = step_after(map, ["town", "York", "High Street"])
+  step = step_after(map, ["town"])
   expect step.question is :number(number) and number.count() == count
   expect count > 5
     or step.offered() == "1 S1 left,3 S1 left,5 S1 left,7 S1 left,9 S1 left,no number"
@@ -162,16 +161,16 @@ test "No number comes last on the first screen of the house question, and then i
 
   park_row: List<Str> = ["town", "York", "Park Row"]
   expect step_after(york(), park_row).offered() == "1 S8 left,no number"
-  expect step_after(york(), park_row + ["no number"]).offered() == "middle"
+  expect step_after(york(), park_row + ["no number"]).question == :answered(:middle("S8"))
 }
 
 test "No number doesn't stop digits being filled in, and comes after OK" {
-  step = step_after(map_of(["York,1st Avenue,S1,left,101,127"]), ["town", "York", "1st Avenue"])
+  step = step_after(map_of(["York,1st Avenue,S1,left,101,127"]), ["town"])
   expect step.typed() == ['1'] and step.offered() == "0,1,2,no number"
 
   map = map_of(["T,S,a,left,11,19", "T,S,b,left,1,1", "T,S,c,left,1,1"])
-  expect step_after(map, ["town", "T", "S"]).offered() == "1,3,5,7,9,ok,no number"
-  expect step_after(map, ["town", "T", "S", "ok"]).offered() == "1 b left,1 c left"
+  expect step_after(map, ["town"]).offered() == "1,3,5,7,9,ok,no number"
+  expect step_after(map, ["town", "ok"]).offered() == "1 b left,1 c left"
 }
 
 test "the middle is the middle segment in the order of the rows, or the earlier of two" {
@@ -186,28 +185,25 @@ test "Junction lists the streets that meet this one, and then the points if ther
   expect step_after(york(), words).offered() == "middle,junction"
   expect step_after(york(), words + ["junction"]).offered() == "Ferry Road,Mill Lane,The Crescent"
   expect step_after(york(), words + ["junction", "The Crescent"]).offered() == "S1 0,S2 1000"
-  expect step_after(york(), ["street", "The Crescent", "York", "junction", "High Street"]).offered()
-    == "S5 0,S5 1000"
+  expect step_after(york(), ["street", "The Crescent", "junction"]).offered() == "S5 0,S5 1000"
 }
 
-test "if two streets meet at one point, the other's name gives the result" {
+test "if a street meets just one other, at one point, Junction gives the result" {
   (town, street, corner) = each(
     ("York", "Mill Lane", Corner { point: "B", segment: "S4", position: 0 }),
     ("Acomb", "Ferry Road", Corner { point: "D", segment: "S7", position: 1000 }),
   )
   words: List<Str> = ["town", town, street, "no number", "junction"]
-  expect step_after(york(), words).offered() == "High Street"
-  expect step_after(york(), words + ["High Street"]).question
-    == :answered(:junction("High Street", corner))
+  expect step_after(york(), words).question == :answered(:junction("High Street", corner))
 }
 
 test "the other street is spelled as any name is" {
-  words: List<Str> = ["town", "York", "H", "High Street", "junction"]
+  words: List<Str> = ["town", "H", "junction"]
   expect step_after(six_junctions(), words).offered() == "A,B,G,L,M,O,P,R,list"
   expect step_after(six_junctions(), words + ["M"]).offered() == "Mill Lane,Old Mill Road"
 }
 
 test "a map may have nothing but a street with no houses" {
   map = map_with_points(["York,The Crescent,S5,,,,C,A"])
-  expect step_after(map, ["town", "York", "The Crescent"]).offered() == "middle"
+  expect step_after(map, ["town"]).question == :answered(:middle("S5"))
 }

@@ -15,8 +15,8 @@ const whole_address = "\r\r\r\r{right}\r\r\r{left}\r"
 // On the map of York: York, High Street, No number, Junction.
 const york_junction = "\r{right}\r\r{left}\r{right}\r"
 
-// On the map of six junctions: York, H, High Street, Junction.
-const to_other_street = "\r\r{right.repeat(3)}\r\r{right}\r"
+// On the map of six junctions: Town first, H for High Street, Junction.
+const to_other_street = "\r{right.repeat(3)}\r{right}\r"
 
 fn frame_after(keys: Str, size: (Int, Int) = (80, 24)) -> tui.Frame {
   frame_on(sample_map(), keys, size)
@@ -140,8 +140,8 @@ test "a short window shows each choice on the way, and then the result" {
 test "a name that's too wide is shown on several lines when it's pointed at" {
   avenue = "Avenue du General Charles de Gaulle"
   map = map_of(["Nord", "Sud"].map(end => "Paris,{avenue} {end},s,left,1,9"))
-  expect highlighted_words(frame_on(map, "\r\r", (36, 14))) == "{avenue} Nord"
-  expect highlighted_words(frame_on(map, "\r\r{right}", (36, 14))) == "{avenue} Sud"
+  expect highlighted_words(frame_on(map, "\r", (36, 14))) == "{avenue} Nord"
+  expect highlighted_words(frame_on(map, "\r{right}", (36, 14))) == "{avenue} Sud"
 }
 
 test "a picture that has no room for its road is left out" {
@@ -263,6 +263,11 @@ fn check_readable(state: Picker, frame: tui.Frame) {
 
 fn first_avenue() -> Atlas { map_of(["York,1st Avenue,S1,left,101,127"]) }
 
+// Here it meets another street, so No number leads to a list.
+fn first_avenue_with_junction() -> Atlas {
+  map_with_points(["York,1st Avenue,S1,left,101,127,A,B", "Acomb,Ferry Road,S2,,,,B,C"])
+}
+
 // Its names and segments have many words, one long word, wide letters and loose accents.
 fn long_names_map() -> Atlas {
   labels: List<Text> = [
@@ -308,7 +313,7 @@ test "each kind of screen can be read in every small window" {
     (long_names_map(), "\r\r\r{left}"),
     (long_names_map(), "\r\r\r{left}\r"),
     (long_names_map(), "\r\r\r{left}\r\r"),
-    (first_avenue(), "\r\r\r{left}"),
+    (first_avenue(), "\r{left}"),
   )
   check_every_small_window(map, keys)
 }
@@ -341,16 +346,16 @@ fn check_every_small_window(map: Atlas, keys: Str) {
 
 test "a screen that only just fits keeps its frames and its key help" {
   name = "Avenue du General Charles de Gaulle Nord-Ouest"
-  map = map_of(["{name},A,s,left,1,1"])
+  map = map_of(["{name},A,s,left,1,1", "York,A,t,left,1,1"])
   expect frame_on(map, "\r", (50, 10)).text().lines()[5..] == [
-    "╭ Choose the town (1 of 1) ──────────────────────╮",
-    "│ {name} │",
+    "╭ Choose the town (1 of 2) ──────────────────────╮",
+    "│ {name}┃│",  // The scroll bar is in the spare column.
     "╰────────────────────────────────────────────────╯",
     " 1 dial movement (0 turns, 1 press), 0 backs",
     " ←/→ turn   Enter press   Backspace back   q quit",
   ]
 
-  last = frame_on(map, "\r\r\r\r", (60, 16)).text()
+  last = frame_on(map, "\r\r\r", (60, 16)).text()
   expect ["╭ Destination", "▼", "start →", "q quit"].all(text => last.contains(text))
 }
 
@@ -402,7 +407,7 @@ test "the picture puts the house on its own side of the road, as far along as it
   expect near_left.any(line => line.starts_with("│  ▼"))
 
   // Ashby, Church Street, 34, which is the last house on the right.
-  far_right = frame_after("\r\r\r\r{right}\r\r{right}{right}\r{right.repeat(4)}\r\r").text().lines()
+  far_right = frame_after("\r\r\r\r{right}\r\r{right}{right}\r{right.repeat(4)}\r").text().lines()
   expect far_right.any(line => line.ends_with("▲    │"))
   expect near_left.find_where(line => line.contains("▼")) is some(above)
     and near_left[above + 1].contains("━")
@@ -411,22 +416,28 @@ test "the picture puts the house on its own side of the road, as far along as it
 }
 
 test "a digit that was filled in isn't shown as the number of a street's middle" {
-  keys = "\r\r\r{left}"
-  expect frame_on(first_avenue(), keys, (80, 24)).text().contains("Number  1_")
-  expect frame_on(first_avenue(), "{keys}\r", (80, 24)).text().contains("Number  none ")
+  keys = "\r{right}\r{left}"
+  expect frame_on(first_avenue_with_junction(), keys, (80, 24)).text().contains("Number  1_")
+  expect frame_on(first_avenue_with_junction(), "{keys}\r", (80, 24))
+    .text()
+    .contains("Number  none ")
 
-  screen = frame_on(first_avenue(), "{keys}\r\r", each((80, 24), (40, 2))).text()
+  // The middle is chosen on one map, and taken for the driver on the other.
+  (map, to_middle) =
+    each((first_avenue_with_junction(), "{keys}\r\r"), (first_avenue(), "\r{left}\r"))
+  screen = frame_on(map, to_middle, each((80, 24), (40, 2))).text()
   expect screen.contains("segment S1, no side, 50.0% along")
   expect screen.contains("Middle of the street") and not screen.contains("Number")
 }
 
 test "a window of 40 by 2 shows No number and Middle of the street whole" {
   (keys, choice) = each(("{left}", "No number"), ("{left}\r", "Middle of the street"))
-  expect highlighted_words(frame_on(first_avenue(), "\r\r\r{keys}", (40, 2))) == choice
+  frame = frame_on(first_avenue_with_junction(), "\r{right}\r{keys}", (40, 2))
+  expect highlighted_words(frame) == choice
 }
 
 test "the picture of a street's middle marks the road itself" {
-  expect frame_on(first_avenue(), "\r\r\r{left}\r\r", (37, 16)).text().lines()[8..13] == [
+  expect frame_on(first_avenue(), "\r{left}\r", (37, 16)).text().lines()[8..13] == [
     "│              Middle               │",
     "│ ━━━━━━━━━━━━━━━━━━━━━━━━━━━━━━━━━ │",
     "│ ╴ ╴ ╴ ╴ ╴ ╴ ╴ ╴ ◆ ╴ ╴ ╴ ╴ ╴ ╴ ╴   │",

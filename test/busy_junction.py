@@ -18,7 +18,7 @@ with open("map.csv", "w") as file:
 
 with started("map.csv") as (program, send):
     send("", "Town first", seconds=10)
-    send(PRESS + PRESS, "100,000 streets")
+    send(PRESS, "100,000 streets")
     send(LEFT + PRESS, "(1 of 100,000)")
     send(PRESS, "No number")  # Road 1
     send(LEFT + PRESS, "Junction", seconds=1)
@@ -36,7 +36,7 @@ with open("map.csv", "w") as file:
 
 with started("map.csv") as (program, send):
     send("", "Town first", seconds=10)
-    send(PRESS * 3, "Middle of the street")
-    send(RIGHT + PRESS + PRESS, "(1 of 50,000)", seconds=5)
+    send(PRESS * 2, "Middle of the street")
+    send(RIGHT + PRESS, "(1 of 50,000)", seconds=5)
     send(RIGHT * 50 + LEFT * 51 + PRESS, "Destination", seconds=15)
     check_result(program, send, "segment: H9999\nside: none\nposition: 100.0%\n")

@@ -20,7 +20,7 @@ with started("map.csv") as (_, send):
     send("", "Town first")
     send(PRESS + LEFT, "20,000 towns")
     hold_and_press("(1 of 20,000)")  # on the dial of letters
-    hold_and_press("Choose the street")  # on the list of names
-    send(PRESS + PRESS + LEFT, "houses")
+    hold_and_press("Choose the house")  # on the list of names
+    send(PRESS + LEFT, "houses")
     hold_and_press("(1 of 20,001)")  # on the dial of digits
     hold_and_press("Destination")  # on the list of houses

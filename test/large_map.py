@@ -24,8 +24,7 @@ with started("map.csv") as (program, send):
     send(RIGHT + PRESS, "300,001 streets")
     send(LEFT + PRESS, "(1 of 300,001)")
     send(LEFT, "Zed Way")
-    send(BACK + LEFT + PRESS, "(1 of 1)")
-    send(PRESS + PRESS, "500,499,999 houses")
+    send(BACK + LEFT + PRESS, "500,499,999 houses")
     send(PRESS, "10 to 18, even")
     send(LEFT + PRESS, "segment L0")
     send(PRESS)
@@ -38,5 +37,5 @@ number: 1
 segment: L0
 side: left
 position: 5.0%
-movements: 12 dial movements (5 turns, 7 presses), 1 back
+movements: 10 dial movements (5 turns, 5 presses), 1 back
 """, result

@@ -31,7 +31,7 @@ fn main() {
   terminal = Exec.stream(child, :input) else panic("it has no terminal")
   var screen = tui.Pane.new(80, 24, 0)
   wait_for(terminal, edit screen, "Town first")
-  terminal.add("\r\r\r\r".bytes)
+  terminal.add("\r\r".bytes)
   wait_for(terminal, edit screen, "segment S1, right side, 90.0% along")
   terminal.add("\r".bytes)
 
