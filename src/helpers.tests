@@ -31,6 +31,19 @@ pub const york_rows: List<Text> = [
 
 pub fn york() -> Atlas { map_with_points(york_rows) }
 
+// The map of the cases for choices that are taken for the driver. No street is in both towns.
+pub const short_cut_rows: List<Text> = [
+  "York,High Street,S1,left,1,9,A,B",
+  "York,High Street,S1,right,2,10,,",
+  "York,High Street,S2,left,11,19,B,C",
+  "York,Mill Lane,S3,left,1,3,B,D",
+  "York,The Crescent,S4,,,,C,A",
+  "Acomb,Ferry Road,S5,right,2,4,E,F",
+  "Acomb,The Green,S6,,,,G,H",
+]
+
+pub fn short_cuts() -> Atlas { map_with_points(short_cut_rows) }
+
 // High Street meets six streets, each at a point of its own, and doesn't meet two others.
 pub fn six_junctions() -> Atlas {
   var rows: List<Text> = ["York,Zion Place,Z,left,1,9,Z1,Z2", "York,Market Street,M,left,1,9,,"]

@@ -2,7 +2,7 @@
 import sockets { FakeSignals }
 import system { FakeDisk, FakeEnv, FakeLog, FakeStdin, FakeStdout }
 import unix { FakeTerminal }
-import ./helpers { csv_with_points, sample_csv, york_rows }
+import ./helpers { csv_with_points, sample_csv, short_cut_rows, york_rows }
 
 const header = "town,street,segment,side,first,last\n"
 
@@ -90,6 +90,81 @@ test "README.md's examples give what it says" {
   expect Stdout.out.ends_with(
     "town: Ashby\nstreet: Church Street\n{place}\nmovements: {movements}, 0 backs\n"
   )
+}
+
+test "the last street and the last house are printed as if they were chosen, but aren't counted" {
+  run_as_written()
+  Fs.files["map.csv"] = copy sample_csv.bytes
+  Stdin.after(1s, "\r\r\r\r\r\x1b[C\r\r")
+  expect main() == 0
+  expect Stdout.out.ends_with("""
+    town: Ashby
+    street: Kings Avenue
+    number: 2
+    segment: S112
+    side: right
+    position: 10.0%
+    movements: 7 dial movements (1 turn, 6 presses), 0 backs
+
+    """)
+}
+
+// R and L are turns, and P is a press.
+fn keys_for(moves: Str) -> Text {
+  moves.replace(" ", "").replace("R", "\x1b[C").replace("L", "\x1b[D").replace("P", "\r")
+}
+
+test "so are the only town, the only other street and a middle with no Junction beside it" {
+  run_as_written()
+  Fs.files["map.csv"] = csv_with_points(short_cut_rows).into_bytes()
+  (moves, address, segment, position, movements) = each(
+    (
+      "RP RRP LP RP",
+      "town: York\nstreet: Mill Lane\njunction: High Street",
+      "S3",
+      "0.0%",
+      "9 dial movements (5 turns, 4 presses)",
+    ),
+    (
+      "RP P LP",
+      "town: Acomb\nstreet: Ferry Road\nnumber: none",
+      "S5",
+      "50.0%",
+      "5 dial movements (2 turns, 3 presses)",
+    ),
+    (
+      "RP LP",
+      "town: Acomb\nstreet: The Green\nnumber: none",
+      "S6",
+      "50.0%",
+      "4 dial movements (2 turns, 2 presses)",
+    ),
+    (
+      "RP LLP RP RP",
+      "town: York\nstreet: The Crescent\njunction: High Street",
+      "S4",
+      "100.0%",
+      "9 dial movements (5 turns, 4 presses)",
+    ),
+  )
+  Stdin.after(1s, keys_for("{moves} P"))
+  expect main() == 0
+  expect Stdout.out.ends_with("""
+    {address}
+    segment: {segment}
+    side: none
+    position: {position}
+    movements: {movements}, 0 backs
+
+    """)
+}
+
+test "a result that was taken for the driver still waits for the press that finishes" {
+  run_as_written()
+  Fs.files["map.csv"] = csv_with_points(short_cut_rows).into_bytes()
+  Stdin.after(1s, keys_for("RP LP"))
+  Stdin.after(1h, "\x03")
+  expect main() == 130 and Stdout.out.contains("Destination") and not Stdout.out.contains("town: ")
 }
 
 test "quitting without an address isn't a success" {

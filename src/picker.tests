@@ -1,6 +1,9 @@
-import ./helpers { sample_map, six_junctions, word_for, york }
+import ./ranges { House }
+import ./helpers { map_of, sample_map, short_cuts, six_junctions, word_for, york }
 
 fn Picker.word(self) -> Text? { @highlighted().map(choice => word_for(choice)) }
+
+fn Picker.words(self) -> List<Text> { @screen.step.choices.map(choice => word_for(choice)) }
 
 // Turns clockwise to each of these choices, and presses.
 fn Picker.choose(edit self, words: [Str]) {
@@ -98,4 +101,52 @@ test "one back undoes a letter of the other street, and those filled in after it
   expect picker.screen.step.typed() == "MILL ".char_list()
   picker.back()
   expect picker.screen.step.typed() == [] and picker.word() == "M"
+}
+
+test "a map of one street still asks where to start, and then goes straight to the houses" {
+  var picker = Picker.new(map_of(["York,High Street,S1,left,1,3"]))
+  expect picker.words() == ["town", "street"]
+  picker.press()
+  expect picker.screen.step.town == "York" and picker.screen.step.street == "High Street"
+  expect picker.words() == ["1 S1 left", "3 S1 left", "no number"]
+  picker.press()
+  expect picker.screen.step.question is :answered(:house(House { number: 1, position: 250, .. }))
+  expect picker.movements == Movements { presses: 2 }
+}
+
+test "a street's only house isn't taken, since No number is beside it" {
+  var picker = Picker.new(map_of(["York,High Street,S1,left,7,7"]))
+  picker.choose([each("town", "street")])
+  expect picker.words() == ["7 S1 left", "no number"]
+}
+
+test "the last town is taken, but one that's spelled in full isn't while another is left" {
+  towns = ["Acomb", "Bath", "Derby", "Ely", "York", "York Heath"]
+  var picker = Picker.new(map_of(towns.map(town => "{town},High Street,{town},left,1,3")))
+  picker.choose(["town", "B"])
+  expect picker.screen.step.town == "Bath" and picker.screen.step.street == "High Street"
+  expect picker.words() == ["1 Bath left", "3 Bath left", "no number"]
+  expect picker.movements == Movements { turns: 1, presses: 2 }
+
+  picker.back()
+  picker.choose(["Y"])
+  expect picker.screen.step.typed() == "YORK".char_list()
+  expect picker.words() == ["York", "York Heath"]
+}
+
+test "one back undoes a choice and all that was taken after it" {
+  (map, earlier, last): (Atlas, List<Str>, Str) = each(
+    (sample_map(), ["town", "A", "B", "Ashby"], "A"),
+    (sample_map(), ["town", "A", "B", "Ashby", "A"], "2"),
+    (short_cuts(), ["street"], "The Green"),
+    (short_cuts(), ["street", "Mill Lane", "no number"], "junction"),
+    (map_of(["York,The Green,S1,,,"]), [], "street"),
+  )
+  var picker = Picker.new(map)
+  picker.choose(earlier)
+  before = picker.screen.step
+  picker.choose([last])
+  picker.back()
+  expect picker.screen.step == before and picker.word() == last
+  expect picker.movements.presses == earlier.size + 1 and picker.movements.backs == 1
 }

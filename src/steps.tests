@@ -1,4 +1,6 @@
-import ./helpers { map_of, map_with_points, sample_map, six_junctions, word_for, york, york_rows }
+import ./helpers {
+  map_of, map_with_points, sample_map, short_cuts, six_junctions, word_for, york, york_rows,
+}
 import ./ranges { Side }
 
 fn Step.offered(self) -> Text { @choices.map(choice => word_for(choice)).join(",") }
@@ -206,4 +208,17 @@ test "the other street is spelled as any name is" {
 test "a map may have nothing but a street with no houses" {
   map = map_with_points(["York,The Crescent,S5,,,,C,A"])
   expect step_after(map, ["town"]).question == :answered(:middle("S5"))
+}
+
+test "once the only town is taken, whatever has several choices is still asked" {
+  expect step_after(short_cuts(), ["street", "Mill Lane"]).offered()
+    == "1 S3 left,3 S3 left,no number"
+  expect step_after(short_cuts(), ["street", "The Crescent"]).offered() == "middle,junction"
+  expect step_after(short_cuts(), ["street", "The Crescent", "junction"]).offered()
+    == "S4 0,S4 1000"
+}
+
+test "the other street is taken once a letter leaves no other" {
+  expect step_after(six_junctions(), ["town", "H", "junction", "B"]).question
+    == :answered(:junction("Bell Lane", Corner { point: "P2", segment: "H1", position: 1000 }))
 }

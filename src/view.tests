@@ -1,7 +1,7 @@
 // A Session runs the view with no terminal.
 import unicode
 import ./atlas { Atlas }
-import ./helpers { map_of, map_with_points, sample_map, six_junctions, word_for, york }
+import ./helpers { map_of, map_with_points, sample_map, short_cuts, six_junctions, word_for, york }
 
 const right = "\x1b[C"
 const left = "\x1b[D"
@@ -484,4 +484,25 @@ test "a junction's screen names the other street, and marks the end of the road 
   ]
   expect frame_on(york(), "{york_junction}{right}\r", (40, 2)).text().lines()
     == ["Junction Mill Lane", "segment S1, no side, 100.0% along"]
+}
+
+test "what's taken for the driver is in the headings, in the style of what was chosen" {
+  (map, keys, headings, asked) = each(
+    (sample_map(), "\r\r\r\r\r", ["Ashby", "Kings Avenue", "Number"], "Choose the house"),
+    (short_cuts(), "{right}\r{right}{right}\r", ["York", "Mill Lane", "Number"], "house (1 of 3)"),
+    (
+      short_cuts(),
+      "{right}\r{left}\r",
+      ["Acomb", "The Green", "Middle of the street"],
+      "Destination",
+    ),
+    (
+      short_cuts(),
+      "{right}\r{left}{left}\r{right}\r",
+      ["York", "The Crescent", "High Street"],
+      "Choose the junction (1 of 2)",
+    ),
+  )
+  frame = frame_on(map, keys, (80, 24))
+  expect text_in(frame, chosen).contains(headings.join("")) and frame.text().contains(asked)
 }
