@@ -165,10 +165,7 @@ fn Step.just_after(self, position: Size, map: Atlas) -> Step {
     (:number(number), :digit(digit)) => {
       spell_number(number.after(digit), @town, @street, chosen_at)
     }
-    (:number(number), :exact_number) => match number.exact_houses() {
-      [only] => @answered_by(:house(only))
-      several => Step { ..self, choices: house_list(several) }
-    }
+    (:number(number), :exact_number) => Step { ..self, choices: house_list(number.exact_houses()) }
     (:number(_), :house(house)) => @answered_by(:house(house))
     (:number(_), :no_number) => ask_for_kind(map, @chosen_town(), @chosen_street())
     (:kind_of_place, :middle) =>
@@ -319,10 +316,8 @@ fn ask_for_point(map: Atlas, town: Text, street: Text, other: Text) -> Step {
     }
   }
 
-  match map.roads.junctions(town, street, other) {
-    [only] => Step { town, street, question: :answered(:junction(other, only)), choices: [] }
-    several => Step { town, street, question: :point(other), choices: point_list(several) }
-  }
+  choices = point_list(map.roads.junctions(town, street, other))
+  Step { town, street, question: :point(other), choices }
 }
 
 fn ask_for_name(map: Atlas, field: Field, town: Text?, street: Text?) -> Step {
