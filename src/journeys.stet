@@ -4,7 +4,7 @@ import ./atlas { Atlas }
 import ./numbers
 import ./ranges { House, Number }
 import ./roads { Address, Field }
-import ./steps { Choice, Step, Subject }
+import ./steps { Choice, Step }
 
 // Whatever a driver chooses, there's a next choice until there's a result, and that's on the map.
 // `turns` says how far to turn before each press.
@@ -24,7 +24,7 @@ pub fn wander(map: Atlas, turns: [Size]) -> Address {
 }
 
 // A driver can get to any address, by either field first and from any word of each name. `words`
-// says which word to spell the first name from, the second and any third, counting round.
+// says which word to spell the town from, the street and any other street, counting round.
 pub fn enter(map: Atlas, address: Address, first: Field, words: (Size, Size, Size)) -> Address {
   proved require map.roads.has(address)
   claim never panics
@@ -34,34 +34,38 @@ pub fn enter(map: Atlas, address: Address, first: Field, words: (Size, Size, Siz
   var step = Step.first()
   choose(edit step, :start_with(first), map)
 
-  // Any of the questions may have been answered for the driver.
-  if step.question is :name(_, _) { enter_name(edit step, address, words.0, map) }
-  if step.question is :name(_, _) { enter_name(edit step, address, words.1, map) }
-  match address.place {
-    :house(house) => enter_house(edit step, address, house, map)
-    :middle(_) => enter_kind(edit step, address, :middle, map)
-    :junction(_, corner) => {
-      enter_kind(edit step, address, :junction, map)
-      if step.question is :name(_, _) { enter_name(edit step, address, words.2, map) }
-      if step.question is :point(_) { choose(edit step, :point(corner), map) }
+  // The loop answers whatever is asked, so this shows that the driver had the choice.
+  prove step.asks_for(steps.subject_of(first)) or step.has_answer(steps.subject_of(first))
+  while step.question is not :answered(_) {
+    invariant is_on_course(step, address, map) and step.is_unspelled()
+    invariant step.question is not :order
+    decreases step.questions_left()
+
+    match (copy step.question, address.place) {
+      (:name(:town, _), _) => enter_name(edit step, address, words.0, map)
+      (:name(:street, _), _) => enter_name(edit step, address, words.1, map)
+      (:name(:other_street, _), _) => enter_name(edit step, address, words.2, map)
+      (:number(_), :house(house)) => enter_house(edit step, address, house, map)
+      (:number(_), _) => choose(edit step, :no_number, map)
+      (:kind_of_place, :middle(_)) => choose(edit step, :middle, map)
+      (:kind_of_place, _) => choose(edit step, :junction, map)
+      (:point(_), :junction(_, corner)) => choose(edit step, :point(corner), map)
+      else => panic("that question isn't on the way to this address")
     }
   }
 
   result_of(step)
 }
 
-// Dials the name's letters for as long as there's a dial, and then takes the name from any list.
+// Dials the name's letters for as long as there's a dial, and then takes the name from the list,
+// unless it has been taken already.
 fn enter_name(edit step: Step, address: Address, word: Size, map: Atlas) {
   proved require step.question is :name(_, _) and step.is_unspelled()
   proved require is_on_course(step, address, map)
   claim never panics
   claim terminates
   claim is_on_course(step, address, map) and step.is_unspelled()
-  claim if (old step).question is :name(:other_street, _) {
-    step.question is :point(_) | :answered(_)
-  } else {
-    step.names_left() == (old step).names_left() - 1 and step.follows_a_name()
-  }
+  claim step.questions_left() < (old step).questions_left()
 
   :name(subject, offered) = copy step.question else panic("it isn't asking for a name")
   label = match (subject, address.place) {
@@ -74,12 +78,13 @@ fn enter_name(edit step: Step, address: Address, word: Size, map: Atlas) {
   name = offered.matches.first_where(name => name.label == label) else panic("the name is missing")
   start = name.word_starts[word % name.word_starts.size]
 
-  while asks_for(step, subject) and step.choices.has(:list_names) {
+  while step.choices.has(:list_names) {
     invariant is_on_course(step, address, map)
     invariant step.question is :name(asked, names)
       and asked == subject
       and names.matches.has(name)
       and name.reads_as(start, names.typed)
+    invariant step.questions_left() == (old step).questions_left()
     decreases (step.keys_left(), step.buttons_left())
 
     next = name.letters.get(start + step.typed().size)
@@ -91,9 +96,10 @@ fn enter_name(edit step: Step, address: Address, word: Size, map: Atlas) {
 
     prove if next is some(letter) { step.choices.has(:letter(letter)) }
     choose(edit step, if next is some(letter) { :letter(letter) } else { :list_names }, map)
+    if not (step.question is :name(asked, _) and asked == subject) { return }
   }
 
-  if asks_for(step, subject) { choose(edit step, :name(name), map) }
+  choose(edit step, :name(name), map)
 }
 
 // Dials the number's digits until the house is listed, or OK takes it.
@@ -119,23 +125,6 @@ fn enter_house(edit step: Step, address: Address, house: House, map: Atlas) {
 
     choose(edit step, choice, map)
   }
-}
-
-// Takes No number, unless the street has no houses, and then the middle or Junction.
-fn enter_kind(edit step: Step, address: Address, kind: Choice, map: Atlas) {
-  proved require (kind, address.place) is (:middle, :middle(_)) | (:junction, :junction(_, _))
-  proved require step.question is :number(_) | :kind_of_place and is_on_course(step, address, map)
-  claim never panics
-  claim terminates
-  claim is_on_course(step, address, map) and step.is_unspelled()
-  claim (kind, step.question) is (:middle, :answered(_)) | (:junction, :name(:other_street, _))
-
-  if step.question is :number(_) { choose(edit step, :no_number, map) }
-  if step.question is :kind_of_place { choose(edit step, kind, map) }
-}
-
-fn asks_for(step: Step, subject: Subject) -> Bool {
-  step.question is :name(asked, _) and asked == subject
 }
 
 spec fn is_on_course(step: Step, address: Address, map: Atlas) -> Bool {

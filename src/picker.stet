@@ -25,6 +25,9 @@ pub type Picker {
     past.step.is_from(@map.roads) and past.pointer < past.step.choices.size
   }
 
+  // The driver is never asked to choose from a list of one, even after going back.
+  claim @screen.step.choices.size != 1 and every past in @history { past.step.choices.size != 1 }
+
 pub fn Picker.new(take map: Atlas) -> Picker {
   claim identical(result.map.value, old map) and result.history.is_empty()
   claim result.screen.step.question is :order and result.screen.pointer == 0
@@ -90,7 +93,7 @@ pub fn Picker.press(edit self) {
   @movements.presses += 1
 }
 
-// Filled-in letters are part of the step that a choice led to, so they go along with it.
+// What's filled in or taken is part of the step that a choice led to, so it goes along with it.
 pub fn Picker.back(edit self) {
   claim identical(@map, old @map)
   claim identical(@screen, (old @history).last() else old @screen)

@@ -204,12 +204,63 @@ pub spec fn Step.is_unspelled(self) -> Bool {
   }
 }
 
+pub spec fn Step.asks_for(self, subject: Subject) -> Bool {
+  @question is :name(asked, _) and asked == subject
+}
+
+// Whether this name has been chosen or taken.
+pub spec fn Step.has_answer(self, subject: Subject) -> Bool {
+  match subject {
+    :town => @town is not none
+    :street => @street is not none
+    :other_street => @question is :point(_) | :answered(_)
+  }
+}
+
+spec fn Step.keeps_answers(self, before: Step) -> Bool {
+  every subject: Subject {
+    if before.has_answer(subject) { @has_answer(subject) }
+  }
+}
+
+// No number is the last choice on the first screen of the house question, and is on no other.
+pub spec fn Step.has_no_number_in_place(self, before: Step) -> Bool {
+  every at, choice in @choices {
+    (choice is :no_number)
+      == (@question is :number(_) and before.question is not :number(_) and at == @choices.size - 1)
+  }
+}
+
+// Whether this is `before`, or that was a list of one and this is the start of a later question,
+// with just the same addresses left.
+spec fn Step.is_forced_from(self, before: Step, map: Roads) -> Bool {
+  identical(self, before)
+    or (before.choices.size == 1
+      and @questions_left() < before.questions_left()
+      and @is_unspelled()
+      and @has_no_number_in_place(before)
+      and @keeps_answers(before)
+      and (if before.question is :name(subject, _) {
+        @has_answer(subject)
+      } else {
+        @question is :answered(_)
+      })
+      and every address: Address {
+        if map.has(address) { @is_open_to(address) == before.is_open_to(address) }
+      })
+}
+
 // How many of the town and the street are still to be chosen.
 pub spec fn Step.names_left(self) -> Int { Int(@town is none) + Int(@street is none) }
 
 // After a town or a street comes the other of the two, or else the first question about the place.
 pub spec fn Step.follows_a_name(self) -> Bool {
   @question is :name(:town | :street, _) | :number(_) | :kind_of_place
+}
+
+pub spec fn Step.is_nearer_than(self, before: Step) -> Bool {
+  (@questions_left(), @keys_left(), @buttons_left())
+    < (before.questions_left(), before.keys_left(), before.buttons_left())
 }
 
 // How far a step is from a result: in questions, then in letters or digits, and then in whether

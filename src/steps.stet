@@ -75,6 +75,10 @@ pub type Step {
   claim if @question is :name(_, names) { names.is_filled_in() }
   claim if @question is :number(number) { number.is_filled_in() }
 
+  // Only these are ever taken for the driver. A name is taken if, and only if, no other is left.
+  claim if @choices is [only] { only is :name(_) | :house(_) | :middle | :point(_) }
+  claim if @question is :name(_, names) { (@choices.size == 1) == (names.matches.size == 1) }
+
 pub fn Step.first() -> Step {
   claim result.question is :order and result.town is none and result.street is none
 
@@ -93,6 +97,35 @@ pub fn Step.typed(self) -> List<Char> {
 // Returns what the driver sees next, after making the choice at this position.
 pub fn Step.after(self, position: Size, map: Atlas) -> Step {
   proved require position < @choices.size and @is_from(map.roads)
+  claim never panics
+  claim terminates
+  claim result.is_from(map.roads) and result.choices.size != 1
+
+  // Nothing that's taken for the driver rules out an address that the choice leads to.
+  claim every address: Address {
+    if map.roads.has(address) {
+      result.is_open_to(address) == @leads_to(@choices[position], address)
+    }
+  }
+
+  // It stays on this question or starts a later one, with no word of a name blocked.
+  claim match (@question, @choices[position]) {
+    (:name(subject, names), :letter(letter)) if not result.has_answer(subject) => {
+      result.question is :name(asked, next)
+        and asked == subject
+        and next.follows(names, letter)
+        and result.town == @town
+        and result.street == @street
+    }
+    (_, :list_names) =>
+      identical(result.question, @question) and result.town == @town and result.street == @street
+    (_, :start_with(field)) => result.is_unspelled()
+      and (result.asks_for(subject_of(field)) or result.has_answer(subject_of(field)))
+    (:number(_), :digit(_) | :exact_number) => result.question is :number(_) | :answered(_)
+    else => result.is_unspelled() and result.questions_left() < @questions_left()
+  }
+
+  claim result.has_no_number_in_place(self) and result.is_nearer_than(self)
 
   @just_after(position, map).with_forced_choices(map)
 }
@@ -100,8 +133,21 @@ pub fn Step.after(self, position: Size, map: Atlas) -> Step {
 // A press on a list of one would decide nothing, so that choice is taken for the driver.
 fn Step.with_forced_choices(take self, map: Atlas) -> Step {
   proved require @is_from(map.roads)
+  claim never panics
+  claim terminates
+  claim result.is_from(map.roads) and result.choices.size != 1
+  claim result.is_forced_from(old self, map.roads)
 
-  if @choices.size == 1 { @just_after(0, map).with_forced_choices(map) } else { self }
+  var step = self
+  while step.choices.size == 1 {
+    invariant step.is_from(map.roads) and step.is_forced_from(old self, map.roads)
+    decreases step.questions_left()
+
+    next = step.just_after(0, map)
+    _ = replace(edit step, next)
+  }
+
+  step
 }
 
 // Returns the step that follows the choice at this position, even if that's a list of one.
@@ -135,23 +181,17 @@ fn Step.just_after(self, position: Size, map: Atlas) -> Step {
       and result.names_left() == 2
     (_, :no_number) => result.question is :kind_of_place
     (_, :junction) => result.question is :name(:other_street, _) and result.is_unspelled()
-    (:name(:other_street, _), :name(_)) => result.question is :point(_) | :answered(_)
-    (_, :name(_)) =>
-      result.is_unspelled() and result.names_left() == @names_left() - 1 and result.follows_a_name()
-    else => true
+    (:name(:other_street, _), :name(_)) => result.question is :point(_)
+    (:name(subject, _), :name(_)) => result.has_answer(subject)
+      and result.is_unspelled()
+      and result.names_left() == @names_left() - 1
+      and result.follows_a_name()
+    (_, :digit(_) | :exact_number) => result.question is :number(_)
+    else => result.question is :answered(_)
   }
 
-  // No number is the last choice on the first screen of the house question, and is on no other.
-  claim every at, choice in result.choices {
-    (choice is :no_number)
-      == (result.question is :number(_)
-        and @question is not :number(_)
-        and at == result.choices.size - 1)
-  }
-
-  // Every choice brings the result nearer.
-  claim (result.questions_left(), result.keys_left(), result.buttons_left())
-    < (@questions_left(), @keys_left(), @buttons_left())
+  claim result.keeps_answers(self)
+  claim result.has_no_number_in_place(self) and result.is_nearer_than(self)
 
   chosen_at = @chosen_at + [@typed().size]
   match (@question, @choices[position]) {
@@ -251,6 +291,7 @@ fn ask_for_rest(map: Atlas, town: Text?, street: Text?) -> Step {
   road = map.roads.ranges(town_label, street_label)
   if road.is_empty() { return ask_for_kind(map, town_label, street_label) }
   number = NumberSpeller.new(road)
+  prove road[0].house(road[0].first) is some(house) and number.has_left(house)
   choices = number_choices(number) + [:no_number]
   Step { town, street, question: :number(number), choices }
 }
