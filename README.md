@@ -18,6 +18,16 @@ houses are left.
 The middle of the dial is one turn back from its first letter. **List** shows every name that's
 left, and **OK** takes a house number as it stands, such as 1 on a street that also has 12.
 
+You're never asked to choose from a list of one. When just one town, street or house is left, the
+picker takes it and goes on, whether you narrowed it down or it was alone from the start. So it does
+with the other street of a junction, and with Middle of the street when there's no Junction. Several
+may be taken in a row, as far as the result, which still waits for the press that finishes. What's
+taken is shown and printed as if you had chosen it, and adds no movements. Back undoes it along with
+your last choice.
+
+The first screen always asks for Town first or Street first. York isn't taken while York Heath is
+left, and a street's only house isn't taken, since No number is beside it.
+
 **No number** is the last choice on the first screen of the house question, where one turn back
 reaches it. It leads to **Middle of the street**, or to **Junction** and the name of a street that
 meets this one. If the two meet at several points, those are listed. A street with no houses, such as
@@ -112,11 +122,15 @@ the program runs, and src/journeys.stet joins the steps into whole journeys.
   no house.
 - Filling in goes as far as it can. The dial never has a single letter or digit to choose, unless a
   name or a number could also end there.
+- No screen has just one choice, even after Back. Only a name, a house, a point or the middle of a
+  street is ever taken for the driver, and that rules out no destination. A name is taken if, and only
+  if, it's the only one left.
 - A range matches a number exactly when the number is between its ends and on its odd or even side.
   The result has such a range's segment and side, and stands in the middle of its plot, rounded down.
   A range's houses are placed in order.
 - A turn moves to the next or the previous choice, and goes round at the ends. A press takes the
-  choice that the dial points at, and then points at the first of the next ones.
+  choice that the dial points at, and then points at the first of the next ones. It counts as one
+  movement, however much is taken after it.
 - Back returns to the very screen on which the last choice was made, however the dial has been
   turned since. Each back adds one to its own count, and so does each turn and press until there's a
   result. After that, turns and presses change nothing in the picker.
@@ -135,11 +149,12 @@ Elsewhere than in a choice, they don't rule out a panic.
   name into letters and words. That rows which disagree on points are refused, and the lines that a
   refusal gives.
 - That the list takes over at five, the order of letters and names, and that a name, a house or a point
-  is offered only once, even if its row is repeated.
-- That Middle of the street comes before Junction and is at 50.0%, that a street with no houses goes
-  straight to them, and that two streets with one point in common need no list of points.
-- The keys, the screen and the printed result. That includes which letters are dimmed, and that the
-  one that's highlighted is the one that the dial points at.
+  is offered only once, even if its row is repeated. So it's only tested that the last house or point
+  makes a list of one, and is taken.
+- That Middle of the street comes before Junction and is at 50.0%, that it's taken when there's no
+  Junction, and that a street with no houses goes straight to them.
+- The keys, the screen and the printed result. That includes which letters are dimmed, that the one
+  that's highlighted is the one that the dial points at, and that what's taken is in the headings.
 - That the choice and the result are whole in any window that can hold them, and that the picture is
   whole or left out.
 - That the screen keeps up with a key that's held down.
