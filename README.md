@@ -101,56 +101,59 @@ and side, and hold a number in common.
   of two, in the order of its rows. That may be far from halfway along the street.
 
 ## What's proved
-These hold for every map that has loaded. Most are claims on `Step.after` and on the `Picker` that
-the program runs, and src/journeys.stet joins the steps into whole journeys.
-- Everything that's offered leads to a destination on the map, which is a house, a junction or the
-  middle of a street. Whatever is chosen, there's another choice until there's a result, which comes
-  after finitely many presses and is such a destination, on a segment of its own street in its town.
+These hold for every map that has loaded. A destination is a house, a junction or the middle of a street.
+- Everything that's offered leads to a destination on the map. Whatever you choose, you come to a
+  result in the end, and it's on a segment of the street and town that you chose.
 - Every destination can be entered, by town or by street first, and from any word of each name. A dial
-  has every letter or digit that goes on, and OK once a whole number is typed. A list has every name
-  or house that's left, or after OK, every house with that number.
-- A junction is offered just where two streets with different names both have the end of a segment.
-  It can be entered from the other street too, at the same point, in each town where that has an end
-  there. It's on the street's first segment at that point, at 0.0% if that starts there, or else 100.0%.
-- The middle of a street is on its middle segment, or the earlier of two, in the order in which the
-  loader handed them over.
-- No number is the last choice on the first screen of the house question, and is on no other.
-- Every list has its houses by number, then by segment, and then left before right, and its points by
-  segment and then by position.
-- A choice rules out just the destinations that don't go with it. A letter is filled in only if every
-  name that's left goes on with it, from each of its words that fits so far. Filling in digits drops
-  no house.
+  has every letter or digit that can come next, and OK once a house's full number is typed. A list has
+  every name or house that's left, or after OK, every house with that number.
+- A choice rules out just the destinations that don't go with it.
+- A letter is filled in only if there's no other way to go on, whichever name you mean and whichever
+  of its words you began at. Filling in digits drops no house.
 - Filling in goes as far as it can. The dial never has a single letter or digit to choose, unless a
   name or a number could also end there.
 - No screen has just one choice, even after Back. Only a name, a house, a point or the middle of a
-  street is ever taken for the driver, and that rules out no destination. A name is taken if, and only
-  if, it's the only one left.
+  street is ever taken for you, and that rules out no destination. A name is never taken while
+  another is left.
 - A range matches a number exactly when the number is between its ends and on its odd or even side.
-  The result has such a range's segment and side, and stands in the middle of its plot, rounded down.
-  A range's houses are placed in order.
+  The result has such a range's segment and side. A range's houses share that side in equal plots, in
+  order, and the position is the middle of the house's plot, rounded down.
+- No number is the last choice on the first screen of the house question, and is on no other.
+- A junction is offered just where two streets with different names both have the end of a segment.
+  You can get to the same point from the other street, in each town where that street reaches it.
+- A junction is on the first of your street's segments that has an end there. It's at 0.0% if that
+  segment starts there, or else at 100.0%.
+- Houses are listed by number, then by segment, and then left before right. Points are listed by
+  segment and then by position. Here and for a junction, segments are ordered as text, so S10 is
+  before S9.
+- The middle of a street is on its middle segment, or the earlier of two, in the order in which its
+  rows first give them.
 - A turn moves to the next or the previous choice, and goes round at the ends. A press takes the
-  choice that the dial points at, and then points at the first of the next ones. It counts as one
-  movement, however much is taken after it.
+  choice that the dial points at, and then points at the first of the next ones.
 - Back returns to the very screen on which the last choice was made, however the dial has been
-  turned since. Each back adds one to its own count, and so does each turn and press until there's a
-  result. After that, turns and presses change nothing in the picker.
+  turned since.
+- Each turn, press and back adds one to its own count, however much is filled in or taken after it.
+  While the result is shown, turns and presses change nothing and aren't counted.
 - Working out where a choice leads never panics or hangs, unless memory runs out.
-- Adding a row to the map adds its houses and no others, and puts its segment last on its street.
-  Dropping repeated rows loses no house, and sorting the names loses no destination.
+- Once a row has been read, storing it adds its houses and no others, and keeps the street's rows in
+  order. Dropping repeated rows loses no house, and sorting the names loses no destination.
 - No two different ranges of a town's street hold one number on the same side of a segment. That's
   checked on every load, and the check is proved to find such a pair if, and only if, there is one.
 
-The proofs begin at the names, ranges, segments and points that the loader hands over, and take each
-name's letters and words as given. They end at the picker, before anything is drawn or printed.
-Elsewhere than in a choice, they don't rule out a panic.
+The proofs begin once the map's rows have been read and its names turned into letters and words. They
+end before anything is drawn or printed. They rule out a panic only in working out a choice.
+
+Most of the claims are on `Step.after` and on the `Picker` that the program runs, and src/journeys.stet
+joins the steps into whole journeys.
 
 ## What's only tested
 - Reading the CSV into names, ranges, segments and points, which labels count as one, and turning a
   name into letters and words. That rows which disagree on points are refused, and the lines that a
   refusal gives.
-- That the list takes over at five, the order of letters and names, and that a name, a house or a point
-  is offered only once, even if its row is repeated. So it's only tested that the last house or point
+- That a name, a house or a point is offered only once, even if it's in several rows. The proofs would
+  allow a list with York in it twice. So it's only tested that the last town, street, house or point
   makes a list of one, and is taken.
+- That the list takes over at five, and the order of letters and names.
 - That Middle of the street comes before Junction and is at 50.0%, that it's taken when there's no
   Junction, and that a street with no houses goes straight to them.
 - The keys, the screen and the printed result. That includes which letters are dimmed, that the one
