@@ -233,6 +233,43 @@ test "it names the other column, if the header has only a start or only an end" 
   expect Log.lines == ["dial: can't load the map: line 1: the header has no column for {missing}"]
 }
 
+test "a map whose ditto marks would swallow a row is refused, with the line on which they begin" {
+  (text, line) = each(
+    (
+      """
+        {header}York,High Street,S1,left,1,3
+        ",Mill Lane,S2,left,1,3
+        ",Kings Avenue,S3,left,1,3
+
+        """,
+      3,
+    ),
+    (
+      """
+        town,street,segment,side,first,last,note
+        York,High Street,S1,left,1,3,"
+        York,Mill Lane,S2,left,1,3,"
+
+        """,
+      2,
+    ),
+  )
+  Fs.files["map.csv"] = copy text.bytes
+  run_as_written()
+  Stdin.after(1s, "q")
+  expect main() == 2
+  expect Log.lines == [
+    "dial: can't load the map: line {line}: a cell has a line break, perhaps after a stray quote",
+  ]
+}
+
+test "a quoted cell on one line is read" {
+  run_as_written()
+  Fs.files["map.csv"] = copy "{header}York,\"High Street, North\",S1,left,1,3\n".bytes
+  Stdin.after(1s, keys_for("PPP"))
+  expect main() == 0 and Stdout.out.contains("street: High Street, North\n")
+}
+
 test "it says which line of a map isn't UTF-8" {
   Fs.files["map.csv"] =
     concat(["{header}York,A,S1,left,1,9\nLe Pr", [u8(0xe9)], ",A,S2,left,1,9\n"])
