@@ -231,6 +231,77 @@ test "columns are found by name, and others are ignored" {
   expect atlas.roads.ranges("D", "B, C") == [Range { segment: "a", side: :left, first: 1, last: 9 }]
 }
 
+// Each of these is added to the end of a cell, or stands in its place.
+table Quoting | text: Str {
+  ditto       | `"`
+  two_dittos  | `""`
+  then_text   | `"x`
+  with_comma  | `"x,y"`
+}
+
+type Spot = Int where 0 <= it < 7
+type StrayQuote { line: Spot, cell: Spot, quoting: Quoting, is_whole_cell: Bool }
+
+// Returns the map's streets, or else the message with which it's refused.
+fn outcome(lines: [Text], ending: Str) -> (List<Text>, Text?) {
+  map = Atlas.from_csv(lines.join(ending) + ending) catch e { return ([], "{e}") }
+  (labels(map.roads.names(:street, none)).sorted(), none)
+}
+
+// A row is one line. So a map has the streets that its lines have when each is alone under the
+// header, or it's refused with the first line that would be refused alone.
+fn check_lines_stand_alone(quotes: [StrayQuote], ending: Str) {
+  var cells: List<List<Text>> = [["town", "street", "segment", "side", "first", "last", "note"]]
+  for row in 1..7 { cells.push(["T", "Road {row}", "s", "left", "1", "9", "n"]) }
+  for quote in quotes {
+    edit cell = cells[quote.line][quote.cell]
+    if quote.is_whole_cell { cell.clear() }
+    cell.add(quote.quoting.text)
+  }
+
+  lines = cells.map(row => row.join(","))
+  (streets, refusal) = outcome(lines, ending)
+  var expected = Set<Text>()
+  for at, line in lines {
+    row: Text = if at == 0 { "T,Road 0,s,left,1,9,n" } else { line }
+    (alone, refusal_alone) = outcome([lines[0], row], ending)
+    if refusal_alone is not none {
+      expect refusal is some(message) and message.contains("line {at + 1}")
+      return
+    }
+
+    if at > 0 { expected.extend(alone) }
+  }
+
+  expect refusal is none and streets == expected.keys().sorted()
+}
+
+test "no quotes join one line of a map to another" (quotes: [StrayQuote; 4]) {
+  check_lines_stand_alone(quotes[..each(1..5)], each("\n", "\r\n"))
+}
+
+test "nor do two ditto marks, in any two cells" {
+  ditto = List.filled_by(49, at => {
+    StrayQuote { line: at / 7, cell: at % 7, quoting: :ditto, is_whole_cell: true }
+  })
+
+  for at, first in ditto {
+    for second in ditto[at..] { check_lines_stand_alone([first, second], "\n") }
+  }
+}
+
+test "a line break is refused in any quoted cell, with the line on which its row begins" {
+  (line, column, line_break) = (each(0, 1), each(0..7), each("\n", "\r\n", "\r"))
+  var cells: List<List<Text>> = [
+    ["town", "street", "segment", "side", "first", "last", "note"],
+    ["A", "B", "s", "left", "1", "9", ""],
+  ]
+  cells[line][column] = "\"{cells[line][column]}{line_break}\""
+  (_, refusal) = outcome(["", cells[0].join(","), cells[1].join(",")], "\n")
+  expect refusal is some(message)
+    and message.starts_with("line {line + 2}: a cell has a line break")
+}
+
 type Padding = Int where 0 <= it < 4
 type Column { place: u8, capitals: [Bool; 7], before: Padding, after: Padding, is_missing: Bool }
 
