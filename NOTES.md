@@ -19,6 +19,7 @@ None.
     to that same point.
 11. My result is on a segment of the street that I chose, in the town that I chose.
 12. I'm never asked to choose from a list of one.
+13. No address in my map is lost to a stray quote without a refusal.
 
 ## Other rules
 - Case and accents aren't dialed, nor are apostrophes and marks like them, as in John´s, ‘t Hof and
@@ -101,5 +102,7 @@ None.
   is refused, with its line, if it repeats a column, lacks any of the six, or has only
   one of start and end. All that it lacks are named. Columns called start and end are always read as
   points.
+- A line break is an LF or a CR, and is refused in the header's cells too. Other separators in a cell,
+  such as U+2028, can't end a row, and are spaces.
 - A map with a bad row is refused whole, with that row's line. If two rows overlap, the message has
   the first line on which each is written.

@@ -90,6 +90,8 @@ A repeated row counts once. A map is refused if two different rows have the same
 and side, and hold a number in common.
 
 ## Limits
+- A row is one line. A cell may be quoted, but a map is refused if any cell has a line break in it, even
+  in a column that isn't used. The message gives the line on which that row begins.
 - A list may be long. After STREET it has every name that ends that way, since no letter can tell
   them apart.
 - Words begin only after a space or punctuation, in any script. So a Thai or Chinese name that has
@@ -148,8 +150,8 @@ joins the steps into whole journeys.
 
 ## What's only tested
 - Reading the CSV into names, ranges, segments and points, which labels count as one, and turning a
-  name into letters and words. That rows which disagree on points are refused, and the lines that a
-  refusal gives.
+  name into letters and words. That rows which disagree on points are refused, that no stray quote joins
+  two lines, and the lines that a refusal gives.
 - That a name, a house or a point is offered only once, even if it's in several rows. The proofs would
   allow a list with York in it twice. So it's only tested that the last town, street, house or point
   makes a list of one, and is taken.

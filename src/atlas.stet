@@ -13,6 +13,7 @@ pub type Atlas { pub readonly roads: Roads, pub readonly letters_used: Set<Char>
 pub table Problem   | message: LogLine {
   no_rows           | "the map has no addresses"
   not_utf8          | "the text isn't UTF-8"
+  line_break        | "a cell has a line break, perhaps after a stray quote"
   bad_town          | "the town needs a letter or a digit"
   bad_street        | "the street needs a letter or a digit"
   blank_segment     | "the segment is blank"
@@ -121,6 +122,10 @@ type MapReader { rows: csv.Reader, towns: KnownNames, streets: KnownNames }
 type Entry { line: Int, town: Frozen<Name>, street: Frozen<Name>, stretch: Stretch, ends: Ends? }
 
 fn MapReader.new(text: Str) -> MapReader {
+  // The header has to be one line too.
+  var header = csv.reader(text, ',')
+  _ = read_row(edit header)
+
   columns = csv.column_names<Row>()
   var rows = csv.named_reader(text, ',')
 
@@ -143,7 +148,7 @@ fn MapReader.new(text: Str) -> MapReader {
 }
 
 fn MapReader.next(edit self) -> Entry? {
-  if not @rows.next() { return none }
+  if not read_row(edit @rows) { return none }
   (row, line) = (@rows.decode<Row>(csv.RecordOptions { allow_missing: point_columns }), @rows.line)
   {
     town = @towns.intern(row.town) else fail Problem.bad_town
@@ -152,6 +157,21 @@ fn MapReader.next(edit self) -> Entry? {
   } catch problem {
     fail MapError { line, problem }
   }
+}
+
+// Returns false if no rows are left. CSV lets a quoted cell run over several lines, but then two
+// stray quotes would swallow the rows between them.
+fn read_row(edit rows: csv.Reader) -> Bool {
+  has_row = rows.next() catch e {
+    if e.line > rows.line { fail MapError { line: rows.line, problem: :line_break } }
+    fail e
+  }
+
+  if has_row and rows.row.any(cell => cell.has('\n') or cell.has('\r')) {
+    fail MapError { line: rows.line, problem: :line_break }
+  }
+
+  has_row
 }
 
 // The names that have been read, so that each is spelled and stored only once. Most cells repeat an
