@@ -270,6 +270,20 @@ test "a quoted cell on one line is read" {
   expect main() == 0 and Stdout.out.contains("street: High Street, North\n")
 }
 
+test "a misplaced quote or a wrong number of cells is refused as any bad row is" {
+  cell_count = "the row has a different number of cells than the header"
+  misplaced = "a cell that has a quote in it has to be in quotes, with that quote doubled"
+  (row, message) = each(
+    (`York,High Street,S1,left,1`, cell_count),
+    (`York,High Street,S1,left,1,3,5`, cell_count),
+    (`York,High "Street",S1,left,1,3`, misplaced),
+    (`York,"High" Street,S1,left,1,3`, misplaced),
+    (`York,"High Street,S1,left,1,3`, "a quote isn't closed"),
+  )
+  Fs.files["map.csv"] = copy "{header}{row}\n".bytes
+  expect main() == 2 and Log.lines == ["dial: can't load the map: line 2: {message}"]
+}
+
 test "it says which line of a map isn't UTF-8" {
   Fs.files["map.csv"] =
     concat(["{header}York,A,S1,left,1,9\nLe Pr", [u8(0xe9)], ",A,S2,left,1,9\n"])
