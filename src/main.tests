@@ -306,16 +306,37 @@ test "it names a column that's missing, and the header's line" {
 
 type CellIndex = Int where 0 <= it < 6
 
+fn any_spoiler() -> List<u8> {
+  each([0xe9], [0xe2, 0x80], [0xff], [0x00], ['x', '"'], [','], ['\r', 'x'])
+}
+
+// Every refusal begins with its line, and goes on in plain words.
+fn expect_refusal_at(line: Int) {
+  expect main() == 2 and Log.lines.size == 1
+  expect Log.lines[0].starts_with("dial: can't load the map: line {line}: ")
+  expect not Log.lines[0].has('"')
+}
+
 test "whatever spoils a row, the message has its line" (blank_lines: [Bool; 4], at: CellIndex) {
   run_as_written()
-  spoiler: List<u8> = each([0xe9], [0xe2, 0x80], [0xff], [0x00], ['x', '"'], [','], ['\r', 'x'])
+  spoiler = any_spoiler()
   ending = each("\n", "\r\n")
   lines =
     [header.trim()] + blank_lines.map(is_blank => if is_blank { "" } else { "É,B,s,left,1,9" })
   var cells = ["A", "B", "s", "left", "1", "9"].map(cell => copy cell.bytes)
   cells[at].extend(spoiler)
   Fs.files["map.csv"] = concat([lines.join(ending), ending, cells.join(","), ending])
-  expect main() == 2 and Log.lines.any(line => line.contains("line 6"))
+  expect_refusal_at(6)
+}
+
+test "so it has whatever spoils the header" {
+  run_as_written()
+  spoiled = each(
+    concat(["to", any_spoiler(), header[2..]]),
+    concat([each(`"`, `"a"b,`, "town,", "TOWN,"), header]),
+  )
+  Fs.files["map.csv"] = concat(["\n", spoiled, "A,B,s,left,1,9\n"])
+  expect_refusal_at(2)
 }
 
 test "it says so if the map is missing" {
