@@ -14,6 +14,11 @@ pub table Problem   | message: LogLine {
   no_rows           | "the map has no addresses"
   not_utf8          | "the text isn't UTF-8"
   line_break        | "a cell has a line break, perhaps after a stray quote"
+  misplaced_quote   | "a cell that has a quote in it has to be in quotes, with that quote doubled"
+  unclosed_quote    | "a quote isn't closed"
+  lone_cr           | "a line has to end in LF or CR LF, and not in CR alone"
+  wrong_cell_count  | "the row has a different number of cells than the header"
+  repeated_column   | "two columns have the same name"
   bad_town          | "the town needs a letter or a digit"
   bad_street        | "the street needs a letter or a digit"
   blank_segment     | "the segment is blank"
@@ -127,13 +132,15 @@ fn MapReader.new(text: Str) -> MapReader {
   _ = read_row(edit header)
 
   columns = csv.column_names<Row>()
-  var rows = csv.named_reader(text, ',')
+  var rows = csv.named_reader(text, ',') catch e { fail refusal_for(e) }
 
   // Other headings stay as they are, so that two of them can't become the same.
   rows.rename_columns(heading => {
     plain = unicode.trim(heading).lower_ascii()
     if columns.has(plain) { plain } else { heading }
-  })
+  }) catch e {
+    fail refusal_for(e)
+  }
 
   has_points = point_columns.any(column => rows.names.has(column))
   needed = columns.filter(column => has_points or not point_columns.has(column))
@@ -164,7 +171,7 @@ fn MapReader.next(edit self) -> Entry? {
 fn read_row(edit rows: csv.Reader) -> Bool {
   has_row = rows.next() catch e {
     if e.line > rows.line { fail MapError { line: rows.line, problem: :line_break } }
-    fail e
+    fail refusal_for(e)
   }
 
   if has_row and rows.row.any(cell => cell.has('\n') or cell.has('\r')) {
@@ -172,6 +179,20 @@ fn read_row(edit rows: csv.Reader) -> Bool {
   }
 
   has_row
+}
+
+fn refusal_for(error: csv.ParseError) -> MapError {
+  problem: Problem = match error.kind {
+    :bare_quote | :text_after_quote => :misplaced_quote
+    :unclosed_quote => :unclosed_quote
+    :bare_cr => :lone_cr
+    :wrong_cell_count => :wrong_cell_count
+    :duplicate_column => :repeated_column
+    :invalid_utf8 => :not_utf8
+    :too_many_cells | :row_too_long => panic("the reader was given no limits")
+  }
+
+  MapError { line: error.line, problem }
 }
 
 // The names that have been read, so that each is spelled and stored only once. Most cells repeat an

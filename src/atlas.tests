@@ -266,7 +266,7 @@ fn check_lines_stand_alone(quotes: [StrayQuote], ending: Str) {
     row: Text = if at == 0 { "T,Road 0,s,left,1,9,n" } else { line }
     (alone, refusal_alone) = outcome([lines[0], row], ending)
     if refusal_alone is not none {
-      expect refusal is some(message) and message.contains("line {at + 1}")
+      expect refusal is some(message) and message.starts_with("line {at + 1}: ")
       return
     }
 
@@ -347,9 +347,9 @@ test "a header is read however it's written, or refused on its own line for the 
 }
 
 test "a column that's there twice is refused, whatever its case" {
-  expect Atlas.from_csv("\n{each("town", " Town")},{header}A,A,B,s,left,1,9") fails csv.ParseError {
+  expect Atlas.from_csv("\n{each("town", " Town")},{header}A,A,B,s,left,1,9") fails MapError {
     line: 2,
-    kind: :duplicate_column,
+    problem: :repeated_column,
   }
 }
 
@@ -382,7 +382,7 @@ test "a map needs an address, and all six columns" {
   expect atlas_of([]) fails MapError { line: 1, problem: :no_rows }
   expect Atlas.from_csv("") fails MapError { line: 1, problem: :no_rows }
   expect Atlas.from_csv("town,street\nA,B") fails MissingColumns { line: 1, .. }
-  expect atlas_of(["A,B,a,left,1"]) fails csv.ParseError { .. }
+  expect atlas_of(["A,B,a,left,1"]) fails MapError { line: 2, problem: :wrong_cell_count }
 }
 
 test "points play no part in whether rows repeat or overlap" {
@@ -419,7 +419,7 @@ test "a point that looks blank isn't given" (additions: List<(u8, u16)>) {
 test "start and end are found as the other columns are" {
   text = " END,{header.trim()},Start\nQ,A,B,s,,,,P\nP,A,B,s,,,,Q"
   expect Atlas.from_csv(text) fails DifferentEnds { earlier_line: 2, line: 3 }
-  expect Atlas.from_csv("end,{text}") fails csv.ParseError { line: 1, kind: :duplicate_column }
+  expect Atlas.from_csv("end,{text}") fails MapError { line: 1, problem: :repeated_column }
   expect Atlas.from_csv("town,street,segment,side,first,start\n") fails MissingColumns {
     line: 1,
     columns: ["last", "end"],
