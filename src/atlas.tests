@@ -416,6 +416,20 @@ test "a point that looks blank isn't given" (additions: List<(u8, u16)>) {
   }
 }
 
+test "one NULL point is refused, and two don't contradict the segment's points" {
+  mill_lane = "Bath,Mill Lane,S2,left,1,3,null,Null"
+  expect map_with_points(["York,High Street,S1,left,1,3,A,NULL", mill_lane]) fails MapError {
+    line: 2,
+    problem: :one_point,
+  }
+
+  _ = map_with_points([
+    "York,High Street,S1,left,1,3,A,B",
+    mill_lane,
+    "York,High Street,S1,right,2,4,NULL,NULL",
+  ])
+}
+
 test "start and end are found as the other columns are" {
   text = " END,{header.trim()},Start\nQ,A,B,s,,,,P\nP,A,B,s,,,,Q"
   expect Atlas.from_csv(text) fails DifferentEnds { earlier_line: 2, line: 3 }

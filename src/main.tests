@@ -159,6 +159,27 @@ test "so are the only town, the only other street and a middle with no Junction 
     """)
 }
 
+test "streets whose points are NULL don't meet" {
+  run_as_written()
+  Fs.files["map.csv"] = csv_with_points([
+    "York,High Street,S1,left,1,3,NULL,NULL",
+    "Bath,Mill Lane,S2,left,1,3,{each("null,Null", "NULL,NULL")}",
+  ]).into_bytes()
+  Stdin.after(1s, keys_for("PP LP P"))
+  Stdin.after(1h, "q")
+  expect main() == 0 and not Stdout.out.contains("Junction")
+  expect Stdout.out.ends_with("""
+    town: Bath
+    street: Mill Lane
+    number: none
+    segment: S2
+    side: none
+    position: 50.0%
+    movements: 4 dial movements (1 turn, 3 presses), 0 backs
+
+    """)
+}
+
 test "a result that was taken for the driver still waits for the press that finishes" {
   run_as_written()
   Fs.files["map.csv"] = csv_with_points(short_cut_rows).into_bytes()
