@@ -430,6 +430,26 @@ test "one NULL point is refused, and two don't contradict the segment's points" 
   ])
 }
 
+test "NULL is a blank point, however it's written" (
+  capitals: [Bool; 4],
+  additions: List<(u8, u16)>,
+) {
+  word = List.filled_by(4, at => Text(["null", "NULL"][Int(capitals[at])][at..at + 1]))
+  null = with_invisibles(each("", " \u{a0}") + word.join("") + each("", "\t"), additions)
+  unknown = map_with_points(["A,B,s,,,,{each("{null},{null}", ",{null}", "\"{null}\",")}"])
+  expect unknown.roads == map_with_points(["A,B,s,,,,,"]).roads
+  expect map_with_points(["A,B,s,,,,{each("{null},Q", "P,{null}")}"]) fails MapError {
+    line: 2,
+    problem: :one_point,
+  }
+}
+
+test "any other text names a point, and NULL is a name in any other column" {
+  point = each("N/A", "0", "-", "nil", "NUL", "NULL1", "NU LL", "NULL NULL", "\\N")
+  map = map_with_points(["NULL,NULL,NULL,,,,{point},Q", "T,B,s,,,,P,{point}"]).roads
+  expect map.junctions("NULL", "NULL", "B").map(at => "{at.segment} {at.point}") == ["NULL {point}"]
+}
+
 test "start and end are found as the other columns are" {
   text = " END,{header.trim()},Start\nQ,A,B,s,,,,P\nP,A,B,s,,,,Q"
   expect Atlas.from_csv(text) fails DifferentEnds { earlier_line: 2, line: 3 }
