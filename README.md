@@ -83,6 +83,8 @@ each row. A segment's points hold for all of its rows, in any town or street, an
 two rows give it different ones. Two streets with different names meet at each point where both have
 the end of a segment, even if they're in different towns.
 
+In `start` and `end`, NULL in any case counts as blank. Any other text, such as N/A or 0, names a point.
+
 Case and surrounding spaces don't matter in the header. York and YORK are one name, and so are John's
 and John’s. A name is shown as it's first written in its column.
 

@@ -251,10 +251,18 @@ fn parse_stretch(row: Row) -> Stretch {
 }
 
 fn parse_ends(row: Row) -> Ends? {
-  if looks_blank(row.start) and looks_blank(row.end) { return none }
-  ends = Ends { start: visible(tidy(row.start)), end: visible(tidy(row.end)) }
-  if ends.start.is_empty() or ends.end.is_empty() { fail Problem.one_point }
-  ends
+  match (parse_point(row.start), parse_point(row.end)) {
+    (some(start), some(end)) => Ends { start, end }
+    (none, none) => none
+    else => fail Problem.one_point
+  }
+}
+
+// Exports write NULL where a point is unknown.
+fn parse_point(cell: Str) -> Text? {
+  if looks_blank(cell) { return none }
+  point = visible(tidy(cell))
+  if point.equals_no_case_ascii("null") { none } else { point }
 }
 
 fn parse_number(cell: Str) -> Number? { Number.of(try cell.trim().parse_digits(10)) }
