@@ -180,6 +180,39 @@ test "streets whose points are NULL don't meet" {
     """)
 }
 
+fn ring_road(s1: Str, s4: Str) -> List<Text> {
+  [
+    "York,Ring Road,S1,,,,{s1}",
+    "York,Ring Road,S4,,,,{s4}",
+    "York,Ring Road,S3,,,,C,D",
+    "York,Ring Road,S2,,,,B,C",
+  ]
+}
+
+test "the middle of a street is found along its points, if they make one line" {
+  run_as_written()
+  high_street =
+    ["S1,left,1,3,A,B", "S3,left,9,11,C,D", "S2,left,5,7,C,B"].map(row => "York,High Street,{row}")
+  one_press = "1 dial movement (0 turns, 1 press)"
+  (rows, moves, segment, movements) = each(
+    (high_street, "P LP", "S2", "3 dial movements (1 turn, 2 presses)"),
+    (ring_road(s1: "A,B", s4: "D,E"), "P", "S3", one_press),
+    (ring_road(s1: "A,B", s4: "B,E"), "P", "S4", one_press),
+    (ring_road(s1: ",", s4: "D,E"), "P", "S4", one_press),
+  )
+  Fs.files["map.csv"] = csv_with_points(rows).into_bytes()
+  Stdin.after(1s, keys_for("{moves} P"))
+  expect main() == 0
+  expect Stdout.out.ends_with("""
+    number: none
+    segment: {segment}
+    side: none
+    position: 50.0%
+    movements: {movements}, 0 backs
+
+    """)
+}
+
 test "a result that was taken for the driver still waits for the press that finishes" {
   run_as_written()
   Fs.files["map.csv"] = csv_with_points(short_cut_rows).into_bytes()
