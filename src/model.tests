@@ -153,18 +153,44 @@ fn every_address(rows: [Row]) -> List<Address> {
       addresses.push(Address { town, street, goal: :house(house) })
     }
 
-    var segments = List<Text>()
+    var segments = List<Segment>()
     for at, other in rows {
-      if other.is_on_road_of(row) { segments.push_unique(segment_of(at)) }
+      if other.is_on_road_of(row) {
+        segments.push_unique(Segment { label: segment_of(at), points: points_of(at, rows) })
+      }
     }
 
-    while segments.size > 2 { segments = copy segments[1..segments.size - 1] }
-    addresses.push_unique(Address { town, street, goal: :middle("{segments[0]} none 500") })
+    addresses.push_unique(Address { town, street, goal: :middle("{middle_of(segments)} none 500") })
 
     for goal in junctions_of(row, rows) { addresses.push_unique(Address { town, street, goal }) }
   }
 
   addresses
+}
+
+type Segment { label: Text, points: (Point, Point)? }
+
+// `segments` is in the order of the rows.
+fn middle_of(segments: [Segment]) -> Text {
+  lines = [0, 1, 2, 3, 4, 5].filter_map(start => line_from([start], segments))
+  var left = lines.first() else copy segments
+  while left.size > 2 { left = copy left[1..left.size - 1] }
+  segments.filter(segment => left.has(segment))[0].label
+}
+
+// Tries every way to go on along all of the segments, without coming back to a point.
+fn line_from(passed: [Int], segments: [Segment]) -> List<Segment>? {
+  if segments.is_empty() { return List<Segment>() }
+  for segment in segments {
+    (start, end) = try segment.points
+    for (from, to) in [(start, end), (end, start)] {
+      if from != passed[0] or passed.has(to) { continue }
+      rest = line_from([Int(to)] + passed, segments.filter(other => other != segment)) else continue
+      return [segment] + rest
+    }
+  }
+
+  none
 }
 
 fn Row.is_on_road_of(self, other: Row) -> Bool {
@@ -503,6 +529,35 @@ test "so they do where nine streets meet at one point, and some at others too" (
     houses: 0,
     points: (row.points?.0 else 0, 0),
   }))
+}
+
+// Generated points seldom make a line of several segments, so these try them all.
+test "the middle is right for any three or four segments between five points" {
+  var pairs: List<(Point, Point)?> = [none]
+  for low in 0..5 {
+    for high in low..5 {
+      pairs.push(if (low + high) % 2 == 0 { (low, high) } else { (high, low) })
+    }
+  }
+
+  for a in pairs {
+    for b in pairs {
+      for c in pairs {
+        check_middle([a, b, c])
+        for d in pairs { check_middle([a, b, c, d]) }
+      }
+    }
+  }
+}
+
+fn check_middle(points: [(Point, Point)?]) {
+  segments = List.filled_by(points.size, at => Segment { label: "s{at}", points: points[at] })
+  rows = segments.map(segment => match segment.points {
+    some((start, end)) => "T,S,{segment.label},,,,p{start},p{end}"
+    none => "T,S,{segment.label},,,,,"
+  })
+
+  expect map_with_points(rows).roads.middle("T", "S") == middle_of(segments)
 }
 
 // Generated rows seldom have more than five of a kind, where no letter or digit can help.

@@ -2,6 +2,7 @@
 // street in one town.
 part junctions
 
+import ./lines
 import ./names { Name }
 import ./places { Corner, Place }
 import ./ranges { House, Range, find_clash, is_on }
@@ -74,7 +75,7 @@ pub type Roads {
 pub spec fn Roads.has(self, address: Address) -> Bool {
   @stretches_by_road.get((address.town, address.street)) is some(road) and match address.place {
     :house(house) => has_house(road, house)
-    :middle(segment) => middle_of(road) == segment
+    :middle(segment) => is_middle(road, @ends_by_segment, segment)
     :junction(other, corner) => @has_junction(address.town, address.street, other, corner)
   }
 }
@@ -99,10 +100,19 @@ spec fn segments_of(road: [Stretch]) -> [Text] {
   if earlier.has(last.segment()) { earlier } else { earlier + [last.segment()] }
 }
 
-// The middle segment, or the earlier of two.
-spec fn middle_of(road: [Stretch]) -> Text? {
+spec fn is_middle(road: [Stretch], ends: Map<Text, Ends>, segment: Text) -> Bool {
   segments = segments_of(road)
-  segments.get(if segments.size % 2 == 0 { segments.size / 2 - 1 } else { segments.size / 2 })
+  any at, middle in segments {
+    middle == segment and lines.is_middle(segments.map(each => ends.get(each)), at)
+  }
+}
+
+proof fn has_a_middle(road: [Stretch], ends: Map<Text, Ends>) {
+  require road.size > 0
+  claim any segment: Text { is_middle(road, ends, segment) }
+
+  segments = segments_of(road)
+  lines.has_a_middle(segments.map(each => ends.get(each)))
 }
 
 // Whether no house is in two different ranges.
@@ -118,12 +128,10 @@ pub spec fn Roads.has_each_house_once(self) -> Bool {
 
 // The middle of a road is an address.
 proof fn each_road_has_an_address(map: Roads) {
-  claim every key, road in map.stretches_by_road {
+  claim every key, _ in map.stretches_by_road {
     any address: Address { map.has(address) and (address.town, address.street) == key }
   } by {
-    if middle_of(road) is some(segment) {
-      prove map.has(Address { town: key.0, street: key.1, place: :middle(segment) })
-    }
+    road_has_a_middle(map, key.0, key.1)
   }
 }
 
@@ -131,8 +139,11 @@ pub proof fn road_has_a_middle(map: Roads, town: Text, street: Text) {
   require map.has_road(town, street)
   claim any segment: Text { map.has(Address { town, street, place: :middle(segment) }) }
 
-  if middle_of(map.road(town, street)) is some(segment) {
-    prove map.has(Address { town, street, place: :middle(segment) })
+  has_a_middle(map.road(town, street), map.ends_by_segment)
+  prove every segment: Text {
+    if is_middle(map.road(town, street), map.ends_by_segment, segment) {
+      map.has(Address { town, street, place: :middle(segment) })
+    }
   }
 }
 
@@ -251,7 +262,9 @@ pub fn Roads.ranges(self, town: Text, street: Text) -> List<Range> {
 pub fn Roads.middle(self, town: Text, street: Text) -> Text {
   proved require @has_road(town, street)
   claim never panics
-  claim @has(Address { town, street, place: :middle(result) })
+  claim every segment: Text {
+    @has(Address { town, street, place: :middle(segment) }) == (segment == result)
+  }
 
   road = @road(town, street)
   var segments = List<Text>(), seen = Set<Text>()

@@ -40,3 +40,38 @@ test "points that differ in case are apart, and so are segments that have none" 
   map = map_with_points(["T,A,a,,,,P,Q", "T,B,b,,,,p,q", "T,A,c,,,,,", "T,C,c,,,,,"])
   expect meetings(map, "T", each("A", "B", "C")) == []
 }
+
+// `place` decides where the segment's row comes, and `second_place` where another row for it does.
+type Piece { place: u8, second_place: u8?, runs_back: Bool }
+
+test "the middle of a line is halfway along it, in whatever order its rows come" (
+  first: Piece,
+  others: List<Piece>,
+) {
+  line = [first] + others
+  var rows = List<(u8, Int, Text)>()
+  for at, piece in line {
+    points: Text = if piece.runs_back { "P{at + 1},P{at}" } else { "P{at},P{at + 1}" }
+    rows.push((piece.place, at, points))
+    if piece.second_place is some(place) { rows.push((place, at, ",")) }
+  }
+
+  rows.sort_by(row => row.0)
+  map = map_with_points(rows.map(((_, at, points)) => "T,A,S{at},,,,{points}"))
+
+  // A middle segment has as many before it as after it, give or take one.
+  middles = rows.map(row => row.1).filter(at => (at - (line.size - 1 - at)).abs() <= 1)
+  expect map.roads.middle("T", "A") == "S{middles[0]}"
+}
+
+test "a line is made of the street's segments in one town, whichever rows give their points" {
+  map = map_with_points([
+    "U,A,d,,,,S,X",  // The street goes on into another town,
+    "U,A,e,,,,Q,Y",  // and forks there.
+    "T,A,a,,,,P,Q",
+    "T,A,c,,,,R,S",
+    "T,A,b,,,,,",
+    "T,B,b,,,,Q,R",
+  ])
+  expect map.roads.middle("T", "A") == "b"
+}

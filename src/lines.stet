@@ -1,0 +1,52 @@
+// Whether a road's segments join into one line, and which of them is its middle. Here a road is the
+// ends of each of its segments, if they're known, in the order in which its rows first give them. A
+// segment is a position in that list.
+import ./roads { Ends }
+
+// A way along some segments. Each leads from the point at its own position to the next one.
+data Line { segments: List<Size>, points: List<Text> }
+
+// Whether the segment is between these two points, whichever way it runs.
+spec fn joins(road: [Ends?], segment: Int, from: Text, to: Text) -> Bool {
+  0 <= segment < road.size
+    and road[segment] is some(ends)
+    and ((ends.start == from and ends.end == to) or (ends.start == to and ends.end == from))
+}
+
+// Whether the line keeps to the road, with no gap, and never comes to a point twice.
+spec fn Line.is_on(self, road: [Ends?]) -> Bool {
+  @points.size == @segments.size + 1
+    and @points.all_distinct(point => point)
+    and every at, segment in @segments { joins(road, segment, @points[at], @points[at + 1]) }
+}
+
+// What it means for a road to be one line, with no fork, gap or loop.
+spec fn Line.is_all_of(self, road: [Ends?]) -> Bool {
+  @is_on(road) and every segment in 0..road.size { @segments.has(segment) }
+}
+
+// Of two middle segments, it's the one that the rows give first.
+spec fn Line.has_middle(self, segment: Int) -> Bool {
+  half = @segments.size / 2
+  if @segments.size % 2 == 1 {
+    segment == @segments[half]
+  } else {
+    half > 0 and segment == min(@segments[half - 1], @segments[half])
+  }
+}
+
+// What it means for a segment to be a road's middle. If the road isn't one line, that's the middle
+// one in the order of the rows, or the earlier of two.
+pub spec fn is_middle(road: [Ends?], segment: Int) -> Bool {
+  opaque
+  if any line: Line { line.is_all_of(road) } {
+    any line: Line { line.is_all_of(road) and line.has_middle(segment) }
+  } else {
+    segment == if road.size % 2 == 0 { road.size / 2 - 1 } else { road.size / 2 }
+  }
+}
+
+pub proof fn has_a_middle(road: [Ends?]) {
+  require road.size > 0
+  claim any segment in 0..road.size { is_middle(road, segment) }
+}
