@@ -20,6 +20,8 @@ None.
 11. My result is on a segment of the street that I chose, in the town that I chose.
 12. I'm never asked to choose from a list of one.
 13. No address in my map is lost to a stray quote without a refusal.
+14. If a street's points make one line, its middle is on a middle segment of that line, in whatever
+    order its rows come.
 
 ## Other rules
 - Case and accents aren't dialed, nor are apostrophes and marks like them, as in John´s, ‘t Hof and
@@ -67,8 +69,8 @@ None.
   is listed once, with its segment, position and name, by segment and then by position.
 - A junction is on the first of the street's segments, by character codes, that has an end at the
   point. It's at 0.0% if the segment starts there, even if it ends there too, and otherwise at 100.0%.
-- The middle of a street is at 50.0% of its middle segment, or of the earlier of two, in the order in
-  which the street's rows in that town first give them.
+- For the middle of a street, only its rows in the chosen town count, and a segment is placed by the
+  first of them that has it. Other streets that branch off don't make a fork.
 - A middle or a junction has no side. The last heading says which it is, and the picture marks the
   road itself.
 - Keys that are pressed while the map loads are played once it has. The exception is Backspace, which

@@ -85,6 +85,11 @@ the end of a segment, even if they're in different towns.
 
 In `start` and `end`, NULL in any case counts as blank. Any other text, such as N/A or 0, names a point.
 
+The middle of a street is halfway along its middle segment. If all of the street's segments in the chosen
+town have points, and join into one line with no fork, gap or loop, they're counted along that line,
+whichever way each runs. Otherwise they're counted in the order of the street's rows. Of two middle
+segments, it's the one that those rows give first.
+
 Case and surrounding spaces don't matter in the header. York and YORK are one name, and so are John's
 and John’s. A name is shown as it's first written in its column.
 
@@ -101,8 +106,8 @@ and side, and hold a number in common.
 - Case isn't folded by Turkish rules. I is paired with i, so IŞIK and Işık are two names.
 - Every range is spread over its whole side, even where two share a side. With 1 to 9 and 11 to 19
   on one side, 1 and 11 are both at 10.0%.
-- The map has no lengths. The middle of a street is halfway along its middle segment, or the earlier
-  of two, in the order of its rows. That may be far from halfway along the street.
+- The map has no lengths. The middle of a street is found by counting its segments, so it may be far
+  from halfway along the street.
 
 ## What's proved
 These hold for every map that has loaded. A destination is a house, a junction or the middle of a street.

@@ -50,3 +50,45 @@ pub proof fn has_a_middle(road: [Ends?]) {
   require road.size > 0
   claim any segment in 0..road.size { is_middle(road, segment) }
 }
+
+pub fn middle(road: [Ends?]) -> Size {
+  proved require road.size > 0
+  claim never panics
+  claim terminates
+  claim result < road.size
+  claim every segment: Int { is_middle(road, segment) == (segment == result) }
+
+  (earlier, later) = ((road.size - 1) / 2, road.size / 2)
+  line = find_line(road) else return earlier
+  min(line.segments[earlier], line.segments[later])
+}
+
+// Walks from a dead end for as far as it can. The road is one line if that takes in all of it.
+fn find_line(road: [Ends?]) -> Line? {
+  var exits = exits_by_point(road)
+  start = exits.keys().first_where(point => exits[point].size == 1) else return none
+  var line = Line { segments: [], points: [start] }
+
+  // A point is removed as it's reached, so that the walk can't come back to it.
+  while exits.swap_remove(line.points[line.segments.size]) is some(ways) {
+    way = ways.first_where(way => exits.has(way.to)) else break
+    line.segments.push(way.segment)
+    line.points.push(way.to)
+  }
+
+  if line.segments.size == road.size { line } else { none }
+}
+
+// A segment that leaves some point, and the point at its other end.
+data Exit { segment: Size, to: Text }
+
+fn exits_by_point(road: [Ends?]) -> Map<Text, List<Exit>> {
+  var exits = Map<Text, List<Exit>>()
+  for segment, known in road {
+    ends = known else continue
+    exits.get_or_insert(ends.start, []).push(Exit { segment, to: ends.end })
+    exits.get_or_insert(ends.end, []).push(Exit { segment, to: ends.start })
+  }
+
+  exits
+}

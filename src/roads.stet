@@ -278,7 +278,7 @@ pub fn Roads.middle(self, town: Text, street: Text) -> Text {
     }
   }
 
-  segments[(segments.size - 1) / 2]
+  segments[lines.middle(segments.map(segment => @ends_by_segment.get(segment)))]
 }
 
 fn Roads.road(self, town: Text, street: Text) -> [Stretch] {

@@ -175,9 +175,14 @@ test "No number doesn't stop digits being filled in, and comes after OK" {
   expect step_after(map, ["town", "ok"]).offered() == "1 b left,1 c left"
 }
 
-test "the middle is the middle segment in the order of the rows, or the earlier of two" {
+test "the middle is the middle segment along the line or else of the rows, or the earlier of two" {
   without_s3 = york_rows.filter(row => not row.contains("S3"))
-  (rows, segment) = each((york_rows, "S2"), (without_s3, "S1"), ([york_rows[3]] + without_s3, "S1"))
+  (rows, segment) = each(
+    (york_rows, "S2"),
+    (without_s3, "S1"),
+    ([york_rows[3]] + without_s3, "S2"),
+    ([york_rows[3].replace("C,D", ",")] + without_s3, "S1"),
+  )
   step = step_after(map_with_points(rows), ["town", "York", "High Street", "no number", "middle"])
   expect step.question == :answered(:middle(segment))
 }
