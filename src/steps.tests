@@ -146,6 +146,20 @@ test "the dial has all of A to Z only if the map uses one of them" {
   expect face.map(choice => word_for(choice)).join("") == "{latin}БВГДЖЯ1 "
 }
 
+fn map_of_towns(towns: [Text]) -> Atlas { map_of(towns.map(town => "{town},{town},s,left,1,9")) }
+
+test "Ukrainian, Serbian, Kazakh and Persian names are listed alphabetically" (places: [u8; 5]) {
+  expected = each(
+    "Бровари,Ізюм,Київ",
+    "Београд,Јагодина,Љиг,Ниш,Чачак",
+    "Ақтау,Алматы,Қарағанды,Өскемен,Шымкент",
+    "اراک,پاوه,تهران,چابهار,یزد",
+  )
+  towns = expected.split(',').list()
+  order = List.filled_by(towns.size, at => at).sorted_by(at => places[at])
+  expect step_after(map_of_towns(order.map(at => Text(towns[at]))), ["town"]).offered() == expected
+}
+
 test "digits follow letters on the dial, in any script" {
   map = map_of(["A", "B", "C", "D", "\u{be9}", "\u{d85}"].map(town => "{town},S,s,left,1,9"))
   expect step_after(map, ["town"]).offered() == "A,B,C,D,\u{d85},\u{be9},list"

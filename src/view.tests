@@ -106,6 +106,16 @@ test "what's left is shown beside the dial" {
   expect ["11 houses", "10 to 18, even", "11 to 19, odd"].all(text => numbers.contains(text))
 }
 
+test "a Ukrainian dial, and the names beside it, are in alphabetical order" {
+  towns = "Алушта Бровари Євпаторія Житомир Запоріжжя Ізюм Київ Львів Ялта".words().list()
+  map = map_of(towns.reversed().map(town => "{town},Соборна,s,left,1,9"))
+  for turns, choice in "А Б Є Ж З І К Л Я List".words().list() {
+    expect highlighted_words(frame_on(map, "\r" + right.repeat(turns), (80, 24))) == choice
+  }
+
+  expect frame_on(map, "\r", (80, 24)).text().words().filter(word => towns.has(word)) == towns
+}
+
 test "a small terminal lists the offered letters" {
   expect frame_after("\r\r", (40, 14)).text().contains("Choose the town (1 of 5)")
 }
