@@ -26,7 +26,11 @@ table Word | text: Str | identity: Str | letters: Str | after_apostrophe: Str {
   one      | "1"       | "1"           | "1"          | ""
   a1       | "A1"      | "a1"          | "A1"         | ""
   cyrillic | "Бя"      | "бя"          | "БЯ"         | ""
+  dotted_i | "Бі"      | "бі"          | "БІ"         | ""
+  yi       | "Їб"      | "їб"          | "ІБ"         | ""
 }
+
+const alphabet = "ABSБІЯ"
 
 table Gap | text: Str {
   space   | " "
@@ -280,7 +284,7 @@ fn Page.spelled(self, chosen: Str) -> Page {
 
   ways = ways_on(left, typed)
   var offers =
-    "ABSБЯ0123456789 ".char_list().filter(key => ways.has(key)).map(key => Offer.key(key))
+    "{alphabet}0123456789 ".char_list().filter(key => ways.has(key)).map(key => Offer.key(key))
   if left.size <= 5 or offers.is_empty() {
     offers = listed(left, typed)
   } else if @asking != "number" {
@@ -296,11 +300,16 @@ fn listed(left: [Answer], typed: Str) -> List<Offer> {
   left.sorted_by(answer => place_in_list(answer, typed)).map(answer => answer.offer)
 }
 
-fn place_in_list(answer: Answer, typed: Str) -> (Int, Text, Text) {
-  if answer.offer is :house(house) { return (house.number, house.place, "") }
+fn place_in_list(answer: Answer, typed: Str) -> (Int, List<Int>, Text) {
+  if answer.offer is :house(house) { return (house.number, [], house.place) }
   whole = answer.spellings[0]
   group = if whole == typed { 0 } else if whole.starts_with(typed) { 1 } else { 2 }
-  (group, whole, answer.label())
+  order = " 0123456789{alphabet}".char_list()
+  (
+    group,
+    whole.chars.map(key => Int(order.find(key) else panic("no word has that"))),
+    answer.label(),
+  )
 }
 
 fn Page.after(self, offer: Offer, addresses: [Address]) -> Page {

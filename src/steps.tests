@@ -160,6 +160,63 @@ test "Ukrainian, Serbian, Kazakh and Persian names are listed alphabetically" (p
   expect step_after(map_of_towns(order.map(at => Text(towns[at]))), ["town"]).offered() == expected
 }
 
+// Every letter that's dialed as itself, from Latin to Arabic and a little beyond, by character
+// codes. Second forms of a letter are left out, since ϴ and Θ would be one name.
+fn dialed_letters() -> List<Char> {
+  List
+    .filled_by(0x800, code => Char.of(u32(code)) else panic("that's a character"))
+    .filter(char => unicode.is_letter(char) and Name.from_label("{char}")?.letters == [char])
+    .filter(char => unicode.upper(unicode.name_key("{char}")) == "{char}")
+}
+
+const cyrillic = "АӘБВГҒДЂЕЄЖЗЅИІЈКҚЛЉМНҢЊОӨПРСТЋУҰҮФХҺЦЧЏШЩЪЫЬЭЮЯ"
+
+// Peh, tcheh, jeh and gaf, each with the letter that it follows.
+const persian = [
+  ('\u{67e}', '\u{628}'),
+  ('\u{686}', '\u{62c}'),
+  ('\u{698}', '\u{632}'),
+  ('\u{6af}', '\u{643}'),
+]
+
+fn check_alphabetical(letters: [Char]) {
+  expect letters.filter(letter => cyrillic.char_list().has(letter)) == cyrillic.char_list()
+  for (letter, before) in persian {
+    expect letters.find(before) is some(at) and letters[at + 1] == letter
+  }
+
+  // The rest keep their order, among themselves and beside А to Я.
+  moved = "ӘҒЂЄЅІЈҚЉҢЊӨЋҰҮҺЏ".char_list() + persian.map(pair => pair.0)
+  expect letters.filter(letter => not moved.has(letter)).is_sorted()
+  expect letters.filter(letter => letter is 'И' | 'І' | 'Ј' | 'Й' | 'К') == "ИІЈЙК".char_list()
+}
+
+test "the dial, the names beside it and the lists have every letter in one alphabetical order" {
+  (field, start) = (each("town", "street"), each("", "Ж"))
+  map = map_of_towns(dialed_letters().reversed().map(letter => "{start}{letter}"))
+  dial = step_after(map, [field])
+  letters = dial.choices.filter_map(choice => if choice is :letter(letter) { letter } else { none })
+  expect letters.sorted() == dialed_letters()
+  check_alphabetical(letters)
+  expect dial.face(map) == letters.map(letter => Choice.letter(letter))
+
+  labels = letters.map(letter => "{start}{letter}")
+  expect dial.question is :name(_, names) and names.matches.map(name => name.label) == labels
+  expect step_after(map, [field, "list"]).offered() == labels.join(",")
+}
+
+test "so do one town's streets, and the streets that meet another" {
+  streets = dialed_letters().map(letter => "T,{letter},{letter},,,,P,{letter}")
+  map = map_with_points(streets + ["T,1,s,,,,P,Q", "U,1,t,,,,,"])
+  listed = step_after(map, each("town T list", "town T 1 junction list").words().list()).offered()
+  check_alphabetical(listed.char_list().filter(char => unicode.is_letter(char)))
+}
+
+test "in a list a space still comes before a digit, and that before a letter" {
+  map = map_of_towns(["БІ", "БА", "Б1", "Б Я", "Б"])
+  expect step_after(map, ["town"]).offered() == "Б,Б Я,Б1,БА,БІ"
+}
+
 test "digits follow letters on the dial, in any script" {
   map = map_of(["A", "B", "C", "D", "\u{be9}", "\u{d85}"].map(town => "{town},S,s,left,1,9"))
   expect step_after(map, ["town"]).offered() == "A,B,C,D,\u{d85},\u{be9},list"
