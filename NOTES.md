@@ -1,7 +1,8 @@
 # Notes
 
 ## Open questions about the spec
-None.
+- The order that the owner gave for Cyrillic has no Й, which is dialed as a letter of its own. Is it
+  right between Ј and К? That keeps its order with every other letter, and suits Russian and Ukrainian.
 
 ## Rules that must always hold
 1. Everything that I'm offered leads to a destination.
@@ -22,6 +23,7 @@ None.
 13. No address in my map is lost to a stray quote without a refusal.
 14. If a street's points make one line, its middle is on a middle segment of that line, in whatever
     order its rows come.
+15. The dial and the lists put letters in the same order.
 
 ## Other rules
 - Case and accents aren't dialed, nor are apostrophes and marks like them, as in John´s, ‘t Hof and
@@ -47,7 +49,8 @@ None.
 - Few is five: the list takes over when five or fewer names or houses are left.
 - A list may be long. More than five are listed if no letter can tell them apart, as after STREET.
 - A list has a name that was spelled in full first, then those spelled from their first word, and
-  then the rest. Each group is alphabetical.
+  then the rest. Each group is alphabetical. Unlike on the dial, a space comes first there, and the
+  digits 0 to 9 come before letters.
 - Houses are listed by number, then by segment, comparing character codes, and then left before right.
 - When just one town, street, other street or house is left, it's taken for the driver, whether it was
   narrowed down or alone from the start. So is Middle of the street when there's no Junction. Several

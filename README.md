@@ -103,6 +103,10 @@ and side, and hold a number in common.
   them apart.
 - Words begin only after a space or punctuation, in any script. So a Thai or Chinese name that has
   neither can only be spelled from its start.
+- There's one order of letters for every language, on the dial and in the lists, so Kazakh's І isn't
+  where its own alphabet has it. Cyrillic runs АӘБВГҒДЂЕЄЖЗЅИІЈЙКҚЛЉМНҢЊОӨПРСТЋУҰҮФХҺЦЧЏШЩЪЫЬЭЮЯ. In
+  Arabic script, peh comes just after beh, tcheh after jeem, jeh after zain and gaf after kaf. Other
+  letters go by their character codes, so Tajik's Ҳ comes after Я.
 - Case isn't folded by Turkish rules. I is paired with i, so IŞIK and Işık are two names.
 - Every range is spread over its whole side, even where two share a side. With 1 to 9 and 11 to 19
   on one side, 1 and 11 are both at 10.0%.

@@ -2,6 +2,7 @@
 // street in one town.
 part junctions
 
+import ./alphabet
 import ./lines
 import ./names { Name }
 import ./places { Corner, Place }
@@ -316,5 +317,11 @@ fn Directory.alphabetize(edit self) {
 fn alphabetize(edit list: [Frozen<Name>]) {
   claim every label: Text { has_label(list, label) == has_label(old list, label) }
 
-  list.sort_by(name => (name.letters[..], name.label[..]))
+  list.sort_with((a, b) => {
+    if a.letters == b.letters {
+      a.label < b.label
+    } else {
+      alphabet.is_before(a.letters, b.letters)
+    }
+  })
 }

@@ -3,6 +3,7 @@
 part step_terms
 
 import unicode
+import ./alphabet
 import ./atlas { Atlas }
 import ./names { Name }
 import ./numbers { Digit, NumberSpeller }
@@ -251,14 +252,14 @@ pub proof fn each_choice_leads_to_an_address(step: Step, map: Atlas) {
 // Every letter or digit on the dial's face, whether or not it's offered. It's empty at a list.
 pub fn Step.face(self, map: Atlas) -> List<Choice> {
   match @choices.first() {
-    some(:letter(_)) => alphabet(map).map(letter => Choice.letter(letter))
+    some(:letter(_)) => face_letters(map).map(letter => Choice.letter(letter))
     some(:digit(_)) => List.filled_by(10, digit => Choice.digit(digit))
     else => []
   }
 }
 
 // The letters of the map's names, with no gaps in A to Z if it uses any of those.
-fn alphabet(map: Atlas) -> List<Char> {
+fn face_letters(map: Atlas) -> List<Char> {
   var letters = copy map.letters_used
   if letters.any(letter => letter is 'A'..='Z') {
     letters.extend("ABCDEFGHIJKLMNOPQRSTUVWXYZ".char_list())
@@ -268,8 +269,8 @@ fn alphabet(map: Atlas) -> List<Char> {
 }
 
 // Letters come first on the dial, then digits, and then the space.
-fn dial_order(letter: Char) -> (Bool, Bool, Char) {
-  (letter == ' ', unicode.is_digit(letter), letter)
+fn dial_order(letter: Char) -> (Bool, Bool, (Char, Int)) {
+  (letter == ' ', unicode.is_digit(letter), alphabet.place(letter))
 }
 
 fn Step.chosen_town(self) -> Text { @town else panic("the town comes before the place") }
