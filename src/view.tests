@@ -516,3 +516,17 @@ test "what's taken for the driver is in the headings, in the style of what was c
   frame = frame_on(map, keys, (80, 24))
   expect text_in(frame, chosen).contains(headings.join("")) and frame.text().contains(asked)
 }
+
+fn boulevards() -> Atlas {
+  ends = ["North", "South", "East", "West", "Annex", "Plaza"]
+  map_of(ends.map(end => "York,Martin Luther King Junior Boulevard {end},s,left,1,9"))
+}
+
+test "a spelling that's too wide loses its start, and not the place for its next letter" {
+  (columns, heading) = each(
+    (36, "│ Street  …KING JUNIOR BOULEVARD _ │"),
+    (80, "│ Street  LUTHER KING JUNIOR BOULEVARD _ "),
+  )
+  frame = frame_on(boulevards(), "\r{right.repeat(5)}\r", (columns, 24))
+  expect frame.text().lines()[2].starts_with(heading)
+}
