@@ -530,3 +530,65 @@ test "a spelling that's too wide loses its start, and not the place for its next
   frame = frame_on(boulevards(), "\r{right.repeat(5)}\r", (columns, 24))
   expect frame.text().lines()[2].starts_with(heading)
 }
+
+// The spelling's line has as many of its last letters as fit, behind … if any are lost, and then
+// the _. Its title is there too, unless that leaves no room for the last letter.
+fn check_spelling(frame: tui.Frame, title: Str, typed: [Char]) {
+  lines = frame.text().lines()
+  is_framed = lines.first() is some(top) and top.starts_with("╭")
+  room = frame.columns - if is_framed { 4 } else { 0 }
+  tails = List.filled_by(typed.size + 1, lost => {
+    (if lost > 0 { "…" } else { "" }) + typed[lost..].map(letter => "{letter}").join("") + "_"
+  })
+
+  with_a_letter = tails[..max(typed.size, 1)]
+  ways = with_a_letter.map(tail => title + tail) + tails + ["_"]
+  expected = ways.first_where(way => tui.display_width(way) <= room) else return
+  expect lines.any(line => line.trim_prefix("│ ").trim_suffix("│").trim_end() == expected)
+}
+
+test "the end of whatever is being spelled can be seen, at every width" {
+  set_time_limit(120s)
+  long =
+    each("", "Y", "Llanfairpwllgwyngyll Upper ", "東京都1丁目中央通りの丸の内", "ทางน้ำน้ำน้ำน้ำน้ำ")
+  ends = ["B", "C", "D", "E", "F", "G"].map(end => "Z{long}{end}")
+  (rows, words, title) = each(
+    (ends.map(town => "{town},S,s,left,1,9,,"), "town Z", "Town    "),
+    (ends.map(street => "T,{street},s,left,1,9,,"), "street Z", "Street  "),
+    (ends.map(street => "T,{street},s,left,1,9,,"), "street Z list", "Street  "),
+    (["T,A,a,,,,P,Q"] + ends.map(other => "T,{other},s,,,,Q,R"), "town A junction Z", "Junction "),
+    (ends.map(street => "T,{street},s,left,1,9,,"), "street", "Street  "),
+  )
+  check_every_width(map_with_points(rows), words, title)
+}
+
+test "so can the end of a long house number" {
+  check_every_width(map_of(["T,S,s,left,123456701,123456799"]), "town", "Number  ")
+}
+
+// Makes each of these choices, unless it's a letter that has been filled in already.
+fn check_every_width(map: Atlas, words: Str, title: Str) {
+  var state = Picker.new(map), session = ui.Session.new((80, 24))
+  for word in words.words() {
+    turns = state.screen.step.choices.find_where(choice => word_for(choice) == word) else continue
+    for _ in 0..turns { state.turn(:clockwise) }
+    state.press()
+  }
+
+  // These heights leave a row for the heading, with frames and without.
+  for rows in [8, 24] {
+    for columns in 0..=48 {
+      session.resize((columns, rows))
+      frame = session.render((edit provider) => with ui.View = edit provider { show(edit state) })
+      check_spelling(frame, title, state.screen.step.typed())
+    }
+  }
+}
+
+test "a heading that isn't being spelled is cut at its end" {
+  keys = "\r{right.repeat(5)}\r\r"
+  expect frame_on(boulevards(), keys, (36, 24))
+    .text()
+    .contains("│ Street  Martin Luther King Juni… │")
+  expect frame_on(boulevards(), keys, (32, 8)).text().contains("Street  Martin Luther King Juni…\n")
+}
