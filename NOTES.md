@@ -39,6 +39,8 @@
 - The choice that's pointed at is shown whole, on several lines if need be. At the result, so are the
   segment, side and position. They're broken inside a word if that's the only way to fit, and end in
   … if the whole window can't hold them. Other lines that are too wide are cut at their ends.
+- The exception is the heading that's being spelled, be it a name or a number, which loses the start of
+  its spelling. If its label leaves no room for …, the last letter and the _, the label is left out.
 - If they don't fit inside the frames, the frames and the key help are left out. The other choices
   give way next, then the movements, and then the headings. The line that's being spelled goes last.
 - The result's picture is shown only inside the frames, and only if it fits whole.

@@ -34,7 +34,8 @@ meets this one. If the two meet at several points, those are listed. A street wi
 Ashby's Ring Road, goes straight to the middle and Junction.
 
 In a small window, everything gives way to the choice that the dial points at, which takes several
-lines if it needs them.
+lines if it needs them. A spelling that's too wide loses its start behind …, so that its last letters
+are shown.
 
 For example, press Enter four times for Ashby, then → and Enter twice for Church Street, then
 Enter, ← and Enter for number 1. One more Enter prints this, which can be redirected to a file:
@@ -172,7 +173,7 @@ joins the steps into whole journeys.
 - The keys, the screen and the printed result. That includes which letters are dimmed, that the one
   that's highlighted is the one that the dial points at, and that what's taken is in the headings.
 - That the choice and the result are whole in any window that can hold them, and that the picture is
-  whole or left out.
+  whole or left out. That the end of what's being spelled is shown.
 - That the screen keeps up with a key that's held down.
 
 src/model.tests works the dial and the back button along every path through generated maps, and

@@ -1,4 +1,4 @@
-// Breaks a text into lines that fit a space on the screen.
+// Breaks a text into lines, or shortens it, to fit a space on the screen.
 import unicode
 import extra/tui { Run }
 
@@ -24,6 +24,21 @@ pub fn squeezed(text: Str, columns: Size, rows: Size) -> List<Text> {
 
   lines.truncate(rows)
   lines
+}
+
+// If the runs are too wide, the first of them are lost behind …. The last is always kept.
+pub fn ending(runs: [Run], columns: Int) -> List<Run> {
+  require runs.size > 0
+
+  if tui.row_width(runs) <= columns { return copy runs }
+  var first = runs.size - 1, room = columns - tui.display_width(runs[first].text)
+  if room < 1 { return [runs[first]] }
+  while first > 0 and tui.display_width(runs[first - 1].text) < room {
+    first -= 1
+    room -= tui.display_width(runs[first].text)
+  }
+
+  [Run { text: "…" }] + runs[first..]
 }
 
 // Fills each line to its end, with at most one space between two words.

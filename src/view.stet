@@ -54,7 +54,7 @@ fn main_text(state: Picker) -> Text {
 fn framed_screen(state: Picker, main_lines: [Text], columns: Size, question_rows: Size) {
   step = state.screen.step
   ui.panel("Dial an Address", padding: (1, 0), () => {
-    for line in address_lines(step.value) { ui.styled_text(line.runs, wraps: false) }
+    for line in address_lines(step.value, columns - 4) { ui.styled_text(line.runs, wraps: false) }
   })
 
   if step.question is :answered(place) {
@@ -72,7 +72,7 @@ fn framed_screen(state: Picker, main_lines: [Text], columns: Size, question_rows
 // to the movements, and then to the other choices.
 fn bare_screen(state: Picker, main_lines: [Text], columns: Size, rows: Size) {
   (step, pointer) = (state.screen.step, state.screen.pointer)
-  var headings = address_lines(step.value), spare = rows - main_lines.size
+  var headings = address_lines(step.value, columns), spare = rows - main_lines.size
   if not state.is_done() {
     headings.push(Heading { runs: [Run { text: list_title(step.value, pointer) }] })
   }
@@ -131,17 +131,24 @@ fn handle_key(edit state: Picker, key: tui.Key) {
 
 type Heading { runs: List<Run>, is_asked: Bool = false }
 
-fn address_lines(step: Step) -> List<Heading> {
+fn address_lines(step: Step, columns: Int) -> List<Heading> {
   (title, answer) = place_heading(step.question)
   width = max(title.size + 1, 8)
   [
-    address_line("Town".pad_end(width), step.town, step.question is :name(:town, _), step),
-    address_line("Street".pad_end(width), step.street, step.question is :name(:street, _), step),
+    address_line("Town".pad_end(width), step.town, step.question is :name(:town, _), step, columns),
+    address_line(
+      "Street".pad_end(width),
+      step.street,
+      step.question is :name(:street, _),
+      step,
+      columns,
+    ),
     address_line(
       title.pad_end(width),
       answer,
       step.question is :number(_) | :name(:other_street, _),
       step,
+      columns,
     ),
   ]
 }
@@ -158,19 +165,30 @@ fn place_heading(asked: Question) -> (Text, Text?) {
   }
 }
 
-fn address_line(title: Str, answer: Text?, is_asked: Bool, step: Step) -> Heading {
-  var line: List<Run> = [Run { text: title, style: if is_asked { chosen } else { muted } }]
-  if answer is some(text) { line.push(Run { text, style: chosen }) }
+fn address_line(title: Str, answer: Text?, is_asked: Bool, step: Step, columns: Int) -> Heading {
   if is_asked {
-    for position, letter in step.typed() {
-      style = if step.chosen_at.has(position) { chosen } else { filled_in }
-      line.push(Run { text: "{letter}", style })
-    }
-
-    line.push(Run { text: "_", style: muted })
+    return Heading { runs: spelling_line(title, step, columns), is_asked }
   }
 
-  Heading { runs: line, is_asked }
+  var line: List<Run> = [Run { text: title, style: muted }]
+  if answer is some(text) { line.push(Run { text, style: chosen }) }
+  Heading { runs: line }
+}
+
+// The driver needs the end of the spelling, so its start gives way, and then the title.
+fn spelling_line(title: Str, step: Step, columns: Int) -> List<Run> {
+  var spelling = List<Run>()
+  for position, letter in step.typed() {
+    style = if step.chosen_at.has(position) { chosen } else { filled_in }
+    spelling.push(Run { text: "{letter}", style })
+  }
+
+  spelling.push(Run { text: "_", style: muted })
+
+  // The least that's worth showing is …, the last letter and the _.
+  least = min(tui.row_width(spelling), 1 + tui.row_width(spelling.last_items(2)))
+  if title.size + least > columns { return fitting.ending(spelling, columns) }
+  [Run { text: title, style: chosen }] + fitting.ending(spelling, columns - title.size)
 }
 
 // On a terminal that's too small for the ring, the offered letters are shown as a list.

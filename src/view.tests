@@ -534,6 +534,9 @@ test "a spelling that's too wide loses its start, and not the place for its next
 // The spelling's line has as many of its last letters as fit, behind … if any are lost, and then
 // the _. Its title is there too, unless that leaves no room for the last letter.
 fn check_spelling(frame: tui.Frame, title: Str, typed: [Char]) {
+  // Even this heading gives way to a choice that needs every row.
+  if frame.runs().all(row => row.any(run => run.style == pointed_at)) { return }
+
   lines = frame.text().lines()
   is_framed = lines.first() is some(top) and top.starts_with("╭")
   room = frame.columns - if is_framed { 4 } else { 0 }
@@ -575,7 +578,7 @@ fn check_every_width(map: Atlas, words: Str, title: Str) {
     state.press()
   }
 
-  // These heights leave a row for the heading, with frames and without.
+  // Eight rows are too few for the frames.
   for rows in [8, 24] {
     for columns in 0..=48 {
       session.resize((columns, rows))
