@@ -140,8 +140,9 @@ These hold for every map that has loaded. A destination is a house, a junction o
 - Houses are listed by number, then by segment, and then left before right. Points are listed by
   segment and then by position. Here and for a junction, segments are ordered as text, so S10 is
   before S9.
-- The middle of a street is on its middle segment, or the earlier of two, in the order in which its
-  rows first give them.
+- If a street's segments in a town join into one line, its middle is on the middle segment along that
+  line, in whatever order its rows come. Any other street's is on its middle segment in the order in
+  which its rows first give them. Of two middle segments, it's the one that the rows give first.
 - A turn moves to the next or the previous choice, and goes round at the ends. A press takes the
   choice that the dial points at, and then points at the first of the next ones.
 - Back returns to the very screen on which the last choice was made, however the dial has been
@@ -163,11 +164,12 @@ joins the steps into whole journeys.
 ## What's only tested
 - Reading the CSV into names, ranges, segments and points, which labels count as one, and turning a
   name into letters and words. That rows which disagree on points are refused, that no stray quote joins
-  two lines, and the lines that a refusal gives.
+  two lines, that NULL is no point, and the lines that a refusal gives.
 - That a name, a house or a point is offered only once, even if it's in several rows. The proofs would
   allow a list with York in it twice. So it's only tested that the last town, street, house or point
   makes a list of one, and is taken.
-- That the list takes over at five, and the order of letters and names.
+- That the list takes over at five, and the order of letters and names, which includes that the dial
+  and the lists agree on it.
 - That Middle of the street comes before Junction and is at 50.0%, that it's taken when there's no
   Junction, and that a street with no houses goes straight to them.
 - The keys, the screen and the printed result. That includes which letters are dimmed, that the one

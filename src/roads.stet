@@ -91,7 +91,7 @@ spec fn has_house(road: [Stretch], house: House) -> Bool {
 
 // A road's segments, in the order in which its rows first give them.
 spec fn segments_of(road: [Stretch]) -> [Text] {
-  claim result.is_empty() == road.is_empty()
+  claim result.is_empty() == road.is_empty() and result.size <= road.size
   claim every segment in result {
     any stretch in road { stretch.segment() == segment }
   }
@@ -106,14 +106,6 @@ spec fn is_middle(road: [Stretch], ends: Map<Text, Ends>, segment: Text) -> Bool
   any at, middle in segments {
     middle == segment and lines.is_middle(segments.map(each => ends.get(each)), at)
   }
-}
-
-proof fn has_a_middle(road: [Stretch], ends: Map<Text, Ends>) {
-  require road.size > 0
-  claim any segment: Text { is_middle(road, ends, segment) }
-
-  segments = segments_of(road)
-  lines.has_a_middle(segments.map(each => ends.get(each)))
 }
 
 // Whether no house is in two different ranges.
@@ -140,11 +132,11 @@ pub proof fn road_has_a_middle(map: Roads, town: Text, street: Text) {
   require map.has_road(town, street)
   claim any segment: Text { map.has(Address { town, street, place: :middle(segment) }) }
 
-  has_a_middle(map.road(town, street), map.ends_by_segment)
-  prove every segment: Text {
-    if is_middle(map.road(town, street), map.ends_by_segment, segment) {
-      map.has(Address { town, street, place: :middle(segment) })
-    }
+  segments = segments_of(map.road(town, street))
+  ends = segments.map(each => map.ends_by_segment.get(each))
+  lines.has_a_middle(ends)
+  prove every at, segment in segments {
+    if lines.is_middle(ends, at) { map.has(Address { town, street, place: :middle(segment) }) }
   }
 }
 
