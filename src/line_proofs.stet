@@ -33,8 +33,6 @@ proof fn has_each_segment_once(road: [Ends?], line: Line) {
   require line.is_on(road)
   claim line.is_all_of(road) == (line.segments.size == road.size)
 
-  prove line.segments.all_distinct(segment => segment)
-
   pigeonhole_in_range(line.segments, segment => segment, 0, road.size)
   if line.is_all_of(road) {
     pigeonhole(range_list(0, road.size), segment => segment, line.segments.map(it => Int(it)))
@@ -55,17 +53,12 @@ proof fn starts_at_a_dead_end(road: [Ends?], exits: Map<Text, List<Exit>>, line:
   require line.is_all_of(road) and road.size > 0 and are_exits_of(road, exits)
   claim exits.get(line.points[0]) is some(ways) and ways.size == 1
 
-  prove line.segments.has(0)
-
   (start, only) = (line.points[0], Exit { segment: line.segments[0], to: line.points[1] })
   prove every way: Exit { joins(road, way.segment, start, way.to) == (way == only) } by {
     ways_from(road, line, 0, way)
   }
 
   prove exits.get(start) is some(ways) and ways.has(only)
-  prove every way in exits[start] { joins(road, way.segment, start, way.to) }
-  prove every way in exits[start] { way == only }
-  if exits[start].size > 1 { prove exits[start][1] == exits[start][0] }
 }
 
 proof fn reversed_is_a_line(road: [Ends?], line: Line) {
@@ -97,6 +90,8 @@ proof fn goes_to_the_end(road: [Ends?], line: Line, found: Line) {
 
   steps = found.segments.size
   keeps_to_the_line(road, line, found, steps)
+
+  // If the walk had stopped short, the line's next segment would lead on to a new point.
   if steps < line.segments.size {
     ways_from(road, line, steps, Exit { segment: line.segments[steps], to: line.points[steps + 1] })
   }

@@ -78,7 +78,6 @@ fn find_line(road: [Ends?]) -> Line? {
   }
 
   start = exits.keys().first_where(point => exits[point].size == 1) else return none
-  prove is_only_exit(road, start, exits[start][0])
   found = walk(road, exits, start)
   prove every line: Line {
     if line.is_all_of(road) { found == line or found == line.reversed() }

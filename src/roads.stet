@@ -135,9 +135,6 @@ pub proof fn road_has_a_middle(map: Roads, town: Text, street: Text) {
   segments = segments_of(map.road(town, street))
   ends = segments.map(each => map.ends_by_segment.get(each))
   lines.has_a_middle(ends)
-  prove every at, segment in segments {
-    if lines.is_middle(ends, at) { map.has(Address { town, street, place: :middle(segment) }) }
-  }
 }
 
 pub fn Roads.new() -> Roads {
