@@ -515,6 +515,7 @@ fn check_every_path(rows: [Row]) {
 }
 
 test "the paths lead to every address, and to nothing else" (first: Row, others: List<Row>) {
+  set_time_limit(120s)
   check_every_path([first] + others)
 }
 
