@@ -1,9 +1,5 @@
 # Notes
 
-## Open questions about the spec
-- The order that the owner gave for Cyrillic has no Й, which is dialed as a letter of its own. Is it
-  right between Ј and К? That keeps its order with every other letter, and suits Russian and Ukrainian.
-
 ## Rules that must always hold
 1. Everything that I'm offered leads to a destination.
 2. I can reach every house, junction and street on the map, by town or by street first, from any word
