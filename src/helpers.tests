@@ -44,6 +44,11 @@ pub const short_cut_rows: List<Text> = [
 
 pub fn short_cuts() -> Atlas { map_with_points(short_cut_rows) }
 
+pub const two_streets_rows: List<Text> = [
+  "York,High Street,S1,left,1,3,A,B",
+  "York,Mill Lane,S2,left,1,3,B,C",
+]
+
 // High Street meets six streets, each at a point of its own, and doesn't meet two others.
 pub fn six_junctions() -> Atlas {
   var rows: List<Text> = ["York,Zion Place,Z,left,1,9,Z1,Z2", "York,Market Street,M,left,1,9,,"]

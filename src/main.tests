@@ -2,7 +2,7 @@
 import sockets { FakeSignals }
 import system { FakeDisk, FakeEnv, FakeLog, FakeStdin, FakeStdout }
 import unix { FakeTerminal }
-import ./helpers { csv_with_points, sample_csv, short_cut_rows, york_rows }
+import ./helpers { csv_with_points, sample_csv, short_cut_rows, two_streets_rows, york_rows }
 
 const header = "town,street,segment,side,first,last\n"
 
@@ -221,6 +221,23 @@ test "a result that was taken for the driver still waits for the press that fini
   expect main() == 130 and Stdout.out.contains("Destination") and not Stdout.out.contains("town: ")
 }
 
+test "q prints the result, as the press that finishes does" {
+  run_as_written()
+  Fs.files["map.csv"] = csv_with_points(two_streets_rows).into_bytes()
+  Stdin.after(1s, keys_for("PP LP P q"))
+  expect main() == 0
+  expect Stdout.out.ends_with("""
+    town: York
+    street: High Street
+    number: none
+    segment: S1
+    side: none
+    position: 50.0%
+    movements: 5 dial movements (1 turn, 4 presses), 0 backs
+
+    """)
+}
+
 test "quitting without an address isn't a success" {
   run_as_written()
   Stdin.after(1s, "\rq")
@@ -263,6 +280,29 @@ test "it gives the lines of two rows that hold the same house" {
   expect Log.lines == [
     "dial: can't load the map: line 3: line 2 has one of these numbers, on the same segment and side",
   ]
+}
+
+test "a bad row, or points that disagree, are reported before an earlier overlap" {
+  (text, message) = each(
+    (
+      """
+        {header}York,High Street,S1,left,1,9
+        York,High Street,S1,left,9,15
+        York,Mill Lane,S2,north,1,3
+        """,
+      "the side has to be left or right",
+    ),
+    (
+      csv_with_points([
+        "York,High Street,S1,left,1,9,A,B",
+        "York,High Street,S1,left,9,15,,",
+        "York,High Street,S1,right,2,4,B,A",
+      ]),
+      "line 2 gives this segment a different start or end",
+    ),
+  )
+  Fs.files["map.csv"] = copy text.bytes
+  expect main() == 2 and Log.lines == ["dial: can't load the map: line 4: {message}"]
 }
 
 test "it gives the lines of a row whose points or numbers are wrong" {
@@ -315,6 +355,29 @@ test "a map whose ditto marks would swallow a row is refused, with the line on w
   expect Log.lines == [
     "dial: can't load the map: line {line}: a cell has a line break, perhaps after a stray quote",
   ]
+}
+
+test "a stray quote isn't closed, unless a later line has a quote to close it" {
+  (street, message) = each(
+    (`Park Row`, "a quote isn't closed"),
+    (`"Park Row"`, "a cell has a line break, perhaps after a stray quote"),
+  )
+  text = """
+    {header}York,High Street,S1,left,1,3
+    ",Mill Lane,S2,left,1,3
+    York,{street},S3,left,1,3
+
+    """
+  Fs.files["map.csv"] = copy text.bytes
+  expect main() == 2 and Log.lines == ["dial: can't load the map: line 3: {message}"]
+}
+
+test "rows with only a CR between them are refused" {
+  Fs.files["map.csv"] =
+    copy "{header}York,High Street,S1,left,1,3\rYork,Park Row,S3,left,1,3\n".bytes
+  expect main() == 2
+  expect Log.lines
+    == ["dial: can't load the map: line 2: a line has to end in LF or CR LF, and not in CR alone"]
 }
 
 test "a quoted cell on one line is read" {

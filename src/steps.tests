@@ -160,6 +160,11 @@ test "Ukrainian, Serbian, Kazakh and Persian names are listed alphabetically" (p
   expect step_after(map_of_towns(order.map(at => Text(towns[at]))), ["town"]).offered() == expected
 }
 
+test "Ё is listed as Е, and Й comes between И and К" {
+  map = map_of_towns(["Казань", "Йошкар-Ола", "Ёлкино", "Иваново", "Елец"])
+  expect step_after(map, ["town"]).offered() == "Елец,Ёлкино,Иваново,Йошкар-Ола,Казань"
+}
+
 // Every letter that's dialed as itself, from Latin to Arabic and a little beyond, by character
 // codes. Second forms of a letter are left out, since ϴ and Θ would be one name.
 fn dialed_letters() -> List<Char> {

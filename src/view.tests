@@ -1,7 +1,9 @@
 // A Session runs the view with no terminal.
 import unicode
 import ./atlas { Atlas }
-import ./helpers { map_of, map_with_points, sample_map, short_cuts, six_junctions, word_for, york }
+import ./helpers {
+  map_of, map_with_points, sample_map, short_cuts, six_junctions, two_streets_rows, word_for, york,
+}
 
 const right = "\x1b[C"
 const left = "\x1b[D"
@@ -104,6 +106,29 @@ test "what's left is shown beside the dial" {
   expect ["6 towns", "Ashford Heath"].all(text => frame_after("\r\r").text().contains(text))
   numbers = frame_after("\r\r\r\r{right}\r\r\r").text()
   expect ["11 houses", "10 to 18, even", "11 to 19, odd"].all(text => numbers.contains(text))
+}
+
+test "the names beside the dial need a window of 70 columns" {
+  (wide, narrow) = (frame_after("\r", (70, 24)).text(), frame_after("\r", (69, 24)).text())
+  expect wide.contains("14 towns") and wide.contains("Ashford Heath")
+  expect not narrow.contains("14 towns") and not narrow.contains("Ashford Heath")
+  expect [wide, narrow].all(screen => screen.contains("Choose the town ─"))
+}
+
+test "the houses beside the dial are given as odd or even numbers, or as one number" {
+  map = map_of(["York,High Street,S1,left,1,9", "York,High Street,S1,right,4,4"])
+  rows = frame_on(map, "\r", (80, 24)).text().lines()
+  expect rows[5].contains("╭ 6 houses ─")
+  expect rows[6..9].map(row => Text(row.split_text("│").list()[3].trim()))
+    == ["1 to 9, odd", "4", ""]
+}
+
+test "the key help says that Enter presses, and at the result that it finishes" {
+  map = map_with_points(two_streets_rows)
+  asking = frame_on(map, "\r\r{left}\r", (80, 24)).text()
+  expect asking.contains("Where on the street? (1 of 2)") and asking.contains("Enter press")
+  done = frame_on(map, "\r\r{left}\r\r", (80, 24)).text()
+  expect done.lines()[3].contains("Place   Middle of the street") and done.contains("Enter finish")
 }
 
 test "a Ukrainian dial, and the names beside it, are in alphabetical order" {
