@@ -1,63 +1,14 @@
 // The map: its towns, their streets and each street's ranges and segments, as read from CSV.
 import csv
-import system
 import unicode
 import ./names { Name }
 import ./ranges { Number, Range, Side }
+import ./refusals { MapError, Problem }
 import ./roads { Address, Clash, Ends, Roads, Stretch }
 
 pub type Atlas { pub readonly roads: Roads, pub readonly letters_used: Set<Char> }
   claim any address: Address { @roads.has(address) }
   claim @roads.has_each_house_once()
-
-pub table Problem   | message: LogLine {
-  no_rows           | "the map has no addresses"
-  not_utf8          | "the text isn't UTF-8"
-  line_break        | "a cell has a line break, perhaps after a stray quote"
-  misplaced_quote   | "a cell that has a quote in it has to be in quotes, with that quote doubled"
-  unclosed_quote    | "a quote isn't closed"
-  lone_cr           | "a line has to end in LF or CR LF, and not in CR alone"
-  wrong_cell_count  | "the row has a different number of cells than the header"
-  repeated_column   | "two columns have the same name"
-  bad_town          | "the town needs a letter or a digit"
-  bad_street        | "the street needs a letter or a digit"
-  blank_segment     | "the segment is blank"
-  control_character | "a cell has a control character"
-  bad_side          | "the side has to be left or right"
-  bad_number        | "a house number has to be a whole number from 0 to 999,999,999"
-  mixed_parity      | "the first and last numbers have to be both odd or both even"
-  one_point         | "the start and the end have to be both given or both blank"
-}
-
-pub data MapError { line: Int, problem: Problem }
-
-MapError is Shown {
-  fn text(self) -> LogLine { "line {@line}: {@problem.message}" }
-}
-
-pub data MissingColumns { line: Int, columns: List<Text> }
-
-MissingColumns is Shown {
-  fn text(self) -> LogLine {
-    "line {@line}: the header has no column for {system.unquoted_line(@columns.join(", "))}"
-  }
-}
-
-pub data Overlap { earlier_line: Int, line: Int }
-
-Overlap is Shown {
-  fn text(self) -> LogLine {
-    "line {@line}: line {@earlier_line} has one of these numbers, on the same segment and side"
-  }
-}
-
-pub data DifferentEnds { earlier_line: Int, line: Int }
-
-DifferentEnds is Shown {
-  fn text(self) -> LogLine {
-    "line {@line}: line {@earlier_line} gives this segment a different start or end"
-  }
-}
 
 data Row {
   town: Text,
@@ -86,7 +37,7 @@ pub fn Atlas.from_csv(text: Str) -> Atlas {
   while reader.next() is some(entry) {
     if entry.ends is some(ends) and not found.set_ends(entry.stretch.segment(), ends) {
       earlier_line = first_line_with_ends(text, entry.stretch.segment())
-      fail DifferentEnds { earlier_line, line: entry.line }
+      fail MapError { line: entry.line, problem: :different_ends(earlier_line) }
     }
 
     found.add(entry.town, entry.street, entry.stretch)
@@ -100,7 +51,7 @@ pub fn Atlas.from_csv(text: Str) -> Atlas {
 }
 
 // This reads the map again, so that a good map needn't keep a line for each of its ranges.
-fn find_lines(text: Str, clash: Clash) -> Overlap {
+fn find_lines(text: Str, clash: Clash) -> MapError {
   var reader = MapReader.new(text), lines = Map<Range, Int>()
   while reader.next() is some(entry) {
     is_on_road = entry.town.label == clash.town and entry.street.label == clash.street
@@ -111,7 +62,7 @@ fn find_lines(text: Str, clash: Clash) -> Overlap {
   }
 
   [earlier_line, line] = lines.values() else panic("both ranges came from this text")
-  Overlap { earlier_line, line }
+  MapError { line, problem: :overlap(earlier_line) }
 }
 
 fn first_line_with_ends(text: Str, segment: Text) -> Int {
@@ -148,7 +99,7 @@ fn MapReader.new(text: Str) -> MapReader {
   // An empty file has no header to blame.
   missing = needed.filter(column => not rows.names.has(column))
   if not missing.is_empty() and not rows.names.is_empty() {
-    fail MissingColumns { line: rows.line, columns: missing }
+    fail MapError { line: rows.line, problem: :missing_columns(missing) }
   }
 
   MapReader { rows, towns: KnownNames {}, streets: KnownNames {} }

@@ -381,7 +381,11 @@ test "a bad row is refused, with its line" {
 test "a map needs an address, and all six columns" {
   expect atlas_of([]) fails MapError { line: 1, problem: :no_rows }
   expect Atlas.from_csv("") fails MapError { line: 1, problem: :no_rows }
-  expect Atlas.from_csv("town,street\nA,B") fails MissingColumns { line: 1, .. }
+  expect Atlas.from_csv("town,street\nA,B") fails MapError {
+    line: 1,
+    problem: :missing_columns(["segment", "side", "first", "last"]),
+  }
+
   expect atlas_of(["A,B,a,left,1"]) fails MapError { line: 2, problem: :wrong_cell_count }
 }
 
@@ -390,15 +394,15 @@ test "points play no part in whether rows repeat or overlap" {
   expect repeated.roads.ranges("York", "High Street") == york().roads.ranges("York", "High Street")
   expect map_with_points(
     york_rows + ["York,High Street,S2,left,19,21,{each(",", "B,C")}"]
-  ) fails Overlap { earlier_line: 4, line: 11 }
+  ) fails MapError { line: 11, problem: :overlap(4) }
 }
 
 test "points are compared as segments are" {
   rows: List<Text> = ["A,B,s,,,,,", "A,B,s,,,,Pré 1,Q", "A,B,s,,,,Pré 1,Q"]
   _ = map_with_points(rows + ["C,D, s\u{ad},,,, Pre\u{301}  1,Q\u{200e}"])
-  expect map_with_points(rows + ["A,B,s,,,,Pré 1,q"]) fails DifferentEnds {
-    earlier_line: 3,
+  expect map_with_points(rows + ["A,B,s,,,,Pré 1,q"]) fails MapError {
     line: 5,
+    problem: :different_ends(3),
   }
 
   expect map_with_points(["A,B,s,,,,P,Q\x1b"]) fails MapError {
@@ -452,10 +456,10 @@ test "any other text names a point, and NULL is a name in any other column" {
 
 test "start and end are found as the other columns are" {
   text = " END,{header.trim()},Start\nQ,A,B,s,,,,P\nP,A,B,s,,,,Q"
-  expect Atlas.from_csv(text) fails DifferentEnds { earlier_line: 2, line: 3 }
+  expect Atlas.from_csv(text) fails MapError { line: 3, problem: :different_ends(2) }
   expect Atlas.from_csv("end,{text}") fails MapError { line: 1, problem: :repeated_column }
-  expect Atlas.from_csv("town,street,segment,side,first,start\n") fails MissingColumns {
+  expect Atlas.from_csv("town,street,segment,side,first,start\n") fails MapError {
     line: 1,
-    columns: ["last", "end"],
+    problem: :missing_columns(["last", "end"]),
   }
 }
