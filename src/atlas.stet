@@ -1,6 +1,7 @@
 // The map: its towns, their streets and each street's ranges and segments, as read from CSV.
 import csv
 import unicode
+import ./labels { KnownNames }
 import ./names { Name }
 import ./ranges { Number, Range, Side }
 import ./refusals { MapError, Problem }
@@ -102,7 +103,7 @@ fn MapReader.new(text: Str) -> MapReader {
     fail MapError { line: rows.line, problem: :missing_columns(missing) }
   }
 
-  MapReader { rows, towns: KnownNames {}, streets: KnownNames {} }
+  MapReader { rows, towns: KnownNames.new(), streets: KnownNames.new() }
 }
 
 fn MapReader.next(edit self) -> Entry? {
@@ -146,50 +147,12 @@ fn refusal_for(error: csv.ParseError) -> MapError {
   MapError { line: error.line, problem }
 }
 
-// The names that have been read, so that each is spelled and stored only once. Most cells repeat an
-// earlier one exactly, and `by_cell` saves working out their keys again.
-type KnownNames {
-  by_key: Map<Text, Frozen<Name>> = Map(),
-  by_cell: Map<Text, Frozen<Name>> = Map(),
-}
-
-// Labels that differ only in case, in their apostrophes' marks or in what can't be seen are one
-// name. It keeps the first of them as it is, since even a joiner may shape the letters beside it.
-fn KnownNames.intern(edit self, cell: Str) -> Frozen<Name>? {
-  if @by_cell.get(cell) is some(name) { return name }
-  label = tidy(cell)
-  key = names.key_of(visible(label))
-  name = @by_key.get(key) else Frozen.of(try Name.from_label(label))
-  @by_key[key] = name
-  @by_cell[cell] = name
-  name
-}
-
-fn KnownNames.letters(self) -> Set<Char> {
-  var letters = Set<Char>()
-  for _, name in @by_key { letters.extend(name.letters) }
-  letters
-}
-
-// What can be seen of a cell that has been tidied.
-fn visible(cell: Str) -> Text {
-  if cell.is_ascii() { return cell }
-  tidy(unicode.split_where(cell, char => unicode.is_default_ignorable(char)).join(""))
-}
-
-// Cells that look alike mean the same, however their spaces and accents were typed.
-fn tidy(cell: Str) -> Text {
-  text = unicode.nfc(unicode.words(cell).join(" "))
-  if text.chars.any(char => unicode.category(char) is :control) { fail Problem.control_character }
-  text
-}
-
 fn looks_blank(cell: Str) -> Bool {
   cell.chars.all(char => char.is_space() or unicode.is_default_ignorable(char))
 }
 
 fn parse_stretch(row: Row) -> Stretch {
-  segment = visible(tidy(row.segment))
+  segment = labels.id_of(row.segment)
   if segment.is_empty() { fail Problem.blank_segment }
   has_houses = not (looks_blank(row.first) and looks_blank(row.last))
   if not has_houses and looks_blank(row.side) { return :no_houses(segment) }
@@ -212,7 +175,7 @@ fn parse_ends(row: Row) -> Ends? {
 // Exports write NULL where a point is unknown.
 fn parse_point(cell: Str) -> Text? {
   if looks_blank(cell) { return none }
-  point = visible(tidy(cell))
+  point = labels.id_of(cell)
   if point.equals_no_case_ascii("null") { none } else { point }
 }
 

@@ -4,7 +4,7 @@ const header = "town,street,segment,side,first,last\n"
 
 fn atlas_of(rows: [Str]) -> Atlas { Atlas.from_csv(header + rows.join("\n")) }
 
-fn labels(list: [Frozen<Name>]) -> List<Text> { list.map(name => name.label) }
+fn labels_of(list: [Frozen<Name>]) -> List<Text> { list.map(name => name.label) }
 
 test "towns and streets are listed alphabetically, in full or beside each other" {
   atlas = atlas_of([
@@ -13,11 +13,11 @@ test "towns and streets are listed alphabetically, in full or beside each other"
     "Bath,Mill Lane,c,left,1,9",
     "York,Mill Lane,a,right,8,2",
   ])
-  expect labels(atlas.roads.names(:town, none)) == ["Bath", "York"]
-  expect labels(atlas.roads.names(:street, none)) == ["Église Road", "Mill Lane"]
-  expect labels(atlas.roads.names(:street, "Bath")) == ["Mill Lane"]
-  expect labels(atlas.roads.names(:town, "Mill Lane")) == ["Bath", "York"]
-  expect labels(atlas.roads.names(:town, "Église Road")) == ["York"]
+  expect labels_of(atlas.roads.names(:town, none)) == ["Bath", "York"]
+  expect labels_of(atlas.roads.names(:street, none)) == ["Église Road", "Mill Lane"]
+  expect labels_of(atlas.roads.names(:street, "Bath")) == ["Mill Lane"]
+  expect labels_of(atlas.roads.names(:town, "Mill Lane")) == ["Bath", "York"]
+  expect labels_of(atlas.roads.names(:town, "Église Road")) == ["York"]
   expect atlas.roads.ranges("York", "Mill Lane") == [
     Range { segment: "a", side: :left, first: 1, last: 9 },
     Range { segment: "a", side: :right, first: 8, last: 2 },
@@ -26,21 +26,21 @@ test "towns and streets are listed alphabetically, in full or beside each other"
 
 test "stray spaces and the form of an accent don't make a second name" {
   atlas = atlas_of(["Le Pré,A,a,left,1,1", " Le  Pre\u{301} ,A, b , Right , 2 , 2 "])
-  expect labels(atlas.roads.names(:town, none)) == ["Le Pré"]
+  expect labels_of(atlas.roads.names(:town, none)) == ["Le Pré"]
     and atlas.roads.ranges("Le Pré", "A").size == 2
 }
 
 test "a soft hyphen or a direction mark doesn't make a second town" {
   atlas = atlas_of(["Ashby,A,a,left,1,1", "Ash\u{ad}by,B,b,left,1,1", "Ashby\u{200e},C,c,left,1,1"])
-  expect labels(atlas.roads.names(:town, none)) == ["Ashby"]
-  expect labels(atlas.roads.names(:street, "Ashby")) == ["A", "B", "C"]
+  expect labels_of(atlas.roads.names(:town, none)) == ["Ashby"]
+  expect labels_of(atlas.roads.names(:street, "Ashby")) == ["A", "B", "C"]
 }
 
 // The names that a map has if each of these labels is the town and the street of a row.
 fn names_from(written: [Text]) -> List<Text> {
   map = Atlas.from_csv(header + written.map(label => "{label},{label},a,left,1,1\n").join("")).roads
-  expect labels(map.names(:town, none)) == labels(map.names(:street, none))
-  labels(map.names(:town, none))
+  expect labels_of(map.names(:town, none)) == labels_of(map.names(:street, none))
+  labels_of(map.names(:town, none))
 }
 
 // Unicode's folding pairs I with i, and so leaves Turkish's dotless ı apart from it.
@@ -73,7 +73,7 @@ test "case matters in a segment" {
 
 test "a name keeps a joiner that shapes its letters" {
   label = "لاله\u{200c}زار"
-  expect labels(atlas_of(["A,{label},a,left,1,1"]).roads.names(:street, none)) == [label]
+  expect labels_of(atlas_of(["A,{label},a,left,1,1"]).roads.names(:street, none)) == [label]
 }
 
 const invisibles: List<Char> = find_invisibles()
@@ -121,7 +121,7 @@ test "a cell that looks blank is refused" (additions: List<(u8, u16)>) {
 test "a row with both numbers blank gives a segment with no houses" {
   blank = each("", " ", "\u{a0}\t", "\u{200b}")
   map = atlas_of(["A,B,a,{each(blank, "left", " Right")},{blank},{blank}"]).roads
-  expect labels(map.names(:town, "B")) == ["A"] and labels(map.names(:street, "A")) == ["B"]
+  expect labels_of(map.names(:town, "B")) == ["A"] and labels_of(map.names(:street, "A")) == ["B"]
   expect map.ranges("A", "B") == [] and map.middle("A", "B") == "a"
 }
 
@@ -162,8 +162,8 @@ fn SmallRow.segment(self) -> Str {
 }
 
 fn SmallRow.text(self) -> Text {
-  labels = "{["York", "YORK", "Bath"][@town]},{["A's", "a’s", "As"][@street]}"
-  "{labels},{@segment()},{@side.name},{@numbers()[0]},{@numbers()[@length - 1]}"
+  names = "{["York", "YORK", "Bath"][@town]},{["A's", "a’s", "As"][@street]}"
+  "{names},{@segment()},{@side.name},{@numbers()[0]},{@numbers()[@length - 1]}"
 }
 
 fn SmallRow.place(self) -> (Bool, Bool, Bool, Side) { (@town < 2, @street < 2, @is_capital, @side) }
@@ -195,8 +195,8 @@ fn check_houses(rows: [SmallRow]) {
   }
 
   var count = 0
-  for town in labels(map.names(:town, none)) {
-    for street in labels(map.names(:street, town)) {
+  for town in labels_of(map.names(:town, none)) {
+    for street in labels_of(map.names(:street, town)) {
       count += map.ranges(town, street).sum(range => (range.highest() - range.lowest()) / 2 + 1)
     }
   }
@@ -245,7 +245,7 @@ type StrayQuote { line: Spot, cell: Spot, quoting: Quoting, is_whole_cell: Bool 
 // Returns the map's streets, or else the message with which it's refused.
 fn outcome(lines: [Text], ending: Str) -> (List<Text>, Text?) {
   map = Atlas.from_csv(lines.join(ending) + ending) catch e { return ([], "{e}") }
-  (labels(map.roads.names(:street, none)).sorted(), none)
+  (labels_of(map.roads.names(:street, none)).sorted(), none)
 }
 
 // A row is one line. So a map has the streets that its lines have when each is alone under the

@@ -31,11 +31,6 @@ pub fn Name.from_label(label: Str) -> Name? {
   Name { label, letters, word_starts }
 }
 
-// Labels with the same key differ only in case, or in which mark stands for an apostrophe.
-pub fn key_of(label: Str) -> Text {
-  unicode.split_where(unicode.name_key(label), char => is_apostrophe(char)).join("'")
-}
-
 // What it means for `typed` to lead to this name. Only claims use this.
 pub spec fn Name.has_word_from(self, typed: [Char]) -> Bool {
   any start in @word_starts { @reads_as(start, typed) }
@@ -107,7 +102,7 @@ fn is_dialed(char: Char) -> Bool {
     and not unicode.is_default_ignorable(char)
 }
 
-fn is_apostrophe(char: Char) -> Bool {
+pub fn is_apostrophe(char: Char) -> Bool {
   match char {
     '\'' | '’' | '`' | '\u{b4}' => true  // The grave and the acute are often typed for one.
     '‘' | '‛' | '\u{2032}' => true  // So are an opening quote and a prime.
