@@ -1,4 +1,8 @@
+import unicode
 import ./helpers { map_with_points, york, york_rows }
+import ./names { Name }
+import ./ranges { Side }
+import ./refusals { Problem }
 
 const header = "town,street,segment,side,first,last\n"
 
