@@ -294,6 +294,23 @@ test "nor do two ditto marks, in any two cells" {
   }
 }
 
+test "a wrong number of cells is reported before a line break, and that before a later fault" {
+  (row, problem): (Str, Problem) = each(
+    ("A,\"B\nC\",s,left,1", :wrong_cell_count),
+    ("A,\"B\nC\",s,left,1,9,\"", :wrong_cell_count),
+    ("A,\"B\nC\",s\",left,1", :line_break),
+    ("A,\"B\nC\",s,left,1,\"9", :line_break),
+    ("A,\"B\rC\",s\",left,1,9", :misplaced_quote),
+  )
+  expect atlas_of([row]) fails MapError { line: 2, problem }
+  expect Atlas.from_csv("town,town,\"a\nb\"") fails MapError { line: 1, problem: :line_break }
+  expect Atlas.from_csv("town,note,note") fails MapError { line: 1, problem: :repeated_column }
+}
+
+test "columns with no heading are ignored, however many there are" {
+  expect Atlas.from_csv(",,{header}x,y,A,B,s,left,1,9").roads == atlas_of(["A,B,s,left,1,9"]).roads
+}
+
 test "a line break is refused in any quoted cell, with the line on which its row begins" {
   (line, column, line_break) = (each(0, 1), each(0..7), each("\n", "\r\n", "\r"))
   var cells: List<List<Text>> = [

@@ -1,5 +1,4 @@
 // What the cells of one row say about a segment: its houses, and the points at its ends.
-import csv
 import unicode
 import ./labels
 import ./ranges { Number, Range, Side }
@@ -7,14 +6,14 @@ import ./refusals { Problem }
 import ./roads { Ends, Stretch }
 
 pub data Row {
-  town: Text,
-  street: Text,
-  segment: Text,
-  side: Text,
-  first: Text,
-  last: Text,
-  start: Text = "",
-  end: Text = "",
+  town: Str,
+  street: Str,
+  segment: Str,
+  side: Str,
+  first: Str,
+  last: Str,
+  start: Str,
+  end: Str,
 }
 
 pub fn parse_stretch(row: Row) -> Stretch {
@@ -50,5 +49,3 @@ fn parse_number(cell: Str) -> Number? { Number.of(try cell.trim().parse_digits(1
 fn looks_blank(cell: Str) -> Bool {
   cell.chars.all(char => char.is_space() or unicode.is_default_ignorable(char))
 }
-
-pub Row is csv.Csv

@@ -1,16 +1,18 @@
 // Reads a map's CSV text, a row at a time.
 import csv
-import unicode
-import ./cells { Row, parse_ends, parse_stretch }
+import ./cells { parse_ends, parse_stretch }
+import ./columns { Header }
 import ./labels { KnownNames }
 import ./names { Name }
 import ./refusals { MapError, Problem }
 import ./roads { Ends, Stretch }
 
-// A map has both of these columns or neither.
-const point_columns: [Str] = ["start", "end"]
-
-pub type MapReader { rows: csv.Reader, towns: KnownNames, streets: KnownNames }
+pub type MapReader {
+  rows: csv.Reader,
+  header: Header,
+  towns: KnownNames = KnownNames.new(),
+  streets: KnownNames = KnownNames.new(),
+}
 
 pub data Entry {
   line: Int,
@@ -20,74 +22,68 @@ pub data Entry {
   ends: Ends?,
 }
 
+// The header is read as any other row is, so it has to be one line too.
 pub fn MapReader.new(text: Str) -> MapReader {
-  // The header has to be one line too.
-  var header = csv.reader(text, ',')
-  _ = read_row(edit header)
-
-  columns = csv.column_names<Row>()
-  var rows = csv.named_reader(text, ',') catch e { fail refusal_for(e) }
-
-  // Other headings stay as they are, so that two of them can't become the same.
-  rows.rename_columns(heading => {
-    plain = unicode.trim(heading).lower_ascii()
-    if columns.has(plain) { plain } else { heading }
-  }) catch e {
-    fail refusal_for(e)
+  var rows = csv.reader(text, ',')
+  has_header = read_row(edit rows, min_cells: 0) catch problem {
+    fail MapError { line: rows.line, problem }
   }
-
-  has_points = point_columns.any(column => rows.names.has(column))
-  needed = columns.filter(column => has_points or not point_columns.has(column))
 
   // An empty file has no header to blame.
-  missing = needed.filter(column => not rows.names.has(column))
-  if not missing.is_empty() and not rows.names.is_empty() {
-    fail MapError { line: rows.line, problem: :missing_columns(missing) }
-  }
-
-  MapReader { rows, towns: KnownNames.new(), streets: KnownNames.new() }
+  if not has_header { fail MapError { line: 1, problem: :no_rows } }
+  header = Header.new(rows.row) catch problem { fail MapError { line: rows.line, problem } }
+  rows.max_cells = rows.row.size
+  MapReader { rows, header }
 }
 
 pub fn MapReader.next(edit self) -> Entry? {
-  if not read_row(edit @rows) { return none }
-  (row, line) = (@rows.decode<Row>(csv.RecordOptions { allow_missing: point_columns }), @rows.line)
   {
+    // Every row has just as many cells as the header.
+    if not read_row(edit @rows, min_cells: @rows.max_cells) { return none }
+    row = @header.row(@rows.row)
     town = @towns.intern(row.town) else fail Problem.bad_town
     street = @streets.intern(row.street) else fail Problem.bad_street
-    Entry { line, town, street, stretch: parse_stretch(row), ends: parse_ends(row) }
+    Entry { line: @rows.line, town, street, stretch: parse_stretch(row), ends: parse_ends(row) }
   } catch problem {
-    fail MapError { line, problem }
+    fail MapError { line: @rows.line, problem }
   }
 }
 
 // The letters of all the names that have been read.
 pub fn MapReader.letters_used(self) -> Set<Char> { @towns.letters().union(@streets.letters()) }
 
-// Returns false if no rows are left. CSV lets a quoted cell run over several lines, but then two
-// stray quotes would swallow the rows between them.
-fn read_row(edit rows: csv.Reader) -> Bool {
-  has_row = rows.next() catch e {
-    if e.line > rows.line { fail MapError { line: rows.line, problem: :line_break } }
-    fail refusal_for(e)
+// Returns false if no rows are left.
+fn read_row(edit rows: csv.Reader, min_cells: Int) -> Bool {
+  var error: csv.ParseError? = none
+  {
+    if not rows.next() { return false }
+  } catch e {
+    error = e
   }
 
-  if has_row and rows.row.any(cell => cell.has('\n') or cell.has('\r')) {
-    fail MapError { line: rows.line, problem: :line_break }
-  }
-
-  has_row
+  if error is none and rows.row.size < min_cells { fail Problem.wrong_cell_count }
+  if has_line_break(rows, error) { fail Problem.line_break }
+  if error is some(e) { fail problem_for(e.kind) }
+  true
 }
 
-fn refusal_for(error: csv.ParseError) -> MapError {
-  problem: Problem = match error.kind {
+// CSV lets a quoted cell run over several lines, but then two stray quotes would swallow the rows
+// between them. A row that has an error has no whole cells to look at. But the error can only be on
+// a later line than the row's first if a quoted cell led there.
+fn has_line_break(rows: csv.Reader, error: csv.ParseError?) -> Bool {
+  match error {
+    some(e) => e.line > rows.line
+    none => rows.row.any(cell => cell.has('\n') or cell.has('\r'))
+  }
+}
+
+fn problem_for(kind: csv.ErrorKind) -> Problem {
+  match kind {
     :bare_quote | :text_after_quote => :misplaced_quote
     :unclosed_quote => :unclosed_quote
     :bare_cr => :lone_cr
-    :wrong_cell_count => :wrong_cell_count
-    :duplicate_column => :repeated_column
-    :invalid_utf8 => :not_utf8
-    :too_many_cells | :row_too_long => panic("the reader was given no limits")
+    :too_many_cells => :wrong_cell_count
+    :wrong_cell_count | :duplicate_column | :row_too_long | :invalid_utf8 =>
+      panic("only other kinds of CSV reader give those")
   }
-
-  MapError { line: error.line, problem }
 }
