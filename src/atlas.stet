@@ -1,6 +1,5 @@
 // The map as it's loaded: its roads, and the letters that their names use.
-import ./map_reader { MapReader }
-import ./ranges { Range }
+import ./map_reader { Entry, MapReader }
 import ./refusals { MapError }
 import ./roads { Address, Clash, Roads }
 
@@ -18,8 +17,7 @@ pub fn Atlas.from_csv(text: Str) -> Atlas {
   var found = Roads.new(), reader = MapReader.new(text)
   while reader.next() is some(entry) {
     if entry.ends is some(ends) and not found.set_ends(entry.stretch.segment(), ends) {
-      earlier_line = first_line_with_ends(text, entry.stretch.segment())
-      fail MapError { line: entry.line, problem: :different_ends(earlier_line) }
+      fail refusal_for_ends(text, entry)
     }
 
     found.add(entry.town, entry.street, entry.stretch)
@@ -27,31 +25,31 @@ pub fn Atlas.from_csv(text: Str) -> Atlas {
 
   found.finish()
   if found.is_empty() { fail MapError { line: 1, problem: :no_rows } }
-  if found.clash() is some(clash) { fail find_lines(text, clash) }
+  if found.clash() is some(clash) { fail refusal_for_clash(text, clash) }
 
   Atlas { roads: found, letters_used: reader.letters_used() }
 }
 
-// This reads the map again, so that a good map needn't keep a line for each of its ranges.
-fn find_lines(text: Str, clash: Clash) -> MapError {
-  var reader = MapReader.new(text), lines = Map<Range, Int>()
-  while reader.next() is some(entry) {
-    is_on_road = entry.town.label == clash.town and entry.street.label == clash.street
-    range = entry.stretch.range() else continue
-    if is_on_road and (range == clash.ranges.0 or range == clash.ranges.1) {
-      _ = lines.get_or_insert(range, entry.line)
-    }
-  }
+// A refusal that names two lines reads the map again, so that a good map needn't keep its lines.
+fn refusal_for_ends(text: Str, later: Entry) -> MapError {
+  var reader = MapReader.new(text)
+  earlier = reader.skip_to(entry => {
+    entry.ends is not none and entry.stretch.segment() == later.stretch.segment()
+  })
 
-  [earlier_line, line] = lines.values() else panic("both ranges came from this text")
-  MapError { line, problem: :overlap(earlier_line) }
+  MapError { line: later.line, problem: :different_ends(earlier.line) }
 }
 
-fn first_line_with_ends(text: Str, segment: Text) -> Int {
+fn refusal_for_clash(text: Str, clash: Clash) -> MapError {
   var reader = MapReader.new(text)
-  while reader.next() is some(entry) {
-    if entry.ends is not none and entry.stretch.segment() == segment { return entry.line }
-  }
+  earlier = reader.skip_to(entry => is_in_clash(entry, clash))
+  later = reader.skip_to(entry => is_in_clash(entry, clash) and entry.stretch != earlier.stretch)
+  MapError { line: later.line, problem: :overlap(earlier.line) }
+}
 
-  panic("the segment's ends came from this text")
+fn is_in_clash(entry: Entry, clash: Clash) -> Bool {
+  entry.town.label == clash.town
+    and entry.street.label == clash.street
+    and entry.stretch is :houses(range)
+    and (range == clash.ranges.0 or range == clash.ranges.1)
 }

@@ -1,7 +1,7 @@
 import unicode
 import ./helpers { map_with_points, york, york_rows }
 import ./names { Name }
-import ./ranges { Side }
+import ./ranges { Range, Side }
 import ./refusals { Problem }
 
 const header = "town,street,segment,side,first,last\n"
@@ -416,6 +416,14 @@ test "points play no part in whether rows repeat or overlap" {
   expect map_with_points(
     york_rows + ["York,High Street,S2,left,19,21,{each(",", "B,C")}"]
   ) fails MapError { line: 11, problem: :overlap(4) }
+}
+
+test "an overlap is reported with the first line on which each of its rows is written" {
+  rows: List<Text> = ["A,B,s,left,9,15", "A,C,s,left,1,9", "A,B,s,left,9,15", "A,B,s,left,1,9"]
+  expect Atlas.from_csv(header + (rows + rows).join("\n")) fails MapError {
+    line: 5,
+    problem: :overlap(2),
+  }
 }
 
 test "points are compared as segments are" {

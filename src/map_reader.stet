@@ -49,6 +49,15 @@ pub fn MapReader.next(edit self) -> Entry? {
   }
 }
 
+// Reads on to the next entry that's wanted. An earlier reading has to have shown that there is one.
+pub fn MapReader.skip_to(edit self, is_wanted: fn(Entry) -> Bool) -> Entry {
+  while @next() is some(entry) {
+    if is_wanted(entry) { return entry }
+  }
+
+  panic("that entry came from this text")
+}
+
 // The letters of all the names that have been read.
 pub fn MapReader.letters_used(self) -> Set<Char> { @towns.letters().union(@streets.letters()) }
 

@@ -30,7 +30,7 @@ pub fn Stretch.segment(self) -> read Text {
   }
 }
 
-pub fn Stretch.range(self) -> Range? {
+fn Stretch.range(self) -> Range? {
   if self is :houses(range) { range } else { none }
 }
 
