@@ -16,11 +16,7 @@ import ./speller { Speller }
 const few = 5
 
 // What a name is being asked for. The other street is the one that's met at a junction.
-pub table Subject | noun: Str {
-  town            | "town"
-  street          | "street"
-  other_street    | "street"
-}
+pub type Subject = town | street | other_street
 
 pub fn subject_of(field: Field) -> Subject {
   if field is :town { :town } else { :street }

@@ -1,12 +1,12 @@
-// What the screen shows, and which keys play the dial and the back button.
+// What the screen shows.
 import extra/term_ui as ui
 import extra/tui { Run, Style }
 import ./fitting
+import ./keys
 import ./picker { Picker }
 import ./places { Place }
 import ./ranges { Side }
 import ./ring
-import ./runs
 import ./steps { Choice, Question, Step }
 import ./wording
 
@@ -27,12 +27,7 @@ const picture_columns = 14
 
 // This runs again after every key, so it changes the picker only inside the key handler.
 pub fn show(edit state: Picker) {
-  ui.intercept_keys(event => {
-    key = key_of(event) else return false
-    handle_key(edit state, key)
-    true
-  })
-
+  ui.intercept_keys(event => keys.play(edit state, event))
   ui.with_size((columns, rows) => {
     // Inside its panel's border, the text has a spare column on each side.
     text = main_text(state)
@@ -48,7 +43,7 @@ pub fn show(edit state: Picker) {
 fn main_text(state: Picker) -> Text {
   step = state.screen.step
   if step.question is :answered(place) { return wording.place(place) }
-  describe(step.choices[state.screen.pointer])
+  wording.choice(step.choices[state.screen.pointer])
 }
 
 fn framed_screen(state: Picker, main_lines: [Text], columns: Size, question_rows: Size) {
@@ -64,8 +59,7 @@ fn framed_screen(state: Picker, main_lines: [Text], columns: Size, question_rows
   }
 
   ui.label(" {wording.movements(state.movements)}")
-  press = if state.is_done() { "finish" } else { "press" }
-  ui.label(" ←/→ turn   Enter {press}   Backspace back   q quit", style: muted)
+  ui.label(" {wording.key_help(state)}", style: muted)
 }
 
 // This has no frames and no key help. The rows that the main text leaves go to the headings, then
@@ -74,7 +68,7 @@ fn bare_screen(state: Picker, main_lines: [Text], columns: Size, rows: Size) {
   (step, pointer) = (state.screen.step, state.screen.pointer)
   var headings = address_lines(step.value, columns), spare = rows - main_lines.size
   if not state.is_done() {
-    headings.push(Heading { runs: [Run { text: list_title(step.value, pointer) }] })
+    headings.push(Heading { runs: [Run { text: wording.list_title(step.value, pointer) }] })
   }
 
   while headings.size > spare {
@@ -102,30 +96,8 @@ fn bare_list(step: Step, pointer: Size, main_lines: [Text], columns: Size, page_
     if first + offset == pointer {
       for line in main_lines { ui.label(margin + line, style: pointed_at) }
     } else {
-      ui.label(margin + describe(choice))
+      ui.label(margin + wording.choice(choice))
     }
-  }
-}
-
-// Enter arrives as Ctrl-J if it was pressed while the map was loading, and some terminals send
-// Ctrl-H for Backspace.
-fn key_of(event: tui.Event) -> tui.Key? {
-  match event {
-    :key(key, :plain) => key
-    :key(:char('j'), :ctrl) => :enter
-    :key(:char('h'), :ctrl) => :backspace
-    else => none
-  }
-}
-
-fn handle_key(edit state: Picker, key: tui.Key) {
-  match key {
-    :right | :down => state.turn(:clockwise)
-    :left | :up => state.turn(:counterclockwise)
-    :enter | :char(' ') => if state.is_done() { ui.quit() } else { state.press() }
-    :backspace | :escape => state.back()
-    :char('q') => ui.quit()
-    else => {}
   }
 }
 
@@ -159,7 +131,7 @@ fn place_heading(asked: Question) -> (Text, Text?) {
     :order | :name(:town | :street, _) | :number(_) => ("Number", none)
     :kind_of_place => ("Number", "none")
     :answered(:house(house)) => ("Number", "{house.number}")
-    :answered(:middle(_)) => ("Place", describe(:middle))
+    :answered(:middle(_)) => ("Place", wording.choice(:middle))
     :name(:other_street, _) => ("Junction", none)
     :point(other) | :answered(:junction(other, _)) => ("Junction", other)
   }
@@ -201,9 +173,13 @@ fn question(state: Picker, main_lines: [Text], columns: Size, rows: Size) {
 
   has_preview = columns >= min_columns_for_preview
   ui.row(height: :fill, () => {
-    ui.panel(prompt(step.value), width: if has_preview { :percent(58) } else { :fill }, () => {
-      ui.canvas((edit frame) => draw_dial(edit frame, step.value, pointer, face))
-    })
+    ui.panel(
+      wording.prompt(step.value),
+      width: if has_preview { :percent(58) } else { :fill },
+      () => {
+        ui.canvas((edit frame) => draw_dial(edit frame, step.value, pointer, face))
+      },
+    )
 
     if has_preview { preview(step.value, rows) }
   })
@@ -228,7 +204,7 @@ fn draw_dial(edit frame: tui.Frame, step: Step, pointer: Size, face: [Choice]) {
 }
 
 fn dial_mark(choice: Choice, is_offered: Bool, is_highlighted: Bool) -> Run {
-  text = if choice is :letter(' ') { "␣" } else { describe(choice) }
+  text = if choice is :letter(' ') { "␣" } else { wording.choice(choice) }
   if is_highlighted { return Run { text: " {text} ", style: pointed_at } }
   Run { text, style: if is_offered { offered } else { muted } }
 }
@@ -237,12 +213,12 @@ fn dial_mark(choice: Choice, is_offered: Bool, is_highlighted: Bool) -> Run {
 fn preview(step: Step, rows: Size) {
   (title, lines) = match step.question {
     :name(subject, names) => (
-      names.matches.size.with_noun(subject.noun, "{subject.noun}s"),
+      wording.name_count(subject, names.matches.size),
       names.matches.first_items(rows).map(name => name.label),
     )
     :number(number) => (
-      number.count().with_noun("house", "houses"),
-      number.matches.first_items(rows).map(run => describe_run(run)),
+      wording.house_count(number.count()),
+      number.matches.first_items(rows).map(run => wording.run(run)),
     )
     :order | :kind_of_place | :point(_) | :answered(_) => panic("those have no dial")
   }
@@ -250,11 +226,6 @@ fn preview(step: Step, rows: Size) {
   ui.panel(title, width: :fill, padding: (1, 0), () => {
     for line in lines { ui.label(line) }
   })
-}
-
-fn describe_run(run: runs.Run) -> Text {
-  if run.lowest == run.highest { return "{run.lowest}" }
-  "{run.lowest} to {run.highest}, {if run.lowest % 2 == 0 { "even" } else { "odd" }}"
 }
 
 fn destination(place: Place, main_lines: [Text], columns: Size, rows: Size) {
@@ -307,48 +278,14 @@ fn draw_sign(edit frame: tui.Frame, column: Int, row: Int, text: Str) {
 }
 
 fn choice_list(step: Step, pointer: Size, main_lines: [Text]) {
-  ui.panel(list_title(step, pointer), height: :fill, () => {
+  ui.panel(wording.list_title(step, pointer), height: :fill, () => {
     // Only the dial moves the pointer, so the list's own idea of it isn't kept.
     _ = ui.list("choices", step.choices.size, pointer, position => {
       if position == pointer {
         for line in main_lines { ui.label(" {line}") }
       } else {
-        ui.label(" {describe(step.choices[position])}")
+        ui.label(" {wording.choice(step.choices[position])}")
       }
     })
   })
-}
-
-fn list_title(step: Step, pointer: Size) -> Text {
-  "{prompt(step)} ({(pointer + 1).with_commas()} of {step.choices.size.with_commas()})"
-}
-
-fn prompt(step: Step) -> Text {
-  match step.question {
-    :order => "Where do you want to start?"
-    :name(:town, _) => "Choose the town"
-    :name(:street, _) => "Choose the street"
-    :name(:other_street, _) => "Choose the other street"
-    :point(_) => "Choose the junction"
-    :number(_) | :answered(_) => "Choose the house"
-    :kind_of_place => "Where on the street?"
-  }
-}
-
-fn describe(choice: Choice) -> Text {
-  match choice {
-    :start_with(:town) => "Town first"
-    :start_with(:street) => "Street first"
-    :letter(' ') => "Space"
-    :letter(letter) => "{letter}"
-    :digit(digit) => "{digit}"
-    :list_names => "List"
-    :exact_number => "OK"
-    :name(name) => name.label
-    :house(house) => "{"{house.number}".pad_end(5)} {wording.place(:house(house))}"
-    :no_number => "No number"
-    :middle => "Middle of the street"
-    :junction => "Junction"
-    :point(corner) => wording.point(corner)
-  }
 }

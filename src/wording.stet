@@ -1,7 +1,57 @@
-// The words for a result and for the movements, on the screen and in what's printed afterward.
+// The words for questions, choices, movements and results, on the screen and in what's printed.
 import ./picker { Movements, Picker }
 import ./places { Corner, Place }
 import ./ranges { Position }
+import ./runs
+import ./steps { Choice, Step, Subject }
+
+pub fn list_title(step: Step, pointer: Size) -> Text {
+  "{prompt(step)} ({(pointer + 1).with_commas()} of {step.choices.size.with_commas()})"
+}
+
+pub fn prompt(step: Step) -> Text {
+  match step.question {
+    :order => "Where do you want to start?"
+    :name(:town, _) => "Choose the town"
+    :name(:street, _) => "Choose the street"
+    :name(:other_street, _) => "Choose the other street"
+    :point(_) => "Choose the junction"
+    :number(_) | :answered(_) => "Choose the house"
+    :kind_of_place => "Where on the street?"
+  }
+}
+
+pub fn choice(offered: Choice) -> Text {
+  match offered {
+    :start_with(:town) => "Town first"
+    :start_with(:street) => "Street first"
+    :letter(' ') => "Space"
+    :letter(letter) => "{letter}"
+    :digit(digit) => "{digit}"
+    :list_names => "List"
+    :exact_number => "OK"
+    :name(name) => name.label
+    :house(house) => "{"{house.number}".pad_end(5)} {place(:house(house))}"
+    :no_number => "No number"
+    :middle => "Middle of the street"
+    :junction => "Junction"
+    :point(corner) => point(corner)
+  }
+}
+
+pub fn name_count(subject: Subject, count: Int) -> Text {
+  match subject {
+    :town => count.with_noun("town", "towns")
+    :street | :other_street => count.with_noun("street", "streets")
+  }
+}
+
+pub fn house_count(count: Int) -> Text { count.with_noun("house", "houses") }
+
+pub fn run(numbers: runs.Run) -> Text {
+  if numbers.lowest == numbers.highest { return "{numbers.lowest}" }
+  "{numbers.lowest} to {numbers.highest}, {if numbers.lowest % 2 == 0 { "even" } else { "odd" }}"
+}
 
 fn percent(position: Position) -> Text { "{position / 10}.{position % 10}%" }
 
@@ -9,7 +59,7 @@ pub fn place(at: Place) -> Text {
   "segment {at.segment()}, {at.side()?.name else "no"} side, {percent(at.position())} along"
 }
 
-pub fn point(corner: Corner) -> Text {
+fn point(corner: Corner) -> Text {
   "segment {corner.segment}, {percent(corner.position)} along, at point {corner.point}"
 }
 
@@ -18,6 +68,11 @@ pub fn movements(made: Movements) -> Text {
   turns = made.turns.with_noun("turn", "turns")
   presses = made.presses.with_noun("press", "presses")
   "{total} ({turns}, {presses}), {made.backs.with_noun("back", "backs")}"
+}
+
+pub fn key_help(state: Picker) -> Text {
+  press = if state.is_done() { "finish" } else { "press" }
+  "←/→ turn   Enter {press}   Backspace back   q quit"
 }
 
 // Returns none until an address has been entered.
