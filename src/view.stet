@@ -2,19 +2,15 @@
 import extra/term_ui as ui
 import extra/tui { Run, Style }
 import ./fitting
+import ./headings { Heading }
 import ./keys
 import ./picker { Picker }
 import ./places { Place }
 import ./ranges { Side }
 import ./ring
-import ./steps { Choice, Question, Step }
+import ./steps { Choice, Step }
+import ./styles { muted, offered, pointed_at }
 import ./wording
-
-const muted = Style { dim: true }
-const chosen = Style { bold: true }
-const filled_in = Style { color: :yellow, underline: true }
-const offered = Style { color: :cyan, bold: true }
-const pointed_at = Style { color: :cyan, bold: true, reverse: true }
 
 const min_columns_for_preview = 70
 
@@ -49,7 +45,9 @@ fn main_text(state: Picker) -> Text {
 fn framed_screen(state: Picker, main_lines: [Text], columns: Size, question_rows: Size) {
   step = state.screen.step
   ui.panel("Dial an Address", padding: (1, 0), () => {
-    for line in address_lines(step.value, columns - 4) { ui.styled_text(line.runs, wraps: false) }
+    for heading in headings.for_step(step.value, columns - 4) {
+      ui.styled_text(heading.runs, wraps: false)
+    }
   })
 
   if step.question is :answered(place) {
@@ -66,17 +64,15 @@ fn framed_screen(state: Picker, main_lines: [Text], columns: Size, question_rows
 // to the movements, and then to the other choices.
 fn bare_screen(state: Picker, main_lines: [Text], columns: Size, rows: Size) {
   (step, pointer) = (state.screen.step, state.screen.pointer)
-  var headings = address_lines(step.value, columns), spare = rows - main_lines.size
+  var shown = headings.for_step(step.value, columns), spare = rows - main_lines.size
   if not state.is_done() {
-    headings.push(Heading { runs: [Run { text: wording.list_title(step.value, pointer) }] })
+    shown.push(Heading { runs: [Run { text: wording.list_title(step.value, pointer) }] })
   }
 
-  while headings.size > spare {
-    headings.remove(headings.find_where(it => not it.is_asked) else 0)
-  }
+  while shown.size > spare { shown.remove(shown.find_where(it => not it.is_asked) else 0) }
 
-  for heading in headings { ui.styled_text(heading.runs, wraps: false) }
-  spare -= headings.size
+  for heading in shown { ui.styled_text(heading.runs, wraps: false) }
+  spare -= shown.size
 
   if state.is_done() {
     for line in main_lines { ui.label(line) }
@@ -99,68 +95,6 @@ fn bare_list(step: Step, pointer: Size, main_lines: [Text], columns: Size, page_
       ui.label(margin + wording.choice(choice))
     }
   }
-}
-
-type Heading { runs: List<Run>, is_asked: Bool = false }
-
-fn address_lines(step: Step, columns: Int) -> List<Heading> {
-  (title, answer) = place_heading(step.question)
-  width = max(title.size + 1, 8)
-  [
-    address_line("Town".pad_end(width), step.town, step.question is :name(:town, _), step, columns),
-    address_line(
-      "Street".pad_end(width),
-      step.street,
-      step.question is :name(:street, _),
-      step,
-      columns,
-    ),
-    address_line(
-      title.pad_end(width),
-      answer,
-      step.question is :number(_) | :name(:other_street, _),
-      step,
-      columns,
-    ),
-  ]
-}
-
-// The last heading's title and answer, which say what kind of destination it is.
-fn place_heading(asked: Question) -> (Text, Text?) {
-  match asked {
-    :order | :name(:town | :street, _) | :number(_) => ("Number", none)
-    :kind_of_place => ("Number", "none")
-    :answered(:house(house)) => ("Number", "{house.number}")
-    :answered(:middle(_)) => ("Place", wording.choice(:middle))
-    :name(:other_street, _) => ("Junction", none)
-    :point(other) | :answered(:junction(other, _)) => ("Junction", other)
-  }
-}
-
-fn address_line(title: Str, answer: Text?, is_asked: Bool, step: Step, columns: Int) -> Heading {
-  if is_asked {
-    return Heading { runs: spelling_line(title, step, columns), is_asked }
-  }
-
-  var line: List<Run> = [Run { text: title, style: muted }]
-  if answer is some(text) { line.push(Run { text, style: chosen }) }
-  Heading { runs: line }
-}
-
-// The driver needs the end of the spelling, so its start gives way, and then the title.
-fn spelling_line(title: Str, step: Step, columns: Int) -> List<Run> {
-  var spelling = List<Run>()
-  for position, letter in step.typed() {
-    style = if step.chosen_at.has(position) { chosen } else { filled_in }
-    spelling.push(Run { text: "{letter}", style })
-  }
-
-  spelling.push(Run { text: "_", style: muted })
-
-  // The least that's worth showing is …, the last letter and the _.
-  least = min(tui.row_width(spelling), 1 + tui.row_width(spelling.last_items(2)))
-  if title.size + least > columns { return fitting.ending(spelling, columns) }
-  [Run { text: title, style: chosen }] + fitting.ending(spelling, columns - title.size)
 }
 
 // On a terminal that's too small for the ring, the offered letters are shown as a list.

@@ -1,6 +1,7 @@
 // A Session runs the view with no terminal.
 import unicode
 import ./atlas { Atlas }
+import ./styles { chosen, filled_in }
 import ./helpers {
   map_of, map_with_points, sample_map, short_cuts, six_junctions, two_streets_rows, word_for, york,
 }
