@@ -1,25 +1,21 @@
 // What the screen shows.
 import extra/term_ui as ui
-import extra/tui { Run, Style }
+import extra/tui { Run }
+import ./dial
 import ./fitting
 import ./headings { Heading }
 import ./keys
 import ./picker { Picker }
+import ./picture
 import ./places { Place }
-import ./ranges { Side }
-import ./ring
-import ./steps { Choice, Step }
-import ./styles { muted, offered, pointed_at }
+import ./steps { Step }
+import ./styles { muted, pointed_at }
 import ./wording
 
 const min_columns_for_preview = 70
 
 // The rows of the address's panel, the movements and the key help.
 const rows_around_question = 7
-
-// The sign, its arrow and the road, which is wide enough for the words at its ends.
-const picture_rows = 5
-const picture_columns = 14
 
 // This runs again after every key, so it changes the picker only inside the key handler.
 pub fn show(edit state: Picker) {
@@ -101,7 +97,7 @@ fn bare_list(step: Step, pointer: Size, main_lines: [Text], columns: Size, page_
 fn question(state: Picker, main_lines: [Text], columns: Size, rows: Size) {
   (step, pointer) = (state.screen.step, state.screen.pointer)
   face = step.face(state.map.value)
-  if face.is_empty() or columns - 2 < ring.min_columns or rows - 2 < ring.min_rows {
+  if face.is_empty() or not dial.fits(columns - 2, rows - 2) {
     return choice_list(step.value, pointer, main_lines)
   }
 
@@ -111,36 +107,12 @@ fn question(state: Picker, main_lines: [Text], columns: Size, rows: Size) {
       wording.prompt(step.value),
       width: if has_preview { :percent(58) } else { :fill },
       () => {
-        ui.canvas((edit frame) => draw_dial(edit frame, step.value, pointer, face))
+        ui.canvas((edit frame) => dial.draw(edit frame, step.value, pointer, face))
       },
     )
 
     if has_preview { preview(step.value, rows) }
   })
-}
-
-fn draw_dial(edit frame: tui.Frame, step: Step, pointer: Size, face: [Choice]) {
-  // Until the layout has settled, a canvas may not have its real size.
-  if frame.columns < ring.min_columns or frame.rows < ring.min_rows { return }
-
-  highlighted = step.choices[pointer]
-  choices = Set.of(step.choices)
-  letters = face.map(choice => dial_mark(choice, choices.has(choice), choice == highlighted))
-  button: Choice = if step.question is :number(_) { :exact_number } else { :list_names }
-  hub = dial_mark(button, choices.has(button), button == highlighted)
-  under_hub = if choices.has(:no_number) {
-    some(dial_mark(:no_number, true, highlighted is :no_number))
-  } else {
-    none
-  }
-
-  ring.draw(edit frame, letters, face.find(highlighted) else face.size - 1, hub, under_hub)
-}
-
-fn dial_mark(choice: Choice, is_offered: Bool, is_highlighted: Bool) -> Run {
-  text = if choice is :letter(' ') { "␣" } else { wording.choice(choice) }
-  if is_highlighted { return Run { text: " {text} ", style: pointed_at } }
-  Run { text, style: if is_offered { offered } else { muted } }
 }
 
 // Shows the first of the names or house numbers that are left.
@@ -163,52 +135,11 @@ fn preview(step: Step, rows: Size) {
 }
 
 fn destination(place: Place, main_lines: [Text], columns: Size, rows: Size) {
-  has_picture = columns - 4 >= picture_columns and rows - 2 >= main_lines.size + 1 + picture_rows
+  has_picture = picture.fits(columns - 4, rows - 2 - main_lines.size - 1)
   ui.panel("Destination", height: :fill, gap: 1, padding: (1, 0), () => {
     ui.text(main_lines.join("\n"))
-    if has_picture { ui.canvas((edit frame) => draw_place(edit frame, place)) }
+    if has_picture { ui.canvas((edit frame) => picture.draw(edit frame, place)) }
   })
-}
-
-// The segment runs from left to right, so its left side is above it.
-fn draw_place(edit frame: tui.Frame, place: Place) {
-  column = place.position() * (frame.columns - 1) / 1000
-  match place {
-    :house(house) => draw_beside_road(edit frame, column, house.side, "{house.number}")
-    :middle(_) => draw_on_road(edit frame, column, "Middle")
-    :junction(_, _) => draw_on_road(edit frame, column, "Junction")
-  }
-}
-
-fn draw_beside_road(edit frame: tui.Frame, column: Int, side: Side, sign: Str) {
-  // The sign is three rows from the middle of the road.
-  middle = frame.rows / 2
-  road = if side is :left { max(middle, 3) } else { min(middle, frame.rows - 4) }
-  (arrow, outward) = if side is :left { ("▼", -1) } else { ("▲", 1) }
-  draw_road(edit frame, road, words_row: road)
-  frame.put(column, road + 2 * outward, arrow, offered)
-  draw_sign(edit frame, column, road + 3 * outward, sign)
-}
-
-// The words for the ends go below the road, where the mark can't cover them.
-fn draw_on_road(edit frame: tui.Frame, column: Int, sign: Str) {
-  road = frame.rows / 2
-  draw_road(edit frame, road, words_row: road + 2)
-  frame.put(column, road, "◆", offered)
-  draw_sign(edit frame, column, road - 2, sign)
-}
-
-fn draw_road(edit frame: tui.Frame, road: Int, words_row: Int) {
-  frame.put(0, road - 1, "━".repeat(frame.columns), Style {})
-  frame.put(0, road, "╴ ".repeat(frame.columns / 2), muted)
-  frame.put(0, road + 1, "━".repeat(frame.columns), Style {})
-  frame.put(0, words_row, "start → ", muted)
-  frame.put(frame.columns - 6, words_row, " → end", muted)
-}
-
-fn draw_sign(edit frame: tui.Frame, column: Int, row: Int, text: Str) {
-  sign = " {text} "
-  frame.put(max(min(column - sign.size / 2, frame.columns - sign.size), 0), row, sign, pointed_at)
 }
 
 fn choice_list(step: Step, pointer: Size, main_lines: [Text]) {

@@ -1,7 +1,9 @@
 // A Session runs the view with no terminal.
 import unicode
+import extra/tui { Style }
 import ./atlas { Atlas }
-import ./styles { chosen, filled_in }
+import ./steps { Choice }
+import ./styles { chosen, filled_in, offered }
 import ./helpers {
   map_of, map_with_points, sample_map, short_cuts, six_junctions, two_streets_rows, word_for, york,
 }

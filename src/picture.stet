@@ -1,0 +1,52 @@
+// The result's picture: the segment, with a sign at the destination.
+import extra/tui { Style }
+import ./places { Place }
+import ./ranges { Side }
+import ./styles { muted, offered, pointed_at }
+
+// The sign, its arrow and the road, which is wide enough for the words at its ends.
+const min_rows = 5
+const min_columns = 14
+
+pub fn fits(columns: Int, rows: Int) -> Bool { columns >= min_columns and rows >= min_rows }
+
+// The segment runs from left to right, so its left side is above it.
+pub fn draw(edit frame: tui.Frame, place: Place) {
+  column = place.position() * (frame.columns - 1) / 1000
+  match place {
+    :house(house) => draw_beside_road(edit frame, column, house.side, "{house.number}")
+    :middle(_) => draw_on_road(edit frame, column, "Middle")
+    :junction(_, _) => draw_on_road(edit frame, column, "Junction")
+  }
+}
+
+fn draw_beside_road(edit frame: tui.Frame, column: Int, side: Side, sign: Str) {
+  // The sign is three rows from the middle of the road.
+  middle = frame.rows / 2
+  road = if side is :left { max(middle, 3) } else { min(middle, frame.rows - 4) }
+  (arrow, outward) = if side is :left { ("▼", -1) } else { ("▲", 1) }
+  draw_road(edit frame, road, words_row: road)
+  frame.put(column, road + 2 * outward, arrow, offered)
+  draw_sign(edit frame, column, road + 3 * outward, sign)
+}
+
+// The words for the ends go below the road, where the mark can't cover them.
+fn draw_on_road(edit frame: tui.Frame, column: Int, sign: Str) {
+  road = frame.rows / 2
+  draw_road(edit frame, road, words_row: road + 2)
+  frame.put(column, road, "◆", offered)
+  draw_sign(edit frame, column, road - 2, sign)
+}
+
+fn draw_road(edit frame: tui.Frame, road: Int, words_row: Int) {
+  frame.put(0, road - 1, "━".repeat(frame.columns), Style {})
+  frame.put(0, road, "╴ ".repeat(frame.columns / 2), muted)
+  frame.put(0, road + 1, "━".repeat(frame.columns), Style {})
+  frame.put(0, words_row, "start → ", muted)
+  frame.put(frame.columns - 6, words_row, " → end", muted)
+}
+
+fn draw_sign(edit frame: tui.Frame, column: Int, row: Int, text: Str) {
+  sign = " {text} "
+  frame.put(max(min(column - sign.size / 2, frame.columns - sign.size), 0), row, sign, pointed_at)
+}
