@@ -2,8 +2,9 @@
 import unicode
 import extra/tui { Style }
 import ./atlas { Atlas }
+import ./places { Place }
 import ./steps { Choice }
-import ./styles { chosen, filled_in, offered }
+import ./styles { chosen, filled_in, muted, offered, pointed_at }
 import ./helpers {
   map_of, map_with_points, sample_map, short_cuts, six_junctions, two_streets_rows, word_for, york,
 }
@@ -116,6 +117,11 @@ test "the names beside the dial need a window of 70 columns" {
   expect wide.contains("14 towns") and wide.contains("Ashford Heath")
   expect not narrow.contains("14 towns") and not narrow.contains("Ashford Heath")
   expect [wide, narrow].all(screen => screen.contains("Choose the town ─"))
+}
+
+test "the panel beside the dial ends in … only if it has no room for all of its names" {
+  (rows, is_cut) = each((23, false), (22, true))
+  expect frame_after("\r", (80, rows)).text().contains("…─╯") == is_cut
 }
 
 test "the houses beside the dial are given as odd or even numbers, or as one number" {
