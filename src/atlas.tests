@@ -1,17 +1,13 @@
 import unicode
-import ./helpers { map_with_points, york, york_rows }
+import ./helpers { header, map_of, map_with_points, york, york_rows }
 import ./names { Name }
 import ./ranges { Range, Side }
 import ./refusals { Problem }
 
-const header = "town,street,segment,side,first,last\n"
-
-fn atlas_of(rows: [Str]) -> Atlas { Atlas.from_csv(header + rows.join("\n")) }
-
 fn labels_of(list: [Frozen<Name>]) -> List<Text> { list.map(name => name.label) }
 
 test "towns and streets are listed alphabetically, in full or beside each other" {
-  atlas = atlas_of([
+  atlas = map_of([
     "York,Mill Lane,a,left,1,9",
     "York,Église Road,b,left,1,9",
     "Bath,Mill Lane,c,left,1,9",
@@ -29,20 +25,20 @@ test "towns and streets are listed alphabetically, in full or beside each other"
 }
 
 test "stray spaces and the form of an accent don't make a second name" {
-  atlas = atlas_of(["Le Pré,A,a,left,1,1", " Le  Pre\u{301} ,A, b , Right , 2 , 2 "])
+  atlas = map_of(["Le Pré,A,a,left,1,1", " Le  Pre\u{301} ,A, b , Right , 2 , 2 "])
   expect labels_of(atlas.roads.names(:town, none)) == ["Le Pré"]
     and atlas.roads.ranges("Le Pré", "A").size == 2
 }
 
 test "a soft hyphen or a direction mark doesn't make a second town" {
-  atlas = atlas_of(["Ashby,A,a,left,1,1", "Ash\u{ad}by,B,b,left,1,1", "Ashby\u{200e},C,c,left,1,1"])
+  atlas = map_of(["Ashby,A,a,left,1,1", "Ash\u{ad}by,B,b,left,1,1", "Ashby\u{200e},C,c,left,1,1"])
   expect labels_of(atlas.roads.names(:town, none)) == ["Ashby"]
   expect labels_of(atlas.roads.names(:street, "Ashby")) == ["A", "B", "C"]
 }
 
 // The names that a map has if each of these labels is the town and the street of a row.
 fn names_from(written: [Text]) -> List<Text> {
-  map = Atlas.from_csv(header + written.map(label => "{label},{label},a,left,1,1\n").join("")).roads
+  map = map_of(written.map(label => "{label},{label},a,left,1,1")).roads
   expect labels_of(map.names(:town, none)) == labels_of(map.names(:street, none))
   labels_of(map.names(:town, none))
 }
@@ -71,13 +67,13 @@ test "an accent, other punctuation or having an apostrophe at all keeps names ap
 }
 
 test "case matters in a segment" {
-  ranges = atlas_of(["A,B,s1,left,1,9", "A,B,S1,left,1,9"]).roads.ranges("A", "B")
+  ranges = map_of(["A,B,s1,left,1,9", "A,B,S1,left,1,9"]).roads.ranges("A", "B")
   expect ranges.map(range => range.segment) == ["s1", "S1"]
 }
 
 test "a name keeps a joiner that shapes its letters" {
   label = "لاله\u{200c}زار"
-  expect labels_of(atlas_of(["A,{label},a,left,1,1"]).roads.names(:street, none)) == [label]
+  expect labels_of(map_of(["A,{label},a,left,1,1"]).roads.names(:street, none)) == [label]
 }
 
 const invisibles: List<Char> = find_invisibles()
@@ -109,7 +105,7 @@ test "rows that look the same are one row" (additions: [List<(u8, u16)>; 6]) {
       + ",left,1,9"
   })
 
-  map = atlas_of([rows[0], rows[1]]).roads
+  map = map_of([rows[0], rows[1]]).roads
   [town] = map.names(:town, none) else panic("there are two towns")
   [street] = map.names(:street, none) else panic("there are two streets")
   expect map.ranges(town.label, street.label).size == 1
@@ -117,26 +113,25 @@ test "rows that look the same are one row" (additions: [List<(u8, u16)>; 6]) {
 
 test "a cell that looks blank is refused" (additions: List<(u8, u16)>) {
   blank = with_invisibles(each("", "  "), additions)
-  expect atlas_of(["{blank},B,a,left,1,9"]) fails MapError { line: 2, problem: :bad_town }
-  expect atlas_of(["A,{blank},a,left,1,9"]) fails MapError { line: 2, problem: :bad_street }
-  expect atlas_of(["A,B,{blank},left,1,9"]) fails MapError { line: 2, problem: :blank_segment }
+  expect map_of(["{blank},B,a,left,1,9"]) fails MapError { line: 2, problem: :bad_town }
+  expect map_of(["A,{blank},a,left,1,9"]) fails MapError { line: 2, problem: :bad_street }
+  expect map_of(["A,B,{blank},left,1,9"]) fails MapError { line: 2, problem: :blank_segment }
 }
 
 test "a row with both numbers blank gives a segment with no houses" {
   blank = each("", " ", "\u{a0}\t", "\u{200b}")
-  map = atlas_of(["A,B,a,{each(blank, "left", " Right")},{blank},{blank}"]).roads
+  map = map_of(["A,B,a,{each(blank, "left", " Right")},{blank},{blank}"]).roads
   expect labels_of(map.names(:town, "B")) == ["A"] and labels_of(map.names(:street, "A")) == ["B"]
   expect map.ranges("A", "B") == [] and map.middle("A", "B") == "a"
 }
 
 test "rows with and without houses give a street's segments in one order" {
-  map = atlas_of(["A,B,c,,,", "A,B,a,left,1,9", "A,B,c,left,1,9", "A,B,b,,,", "A,B,a,left,,"]).roads
+  map = map_of(["A,B,c,,,", "A,B,a,left,1,9", "A,B,c,left,1,9", "A,B,b,,,", "A,B,a,left,,"]).roads
   expect map.middle("A", "B") == "a" and map.ranges("A", "B").size == 2
 }
 
 test "a repeated row counts once" {
-  expect atlas_of(["A,B,a,left,1,9", "A,B,b,left,1,9", "A,B,a,left,1,9"]).roads
-      .ranges("A", "B").size
+  expect map_of(["A,B,a,left,1,9", "A,B,b,left,1,9", "A,B,a,left,1,9"]).roads.ranges("A", "B").size
     == 2
 }
 
@@ -295,20 +290,20 @@ test "nor do two ditto marks, in any two cells" {
 }
 
 test "a wrong number of cells is reported before a line break, and that before a later fault" {
-  (row, problem): (Str, Problem) = each(
+  (row, problem): (Text, Problem) = each(
     ("A,\"B\nC\",s,left,1", :wrong_cell_count),
     ("A,\"B\nC\",s,left,1,9,\"", :wrong_cell_count),
     ("A,\"B\nC\",s\",left,1", :line_break),
     ("A,\"B\nC\",s,left,1,\"9", :line_break),
     ("A,\"B\rC\",s\",left,1,9", :misplaced_quote),
   )
-  expect atlas_of([row]) fails MapError { line: 2, problem }
+  expect map_of([row]) fails MapError { line: 2, problem }
   expect Atlas.from_csv("town,town,\"a\nb\"") fails MapError { line: 1, problem: :line_break }
   expect Atlas.from_csv("town,note,note") fails MapError { line: 1, problem: :repeated_column }
 }
 
 test "columns with no heading are ignored, however many there are" {
-  expect Atlas.from_csv(",,{header}x,y,A,B,s,left,1,9").roads == atlas_of(["A,B,s,left,1,9"]).roads
+  expect Atlas.from_csv(",,{header}x,y,A,B,s,left,1,9").roads == map_of(["A,B,s,left,1,9"]).roads
 }
 
 test "a line break is refused in any quoted cell, with the line on which its row begins" {
@@ -395,19 +390,19 @@ test "a bad row is refused, with its line" {
     ("A,B,,,,", :blank_segment),
   ]
   for (row, problem) in cases {
-    expect atlas_of(["A,B,a,left,1,9", row]) fails MapError { line: 3, problem }
+    expect map_of(["A,B,a,left,1,9", row]) fails MapError { line: 3, problem }
   }
 }
 
 test "a map needs an address, and all six columns" {
-  expect atlas_of([]) fails MapError { line: 1, problem: :no_rows }
+  expect map_of([]) fails MapError { line: 1, problem: :no_rows }
   expect Atlas.from_csv("") fails MapError { line: 1, problem: :no_rows }
   expect Atlas.from_csv("town,street\nA,B") fails MapError {
     line: 1,
     problem: :missing_columns(["segment", "side", "first", "last"]),
   }
 
-  expect atlas_of(["A,B,a,left,1"]) fails MapError { line: 2, problem: :wrong_cell_count }
+  expect map_of(["A,B,a,left,1"]) fails MapError { line: 2, problem: :wrong_cell_count }
 }
 
 test "points play no part in whether rows repeat or overlap" {
@@ -420,10 +415,7 @@ test "points play no part in whether rows repeat or overlap" {
 
 test "an overlap is reported with the first line on which each of its rows is written" {
   rows: List<Text> = ["A,B,s,left,9,15", "A,C,s,left,1,9", "A,B,s,left,9,15", "A,B,s,left,1,9"]
-  expect Atlas.from_csv(header + (rows + rows).join("\n")) fails MapError {
-    line: 5,
-    problem: :overlap(2),
-  }
+  expect map_of(rows + rows) fails MapError { line: 5, problem: :overlap(2) }
 }
 
 test "points are compared as segments are" {

@@ -6,9 +6,9 @@ pub const sample_csv: Str = embed "../maps/sample.csv"
 
 pub fn sample_map() -> Atlas { Atlas.from_csv(sample_csv) }
 
-pub fn map_of(rows: [Text]) -> Atlas {
-  Atlas.from_csv("town,street,segment,side,first,last\n" + rows.join("\n"))
-}
+pub const header = "town,street,segment,side,first,last\n"
+
+pub fn map_of(rows: [Text]) -> Atlas { Atlas.from_csv(header + rows.join("\n")) }
 
 pub fn csv_with_points(rows: [Text]) -> Text {
   "town,street,segment,side,first,last,start,end\n" + rows.join("\n")

@@ -2,9 +2,9 @@
 import sockets { FakeSignals }
 import system { FakeDisk, FakeEnv, FakeLog, FakeStdin, FakeStdout }
 import unix { FakeTerminal }
-import ./helpers { csv_with_points, sample_csv, short_cut_rows, two_streets_rows, york_rows }
-
-const header = "town,street,segment,side,first,last\n"
+import ./helpers {
+  csv_with_points, header, sample_csv, short_cut_rows, two_streets_rows, york_rows,
+}
 
 fn disk_with_map() -> FakeDisk {
   var disk = FakeDisk.new()
