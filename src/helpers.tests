@@ -1,6 +1,6 @@
 // Maps, and words for choices, that several modules' tests share.
 import ./atlas { Atlas }
-import ./steps { Choice }
+import ./steps { Choice, Step }
 
 pub const sample_csv: Str = embed "../maps/sample.csv"
 
@@ -76,4 +76,10 @@ pub fn word_for(choice: Choice) -> Text {
     :junction => "junction"
     :point(corner) => "{corner.segment} {corner.position}"
   }
+}
+
+// Where the choice with this word is among the step's choices.
+pub fn position_of(step: Step, word: Str) -> Size {
+  words = step.choices.map(choice => word_for(choice))
+  words.find(word) else panic("{word} isn't among {words}")
 }

@@ -1,5 +1,6 @@
 import ./helpers {
-  map_of, map_with_points, sample_map, short_cuts, six_junctions, word_for, york, york_rows,
+  map_of, map_with_points, position_of, sample_map, short_cuts, six_junctions, word_for, york,
+  york_rows,
 }
 import ./ranges { Side }
 
@@ -7,12 +8,7 @@ fn Step.offered(self) -> Text { @choices.map(choice => word_for(choice)).join(",
 
 fn step_after(map: Atlas, words: [Str]) -> Step {
   var step = Step.first()
-  for word in words {
-    position = step.choices.find_where(choice => word_for(choice) == word)
-      else panic("{word} isn't among {step.offered()}")
-    step = step.after(position, map)
-  }
-
+  for word in words { step = step.after(position_of(step, word), map) }
   step
 }
 

@@ -1,7 +1,7 @@
-// A Session runs the view with no terminal.
 import unicode
 import extra/tui { Style }
 import ./atlas { Atlas }
+import ./dashboard { Dashboard }
 import ./places { Place }
 import ./steps { Choice }
 import ./styles { chosen, filled_in, muted, offered, pointed_at }
@@ -29,9 +29,9 @@ fn frame_after(keys: Str, size: (Int, Int) = (80, 24)) -> tui.Frame {
 }
 
 fn frame_on(map: Atlas, keys: Str, size: (Int, Int)) -> tui.Frame {
-  var state = Picker.new(map), session = ui.Session.new(size)
-  session.send_keys(keys, uses_alt: false)
-  session.render((edit provider) => with ui.View = edit provider { show(edit state) })
+  var dashboard = Dashboard.new(map, size)
+  dashboard.send(keys)
+  dashboard.frame()
 }
 
 fn highlighted_after(keys: Str) -> Text { ui.highlighted_text(frame_after(keys)).trim() }
@@ -90,11 +90,10 @@ test "the picture's sign has the house number" { expect highlighted_after(whole_
 
 test "a dial with several pages turns to the one that has the highlighted letter" {
   towns = List.filled_by(150, index => "{Char.of(u32(0x4e00 + index)) else panic("it's CJK")}")
-  var state = Picker.new(map_of(towns.map(town => "{town},{town},s,left,1,9")))
-  var session = ui.Session.new((60, 24))
+  var dashboard = Dashboard.new(map_of(towns.map(town => "{town},{town},s,left,1,9")), (60, 24))
   for index, town in towns {
-    session.send_keys(if index == 0 { "\r" } else { right })
-    frame = session.render((edit provider) => with ui.View = edit provider { show(edit state) })
+    dashboard.send(if index == 0 { "\r" } else { right })
+    frame = dashboard.frame()
     expect ui.highlighted_text(frame).trim() == town and not frame.text().contains("of 151")
   }
 }
@@ -218,11 +217,11 @@ test "a key does the same in every form that a terminal sends" (before: [Key; 4]
 }
 
 test "any keys can be shown at any size" (keys: List<Key>, columns: Extent, rows: Extent) {
-  var state = Picker.new(sample_map()), session = ui.Session.new((columns, rows))
+  var dashboard = Dashboard.new(sample_map(), (columns, rows))
   for key in keys {
-    session.send_keys(key.text())
-    frame = session.render((edit provider) => with ui.View = edit provider { show(edit state) })
-    if columns >= 20 and rows >= 10 and not state.is_done() {
+    dashboard.send(key.text())
+    frame = dashboard.frame()
+    if columns >= 20 and rows >= 10 and not dashboard.state.is_done() {
       expect not ui.highlighted_text(frame).is_blank()
     }
   }
@@ -331,16 +330,16 @@ fn long_names_map() -> Atlas {
 test "the choice can be read after any keys, while the window is resized" (
   steps: [(Key, Bool, Extent, Extent); 12],
 ) {
-  var state = Picker.new(if each(true, false) { long_names_map() } else { sample_map() })
-  var session = ui.Session.new((80, 24)), size = (80, 24)
+  var dashboard = Dashboard.new(if each(true, false) { long_names_map() } else { sample_map() })
+  var size = (80, 24)
   for (key, is_resized, columns, rows) in steps {
     if is_resized { size = (columns, rows / 4) }
-    session.resize(size)
+    dashboard.resize(size)
     for made in [key, :press] {
-      if state.is_done() and made is :press { continue }
-      session.send_keys(made.text())
-      frame = session.render((edit provider) => with ui.View = edit provider { show(edit state) })
-      check_readable(state, frame)
+      if dashboard.state.is_done() and made is :press { continue }
+      dashboard.send(made.text())
+      frame = dashboard.frame()
+      check_readable(dashboard.state, frame)
     }
   }
 }
@@ -377,13 +376,13 @@ test "so can each screen on the way to a junction" {
 }
 
 fn check_every_small_window(map: Atlas, keys: Str) {
-  var state = Picker.new(map), session = ui.Session.new((80, 24))
-  session.send_keys(keys)
+  var dashboard = Dashboard.new(map)
+  dashboard.send(keys)
   for columns in 0..=44 {
     for rows in 0..=20 {
-      session.resize((columns, rows))
-      frame = session.render((edit provider) => with ui.View = edit provider { show(edit state) })
-      check_readable(state, frame)
+      dashboard.resize((columns, rows))
+      frame = dashboard.frame()
+      check_readable(dashboard.state, frame)
     }
   }
 }
@@ -409,8 +408,8 @@ test "each key is one movement, and the screen shows what a press would take" (
 ) {
   // The last is too small for the dial, and the second for the preview beside it.
   (size, has_room) = each(((80, 24), true), ((60, 24), true), ((60, 14), false))
-  var state = Picker.new(sample_map()), session = ui.Session.new(size)
-  var expected = copy state
+  var dashboard = Dashboard.new(sample_map(), size)
+  var expected = copy dashboard.state
   for key in keys.flat_map(((key, is_pressed)) => [key] + List.filled(Int(is_pressed), Key.press)) {
     match key {
       :turn => expected.turn(:clockwise)
@@ -419,9 +418,10 @@ test "each key is one movement, and the screen shows what a press would take" (
       :go_back => expected.back()
     }
 
-    session.send_keys(key.text())
-    frame = session.render((edit provider) => with ui.View = edit provider { show(edit state) })
-    expect state.screen == expected.screen and state.movements == expected.movements
+    dashboard.send(key.text())
+    frame = dashboard.frame()
+    expect dashboard.state.screen == expected.screen
+      and dashboard.state.movements == expected.movements
     expect frame.text().contains(wording.movements(expected.movements))
 
     choice = expected.highlighted() else continue
@@ -440,9 +440,9 @@ test "each key is one movement, and the screen shows what a press would take" (
 test "the space between two words can be seen on the dial, and in a small terminal's list" {
   map = map_of(["A", "B", "C", "D", "E", ""].map(letter => "York {letter},S,s,left,1,9"))
   (size, expected) = each(((80, 24), "␣"), ((40, 14), "Space"))
-  var state = Picker.new(map), session = ui.Session.new(size)
-  session.send_keys("\r{left}{left}\r")
-  frame = session.render((edit provider) => with ui.View = edit provider { show(edit state) })
+  var dashboard = Dashboard.new(map, size)
+  dashboard.send("\r{left}{left}\r")
+  frame = dashboard.frame()
   expect frame.text().contains("Town    YORK_") and ui.highlighted_text(frame).trim() == expected
 }
 
@@ -589,11 +589,18 @@ test "the end of whatever is being spelled can be seen, at every width" {
   long =
     each("", "Y", "Llanfairpwllgwyngyll Upper ", "東京都1丁目中央通りの丸の内", "ทางน้ำน้ำน้ำน้ำน้ำ")
   ends = ["B", "C", "D", "E", "F", "G"].map(end => "Z{long}{end}")
+
+  // Z is filled in, unless the names have other words to start from.
+  z = if long.contains(" ") { "Z" } else { "" }
   (rows, words, title) = each(
-    (ends.map(town => "{town},S,s,left,1,9,,"), "town Z", "Town    "),
-    (ends.map(street => "T,{street},s,left,1,9,,"), "street Z", "Street  "),
-    (ends.map(street => "T,{street},s,left,1,9,,"), "street Z list", "Street  "),
-    (["T,A,a,,,,P,Q"] + ends.map(other => "T,{other},s,,,,Q,R"), "town A junction Z", "Junction "),
+    (ends.map(town => "{town},S,s,left,1,9,,"), "town {z}", "Town    "),
+    (ends.map(street => "T,{street},s,left,1,9,,"), "street {z}", "Street  "),
+    (ends.map(street => "T,{street},s,left,1,9,,"), "street {z} list", "Street  "),
+    (
+      ["T,A,a,,,,P,Q"] + ends.map(other => "T,{other},s,,,,Q,R"),
+      "town A junction {z}",
+      "Junction ",
+    ),
     (ends.map(street => "T,{street},s,left,1,9,,"), "street", "Street  "),
   )
   check_every_width(map_with_points(rows), words, title)
@@ -603,21 +610,16 @@ test "so can the end of a long house number" {
   check_every_width(map_of(["T,S,s,left,123456701,123456799"]), "town", "Number  ")
 }
 
-// Makes each of these choices, unless it's a letter that has been filled in already.
 fn check_every_width(map: Atlas, words: Str, title: Str) {
-  var state = Picker.new(map), session = ui.Session.new((80, 24))
-  for word in words.words() {
-    turns = state.screen.step.choices.find_where(choice => word_for(choice) == word) else continue
-    for _ in 0..turns { state.turn(:clockwise) }
-    state.press()
-  }
+  var dashboard = Dashboard.new(map)
+  dashboard.choose(words.words().list())
 
   // Eight rows are too few for the frames.
   for rows in [8, 24] {
     for columns in 0..=48 {
-      session.resize((columns, rows))
-      frame = session.render((edit provider) => with ui.View = edit provider { show(edit state) })
-      check_spelling(frame, title, state.screen.step.typed())
+      dashboard.resize((columns, rows))
+      frame = dashboard.frame()
+      check_spelling(frame, title, dashboard.state.screen.step.typed())
     }
   }
 }
