@@ -1,4 +1,4 @@
-// Maps, and words for choices, that several modules' tests share.
+// Maps, keys and words for choices that several modules' tests share.
 import ./atlas { Atlas }
 import ./steps { Choice, Step }
 
@@ -60,6 +60,20 @@ pub fn six_junctions() -> Atlas {
   }
 
   map_with_points(rows)
+}
+
+// Tests write keys as moves. R and L turn the dial, P presses it, B goes back and q quits. Spaces
+// only group them.
+pub fn keys_for(moves: Str) -> Text { moves.chars.map(move => Text(key_for(move))).join("") }
+
+table key_for(move: Char) -> Str {
+  'R'  => "\x1b[C"
+  'L'  => "\x1b[D"
+  'P'  => "\r"
+  'B'  => "\x7f"
+  'q'  => "q"
+  ' '  => ""
+  else => panic("that isn't a move")
 }
 
 pub fn word_for(choice: Choice) -> Text {

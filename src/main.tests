@@ -3,7 +3,7 @@ import sockets { FakeSignals }
 import system { FakeDisk, FakeEnv, FakeLog, FakeStdin, FakeStdout }
 import unix { FakeTerminal }
 import ./helpers {
-  csv_with_points, header, sample_csv, short_cut_rows, two_streets_rows, york_rows,
+  csv_with_points, header, keys_for, sample_csv, short_cut_rows, two_streets_rows, york_rows,
 }
 
 fn disk_with_map() -> FakeDisk {
@@ -20,9 +20,16 @@ with Env = FakeEnv { vars: Map(), arguments: ["map.csv"] },
   Stdout, Console = FakeStdout.new(),
   Terminal = FakeTerminal.new()
 
+const ctrl_c = "\x03"
+
+// On a map of one street, this is Town first and then the lowest number.
+const first_house = "PP"
+
+fn play(moves: Str) { Stdin.after(1s, keys_for(moves)) }
+
 test "the result is printed, and the terminal is put back" {
-  run_as_written()  // If a key were lost, the program would rightly keep running.
-  Stdin.after(1s, "\r\x7f\r\x1b[C\r\r")
+  run_as_written()    // If a key were lost, the program would rightly keep running.
+  play("P B P RP P")  // Town first, Back, Town first, 4 and finish
   expect main() == 0 and Terminal.mode is :normal
   expect Stdout.out.ends_with("""
     town: York
@@ -39,7 +46,7 @@ test "the result is printed, and the terminal is put back" {
 test "the middle of a street is printed with no number and no side" {
   run_as_written()
   Fs.files["map.csv"] = csv_with_points(york_rows).into_bytes()
-  Stdin.after(1s, "\r\x1b[C\r\r\x1b[D\r\r\r")
+  play("P RP P LP P P")  // Town first, York, High Street, No number, the middle and finish
   expect main() == 0
   expect Stdout.out.ends_with("""
     town: York
@@ -56,7 +63,9 @@ test "the middle of a street is printed with no number and no side" {
 test "a junction is printed with the other street in place of the number" {
   run_as_written()
   Fs.files["map.csv"] = csv_with_points(york_rows).into_bytes()
-  Stdin.after(1s, "\r\x1b[C\r\r\x1b[D\r\x1b[C\r\x1b[C\r\r")
+
+  // Town first, York, High Street, No number, Junction, Mill Lane and finish
+  play("P RP P LP RP RP P")
   expect main() == 0
   expect Stdout.out.ends_with("""
     town: York
@@ -72,20 +81,21 @@ test "a junction is printed with the other street in place of the number" {
 
 test "README.md's examples give what it says" {
   run_as_written()
+  to_church_street = "PPPP RP P"
   Fs.files["map.csv"] = copy sample_csv.bytes
-  (keys, place, movements) = each(
+  (moves, place, movements) = each(
     (
-      "\r\x1b[D\r",
+      "P LP",
       "number: 1\nsegment: S104\nside: left\nposition: 2.5%",
       "10 dial movements (2 turns, 8 presses)",
     ),
     (
-      "\x1b[D\r\x1b[C\r\r",
+      "LP RP P",
       "junction: High Street\nsegment: S104\nside: none\nposition: 0.0%",
       "12 dial movements (3 turns, 9 presses)",
     ),
   )
-  Stdin.after(1s, "\r\r\r\r\x1b[C\r\r{keys}\r")
+  play("{to_church_street} {moves} P")
   expect main() == 0
   expect Stdout.out.ends_with(
     "town: Ashby\nstreet: Church Street\n{place}\nmovements: {movements}, 0 backs\n"
@@ -95,7 +105,7 @@ test "README.md's examples give what it says" {
 test "the last street and the last house are printed as if they were chosen, but aren't counted" {
   run_as_written()
   Fs.files["map.csv"] = copy sample_csv.bytes
-  Stdin.after(1s, "\r\r\r\r\r\x1b[C\r\r")
+  play("PPPP P RP P")  // Ashby, A for Avenue, 2 and finish
   expect main() == 0
   expect Stdout.out.ends_with("""
     town: Ashby
@@ -107,11 +117,6 @@ test "the last street and the last house are printed as if they were chosen, but
     movements: 7 dial movements (1 turn, 6 presses), 0 backs
 
     """)
-}
-
-// R and L are turns, and P is a press.
-fn keys_for(moves: Str) -> Text {
-  moves.replace(" ", "").replace("R", "\x1b[C").replace("L", "\x1b[D").replace("P", "\r")
 }
 
 test "so are the only town, the only other street and a middle with no Junction beside it" {
@@ -147,7 +152,7 @@ test "so are the only town, the only other street and a middle with no Junction 
       "9 dial movements (5 turns, 4 presses)",
     ),
   )
-  Stdin.after(1s, keys_for("{moves} P"))
+  play("{moves} P")
   expect main() == 0
   expect Stdout.out.ends_with("""
     {address}
@@ -165,7 +170,7 @@ test "streets whose points are NULL don't meet" {
     "York,High Street,S1,left,1,3,NULL,NULL",
     "Bath,Mill Lane,S2,left,1,3,{each("null,Null", "NULL,NULL")}",
   ]).into_bytes()
-  Stdin.after(1s, keys_for("PP LP P"))
+  play("P P LP P")  // Town first, Bath, No number and finish
   Stdin.after(1h, "q")
   expect main() == 0 and not Stdout.out.contains("Junction")
   expect Stdout.out.ends_with("""
@@ -201,7 +206,7 @@ test "the middle of a street is found along its points, if they make one line" {
     (ring_road(s1: ",", s4: "D,E"), "P", "S4", one_press),
   )
   Fs.files["map.csv"] = csv_with_points(rows).into_bytes()
-  Stdin.after(1s, keys_for("{moves} P"))
+  play("{moves} P")
   expect main() == 0
   expect Stdout.out.ends_with("""
     number: none
@@ -216,15 +221,15 @@ test "the middle of a street is found along its points, if they make one line" {
 test "a result that was taken for the driver still waits for the press that finishes" {
   run_as_written()
   Fs.files["map.csv"] = csv_with_points(short_cut_rows).into_bytes()
-  Stdin.after(1s, keys_for("RP LP"))
-  Stdin.after(1h, "\x03")
+  play("RP LP")  // Street first and The Green
+  Stdin.after(1h, ctrl_c)
   expect main() == 130 and Stdout.out.contains("Destination") and not Stdout.out.contains("town: ")
 }
 
 test "q prints the result, as the press that finishes does" {
   run_as_written()
   Fs.files["map.csv"] = csv_with_points(two_streets_rows).into_bytes()
-  Stdin.after(1s, keys_for("PP LP P q"))
+  play("PP LP P q")  // Town first, High Street, No number, the middle and quit
   expect main() == 0
   expect Stdout.out.ends_with("""
     town: York
@@ -240,13 +245,13 @@ test "q prints the result, as the press that finishes does" {
 
 test "quitting without an address isn't a success" {
   run_as_written()
-  Stdin.after(1s, "\rq")
+  play("P q")
   expect main() == 1 and Terminal.mode is :normal and not Stdout.out.contains("town: ")
 }
 
 test "Ctrl-C isn't a success, even at the result" {
   run_as_written()
-  Stdin.after(1s, "\r\r\x03")
+  Stdin.after(1s, keys_for(first_house) + ctrl_c)
   expect main() == 130 and not Stdout.out.contains("town: ")
 }
 
@@ -275,7 +280,7 @@ test "it gives the lines of two rows that hold the same house" {
   Fs.files["map.csv"] =
     copy "{header}York,High Street,S1,left,1,9\nYork,HIGH STREET,S1,left,{ends}\n".bytes
   run_as_written()
-  Stdin.after(1s, "q")
+  play("q")
   expect main() == 2
   expect Log.lines == [
     "dial: can't load the map: line 3: line 2 has one of these numbers, on the same segment and side",
@@ -350,7 +355,7 @@ test "a map whose ditto marks would swallow a row is refused, with the line on w
   )
   Fs.files["map.csv"] = copy text.bytes
   run_as_written()
-  Stdin.after(1s, "q")
+  play("q")
   expect main() == 2
   expect Log.lines == [
     "dial: can't load the map: line {line}: a cell has a line break, perhaps after a stray quote",
@@ -383,7 +388,7 @@ test "rows with only a CR between them are refused" {
 test "a quoted cell on one line is read" {
   run_as_written()
   Fs.files["map.csv"] = copy "{header}York,\"High Street, North\",S1,left,1,3\n".bytes
-  Stdin.after(1s, keys_for("PPP"))
+  play("{first_house} P")
   expect main() == 0 and Stdout.out.contains("street: High Street, North\n")
 }
 
@@ -411,7 +416,7 @@ test "it says which line of a map isn't UTF-8" {
 test "a spreadsheet's header is read" {
   run_as_written()
   Fs.files["map.csv"] = copy "Town, Street, Segment, Side, First, LAST\nA,B,S1,left,1,1\n".bytes
-  Stdin.after(1s, "\r\r\r")
+  play("{first_house} P")
   expect main() == 0 and Stdout.out.contains("segment: S1\n")
 }
 
@@ -467,15 +472,15 @@ test "it can't start without a map" with Env = FakeEnv { vars: Map(), arguments:
 
 test "keys that follow the last press don't change the result" {
   run_as_written()
-  Stdin.after(1s, "\r\r\r\x7f")
+  play("{first_house} P B")
   expect main() == 0 and Stdout.out.contains("number: 2\n")
 }
 
 // Until the picker has taken it over, the terminal turns Enter into a line feed.
 test "presses that are made while the map loads are played along with the turns" {
   run_as_written()
-  Stdin.input = copy "\n\x1b[C\n".bytes
-  Stdin.after(1s, "q")
+  Stdin.input = keys_for("P RP").replace("\r", "\n").into_bytes()
+  play("q")
   expect main() == 0 and Stdout.out.contains("number: 4\n")
   expect Stdout.out.contains("3 dial movements (1 turn, 2 presses)")
 }
