@@ -1,5 +1,6 @@
 // Maps, keys and words for choices that several modules' tests share.
 import ./atlas { Atlas }
+import ./picker { Screen }
 import ./steps { Choice, Step }
 
 pub const sample_csv: Str = embed "../maps/sample.csv"
@@ -96,4 +97,9 @@ pub fn word_for(choice: Choice) -> Text {
 pub fn position_of(step: Step, word: Str) -> Size {
   words = step.choices.map(choice => word_for(choice))
   words.find(word) else panic("{word} isn't among {words}")
+}
+
+// How many clockwise turns bring the dial to the choice with this word.
+pub fn turns_to(screen: Screen, word: Str) -> Int {
+  (position_of(screen.step.value, word) - screen.pointer).floor_mod(screen.step.choices.size)
 }

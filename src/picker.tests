@@ -1,5 +1,5 @@
 import ./ranges { House }
-import ./helpers { map_of, position_of, sample_map, short_cuts, six_junctions, word_for, york }
+import ./helpers { map_of, sample_map, short_cuts, six_junctions, turns_to, word_for, york }
 
 fn Picker.word(self) -> Text? { @highlighted().map(choice => word_for(choice)) }
 
@@ -8,8 +8,7 @@ fn Picker.words(self) -> List<Text> { @screen.step.choices.map(choice => word_fo
 // Turns clockwise to each of these choices, and presses.
 fn Picker.choose(edit self, words: [Str]) {
   for word in words {
-    turns = (position_of(@screen.step.value, word) - @screen.pointer).floor_mod(@words().size)
-    for _ in 0..turns { @turn(:clockwise) }
+    for _ in 0..turns_to(@screen, word) { @turn(:clockwise) }
     expect @word() == word
     @press()
   }

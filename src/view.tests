@@ -1,7 +1,7 @@
 import unicode
 import extra/tui { Style }
 import ./atlas { Atlas }
-import ./dashboard { Dashboard }
+import ./dashboard { Dashboard, Key }
 import ./places { Place }
 import ./steps { Choice }
 import ./styles { chosen, filled_in, muted, offered, pointed_at }
@@ -9,110 +9,108 @@ import ./helpers {
   map_of, map_with_points, sample_map, short_cuts, six_junctions, two_streets_rows, word_for, york,
 }
 
-const right = "\x1b[C"
-const left = "\x1b[D"
-const up = "\x1b[A"
-const down = "\x1b[B"
-const back = "\x7f"
+const church_street: List<Str> = ["town", "A", "B", "Ashby", "C", "Church Street"]
+const number_1: List<Str> = church_street + ["1", "ok"]
 
-// Ashby, Church Street, 1.
-const whole_address = "\r\r\r\r{right}\r\r\r{left}\r"
+// These are for the map of York, and for the map of six junctions.
+const york_junction: List<Str> = ["town", "York", "High Street", "no number", "junction"]
+const other_street: List<Str> = ["town", "H", "junction"]
 
-// On the map of York: York, High Street, No number, Junction.
-const york_junction = "\r{right}\r\r{left}\r{right}\r"
-
-// On the map of six junctions: Town first, H for High Street, Junction.
-const to_other_street = "\r{right.repeat(3)}\r{right}\r"
-
-fn frame_after(keys: Str, size: (Int, Int) = (80, 24)) -> tui.Frame {
-  frame_on(sample_map(), keys, size)
+fn dashboard_at(
+  map: Atlas,
+  route: [Str],
+  size: (Int, Int) = (80, 24),
+  pointing_at: Str? = none,
+) -> Dashboard {
+  var dashboard = Dashboard.new(map, size)
+  dashboard.follow(route)
+  if pointing_at is some(word) { dashboard.point_at(word) }
+  dashboard
 }
 
-fn frame_on(map: Atlas, keys: Str, size: (Int, Int)) -> tui.Frame {
-  var dashboard = Dashboard.new(map, size)
-  dashboard.send(keys)
+fn frame_on(
+  map: Atlas,
+  route: [Str],
+  size: (Int, Int) = (80, 24),
+  pointing_at: Str? = none,
+) -> tui.Frame {
+  var dashboard = dashboard_at(map, route, size, pointing_at)
   dashboard.frame()
 }
 
-fn highlighted_after(keys: Str) -> Text { ui.highlighted_text(frame_after(keys)).trim() }
+fn sample_frame(route: [Str], size: (Int, Int) = (80, 24)) -> tui.Frame {
+  frame_on(sample_map(), route, size)
+}
+
+// The highlighted words, on however many rows they are.
+fn highlighted_words(frame: tui.Frame) -> Text {
+  ui.highlighted_text(frame).words().list().join(" ")
+}
 
 // Returns all the text that's drawn in this style.
 fn text_in(frame: tui.Frame, style: Style) -> Text {
   frame.runs().flat_map(row => row.filter(run => run.style == style).map(run => run.text)).join("")
 }
 
-test "the arrows turn the dial" {
-  expect highlighted_after("") == "Town first"
-  expect highlighted_after(each(left, right, up, down)) == "Street first"
-  expect highlighted_after("\r" + each(right, down)) == "B"
-  expect highlighted_after("\r" + each(left, up)) == "List"
-}
-
-test "Enter or Space presses, and Backspace or Escape goes back" {
-  expect frame_after("\r" + each("\r", " ")).text().contains("Town    ASH_")
-  expect frame_after("\r\r" + each(back, "\x1b")).text().contains("Town    _")
-}
-
-test "Backspace goes back on a terminal that sends it as Ctrl-H" {
-  expect frame_after("\r\r\x08").text().contains("Town    _")
-}
-
-test "other keys do nothing, and aren't counted" {
-  expect frame_after("\r\rb7\t\x1b[F\x1b[6~").text() == frame_after("\r\r").text()
-}
-
 test "filled-in letters look different from chosen ones" {
-  expect text_in(frame_after("\r\r{right}\r"), filled_in) == "SHORD"
+  expect text_in(sample_frame(["town", "A", "F"]), filled_in) == "SHORD"
 }
 
 test "a long list scrolls to follow the dial" {
-  expect highlighted_after("{right}\r{left}\r{left}") == "Wharf Road"
+  var dashboard = dashboard_at(sample_map(), ["street", "list"])
+  dashboard.play("L")
+  expect highlighted_words(dashboard.frame()) == "Wharf Road"
 }
 
 test "the result has the segment, the side, the position and the movements" {
-  screen = frame_after(whole_address).text()
+  var dashboard = dashboard_at(sample_map(), church_street + ["1"])
+  dashboard.play("LP")  // OK is one turn back.
+  screen = dashboard.frame().text()
   expect screen.contains("segment S104, left side, 2.5% along")
   expect screen.contains("10 dial movements (2 turns, 8 presses), 0 backs")
 }
 
 test "the screen says what's been chosen, and what it's asking for" {
-  (keys, texts) = each(
-    ("\r", ["Town    _", "Choose the town"]),
-    ("{right}\r", ["Street  _", "Choose the street"]),
-    ("\r\r\r\r{right}\r\r\r", ["Street  Church Street", "Choose the house"]),
-    ("\r\r\r\r{right}\r\r\r", ["Town    Ashby ", "Number  1_"]),
-    (whole_address, ["Street  Church Street", "Number  1 "]),
+  (route, texts): (List<Str>, List<Str>) = each(
+    (["town"], ["Town    _", "Choose the town"]),
+    (["street"], ["Street  _", "Choose the street"]),
+    (church_street + ["1"], ["Street  Church Street", "Choose the house"]),
+    (church_street + ["1"], ["Town    Ashby ", "Number  1_"]),
+    (number_1, ["Street  Church Street", "Number  1 "]),
   )
-  expect texts.all(text => frame_after(keys).text().contains(text))
+  expect texts.all(text => sample_frame(route).text().contains(text))
 }
 
-test "the picture's sign has the house number" { expect highlighted_after(whole_address) == "1" }
+test "the picture's sign has the house number" {
+  expect highlighted_words(sample_frame(number_1)) == "1"
+}
 
 test "a dial with several pages turns to the one that has the highlighted letter" {
   towns = List.filled_by(150, index => "{Char.of(u32(0x4e00 + index)) else panic("it's CJK")}")
   var dashboard = Dashboard.new(map_of(towns.map(town => "{town},{town},s,left,1,9")), (60, 24))
   for index, town in towns {
-    dashboard.send(if index == 0 { "\r" } else { right })
+    dashboard.play(if index == 0 { "P" } else { "R" })
     frame = dashboard.frame()
     expect ui.highlighted_text(frame).trim() == town and not frame.text().contains("of 151")
   }
 }
 
 test "impossible letters are dimmed" {
-  frame = frame_after("\r\r")
+  frame = sample_frame(["town", "A"])
   expect ui.highlighted_text(frame).trim() == "B"
   expect text_in(frame, offered).char_list().sorted() == "FLTWist".char_list()
   expect "ACDEGHIJKMNOPQRSUVXYZ␣".chars.all(letter => text_in(frame, muted).contains("{letter}"))
 }
 
 test "what's left is shown beside the dial" {
-  expect ["6 towns", "Ashford Heath"].all(text => frame_after("\r\r").text().contains(text))
-  numbers = frame_after("\r\r\r\r{right}\r\r\r").text()
+  expect ["6 towns", "Ashford Heath"].all(text => sample_frame(["town", "A"]).text().contains(text))
+  numbers = sample_frame(church_street + ["1"]).text()
   expect ["11 houses", "10 to 18, even", "11 to 19, odd"].all(text => numbers.contains(text))
 }
 
 test "the names beside the dial need a window of 70 columns" {
-  (wide, narrow) = (frame_after("\r", (70, 24)).text(), frame_after("\r", (69, 24)).text())
+  (wide, narrow) =
+    (sample_frame(["town"], (70, 24)).text(), sample_frame(["town"], (69, 24)).text())
   expect wide.contains("14 towns") and wide.contains("Ashford Heath")
   expect not narrow.contains("14 towns") and not narrow.contains("Ashford Heath")
   expect [wide, narrow].all(screen => screen.contains("Choose the town ─"))
@@ -120,12 +118,12 @@ test "the names beside the dial need a window of 70 columns" {
 
 test "the panel beside the dial ends in … only if it has no room for all of its names" {
   (rows, is_cut) = each((23, false), (22, true))
-  expect frame_after("\r", (80, rows)).text().contains("…─╯") == is_cut
+  expect sample_frame(["town"], (80, rows)).text().contains("…─╯") == is_cut
 }
 
 test "the houses beside the dial are given as odd or even numbers, or as one number" {
   map = map_of(["York,High Street,S1,left,1,9", "York,High Street,S1,right,4,4"])
-  rows = frame_on(map, "\r", (80, 24)).text().lines()
+  rows = frame_on(map, ["town"]).text().lines()
   expect rows[5].contains("╭ 6 houses ─")
   expect rows[6..9].map(row => Text(row.split_text("│").list()[3].trim()))
     == ["1 to 9, odd", "4", ""]
@@ -133,93 +131,69 @@ test "the houses beside the dial are given as odd or even numbers, or as one num
 
 test "the key help says that Enter presses, and at the result that it finishes" {
   map = map_with_points(two_streets_rows)
-  asking = frame_on(map, "\r\r{left}\r", (80, 24)).text()
+  asking = frame_on(map, ["town", "High Street", "no number"]).text()
   expect asking.contains("Where on the street? (1 of 2)") and asking.contains("Enter press")
-  done = frame_on(map, "\r\r{left}\r\r", (80, 24)).text()
+  done = frame_on(map, ["town", "High Street", "no number", "middle"]).text()
   expect done.lines()[3].contains("Place   Middle of the street") and done.contains("Enter finish")
 }
 
 test "a Ukrainian dial, and the names beside it, are in alphabetical order" {
   towns = "Алушта Бровари Євпаторія Житомир Запоріжжя Ізюм Київ Львів Ялта".words().list()
   map = map_of(towns.reversed().map(town => "{town},Соборна,s,left,1,9"))
-  for turns, choice in "А Б Є Ж З І К Л Я List".words().list() {
-    expect highlighted_words(frame_on(map, "\r" + right.repeat(turns), (80, 24))) == choice
+  var dashboard = dashboard_at(map, ["town"])
+  for choice in "А Б Є Ж З І К Л Я List".words() {
+    expect highlighted_words(dashboard.frame()) == choice
+    dashboard.play("R")
   }
 
-  expect frame_on(map, "\r", (80, 24)).text().words().filter(word => towns.has(word)) == towns
+  expect frame_on(map, ["town"]).text().words().filter(word => towns.has(word)) == towns
 }
 
 test "a small terminal lists the offered letters" {
-  expect frame_after("\r\r", (40, 14)).text().contains("Choose the town (1 of 5)")
-}
-
-// The highlighted words, on however many lines they are.
-fn highlighted_words(frame: tui.Frame) -> Text {
-  ui.highlighted_text(frame).words().list().join(" ")
+  expect sample_frame(["town", "A"], (40, 14)).text().contains("Choose the town (1 of 5)")
 }
 
 test "a short window shows each choice on the way, and then the result" {
-  size = each((80, 8), (40, 2))
-  var keys = ""
-  for (choice, key) in [
-    ("Town first", "\r"),
-    ("A", "\r"),
-    ("B", "\r"),
-    ("Ashby", "\r"),
-    ("A", right),
-    ("C", "\r"),
-    ("Church Street", "\r"),
-    ("1", "\r"),
-    ("0", left),
-    ("OK", "\r"),
+  var dashboard = Dashboard.new(sample_map(), each((80, 8), (40, 2)))
+  for (choice, move) in [
+    ("Town first", "P"),
+    ("A", "P"),
+    ("B", "P"),
+    ("Ashby", "P"),
+    ("A", "R"),
+    ("C", "P"),
+    ("Church Street", "P"),
+    ("1", "P"),
+    ("0", "L"),
+    ("OK", "P"),
   ] {
-    expect highlighted_words(frame_after(keys, size)) == choice
-    keys.add(key)
+    expect highlighted_words(dashboard.frame()) == choice
+    dashboard.play(move)
   }
 
-  expect frame_after(keys, size).text().contains("segment S104, left side, 2.5% along")
+  expect dashboard.frame().text().contains("segment S104, left side, 2.5% along")
 }
 
 test "a name that's too wide is shown on several lines when it's pointed at" {
   avenue = "Avenue du General Charles de Gaulle"
   map = map_of(["Nord", "Sud"].map(end => "Paris,{avenue} {end},s,left,1,9"))
-  expect highlighted_words(frame_on(map, "\r", (36, 14))) == "{avenue} Nord"
-  expect highlighted_words(frame_on(map, "\r{right}", (36, 14))) == "{avenue} Sud"
+  expect highlighted_words(frame_on(map, ["town"], (36, 14))) == "{avenue} Nord"
+  expect highlighted_words(frame_on(map, ["town"], (36, 14), pointing_at: "{avenue} Sud"))
+    == "{avenue} Sud"
 }
 
 test "a picture that has no room for its road is left out" {
-  frame = frame_after(whole_address, (40, 12))
+  frame = sample_frame(number_1, (40, 12))
   expect frame.text().contains("segment S104, left side, 2.5% along")
   expect highlighted_words(frame) == "" and not frame.text().contains("━")
 }
 
-type Key = turn | turn_back | press | go_back
 type Extent = Int where 0 <= it <= 100
-
-// Every way that a terminal sends the keys that README.md gives for this.
-fn Key.forms(self) -> List<Text> {
-  match self {
-    :turn => [right, down, "\x1bOC", "\x1bOB"]
-    :turn_back => [left, up, "\x1bOD", "\x1bOA"]
-    :press => ["\r", "\n", "\x1bOM", " "]
-    :go_back => [back, "\x08", "\x1b"]
-  }
-}
-
-fn Key.text(self) -> Text { @forms()[0] }
-
-test "a key does the same in every form that a terminal sends" (before: [Key; 4]) {
-  set_time_limit(120s)
-  key = each(Key.all)
-  start = "\r" + before.map(earlier => earlier.text()).join("")
-  usual = frame_after(start + key.text()).runs()
-  for form in key.forms()[1..] { expect frame_after(start + form).runs() == usual }
-}
 
 test "any keys can be shown at any size" (keys: List<Key>, columns: Extent, rows: Extent) {
   var dashboard = Dashboard.new(sample_map(), (columns, rows))
   for key in keys {
-    dashboard.send(key.text())
+    dashboard.play(key.move)
     frame = dashboard.frame()
     if columns >= 20 and rows >= 10 and not dashboard.state.is_done() {
       expect not ui.highlighted_text(frame).is_blank()
@@ -311,14 +285,14 @@ fn first_avenue_with_junction() -> Atlas {
   map_with_points(["York,1st Avenue,S1,left,101,127,A,B", "Acomb,Ferry Road,S2,,,,B,C"])
 }
 
-// Its names and segments have many words, one long word, wide letters and loose accents.
+const many_words = "Avenue du General Charles de Gaulle Nord"
+const long_word = "Llanfairpwllgwyngyllgogerychwyrndrobwllllantysiliogogogoch"
+const wide_letters = "東京都 千代田区丸の内1丁目 中央通り"
+const loose_accents = "Ọ\u{300}yọ\u{301}-Ọ\u{300}ṣun a b c d e f g h i j k l m n"
+
+// Each of those is a town, a street and a segment.
 fn long_names_map() -> Atlas {
-  labels: List<Text> = [
-    "Avenue du General Charles de Gaulle Nord",
-    "Llanfairpwllgwyngyllgogerychwyrndrobwllllantysiliogogogoch",
-    "東京都 千代田区丸の内1丁目 中央通り",
-    "Ọ\u{300}yọ\u{301}-Ọ\u{300}ṣun a b c d e f g h i j k l m n",
-  ]
+  labels: List<Text> = [many_words, long_word, wide_letters, loose_accents]
   map_with_points(labels.flat_map(town => labels.flat_map(street => {
     [
       "{town},{street},{street},left,1,3,,",
@@ -337,47 +311,50 @@ test "the choice can be read after any keys, while the window is resized" (
     dashboard.resize(size)
     for made in [key, :press] {
       if dashboard.state.is_done() and made is :press { continue }
-      dashboard.send(made.text())
+      dashboard.play(made.move)
       frame = dashboard.frame()
       check_readable(dashboard.state, frame)
     }
   }
 }
 
+const long_street: List<Str> = ["town", many_words, many_words]
+const house_1 = "1 {many_words} left"
+const house_3 = "3 {many_words} left"
+
 test "each kind of screen can be read in every small window" {
   set_time_limit(120s)
-  (map, keys) = each(
-    (sample_map(), "\r\r"),
-    (long_names_map(), "\r{right}"),
-    (long_names_map(), "\r{left}"),
-    (long_names_map(), "\r\r\r{right}"),
-    (long_names_map(), "\r\r\r\r"),
-    (long_names_map(), "\r\r\r{left}{left}\r"),
-    (long_names_map(), "\r\r\r{left}"),
-    (long_names_map(), "\r\r\r{left}\r"),
-    (long_names_map(), "\r\r\r{left}\r\r"),
-    (first_avenue(), "\r{left}"),
+  (map, route, pointing_at): (Atlas, List<Str>, Str?) = each(
+    (sample_map(), ["town", "A"], "B"),
+    (long_names_map(), ["town"], long_word),
+    (long_names_map(), ["town"], wide_letters),
+    (long_names_map(), long_street, house_3),
+    (long_names_map(), long_street + [house_1], none),
+    (long_names_map(), long_street + ["999999998 s right"], none),
+    (long_names_map(), long_street, "no number"),
+    (long_names_map(), long_street + ["no number"], "middle"),
+    (long_names_map(), long_street + ["no number", "middle"], none),
+    (first_avenue(), ["town"], "no number"),
   )
-  check_every_small_window(map, keys)
+  check_every_small_window(map, route, pointing_at)
 }
 
 test "so can each screen on the way to a junction" {
   set_time_limit(120s)
-  to_junction = "\r\r\r{left}\r{right}"
-  (map, keys) = each(
-    (long_names_map(), to_junction),
-    (long_names_map(), "{to_junction}\r"),
-    (long_names_map(), "{to_junction}\r\r{right}"),
-    (long_names_map(), "{to_junction}\r\r\r"),
-    (six_junctions(), to_other_street),
-    (york(), "{york_junction}{right}\r"),
+  junction = long_street + ["no number", "junction"]
+  (map, route, pointing_at): (Atlas, List<Str>, Str?) = each(
+    (long_names_map(), long_street + ["no number"], "junction"),
+    (long_names_map(), junction, long_word),
+    (long_names_map(), junction + [long_word], "s 1000"),
+    (long_names_map(), junction + [long_word, "s 0"], none),
+    (six_junctions(), other_street, "A"),
+    (york(), york_junction + ["Mill Lane"], none),
   )
-  check_every_small_window(map, keys)
+  check_every_small_window(map, route, pointing_at)
 }
 
-fn check_every_small_window(map: Atlas, keys: Str) {
-  var dashboard = Dashboard.new(map)
-  dashboard.send(keys)
+fn check_every_small_window(map: Atlas, route: [Str], pointing_at: Str?) {
+  var dashboard = dashboard_at(map, route, pointing_at: pointing_at)
   for columns in 0..=44 {
     for rows in 0..=20 {
       dashboard.resize((columns, rows))
@@ -390,7 +367,7 @@ fn check_every_small_window(map: Atlas, keys: Str) {
 test "a screen that only just fits keeps its frames and its key help" {
   name = "Avenue du General Charles de Gaulle Nord-Ouest"
   map = map_of(["{name},A,s,left,1,1", "York,A,t,left,1,1"])
-  expect frame_on(map, "\r", (50, 10)).text().lines()[5..] == [
+  expect frame_on(map, ["town"], (50, 10)).text().lines()[5..] == [
     "╭ Choose the town (1 of 2) ──────────────────────╮",
     "│ {name}┃│",  // The scroll bar is in the spare column.
     "╰────────────────────────────────────────────────╯",
@@ -398,7 +375,7 @@ test "a screen that only just fits keeps its frames and its key help" {
     " ←/→ turn   Enter press   Backspace back   q quit",
   ]
 
-  last = frame_on(map, "\r\r\r", (60, 16)).text()
+  last = frame_on(map, ["town", name, "1 s left"], (60, 16)).text()
   expect ["╭ Destination", "▼", "start →", "q quit"].all(text => last.contains(text))
 }
 
@@ -418,7 +395,7 @@ test "each key is one movement, and the screen shows what a press would take" (
       :go_back => expected.back()
     }
 
-    dashboard.send(key.text())
+    dashboard.play(key.move)
     frame = dashboard.frame()
     expect dashboard.state.screen == expected.screen
       and dashboard.state.movements == expected.movements
@@ -440,18 +417,16 @@ test "each key is one movement, and the screen shows what a press would take" (
 test "the space between two words can be seen on the dial, and in a small terminal's list" {
   map = map_of(["A", "B", "C", "D", "E", ""].map(letter => "York {letter},S,s,left,1,9"))
   (size, expected) = each(((80, 24), "␣"), ((40, 14), "Space"))
-  var dashboard = Dashboard.new(map, size)
-  dashboard.send("\r{left}{left}\r")
-  frame = dashboard.frame()
+  frame = frame_on(map, ["town", "Y"], size)
   expect frame.text().contains("Town    YORK_") and ui.highlighted_text(frame).trim() == expected
 }
 
 test "the picture puts the house on its own side of the road, as far along as it is" {
-  near_left = frame_after(whole_address).text().lines()
+  near_left = sample_frame(number_1).text().lines()
   expect near_left.any(line => line.starts_with("│  ▼"))
 
-  // Ashby, Church Street, 34, which is the last house on the right.
-  far_right = frame_after("\r\r\r\r{right}\r\r{right}{right}\r{right.repeat(4)}\r").text().lines()
+  // 34 is the last house on the right.
+  far_right = sample_frame(church_street + ["3", "4"]).text().lines()
   expect far_right.any(line => line.ends_with("▲    │"))
   expect near_left.find_where(line => line.contains("▼")) is some(above)
     and near_left[above + 1].contains("━")
@@ -460,28 +435,28 @@ test "the picture puts the house on its own side of the road, as far along as it
 }
 
 test "a digit that was filled in isn't shown as the number of a street's middle" {
-  keys = "\r{right}\r{left}"
-  expect frame_on(first_avenue_with_junction(), keys, (80, 24)).text().contains("Number  1_")
-  expect frame_on(first_avenue_with_junction(), "{keys}\r", (80, 24))
-    .text()
-    .contains("Number  none ")
+  map = first_avenue_with_junction()
+  expect frame_on(map, ["town", "York"], pointing_at: "no number").text().contains("Number  1_")
+  expect frame_on(map, ["town", "York", "no number"]).text().contains("Number  none ")
 
   // The middle is chosen on one map, and taken for the driver on the other.
-  (map, to_middle) =
-    each((first_avenue_with_junction(), "{keys}\r\r"), (first_avenue(), "\r{left}\r"))
-  screen = frame_on(map, to_middle, each((80, 24), (40, 2))).text()
+  (either, to_middle): (Atlas, List<Str>) =
+    each((map, ["town", "York", "no number", "middle"]), (first_avenue(), ["town", "no number"]))
+  screen = frame_on(either, to_middle, each((80, 24), (40, 2))).text()
   expect screen.contains("segment S1, no side, 50.0% along")
   expect screen.contains("Middle of the street") and not screen.contains("Number")
 }
 
 test "a window of 40 by 2 shows No number and Middle of the street whole" {
-  (keys, choice) = each(("{left}", "No number"), ("{left}\r", "Middle of the street"))
-  frame = frame_on(first_avenue_with_junction(), "\r{right}\r{keys}", (40, 2))
-  expect highlighted_words(frame) == choice
+  (route, word, choice): (List<Str>, Str, Str) = each(
+    (["town", "York"], "no number", "No number"),
+    (["town", "York", "no number"], "middle", "Middle of the street"),
+  )
+  expect highlighted_words(frame_on(first_avenue_with_junction(), route, (40, 2), word)) == choice
 }
 
 test "the picture of a street's middle marks the road itself" {
-  expect frame_on(first_avenue(), "\r{left}\r", (37, 16)).text().lines()[8..13] == [
+  expect frame_on(first_avenue(), ["town", "no number"], (37, 16)).text().lines()[8..13] == [
     "│              Middle               │",
     "│ ━━━━━━━━━━━━━━━━━━━━━━━━━━━━━━━━━ │",
     "│ ╴ ╴ ╴ ╴ ╴ ╴ ╴ ╴ ◆ ╴ ╴ ╴ ╴ ╴ ╴ ╴   │",
@@ -491,7 +466,7 @@ test "the picture of a street's middle marks the road itself" {
 }
 
 test "the other street's dial dims the letters of streets that don't meet this one" {
-  frame = frame_on(six_junctions(), to_other_street, (80, 24))
+  frame = frame_on(six_junctions(), other_street)
   expect highlighted_words(frame) == "A"
   expect text_in(frame, offered).char_list().sorted() == "BGLMOPRList".char_list().sorted()
   expect "SZ".chars.all(letter => text_in(frame, muted).contains("{letter}"))
@@ -499,12 +474,12 @@ test "the other street's dial dims the letters of streets that don't meet this o
     text => frame.text().contains(text)
   )
 
-  after_m = frame_on(six_junctions(), "{to_other_street}{right.repeat(4)}\r", (80, 24))
+  after_m = frame_on(six_junctions(), other_street + ["M"])
   expect after_m.text().contains("Junction MILL _") and text_in(after_m, filled_in) == "ILL "
 }
 
 test "each point is listed with its segment and position" {
-  screen = frame_on(york(), "{york_junction}{left}\r", (80, 24)).text()
+  screen = frame_on(york(), york_junction + ["The Crescent"]).text()
   expect screen.contains("Junction The Crescent")
     and screen.contains("Choose the junction (1 of 2)")
   expect screen.lines()[6].contains("segment S1, 0.0% along, at point A")
@@ -512,7 +487,7 @@ test "each point is listed with its segment and position" {
 }
 
 test "a junction's screen names the other street, and marks the end of the road itself" {
-  expect frame_on(york(), "{york_junction}{right}\r", (37, 16)).text().lines()[1..13] == [
+  expect frame_on(york(), york_junction + ["Mill Lane"], (37, 16)).text().lines()[1..13] == [
     "│ Town     York                     │",
     "│ Street   High Street              │",
     "│ Junction Mill Lane                │",
@@ -526,28 +501,33 @@ test "a junction's screen names the other street, and marks the end of the road 
     "│ ━━━━━━━━━━━━━━━━━━━━━━━━━━━━━━━━━ │",
     "│ start →                     → end │",
   ]
-  expect frame_on(york(), "{york_junction}{right}\r", (40, 2)).text().lines()
+  expect frame_on(york(), york_junction + ["Mill Lane"], (40, 2)).text().lines()
     == ["Junction Mill Lane", "segment S1, no side, 100.0% along"]
 }
 
 test "what's taken for the driver is in the headings, in the style of what was chosen" {
-  (map, keys, headings, asked) = each(
-    (sample_map(), "\r\r\r\r\r", ["Ashby", "Kings Avenue", "Number"], "Choose the house"),
-    (short_cuts(), "{right}\r{right}{right}\r", ["York", "Mill Lane", "Number"], "house (1 of 3)"),
+  (map, route, headings, asked): (Atlas, List<Str>, List<Text>, Str) = each(
+    (
+      sample_map(),
+      ["town", "A", "B", "Ashby", "A"],
+      ["Ashby", "Kings Avenue", "Number"],
+      "Choose the house",
+    ),
+    (short_cuts(), ["street", "Mill Lane"], ["York", "Mill Lane", "Number"], "house (1 of 3)"),
     (
       short_cuts(),
-      "{right}\r{left}\r",
+      ["street", "The Green"],
       ["Acomb", "The Green", "Middle of the street"],
       "Destination",
     ),
     (
       short_cuts(),
-      "{right}\r{left}{left}\r{right}\r",
+      ["street", "The Crescent", "junction"],
       ["York", "The Crescent", "High Street"],
       "Choose the junction (1 of 2)",
     ),
   )
-  frame = frame_on(map, keys, (80, 24))
+  frame = frame_on(map, route)
   expect text_in(frame, chosen).contains(headings.join("")) and frame.text().contains(asked)
 }
 
@@ -561,7 +541,7 @@ test "a spelling that's too wide loses its start, and not the place for its next
     (36, "│ Street  …KING JUNIOR BOULEVARD _ │"),
     (80, "│ Street  LUTHER KING JUNIOR BOULEVARD _ "),
   )
-  frame = frame_on(boulevards(), "\r{right.repeat(5)}\r", (columns, 24))
+  frame = frame_on(boulevards(), ["town", "L"], (columns, 24))
   expect frame.text().lines()[2].starts_with(heading)
 }
 
@@ -611,8 +591,7 @@ test "so can the end of a long house number" {
 }
 
 fn check_every_width(map: Atlas, words: Str, title: Str) {
-  var dashboard = Dashboard.new(map)
-  dashboard.choose(words.words().list())
+  var dashboard = dashboard_at(map, words.words().list())
 
   // Eight rows are too few for the frames.
   for rows in [8, 24] {
@@ -625,9 +604,11 @@ fn check_every_width(map: Atlas, words: Str, title: Str) {
 }
 
 test "a heading that isn't being spelled is cut at its end" {
-  keys = "\r{right.repeat(5)}\r\r"
-  expect frame_on(boulevards(), keys, (36, 24))
+  route: List<Str> = ["town", "L", "A"]  // Luther, and then Annex
+  expect frame_on(boulevards(), route, (36, 24))
     .text()
     .contains("│ Street  Martin Luther King Juni… │")
-  expect frame_on(boulevards(), keys, (32, 8)).text().contains("Street  Martin Luther King Juni…\n")
+  expect frame_on(boulevards(), route, (32, 8))
+    .text()
+    .contains("Street  Martin Luther King Juni…\n")
 }
