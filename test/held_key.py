@@ -1,6 +1,6 @@
 #!/usr/bin/env python3
 """Holds a key down on each kind of screen, with a great many letters, names or houses left."""
-from driver import LEFT, PRESS, RIGHT, started
+from driver import started
 
 MANY = 20_000
 
@@ -11,16 +11,15 @@ with open("map.csv", "w", encoding="utf-8") as file:
         file.write(f"{chr(0x4E00 + row)},Road,S{row},left,1,9\n")
         file.write(f"{chr(0x4E00)},Road,T{row},left,1,999999999\n")
 
-with started("map.csv") as (_, send):
+with started("map.csv") as run:
 
     def hold_and_press(expected):
         """The turns cancel out, and have to be over well before a slow machine's limit."""
-        send(RIGHT * 50 + LEFT * 50 + PRESS, expected, seconds=15)
+        run.play("R" * 50 + "L" * 50 + "P", expected, seconds=15)
 
-    send("", "Town first")
-    send(PRESS + LEFT, "20,000 towns")
+    run.play("P L", "20,000 towns")
     hold_and_press("(1 of 20,000)")  # on the dial of letters
     hold_and_press("Choose the house")  # on the list of names
-    send(PRESS + LEFT, "houses")
+    run.play("P L", "houses")
     hold_and_press("(1 of 20,001)")  # on the dial of digits
     hold_and_press("Destination")  # on the list of houses

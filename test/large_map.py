@@ -1,8 +1,16 @@
 #!/usr/bin/env python3
 """Enters an address from a map of a million ranges, with the result going to a pipe."""
-from driver import BACK, LEFT, PRESS, RIGHT, started
+from driver import started
 
 SYLLABLES = "ash bar cal dun el fen gar hol ing ken lan mor nor ox pen red sut tor wick yar".split()
+RESULT = """town: Zed
+street: Zed Way
+number: 1
+segment: L0
+side: left
+position: 5.0%
+movements: 10 dial movements (5 turns, 5 presses), 1 back
+"""
 
 
 def word(number):
@@ -19,23 +27,11 @@ with open("map.csv", "w") as file:
         file.write(f"Zed,Zed Way,L{row},left,{row * 20 + 1},{row * 20 + 19}\n")
     file.write("Zed,Zed Way,R,right,999999998,2\n")
 
-with started("map.csv") as (program, send):
-    send("", "Town first")
-    send(RIGHT + PRESS, "300,001 streets")
-    send(LEFT + PRESS, "(1 of 300,001)")
-    send(LEFT, "Zed Way")
-    send(BACK + LEFT + PRESS, "500,499,999 houses")
-    send(PRESS, "10 to 18, even")
-    send(LEFT + PRESS, "segment L0")
-    send(PRESS)
-    result = program.communicate(timeout=50)[0].decode()
-
-assert program.returncode == 0
-assert result == """town: Zed
-street: Zed Way
-number: 1
-segment: L0
-side: left
-position: 5.0%
-movements: 10 dial movements (5 turns, 5 presses), 1 back
-""", result
+with started("map.csv") as run:
+    run.play("RP", "300,001 streets")
+    run.play("LP", "(1 of 300,001)")
+    run.play("L", "Zed Way")
+    run.play("B LP", "500,499,999 houses")
+    run.play("P", "10 to 18, even")
+    run.play("LP", "segment L0")
+    assert run.finish(RESULT) == RESULT

@@ -2,7 +2,7 @@
 """Goes to the middle of a street that's one line of 200,001 segments, whose rows are shuffled."""
 import random
 
-from driver import PRESS, started
+from driver import started
 
 segments = list(range(200_001))
 random.Random(1).shuffle(segments)
@@ -12,10 +12,6 @@ with open("map.csv", "w") as file:
         start, end = (at, at + 1) if at % 3 else (at + 1, at)
         file.write(f"York,High Street,S{at},,,,P{start},P{end}\n")
 
-with started("map.csv") as (program, send):
-    send("", "Town first", seconds=10)
-    send(PRESS, "Destination", seconds=15)
-    send(PRESS)
-    result = program.communicate(timeout=50)[0].decode()
-
-assert program.returncode == 0 and "number: none\nsegment: S100000\n" in result, result
+with started("map.csv", seconds=10) as run:
+    run.play("P", "Destination", seconds=15)
+    run.finish("number: none\nsegment: S100000\n")

@@ -10,8 +10,8 @@ with open("map.csv", "w") as file:
     for number in range(1, 400_000, 2):
         file.write(f"York,High Street,S1,left,{number},{number}\n")
 
-with started("map.csv") as (_, send):
-    send("", "Town first", seconds=10)
+with started("map.csv", seconds=10):
+    pass  # It only has to load in time.
 
 with open("map.csv", "a") as file:
     file.write("York,High Street,S1,left,399999,400001\n")

@@ -8,6 +8,8 @@ import settings
 import tasks
 import extra/tui
 
+const press = "\r"
+
 // Plays the program's output on `screen`, which is a terminal emulator, until that shows `text`.
 fn wait_for(terminal: net.Conn, edit screen: tui.Pane, text: Str) {
   while not screen.frame(0).text().contains(text) {
@@ -31,9 +33,9 @@ fn main() {
   terminal = Exec.stream(child, :input) else panic("it has no terminal")
   var screen = tui.Pane.new(80, 24, 0)
   wait_for(terminal, edit screen, "Town first")
-  terminal.add("\r\r".bytes)
+  terminal.add(press.repeat(2).bytes)  // Town first, and number 2
   wait_for(terminal, edit screen, "segment S1, right side, 90.0% along")
-  terminal.add("\r".bytes)
+  terminal.add(press.bytes)
 
   // Read to the end, since it can't end while the terminal's buffer is full.
   while tasks.limit_waits(10s, () => terminal.next()) is not none {}
