@@ -2,7 +2,7 @@
 // The model spells out every address as text, and calls nothing of the program's.
 import ./helpers { map_with_points }
 import ./picker { Direction, Movements, Picker }
-import ./steps { Choice }
+import ./steps { Choice, Question }
 import ./places
 
 // Words that begin alike or are dialed alike, so that names overlap, repeat a word, begin with one
@@ -69,7 +69,7 @@ type Goal = house(House) | middle(place: Text) | junction(other: Answer, point: 
 type Address { town: Answer, street: Answer, goal: Goal }
 
 type Offer =
-  | start_with(Text)
+  | start_with(Asking)
   | key(Char)
   | list
   | ok
@@ -226,10 +226,23 @@ fn junctions_of(row: Row, rows: [Row]) -> List<Goal> {
   goals
 }
 
-// What the model expects on a screen. `asking` is order, town, street, number, kind, other_street
-// or a point's other street, or else the result.
+// What a screen asks for. The last asks for nothing more.
+type Asking =
+  | order
+  | town
+  | street
+  | number
+  | kind
+  | other_street
+  | point(other: Text)
+  | result(Arrival)
+
+// A goal as the result gives it, with no spellings.
+type Arrival = house(House) | middle(place: Text) | junction(other: Text, point: Text, place: Text)
+
+// What the model expects on a screen.
 type Page {
-  asking: Text,
+  asking: Asking,
   town: Text? = none,
   street: Text? = none,
   typed: Text = "",
@@ -240,28 +253,28 @@ type Page {
 }
 
 fn first_page() -> Page {
-  Page { asking: "order", offers: [:start_with("town"), :start_with("street")] }
+  Page { asking: :order, offers: [:start_with(:town), :start_with(:street)] }
 }
 
-fn ask(addresses: [Address], asking: Str, town: Text?, street: Text?) -> Page {
+fn ask(addresses: [Address], asking: Asking, town: Text?, street: Text?) -> Page {
   var left = List<Answer>()
   for address in addresses {
     if town is some(label) and label != address.town.label() { continue }
     if street is some(label) and label != address.street.label() { continue }
     left.push_unique(match (asking, address.goal) {
-      ("town", _) => address.town
-      ("street", _) => address.street
-      ("number", :house(house)) => Answer { offer: :house(house), spellings: ["{house.number}"] }
-      ("other_street", :junction(other, _, _)) => other
+      (:town, _) => address.town
+      (:street, _) => address.street
+      (:number, :house(house)) => Answer { offer: :house(house), spellings: ["{house.number}"] }
+      (:other_street, :junction(other, _, _)) => other
       else => continue
     })
   }
 
   var page = Page { asking, town, street, left }
-  if asking == "number" and left.is_empty() { return page.after(:no_number, addresses) }
-  if asking != "number" and left is [only] { return page.after(only.offer, addresses) }
+  if asking == :number and left.is_empty() { return page.after(:no_number, addresses) }
+  if asking != :number and left is [only] { return page.after(only.offer, addresses) }
   page = page.spelled("")
-  if asking == "number" { page.offers.push(:no_number) }
+  if asking == :number { page.offers.push(:no_number) }
   page
 }
 
@@ -287,7 +300,7 @@ fn Page.spelled(self, chosen: Str) -> Page {
     "{alphabet}0123456789 ".char_list().filter(key => ways.has(key)).map(key => Offer.key(key))
   if left.size <= 5 or offers.is_empty() {
     offers = listed(left, typed)
-  } else if @asking != "number" {
+  } else if @asking != :number {
     offers.push(:list)
   } else if ways.has(none) {
     offers.push(:ok)
@@ -324,34 +337,33 @@ fn Page.after(self, offer: Offer, addresses: [Address]) -> Page {
       [only] => @after(only.offer, addresses)
       several => Page { ..self, offers: listed(several, @typed), pointer: 0 }
     }
-    :name(label) if @asking == "other_street" => {
+    :name(label) if @asking == :other_street => {
       goals =
         @goals(addresses).filter(goal => goal is :junction(other, _, _) and other.label() == label)
-      if goals is [only] { return @arrived_at(only) }
+      if goals is [only] { return @arrived_at(only.arrival()) }
       Page {
-        asking: "point of {label}",
+        asking: :point(label),
         town: @town,
         street: @street,
         offers: goals.map(goal => goal.as_point()),
       }
     }
-    :name(label) if @asking == "town" => {
-      ask(addresses, if @street is none { "street" } else { "number" }, label, @street)
+    :name(label) if @asking == :town => {
+      ask(addresses, if @street is none { :street } else { :number }, label, @street)
     }
-    :name(label) => ask(addresses, if @town is none { "town" } else { "number" }, @town, label)
+    :name(label) => ask(addresses, if @town is none { :town } else { :number }, @town, label)
     :house(house) => @arrived_at(:house(house))
     :no_number => {
       meets = @goals(addresses).any(goal => goal is :junction(_, _, _))
       if not meets { return @after(:middle, addresses) }
-      Page { asking: "kind", town: @town, street: @street, offers: [:middle, :junction] }
+      Page { asking: :kind, town: @town, street: @street, offers: [:middle, :junction] }
     }
-    :junction => ask(addresses, "other_street", @town, @street)
-    :point(point, place) => Page {
-      asking: "{@asking.trim_prefix("point of ")} at {point} {place}",
-      town: @town,
-      street: @street,
+    :junction => ask(addresses, :other_street, @town, @street)
+    :point(point, place) => {
+      :point(other) = @asking else panic("no other street has been chosen")
+      @arrived_at(:junction(other, point, place))
     }
-    :middle => @arrived_at(@goals(addresses).filter(goal => goal is :middle(_))[0])
+    :middle => @arrived_at(@goals(addresses).filter(goal => goal is :middle(_))[0].arrival())
   }
 }
 
@@ -365,15 +377,15 @@ fn Page.goals(self, addresses: [Address]) -> List<Goal> {
   })
 }
 
-fn Page.arrived_at(self, goal: Goal) -> Page {
-  Page { asking: goal.text(), town: @town, street: @street }
+fn Page.arrived_at(self, arrival: Arrival) -> Page {
+  Page { asking: :result(arrival), town: @town, street: @street }
 }
 
-fn Goal.text(self) -> Text {
+fn Goal.arrival(self) -> Arrival {
   match self {
-    :house(house) => "{house.number} {house.place}"
-    :middle(place) => "middle {place}"
-    :junction(other, point, place) => "{other.label()} at {point} {place}"
+    :house(house) => :house(house)
+    :middle(place) => :middle(place)
+    :junction(other, point, place) => :junction(other.label(), point, place)
   }
 }
 
@@ -386,17 +398,31 @@ fn place_of(at: places.Place) -> Text {
   "{at.segment()} {at.side()?.name else "none"} {at.position()}"
 }
 
-fn result_text(at: places.Place) -> Text {
+fn arrival_of(at: places.Place) -> Arrival {
   match at {
-    :house(house) => "{house.number} {place_of(at)}"
-    :middle(_) => "middle {place_of(at)}"
-    :junction(other, corner) => "{other} at {corner.point} {place_of(at)}"
+    :house(house) => :house(House { number: house.number, place: place_of(at) })
+    :middle(_) => :middle(place_of(at))
+    :junction(other, corner) => :junction(other, corner.point, place_of(at))
+  }
+}
+
+fn asking_of(question: Question) -> Asking {
+  match question {
+    :order => :order
+    :name(:town, _) => :town
+    :name(:street, _) => :street
+    :name(:other_street, _) => :other_street
+    :number(_) => :number
+    :kind_of_place => :kind
+    :point(other) => :point(other)
+    :answered(place) => :result(arrival_of(place))
   }
 }
 
 fn offer_of(choice: Choice) -> Offer {
   match choice {
-    :start_with(field) => :start_with(field.name)
+    :start_with(:town) => :start_with(:town)
+    :start_with(:street) => :start_with(:street)
     :letter(letter) => :key(letter)
     :digit(digit) => :key("{digit}".char_list()[0])
     :list_names => :list
@@ -428,16 +454,7 @@ fn Drive.page(self) -> read Page { @pages[@pages.size - 1] }
 fn Drive.compare(self) {
   step = @picker.screen.step
   page = @page()
-  asking: Text = match step.question {
-    :order => "order"
-    :name(subject, _) => subject.name
-    :number(_) => "number"
-    :kind_of_place => "kind"
-    :point(other) => "point of {other}"
-    :answered(place) => result_text(place)
-  }
-
-  expect (asking, step.town, step.street) == (page.asking, page.town, page.street)
+  expect (asking_of(step.question), step.town, step.street) == (page.asking, page.town, page.street)
   expect step.typed() == page.typed.char_list() and step.chosen_at == page.chosen_at
 
   offers = step.choices.map(choice => offer_of(choice))
@@ -481,7 +498,10 @@ fn Drive.make(edit self, move: Move) {
 }
 
 // `asked` has the questions that have been walked already, each with its town and street.
-type Walk { asked: Set<(Text?, Text?, Text)> = Set(), reached: Set<(Text?, Text?, Text)> = Set() }
+type Walk {
+  asked: Set<(Text?, Text?, Asking)> = Set(),
+  reached: Set<(Text?, Text?, Asking)> = Set(),
+}
 
 // Takes each path that begins with a press on this screen, and comes back to it.
 fn Walk.take_choice(edit self, edit drive: Drive) {
@@ -504,7 +524,11 @@ fn Walk.take_choice(edit self, edit drive: Drive) {
 fn check_every_path(rows: [Row]) {
   var drive = Drive.new(rows)
   expected = drive.addresses.map(
-    it => (some(Text(it.town.label())), some(Text(it.street.label())), it.goal.text())
+    it => (
+      some(Text(it.town.label())),
+      some(Text(it.street.label())),
+      Asking.result(it.goal.arrival()),
+    )
   )
   for _ in ["by town", "by street"] {
     var walk = Walk {}
