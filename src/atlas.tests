@@ -210,7 +210,7 @@ test "a map is refused just if it has a house twice" (first: SmallRow, others: L
   check_houses(rows + rows.reversed())
 }
 
-test "so it is with any three short ranges on one side" {
+test "any three short ranges on one side are refused just if they have a house twice" {
   var ranges = List<SmallRow>()
   for low in 0..5 {
     for (length, goes_down) in [(1, false), (2, false), (2, true), (3, false)] {
@@ -279,7 +279,7 @@ test "no quotes join one line of a map to another" (quotes: [StrayQuote; 4]) {
   check_lines_stand_alone(quotes[..each(1..5)], each("\n", "\r\n"))
 }
 
-test "nor do two ditto marks, in any two cells" {
+test "two ditto marks, in any two cells, never join one line of a map to another" {
   ditto = List.filled_by(49, at => {
     StrayQuote { line: at / 7, cell: at % 7, quoting: :ditto, is_whole_cell: true }
   })

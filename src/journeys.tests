@@ -15,7 +15,7 @@ test "an address is entered by either field first, and from any word" {
   expect enter(sample_map(), address, each(Field.all), (each(0..2), each(0..2), 0)) == address
 }
 
-test "so is a junction, and the middle of a street that has no houses" {
+test "a junction, or the middle of a street with no houses, is entered by either field first" {
   (street, place) = each(
     (
       "High Street",

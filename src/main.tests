@@ -119,7 +119,7 @@ test "the last street and the last house are printed as if they were chosen, but
     """)
 }
 
-test "so are the only town, the only other street and a middle with no Junction beside it" {
+test "the only town, other street or middle is printed as if chosen, but isn't counted" {
   run_as_written()
   Fs.files["map.csv"] = csv_with_points(short_cut_rows).into_bytes()
   (moves, address, segment, position, movements) = each(
@@ -451,7 +451,7 @@ test "whatever spoils a row, the message has its line" (blank_lines: [Bool; 4], 
   expect_refusal_at(6)
 }
 
-test "so it has whatever spoils the header" {
+test "whatever spoils the header, the message has its line" {
   run_as_written()
   spoiled = each(
     concat(["to", any_spoiler(), header[2..]]),

@@ -552,16 +552,42 @@ fn crowded(rows: [Row]) -> List<List<Row>> {
   ]
 }
 
-test "so they do with many streets in one town, or many ranges on one street" (rows: [Row; 9]) {
+test "the paths are right with many streets in one town, or many ranges on one street" (
+  rows: [Row; 9],
+) {
   for map in crowded(rows) { check_every_path(map) }
 }
 
-test "so they do where nine streets meet at one point, and some at others too" (rows: [Row; 9]) {
+test "the paths are right where nine streets meet at one point, and some at others too" (
+  rows: [Row; 9],
+) {
   check_every_path(rows.map(row => Row {
     ..row,
     town: rows[0].town,
     houses: 0,
     points: (row.points?.0 else 0, 0),
+  }))
+}
+
+// Generated rows seldom have more than five of a kind, where no letter or digit can help.
+test "the paths are right with nine labels dialed alike, or nine ranges that hold one number" {
+  alike = Gap.all.flat_map(gap => [Word.ab, :accented, :initial].map(word => {
+    Label { first: word, second: (gap, word), third: none }
+  }))
+
+  houses: HouseCount = each(0, 1, 12)
+  rows = alike.map(label => {
+    Row { town: label, street: label, base: :zero, above: 1, houses, goes_down: false }
+  })
+
+  for map in crowded(rows) { check_every_path(map) }
+}
+
+test "the paths are right with every word as a town, and in the opposite order as a street" {
+  labels = Word.all.map(first => Label { first, second: none, third: none })
+  check_every_path(List.filled_by(labels.size, at => {
+    (town, street) = (labels[at], labels[labels.size - 1 - at])
+    Row { town, street, base: :zero, above: 1, houses: 2, goes_down: false }
   }))
 }
 
@@ -592,28 +618,6 @@ fn check_middle(points: [(Point, Point)?]) {
   })
 
   expect map_with_points(rows).roads.middle("T", "S") == middle_of(segments)
-}
-
-// Generated rows seldom have more than five of a kind, where no letter or digit can help.
-test "so they do with nine labels that are dialed alike, or nine ranges that hold one number" {
-  alike = Gap.all.flat_map(gap => [Word.ab, :accented, :initial].map(word => {
-    Label { first: word, second: (gap, word), third: none }
-  }))
-
-  houses: HouseCount = each(0, 1, 12)
-  rows = alike.map(label => {
-    Row { town: label, street: label, base: :zero, above: 1, houses, goes_down: false }
-  })
-
-  for map in crowded(rows) { check_every_path(map) }
-}
-
-test "so they do with every word as a town, and in the opposite order as a street" {
-  labels = Word.all.map(first => Label { first, second: none, third: none })
-  check_every_path(List.filled_by(labels.size, at => {
-    (town, street) = (labels[at], labels[labels.size - 1 - at])
-    Row { town, street, base: :zero, above: 1, houses: 2, goes_down: false }
-  }))
 }
 
 // Each move is followed by a press now and then, so that many drives get as far as a result.

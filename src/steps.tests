@@ -206,7 +206,7 @@ test "the dial, the names beside it and the lists have every letter in one alpha
   expect step_after(map, [field, "list"]).offered() == labels.join(",")
 }
 
-test "so do one town's streets, and the streets that meet another" {
+test "one town's streets, and the streets that meet another, are in alphabetical order" {
   streets = dialed_letters().map(letter => "T,{letter},{letter},,,,P,{letter}")
   map = map_with_points(streets + ["T,1,s,,,,P,Q", "U,1,t,,,,,"])
   listed = step_after(map, each("town T list", "town T 1 junction list").words().list()).offered()

@@ -339,7 +339,7 @@ test "each kind of screen can be read in every small window" {
   check_every_small_window(map, route, pointing_at)
 }
 
-test "so can each screen on the way to a junction" {
+test "each screen on the way to a junction can be read in every small window" {
   set_time_limit(120s)
   junction = long_street + ["no number", "junction"]
   (map, route, pointing_at): (Atlas, List<Str>, Str?) = each(
@@ -586,7 +586,7 @@ test "the end of whatever is being spelled can be seen, at every width" {
   check_every_width(map_with_points(rows), words, title)
 }
 
-test "so can the end of a long house number" {
+test "the end of a long house number can be seen, at every width" {
   check_every_width(map_of(["T,S,s,left,123456701,123456799"]), "town", "Number  ")
 }
 
