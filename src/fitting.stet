@@ -1,29 +1,29 @@
-// Breaks a text into lines, or shortens it, to fit a space on the screen.
+// Breaks a text into rows, or shortens it, to fit a space on the screen.
 import unicode
 import extra/tui { Run }
 
 // Breaks it between words where it can. Returns none if the space is too small for that.
-pub fn wrapped(text: Str, columns: Int, rows: Int) -> List<Text>? {
+pub fn wrapped(text: Str, columns: Int, max_rows: Int) -> List<Text>? {
   if columns < 1 { return none }
-  lines = tui.wrap([Run { text }], columns)
+  rows = tui.wrap([Run { text }], columns)
     .map(runs => { Text(runs.map(run => run.text).join("").trim_end()) })
 
-  fits = lines.size <= rows and lines.all(line => tui.display_width(line) <= columns)
-  if fits { lines } else { none }
+  fits = rows.size <= max_rows and rows.all(row => tui.display_width(row) <= columns)
+  if fits { rows } else { none }
 }
 
 // Breaks it inside words if it has to, and cuts it only if even that isn't enough.
-pub fn squeezed(text: Str, columns: Size, rows: Size) -> List<Text> {
-  claim result.size <= rows
+pub fn squeezed(text: Str, columns: Size, max_rows: Size) -> List<Text> {
+  claim result.size <= max_rows
 
-  if wrapped(text, columns, rows) is some(lines) { return lines }
-  var lines = packed(text, columns)
-  if lines.size > rows > 0 {
-    lines[rows - 1] = tui.truncate(lines[rows - 1] + "…", columns)
+  if wrapped(text, columns, max_rows) is some(rows) { return rows }
+  var rows = packed(text, columns)
+  if rows.size > max_rows > 0 {
+    rows[max_rows - 1] = tui.truncate(rows[max_rows - 1] + "…", columns)
   }
 
-  lines.truncate(rows)
-  lines
+  rows.truncate(max_rows)
+  rows
 }
 
 // If the runs are too wide, the first of them are lost behind …. The last is always kept.
@@ -41,20 +41,20 @@ pub fn ending(runs: [Run], columns: Int) -> List<Run> {
   [Run { text: "…" }] + runs[first..]
 }
 
-// Fills each line to its end, with at most one space between two words.
+// Fills each row to its end, with at most one space between two words.
 fn packed(text: Str, columns: Size) -> List<Text> {
-  var lines = List<Text>(), room = 0
+  var rows = List<Text>(), room = 0
   for grapheme in unicode.graphemes(text.words().list().join(" ")) {
     width = tui.display_width(grapheme)
-    if lines.is_empty() or width > room {
-      lines.push("")
+    if rows.is_empty() or width > room {
+      rows.push("")
       room = columns
       if grapheme == " " { continue }
     }
 
-    lines[lines.size - 1].add(grapheme)
+    rows[rows.size - 1].add(grapheme)
     room -= width
   }
 
-  lines
+  rows
 }

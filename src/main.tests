@@ -194,7 +194,7 @@ fn ring_road(s1: Str, s4: Str) -> List<Text> {
   ]
 }
 
-test "the middle of a street is found along its points, if they make one line" {
+test "the middle of a street is found along its points, if they make one chain" {
   run_as_written()
   high_street =
     ["S1,left,1,3,A,B", "S3,left,9,11,C,D", "S2,left,5,7,C,B"].map(row => "York,High Street,{row}")

@@ -176,20 +176,21 @@ type Segment { label: Text, points: (Point, Point)? }
 
 // `segments` is in the order of the rows.
 fn middle_of(segments: [Segment]) -> Text {
-  lines = [0, 1, 2, 3, 4, 5].filter_map(start => line_from([start], segments))
-  var left = lines.first() else copy segments
+  chains = [0, 1, 2, 3, 4, 5].filter_map(start => chain_from([start], segments))
+  var left = chains.first() else copy segments
   while left.size > 2 { left = copy left[1..left.size - 1] }
   segments.filter(segment => left.has(segment))[0].label
 }
 
 // Tries every way to go on along all of the segments, without coming back to a point.
-fn line_from(passed: [Int], segments: [Segment]) -> List<Segment>? {
+fn chain_from(passed: [Int], segments: [Segment]) -> List<Segment>? {
   if segments.is_empty() { return List<Segment>() }
   for segment in segments {
     (start, end) = try segment.points
     for (from, to) in [(start, end), (end, start)] {
       if from != passed[0] or passed.has(to) { continue }
-      rest = line_from([Int(to)] + passed, segments.filter(other => other != segment)) else continue
+      rest =
+        chain_from([Int(to)] + passed, segments.filter(other => other != segment)) else continue
       return [segment] + rest
     }
   }
@@ -591,7 +592,7 @@ test "the paths are right with every word as a town, and in the opposite order a
   }))
 }
 
-// Generated points seldom make a line of several segments, so these try them all.
+// Generated points seldom make a chain of several segments, so these try them all.
 test "the middle is right for any three or four segments between five points" {
   var pairs: List<(Point, Point)?> = [none]
   for low in 0..5 {

@@ -17,7 +17,7 @@ test "the letters go clockwise" {
     text: "*",
   })
 
-  expect frame.text().lines().map(line => line.replace(" ", "")).filter(line => line != "")
+  expect frame.text().lines().map(row => row.replace(" ", "")).filter(row => row != "")
     == ["AB", "JC", "I*D", "HE", "GF"]
 }
 

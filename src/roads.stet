@@ -3,7 +3,7 @@
 part junctions
 
 import ./alphabet
-import ./lines
+import ./chains
 import ./names { Name }
 import ./places { Corner, Place }
 import ./ranges { House, Range, find_clash, is_on }
@@ -104,7 +104,7 @@ spec fn segments_of(road: [Stretch]) -> [Text] {
 spec fn is_middle(road: [Stretch], ends: Map<Text, Ends>, segment: Text) -> Bool {
   segments = segments_of(road)
   any at, middle in segments {
-    middle == segment and lines.is_middle(segments.map(each => ends.get(each)), at)
+    middle == segment and chains.is_middle(segments.map(each => ends.get(each)), at)
   }
 }
 
@@ -134,7 +134,7 @@ pub proof fn road_has_a_middle(map: Roads, town: Text, street: Text) {
 
   segments = segments_of(map.road(town, street))
   ends = segments.map(each => map.ends_by_segment.get(each))
-  lines.has_a_middle(ends)
+  chains.has_a_middle(ends)
 }
 
 pub fn Roads.new() -> Roads {
@@ -268,7 +268,7 @@ pub fn Roads.middle(self, town: Text, street: Text) -> Text {
     }
   }
 
-  segments[lines.middle(segments.map(segment => @ends_by_segment.get(segment)))]
+  segments[chains.middle(segments.map(segment => @ends_by_segment.get(segment)))]
 }
 
 fn Roads.road(self, town: Text, street: Text) -> [Stretch] {

@@ -44,13 +44,13 @@ test "points that differ in case are apart, and so are segments that have none" 
 // `place` decides where the segment's row comes, and `second_place` where another row for it does.
 type Piece { place: u8, second_place: u8?, runs_back: Bool }
 
-test "the middle of a line is halfway along it, in whatever order its rows come" (
+test "the middle of a chain is halfway along it, in whatever order its rows come" (
   first: Piece,
   others: List<Piece>,
 ) {
-  line = [first] + others
+  chain = [first] + others
   var rows = List<(u8, Int, Text)>()
-  for at, piece in line {
+  for at, piece in chain {
     points: Text = if piece.runs_back { "P{at + 1},P{at}" } else { "P{at},P{at + 1}" }
     rows.push((piece.place, at, points))
     if piece.second_place is some(place) { rows.push((place, at, ",")) }
@@ -60,11 +60,11 @@ test "the middle of a line is halfway along it, in whatever order its rows come"
   map = map_with_points(rows.map(((_, at, points)) => "T,A,S{at},,,,{points}"))
 
   // A middle segment has as many before it as after it, give or take one.
-  middles = rows.map(row => row.1).filter(at => (at - (line.size - 1 - at)).abs() <= 1)
+  middles = rows.map(row => row.1).filter(at => (at - (chain.size - 1 - at)).abs() <= 1)
   expect map.roads.middle("T", "A") == "S{middles[0]}"
 }
 
-test "a line is made of the street's segments in one town, whichever rows give their points" {
+test "a chain is made of the street's segments in one town, whichever rows give their points" {
   map = map_with_points([
     "U,A,d,,,,S,X",  // The street goes on into another town,
     "U,A,e,,,,Q,Y",  // and forks there.

@@ -247,7 +247,7 @@ test "No number doesn't stop digits being filled in, and comes after OK" {
   expect step_after(map, ["town", "ok"]).offered() == "1 b left,1 c left"
 }
 
-test "the middle is the middle segment along the line or else of the rows, or the earlier of two" {
+test "the middle is the middle segment of the chain or else of the rows, or the earlier of two" {
   without_s3 = york_rows.filter(row => not row.contains("S3"))
   (rows, segment) = each(
     (york_rows, "S2"),

@@ -174,7 +174,7 @@ test "a short window shows each choice on the way, and then the result" {
   expect dashboard.frame().text().contains("segment S104, left side, 2.5% along")
 }
 
-test "a name that's too wide is shown on several lines when it's pointed at" {
+test "a name that's too wide is shown on several rows when it's pointed at" {
   avenue = "Avenue du General Charles de Gaulle"
   map = map_of(["Nord", "Sud"].map(end => "Paris,{avenue} {end},s,left,1,9"))
   expect highlighted_words(frame_on(map, ["town"], (36, 14))) == "{avenue} Nord"
@@ -201,7 +201,7 @@ test "any keys can be shown at any size" (keys: List<Key>, columns: Extent, rows
   }
 }
 
-// How a choice looks on the dial, or how its line in a list begins.
+// How a choice looks on the dial, or how its row in a list begins.
 fn look_of(choice: Choice, is_on_dial: Bool) -> Text {
   match choice {
     :start_with(field) => if field is :town { "Town first" } else { "Street first" }
@@ -253,7 +253,7 @@ fn check_result(frame: tui.Frame, at: Place) {
     highlighted_words(frame) == sign,
     screen.contains(mark),
     screen.contains("start → ") and screen.contains(" → end"),
-    screen.lines().count(line => line.contains("━")) == 2,
+    screen.lines().count(row => row.contains("━")) == 2,
   ]
   is_left_out =
     highlighted_words(frame) == "" and not "▼▲◆━╴".chars.any(c => screen.contains("{c}"))
@@ -423,14 +423,14 @@ test "the space between two words can be seen on the dial, and in a small termin
 
 test "the picture puts the house on its own side of the road, as far along as it is" {
   near_left = sample_frame(number_1).text().lines()
-  expect near_left.any(line => line.starts_with("│  ▼"))
+  expect near_left.any(row => row.starts_with("│  ▼"))
 
   // 34 is the last house on the right.
   far_right = sample_frame(church_street + ["3", "4"]).text().lines()
-  expect far_right.any(line => line.ends_with("▲    │"))
-  expect near_left.find_where(line => line.contains("▼")) is some(above)
+  expect far_right.any(row => row.ends_with("▲    │"))
+  expect near_left.find_where(row => row.contains("▼")) is some(above)
     and near_left[above + 1].contains("━")
-  expect far_right.find_where(line => line.contains("▲")) is some(below)
+  expect far_right.find_where(row => row.contains("▲")) is some(below)
     and far_right[below - 1].contains("━")
 }
 
@@ -545,14 +545,14 @@ test "a spelling that's too wide loses its start, and not the place for its next
   expect frame.text().lines()[2].starts_with(heading)
 }
 
-// The spelling's line has as many of its last letters as fit, behind … if any are lost, and then
+// The spelling's row has as many of its last letters as fit, behind … if any are lost, and then
 // the _. Its title is there too, unless that leaves no room for the last letter.
 fn check_spelling(frame: tui.Frame, title: Str, typed: [Char]) {
   // Even this heading gives way to a choice that needs every row.
   if frame.runs().all(row => row.any(run => run.style == pointed_at)) { return }
 
-  lines = frame.text().lines()
-  is_framed = lines.first() is some(top) and top.starts_with("╭")
+  rows = frame.text().lines()
+  is_framed = rows.first() is some(top) and top.starts_with("╭")
   room = frame.columns - if is_framed { 4 } else { 0 }
   tails = List.filled_by(typed.size + 1, lost => {
     (if lost > 0 { "…" } else { "" }) + typed[lost..].map(letter => "{letter}").join("") + "_"
@@ -561,7 +561,7 @@ fn check_spelling(frame: tui.Frame, title: Str, typed: [Char]) {
   with_a_letter = tails[..max(typed.size, 1)]
   ways = with_a_letter.map(tail => title + tail) + tails + ["_"]
   expected = ways.first_where(way => tui.display_width(way) <= room) else return
-  expect lines.any(line => line.trim_prefix("│ ").trim_suffix("│").trim_end() == expected)
+  expect rows.any(row => row.trim_prefix("│ ").trim_suffix("│").trim_end() == expected)
 }
 
 test "the end of whatever is being spelled can be seen, at every width" {

@@ -1,5 +1,5 @@
 #!/usr/bin/env python3
-"""Goes to the middle of a street that's one line of 200,001 segments, whose rows are shuffled."""
+"""Goes to the middle of a street that's one chain of 200,001 segments, whose rows are shuffled."""
 import random
 
 from driver import started
