@@ -3,29 +3,29 @@
 part of roads
 
 // Whether the corner is the start or the end of one of this road's segments.
-spec fn Roads.has_end(self, road: [Stretch], corner: Corner) -> Bool {
-  any stretch in road { stretch.segment() == corner.segment }
+spec fn Roads.has_end(self, stretches: [Stretch], corner: Corner) -> Bool {
+  any stretch in stretches { stretch.segment() == corner.segment }
     and @ends_of(corner.segment) is some(ends)
     and ((corner.position == 0 and corner.point == ends.start)
       or (corner.position == 1000 and corner.point == ends.end))
 }
 
 // Of the road's ends that are at its point, this is on the first segment, and a start if it can be.
-spec fn Roads.is_first_end(self, road: [Stretch], corner: Corner) -> Bool {
-  @has_end(road, corner) and every other: Corner {
-    if @has_end(road, other) and other.point == corner.point { not other.is_before(corner) }
+spec fn Roads.is_first_end(self, stretches: [Stretch], corner: Corner) -> Bool {
+  @has_end(stretches, corner) and every other: Corner {
+    if @has_end(stretches, other) and other.point == corner.point { not other.is_before(corner) }
   }
 }
 
-spec fn Roads.touches(self, road: [Stretch], point: Text) -> Bool {
-  any stretch in road {
+spec fn Roads.touches(self, stretches: [Stretch], point: Text) -> Bool {
+  any stretch in stretches {
     @ends_of(stretch.segment()) is some(ends) and (ends.start == point or ends.end == point)
   }
 }
 
 // Whether this street has the end of a segment at the point, in this town.
 pub spec fn Roads.reaches(self, town: Text, street: Text, point: Text) -> Bool {
-  @stretches_by_road.get((town, street)) is some(road) and @touches(road, point)
+  @stretches_by_road.get((town, street)) is some(stretches) and @touches(stretches, point)
 }
 
 // What it means for a road to meet another street, which may be in any town.
@@ -38,8 +38,8 @@ pub spec fn Roads.meets(self, town: Text, street: Text, other: Text, point: Text
 // What it means for a junction to be on the map, in its right place.
 pub spec fn Roads.has_junction(self, town: Text, street: Text, other: Text, at: Corner) -> Bool {
   @meets(town, street, other, at.point)
-    and @stretches_by_road.get((town, street)) is some(road)
-    and @is_first_end(road, at)
+    and @stretches_by_road.get((town, street)) is some(stretches)
+    and @is_first_end(stretches, at)
 }
 
 // A road has a junction just where it meets another street, and only one for each point.
@@ -65,18 +65,18 @@ pub proof fn junctions_are_where_streets_meet(
   }
 
   if map.meets(town, street, other, point)
-      and map.first_end(map.road(town, street), point) is some(at) {
+      and map.first_end(map.stretches_of(town, street), point) is some(at) {
     prove map.has_junction(town, street, other, at)
   }
 }
 
 // This shows that a road has a first end at each point that it touches.
-spec fn Roads.first_end(self, road: [Stretch], point: Text) -> Corner? {
-  claim (result is not none) == @touches(road, point)
-  claim if result is some(at) { at.point == point and @is_first_end(road, at) }
+spec fn Roads.first_end(self, stretches: [Stretch], point: Text) -> Corner? {
+  claim (result is not none) == @touches(stretches, point)
+  claim if result is some(at) { at.point == point and @is_first_end(stretches, at) }
 
-  last = road.last() else return none
-  earlier = @first_end(road[..road.size - 1], point)
+  last = stretches.last() else return none
+  earlier = @first_end(stretches[..stretches.size - 1], point)
   ends = @ends_of(last.segment()) else return earlier
   if ends.start != point and ends.end != point { return earlier }
   here = Corner {
@@ -107,8 +107,8 @@ pub proof fn junctions_go_both_ways(map: Roads, town: Text, street: Text, other:
 // A house, a middle or a junction is never on a segment of another street, or in another town.
 pub proof fn each_place_is_on_its_road(map: Roads, address: Address) {
   require map.has(address)
-  claim map.stretches_by_road.get((address.town, address.street)) is some(road)
-    and any stretch in road { stretch.segment() == address.place.segment() }
+  claim map.stretches_by_road.get((address.town, address.street)) is some(stretches)
+    and any stretch in stretches { stretch.segment() == address.place.segment() }
 }
 
 // They're in alphabetical order, as all the streets are.
@@ -118,10 +118,10 @@ pub fn Roads.streets_that_meet(self, town: Text, street: Text) -> List<Frozen<Na
     has_label(result, other) == any at: Corner { @has_junction(town, street, other, at) }
   }
 
-  corners = @corners(@road(town, street))
+  corners = @corners(@stretches_of(town, street))
   if corners.is_empty() { return [] }
   var others = Set<Text>()
-  for (_, other), road in @stretches_by_road {
+  for (_, other), stretches in @stretches_by_road {
     invariant every label: Text {
       others.has(label) == any other_town: Text {
         not _rest.has((other_town, label))
@@ -130,7 +130,7 @@ pub fn Roads.streets_that_meet(self, town: Text, street: Text) -> List<Frozen<Na
       }
     }
 
-    if other != street and @touches_any(road, corners) { others.add(other) }
+    if other != street and @touches_any(stretches, corners) { others.add(other) }
   }
 
   @streets.all.filter(name => others.has(name.label))
@@ -142,17 +142,17 @@ pub fn Roads.junctions(self, town: Text, street: Text, other: Text) -> List<Corn
   claim every at: Corner { result.has(at) == @has_junction(town, street, other, at) }
 
   var points = Set<Text>()
-  for (_, label), road in @stretches_by_road {
+  for (_, label), stretches in @stretches_by_road {
     invariant every point: Text {
       points.has(point) == any other_town: Text {
         not _rest.has((other_town, other)) and @reaches(other_town, other, point)
       }
     }
 
-    if label == other { points.extend(@corners(road).keys()) }
+    if label == other { points.extend(@corners(stretches).keys()) }
   }
 
-  corners = @corners(@road(town, street))
+  corners = @corners(@stretches_of(town, street))
   prove every at: Corner {
     if @has_junction(town, street, other, at) {
       corners.get(at.point) == at and points.has(at.point)
@@ -163,15 +163,15 @@ pub fn Roads.junctions(self, town: Text, street: Text, other: Text) -> List<Corn
 }
 
 // Each point that the road touches, with the first of its ends that's there.
-fn Roads.corners(self, road: [Stretch]) -> Map<Text, Corner> {
-  claim every point: Text { result.has(point) == @touches(road, point) }
-  claim every point, corner in result { corner.point == point and @is_first_end(road, corner) }
+fn Roads.corners(self, stretches: [Stretch]) -> Map<Text, Corner> {
+  claim every point: Text { result.has(point) == @touches(stretches, point) }
+  claim every point, corner in result { corner.point == point and @is_first_end(stretches, corner) }
 
   var corners = Map<Text, Corner>()
-  for at, stretch in road {
-    invariant every point: Text { corners.has(point) == @touches(road[..at], point) }
+  for at, stretch in stretches {
+    invariant every point: Text { corners.has(point) == @touches(stretches[..at], point) }
     invariant every point, corner in corners {
-      corner.point == point and @is_first_end(road[..at], corner)
+      corner.point == point and @is_first_end(stretches[..at], corner)
     }
 
     segment = stretch.segment()
@@ -188,10 +188,10 @@ fn keep_first(edit corners: Map<Text, Corner>, corner: Corner) {
   if corner.order() < kept.order() { kept = corner }
 }
 
-fn Roads.touches_any(self, road: [Stretch], corners: Map<Text, Corner>) -> Bool {
-  claim result == any point: Text { corners.has(point) and @touches(road, point) }
+fn Roads.touches_any(self, stretches: [Stretch], corners: Map<Text, Corner>) -> Bool {
+  claim result == any point: Text { corners.has(point) and @touches(stretches, point) }
 
-  road.any(stretch => {
+  stretches.any(stretch => {
     @ends_by_segment.get(stretch.segment()) is some(ends)
       and (corners.has(ends.start) or corners.has(ends.end))
   })

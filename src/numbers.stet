@@ -74,11 +74,11 @@ pub proof fn next_digit_is_offered(speller: NumberSpeller, house: House) {
   claim speller.next_digits.has(next_digit(house.number, speller.typed))
 }
 
-pub fn NumberSpeller.new(street: [Range]) -> NumberSpeller {
-  claim every house: House { result.has_left(house) == is_on(street, house) }
+pub fn NumberSpeller.new(ranges: [Range]) -> NumberSpeller {
+  claim every house: House { result.has_left(house) == is_on(ranges, house) }
   claim result.is_filled_in()
 
-  narrow(street, none).with_forced_digits()
+  narrow(ranges, none).with_forced_digits()
 }
 
 pub fn NumberSpeller.after(self, digit: Digit) -> NumberSpeller {
@@ -163,33 +163,33 @@ fn extended(typed: Number?, digit: Digit) -> Number? {
   if number == 0 { none } else { Number.of(number * 10 + digit) }
 }
 
-fn narrow(street: [Range], typed: Number?) -> NumberSpeller {
-  claim result.ranges == street and result.typed == typed
+fn narrow(ranges: [Range], typed: Number?) -> NumberSpeller {
+  claim result.ranges == ranges and result.typed == typed
 
   var matches = if typed is some(prefix) {
-    street.flat_map(range => runs.beginning_with(range, prefix))
+    ranges.flat_map(range => runs.beginning_with(range, prefix))
   } else {
-    street.map(range => runs.whole(range))
+    ranges.map(range => runs.whole(range))
   }
 
   matches.sort_by_int(run => run.lowest)
 
   var next_digits = List<Digit>()
   for digit in 0..10 {
-    if extended(typed, digit) is some(prefix) and has_house(street, prefix) {
+    if extended(typed, digit) is some(prefix) and has_house(ranges, prefix) {
       next_digits.push(digit)
     }
   }
 
-  NumberSpeller { ranges: street, typed, matches, next_digits }
+  NumberSpeller { ranges, typed, matches, next_digits }
 }
 
-fn has_house(street: [Range], prefix: Number) -> Bool {
-  claim result == any house: House { is_on(street, house) and starts_as(house.number, prefix) }
+fn has_house(ranges: [Range], prefix: Number) -> Bool {
+  claim result == any house: House { is_on(ranges, house) and starts_as(house.number, prefix) }
 
-  for range in street {
+  for range in ranges {
     if runs.beginning_with(range, prefix).first() is some(run) {
-      prove range.house(run.lowest) is some(house) and is_on(street, house)
+      prove range.house(run.lowest) is some(house) and is_on(ranges, house)
       return true
     }
   }

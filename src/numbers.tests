@@ -1,6 +1,6 @@
 fn speller_after(ends: [(Number, Number)], digits: [Digit]) -> NumberSpeller {
-  street = ends.map(((first, last)) => Range { segment: "from {first}", side: :left, first, last })
-  var speller = NumberSpeller.new(street)
+  ranges = ends.map(((first, last)) => Range { segment: "from {first}", side: :left, first, last })
+  var speller = NumberSpeller.new(ranges)
   for digit in digits { speller = speller.after(digit) }
   speller
 }

@@ -23,25 +23,25 @@ pub fn draw(edit frame: tui.Frame, place: Place) {
 fn draw_beside_road(edit frame: tui.Frame, column: Int, side: Side, sign: Str) {
   // The sign is three rows from the middle of the road.
   middle = frame.rows / 2
-  road = if side is :left { max(middle, 3) } else { min(middle, frame.rows - 4) }
+  road_row = if side is :left { max(middle, 3) } else { min(middle, frame.rows - 4) }
   (arrow, outward) = if side is :left { ("▼", -1) } else { ("▲", 1) }
-  draw_road(edit frame, road, words_row: road)
-  frame.put(column, road + 2 * outward, arrow, offered)
-  draw_sign(edit frame, column, road + 3 * outward, sign)
+  draw_road(edit frame, road_row, words_row: road_row)
+  frame.put(column, road_row + 2 * outward, arrow, offered)
+  draw_sign(edit frame, column, road_row + 3 * outward, sign)
 }
 
 // The words for the ends go below the road, where the mark can't cover them.
 fn draw_on_road(edit frame: tui.Frame, column: Int, sign: Str) {
-  road = frame.rows / 2
-  draw_road(edit frame, road, words_row: road + 2)
-  frame.put(column, road, "◆", offered)
-  draw_sign(edit frame, column, road - 2, sign)
+  road_row = frame.rows / 2
+  draw_road(edit frame, road_row, words_row: road_row + 2)
+  frame.put(column, road_row, "◆", offered)
+  draw_sign(edit frame, column, road_row - 2, sign)
 }
 
-fn draw_road(edit frame: tui.Frame, road: Int, words_row: Int) {
-  frame.put(0, road - 1, "━".repeat(frame.columns), Style {})
-  frame.put(0, road, "╴ ".repeat(frame.columns / 2), muted)
-  frame.put(0, road + 1, "━".repeat(frame.columns), Style {})
+fn draw_road(edit frame: tui.Frame, road_row: Int, words_row: Int) {
+  frame.put(0, road_row - 1, "━".repeat(frame.columns), Style {})
+  frame.put(0, road_row, "╴ ".repeat(frame.columns / 2), muted)
+  frame.put(0, road_row + 1, "━".repeat(frame.columns), Style {})
   frame.put(0, words_row, "start → ", muted)
   frame.put(frame.columns - 6, words_row, " → end", muted)
 }

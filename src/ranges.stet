@@ -38,8 +38,8 @@ pub spec fn Range.has(self, house: House) -> Bool {
     and house.position == @position_of(house.number)
 }
 
-pub spec fn is_on(street: [Range], house: House) -> Bool {
-  any range in street { range.has(house) }
+pub spec fn is_on(ranges: [Range], house: House) -> Bool {
+  any range in ranges { range.has(house) }
 }
 
 // Whether these are two different ranges that both have one house.
@@ -50,9 +50,9 @@ pub spec fn Range.clashes_with(self, other: Range) -> Bool {
     and any number: Int { @holds(number) and other.holds(number) }
 }
 
-pub spec fn has_clash(street: [Range]) -> Bool {
-  any a in street {
-    any b in street { a.clashes_with(b) }
+pub spec fn has_clash(ranges: [Range]) -> Bool {
+  any a in ranges {
+    any b in ranges { a.clashes_with(b) }
   }
 }
 
@@ -77,11 +77,11 @@ pub proof fn houses_are_in_order(range: Range, near: Number, far: Number) {
 
 // Returns two ranges that clash, if any do. In this order, ranges that could clash are together and
 // begin ever higher, so it's enough to compare each with the one before.
-pub fn find_clash(street: [Range]) -> (Range, Range)? {
-  claim (result is not none) == has_clash(street)
-  claim if result is some((a, b)) { street.has(a) and street.has(b) and a.clashes_with(b) }
+pub fn find_clash(ranges: [Range]) -> (Range, Range)? {
+  claim (result is not none) == has_clash(ranges)
+  claim if result is some((a, b)) { ranges.has(a) and ranges.has(b) and a.clashes_with(b) }
 
-  sorted = street.sorted_by(range => (range.lane(), range.lowest()))
+  sorted = ranges.sorted_by(range => (range.lane(), range.lowest()))
   for at in 1..sorted.size {
     invariant every i in 0..min(at, sorted.size) {
       every j in 0..i {

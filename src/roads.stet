@@ -59,7 +59,7 @@ pub type Roads {
   ends_by_segment: Map<Text, Ends> = Map(),
 }
   // Every name leads to a road, and every road can be found from both of its names.
-  claim every _, road in @stretches_by_road { road.size > 0 }
+  claim every _, stretches in @stretches_by_road { stretches.size > 0 }
   claim every town: Text {
     every street: Text {
       @towns.pairs(town, street) == @stretches_by_road.has((town, street))
@@ -74,35 +74,36 @@ pub type Roads {
 
 // What it means for an address to be on the map.
 pub spec fn Roads.has(self, address: Address) -> Bool {
-  @stretches_by_road.get((address.town, address.street)) is some(road) and match address.place {
-    :house(house) => has_house(road, house)
-    :middle(segment) => is_middle(road, @ends_by_segment, segment)
-    :junction(other, corner) => @has_junction(address.town, address.street, other, corner)
-  }
+  @stretches_by_road.get((address.town, address.street)) is some(stretches)
+    and match address.place {
+      :house(house) => has_house(stretches, house)
+      :middle(segment) => is_middle(stretches, @ends_by_segment, segment)
+      :junction(other, corner) => @has_junction(address.town, address.street, other, corner)
+    }
 }
 
 pub spec fn Roads.has_road(self, town: Text, street: Text) -> Bool {
   @stretches_by_road.has((town, street))
 }
 
-spec fn has_house(road: [Stretch], house: House) -> Bool {
-  any stretch in road { stretch is :houses(range) and range.has(house) }
+spec fn has_house(stretches: [Stretch], house: House) -> Bool {
+  any stretch in stretches { stretch is :houses(range) and range.has(house) }
 }
 
 // A road's segments, in the order in which its rows first give them.
-spec fn segments_of(road: [Stretch]) -> [Text] {
-  claim result.is_empty() == road.is_empty() and result.size <= road.size
+spec fn segments_of(stretches: [Stretch]) -> [Text] {
+  claim result.is_empty() == stretches.is_empty() and result.size <= stretches.size
   claim every segment in result {
-    any stretch in road { stretch.segment() == segment }
+    any stretch in stretches { stretch.segment() == segment }
   }
 
-  last = road.last() else return []
-  earlier = segments_of(road[..road.size - 1])
+  last = stretches.last() else return []
+  earlier = segments_of(stretches[..stretches.size - 1])
   if earlier.has(last.segment()) { earlier } else { earlier + [last.segment()] }
 }
 
-spec fn is_middle(road: [Stretch], ends: Map<Text, Ends>, segment: Text) -> Bool {
-  segments = segments_of(road)
+spec fn is_middle(stretches: [Stretch], ends: Map<Text, Ends>, segment: Text) -> Bool {
+  segments = segments_of(stretches)
   any at, middle in segments {
     middle == segment and chains.is_middle(segments.map(each => ends.get(each)), at)
   }
@@ -110,9 +111,9 @@ spec fn is_middle(road: [Stretch], ends: Map<Text, Ends>, segment: Text) -> Bool
 
 // Whether no house is in two different ranges.
 pub spec fn Roads.has_each_house_once(self) -> Bool {
-  every _, road in @stretches_by_road {
-    every a in road {
-      every b in road {
+  every _, stretches in @stretches_by_road {
+    every a in stretches {
+      every b in stretches {
         not (a is :houses(one) and b is :houses(other) and one.clashes_with(other))
       }
     }
@@ -132,7 +133,7 @@ pub proof fn road_has_a_middle(map: Roads, town: Text, street: Text) {
   require map.has_road(town, street)
   claim any segment: Text { map.has(Address { town, street, place: :middle(segment) }) }
 
-  segments = segments_of(map.road(town, street))
+  segments = segments_of(map.stretches_of(town, street))
   ends = segments.map(each => map.ends_by_segment.get(each))
   chains.has_a_middle(ends)
 }
@@ -166,7 +167,8 @@ pub fn Roads.add(edit self, town: Frozen<Name>, street: Frozen<Name>, take stret
   claim every key: (Text, Text) {
     before = (old @stretches_by_road).get(key)
     if key == (town.label, street.label) {
-      @stretches_by_road.get(key) is some(road) and road == (before else []) + [old stretch]
+      @stretches_by_road.get(key) is some(stretches)
+        and stretches == (before else []) + [old stretch]
     } else {
       @stretches_by_road.get(key) == before
     }
@@ -174,15 +176,15 @@ pub fn Roads.add(edit self, town: Frozen<Name>, street: Frozen<Name>, take stret
 
   claim identical(@ends_by_segment, old @ends_by_segment)
 
-  edit road = @stretches_by_road.get_or_insert((town.label, street.label), [])
-  if road.is_empty() {
+  edit stretches = @stretches_by_road.get_or_insert((town.label, street.label), [])
+  if stretches.is_empty() {
     if not @streets.beside.has(town.label) { @towns.all.push(town) }
     if not @towns.beside.has(street.label) { @streets.all.push(street) }
     @towns.pair(town, street.label)
     @streets.pair(street, town.label)
   }
 
-  road.push(stretch)
+  stretches.push(stretch)
 }
 
 // Returns false, and changes nothing, if the segment already has other ends.
@@ -211,8 +213,10 @@ pub fn Roads.finish(edit self) {
 pub fn Roads.clash(self) -> Clash? {
   claim (result is none) == @has_each_house_once()
 
-  for (town, street), road in @stretches_by_road {
-    if find_clash(ranges_of(road)) is some(pair) { return Clash { town, street, ranges: pair } }
+  for (town, street), stretches in @stretches_by_road {
+    if find_clash(ranges_of(stretches)) is some(pair) {
+      return Clash { town, street, ranges: pair }
+    }
   }
 
   none
@@ -245,7 +249,7 @@ pub fn Roads.ranges(self, town: Text, street: Text) -> List<Range> {
     is_on(result, house) == @has(Address { town, street, place: :house(house) })
   }
 
-  without_repeats(ranges_of(@road(town, street)))
+  without_repeats(ranges_of(@stretches_of(town, street)))
 }
 
 // The segment that the middle of this road is on.
@@ -256,10 +260,10 @@ pub fn Roads.middle(self, town: Text, street: Text) -> Text {
     @has(Address { town, street, place: :middle(segment) }) == (segment == result)
   }
 
-  road = @road(town, street)
+  stretches = @stretches_of(town, street)
   var segments = List<Text>(), seen = Set<Text>()
-  for at, stretch in road {
-    invariant segments == segments_of(road[..at])
+  for at, stretch in stretches {
+    invariant segments == segments_of(stretches[..at])
     invariant every segment: Text { seen.has(segment) == segments.has(segment) }
 
     if not seen.has(stretch.segment()) {
@@ -271,20 +275,20 @@ pub fn Roads.middle(self, town: Text, street: Text) -> Text {
   segments[chains.middle(segments.map(segment => @ends_by_segment.get(segment)))]
 }
 
-fn Roads.road(self, town: Text, street: Text) -> [Stretch] {
+fn Roads.stretches_of(self, town: Text, street: Text) -> [Stretch] {
   @stretches_by_road.get((town, street)) else panic("that street was offered for that town")
 }
 
-fn ranges_of(road: [Stretch]) -> List<Range> {
-  claim every range: Range { result.has(range) == road.has(:houses(range)) }
+fn ranges_of(stretches: [Stretch]) -> List<Range> {
+  claim every range: Range { result.has(range) == stretches.has(:houses(range)) }
 
-  road.filter_map(stretch => stretch.range())
+  stretches.filter_map(stretch => stretch.range())
 }
 
-fn without_repeats(road: [Range]) -> List<Range> {
-  claim every house: House { is_on(result, house) == is_on(road, house) }
+fn without_repeats(ranges: [Range]) -> List<Range> {
+  claim every house: House { is_on(result, house) == is_on(ranges, house) }
 
-  Set.of(road).keys()
+  Set.of(ranges).keys()
 }
 
 fn Directory.pair(edit self, name: Frozen<Name>, other: Text) {

@@ -285,10 +285,10 @@ fn ask_for_rest(map: Atlas, town: Text?, street: Text?) -> Step {
 
   town_label = town else return ask_for_name(map, :town, town, street)
   street_label = street else return ask_for_name(map, :street, town, street)
-  road = map.roads.ranges(town_label, street_label)
-  if road.is_empty() { return ask_for_kind(map, town_label, street_label) }
-  number = NumberSpeller.new(road)
-  prove road[0].house(road[0].first) is some(house) and number.has_left(house)
+  ranges = map.roads.ranges(town_label, street_label)
+  if ranges.is_empty() { return ask_for_kind(map, town_label, street_label) }
+  number = NumberSpeller.new(ranges)
+  prove ranges[0].house(ranges[0].first) is some(house) and number.has_left(house)
   choices = number_choices(number) + [:no_number]
   Step { town, street, question: :number(number), choices }
 }
