@@ -1,7 +1,7 @@
 // The one order of letters, which the dial and the lists share.
 
 // Letters go by their character codes, except for these, which follow another letter.
-pub table place(letter: Char) -> (Char, Int) {
+pub table rank(letter: Char) -> (Char, Int) {
   'Ә'       => ('А', 1)
   'Ғ'       => ('Г', 1)
   'Ђ'       => ('Д', 1)
@@ -29,7 +29,7 @@ pub table place(letter: Char) -> (Char, Int) {
 // A spelling comes before any longer one that begins with it.
 pub fn is_before(a: [Char], b: [Char]) -> Bool {
   for at in 0..min(a.size, b.size) {
-    if a[at] != b[at] { return place(a[at]) < place(b[at]) }
+    if a[at] != b[at] { return rank(a[at]) < rank(b[at]) }
   }
 
   a.size < b.size

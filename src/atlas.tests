@@ -88,11 +88,11 @@ fn find_invisibles() -> List<Char> {
   found
 }
 
-// Puts an invisible character at each of these places, counting round.
+// Puts an invisible character at each of these offsets, counting round.
 fn with_invisibles(cell: Str, additions: [(u8, u16)]) -> Text {
   var chars = cell.char_list()
-  for (place, which) in additions {
-    chars.insert(Int(place) % (chars.size + 1), invisibles[Int(which) % invisibles.size])
+  for (offset, which) in additions {
+    chars.insert(Int(offset) % (chars.size + 1), invisibles[Int(which) % invisibles.size])
   }
 
   chars.map(char => "{char}").join("")
@@ -165,10 +165,10 @@ fn SmallRow.text(self) -> Text {
   "{names},{@segment()},{@side.name},{@numbers()[0]},{@numbers()[@length - 1]}"
 }
 
-fn SmallRow.place(self) -> (Bool, Bool, Bool, Side) { (@town < 2, @street < 2, @is_capital, @side) }
+fn SmallRow.lane(self) -> (Bool, Bool, Bool, Side) { (@town < 2, @street < 2, @is_capital, @side) }
 
 fn SmallRow.clashes_with(self, other: SmallRow) -> Bool {
-  @place() == other.place()
+  @lane() == other.lane()
     and @numbers() != other.numbers()
     and @numbers().any(number => other.numbers().has(number))
 }
@@ -180,7 +180,7 @@ fn check_houses(rows: [SmallRow]) {
     if row.has_blank_line { text.add("\n") }
     lines.push(text.count("\n") + 1)
     text.add(row.text() + "\n")
-    houses.extend(row.numbers().map(number => "{row.place()} {number}"))
+    houses.extend(row.numbers().map(number => "{row.lane()} {number}"))
     for earlier in 0..at {
       if row.clashes_with(rows[earlier]) {
         messages.push("line {lines[at]}: line {lines[earlier]} has one of these numbers")
@@ -319,7 +319,7 @@ test "a line break is refused in any quoted cell, with the line on which its row
 }
 
 type Padding = Int where 0 <= it < 4
-type Column { place: u8, capitals: [Bool; 7], before: Padding, after: Padding, is_missing: Bool }
+type Column { order: u8, capitals: [Bool; 7], before: Padding, after: Padding, is_missing: Bool }
 
 fn Column.heading(self, name: Str) -> Text {
   spaces = ["", " ", " \t ", "\u{a0}"]
@@ -346,7 +346,7 @@ test "a header is read however it's written, or refused on its own line for the 
   may_lack = each(false, true)
   all = List.filled_by(6, at => at)
   missing = all.filter(at => may_lack and columns[at].is_missing)
-  kept = all.filter(at => not missing.has(at)).sorted_by(at => columns[at].place)
+  kept = all.filter(at => not missing.has(at)).sorted_by(at => columns[at].order)
 
   // The columns that aren't used needn't differ in more than their case.
   headings = kept.map(at => columns[at].heading(cells[at].0) + ",").join("") + "note,Note\n"

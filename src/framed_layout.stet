@@ -77,7 +77,7 @@ fn preview(step: Step, height: Size) {
     )
     :number(number) => (
       wording.house_count(number.count()),
-      number.matches.first_items(height).map(run => wording.run(run)),
+      number.matches.first_items(height).map(span => wording.span(span)),
     )
     :order | :kind_of_place | :point(_) | :answered(_) => panic("those have no dial")
   }

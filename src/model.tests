@@ -311,10 +311,10 @@ fn Page.spelled(self, chosen: Str) -> Page {
 }
 
 fn listed(left: [Answer], typed: Str) -> List<Offer> {
-  left.sorted_by(answer => place_in_list(answer, typed)).map(answer => answer.offer)
+  left.sorted_by(answer => rank_in_list(answer, typed)).map(answer => answer.offer)
 }
 
-fn place_in_list(answer: Answer, typed: Str) -> (Int, List<Int>, Text) {
+fn rank_in_list(answer: Answer, typed: Str) -> (Int, List<Int>, Text) {
   if answer.offer is :house(house) { return (house.number, [], house.place) }
   whole = answer.spellings[0]
   group = if whole == typed { 0 } else if whole.starts_with(typed) { 1 } else { 2 }

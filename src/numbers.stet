@@ -1,6 +1,6 @@
 // Narrows a street's house numbers a digit at a time, and fills in the digits that are forced.
 import ./ranges { House, Number, Range, is_on }
-import ./runs { Run }
+import ./spans { Span }
 
 pub type Digit = Int where 0 <= it <= 9
 
@@ -8,19 +8,19 @@ pub type Digit = Int where 0 <= it <= 9
 pub type NumberSpeller {
   pub readonly ranges: List<Range>,
   pub readonly typed: Number?,
-  pub readonly matches: List<Run>,
+  pub readonly matches: List<Span>,
   pub readonly next_digits: List<Digit>,
 }
-  claim every run in @matches {
-    @ranges.has(run.range) and every number: Int {
-      if run.holds(number) { run.range.holds(number) and starts_as(number, @typed) }
+  claim every span in @matches {
+    @ranges.has(span.range) and every number: Int {
+      if span.holds(number) { span.range.holds(number) and starts_as(number, @typed) }
     }
   }
 
   claim every range in @ranges {
     every number: Int {
       if range.holds(number) and starts_as(number, @typed) {
-        any run in @matches { run.range == range and run.holds(number) }
+        any span in @matches { span.range == range and span.holds(number) }
       }
     }
   }
@@ -34,16 +34,16 @@ pub type NumberSpeller {
   }
 
 spec fn starts_as(number: Int, typed: Number?) -> Bool {
-  if typed is some(prefix) { runs.begins_with(number, prefix) } else { true }
+  if typed is some(prefix) { spans.begins_with(number, prefix) } else { true }
 }
 
 // Whether `digit` comes straight after `typed` in this number.
 pub spec fn goes_on_with(number: Int, typed: Number?, digit: Digit) -> Bool {
   claim if result { starts_as(number, typed) } by {
-    if typed is some(prefix) and prefix > 0 { runs.begins_with_less(number, prefix, digit) }
+    if typed is some(prefix) and prefix > 0 { spans.begins_with_less(number, prefix, digit) }
   }
 
-  typed != 0 and runs.begins_with(number, (typed else 0) * 10 + digit)
+  typed != 0 and spans.begins_with(number, (typed else 0) * 10 + digit)
 }
 
 // Whether this house is on the street, and its number begins with what's been typed.
@@ -65,7 +65,7 @@ pub spec fn NumberSpeller.is_filled_in(self) -> Bool {
 pub spec fn next_digit(number: Number, typed: Number?) -> Digit {
   claim if starts_as(number, typed) and typed != number { goes_on_with(number, typed, result) }
 
-  if typed is some(prefix) { runs.digit_after(number, prefix) } else { runs.first_digit(number) }
+  if typed is some(prefix) { spans.digit_after(number, prefix) } else { spans.first_digit(number) }
 }
 
 // Until a house's whole number has been typed, its next digit is offered.
@@ -95,20 +95,20 @@ pub fn NumberSpeller.after(self, digit: Digit) -> NumberSpeller {
 }
 
 // A number that's in two ranges counts as two houses.
-pub fn NumberSpeller.count(self) -> Int { @matches.sum(run => run.count()) }
+pub fn NumberSpeller.count(self) -> Int { @matches.sum(span => span.count()) }
 
-// Every run has a house, so this needn't add up a long list of them.
+// Every span has a house, so this needn't add up a long list of them.
 pub fn NumberSpeller.has_at_most(self, limit: u8) -> Bool {
   claim never panics
 
-  @matches.size <= limit and @matches.sum(run => run.count()) <= limit
+  @matches.size <= limit and @matches.sum(span => span.count()) <= limit
 }
 
 // Lists every house that's left, so see how many there are first.
 pub fn NumberSpeller.houses(self) -> List<House> {
   claim every house: House { result.has(house) == @has_left(house) }
 
-  @matches.flat_map(run => run.houses())
+  @matches.flat_map(span => span.houses())
 }
 
 // The houses whose whole number has been typed. There's one for each range that holds it.
@@ -167,12 +167,12 @@ fn narrow(ranges: [Range], typed: Number?) -> NumberSpeller {
   claim result.ranges == ranges and result.typed == typed
 
   var matches = if typed is some(prefix) {
-    ranges.flat_map(range => runs.beginning_with(range, prefix))
+    ranges.flat_map(range => spans.beginning_with(range, prefix))
   } else {
-    ranges.map(range => runs.whole(range))
+    ranges.map(range => spans.whole(range))
   }
 
-  matches.sort_by_int(run => run.lowest)
+  matches.sort_by_int(span => span.lowest)
 
   var next_digits = List<Digit>()
   for digit in 0..10 {
@@ -188,8 +188,8 @@ fn has_house(ranges: [Range], prefix: Number) -> Bool {
   claim result == any house: House { is_on(ranges, house) and starts_as(house.number, prefix) }
 
   for range in ranges {
-    if runs.beginning_with(range, prefix).first() is some(run) {
-      prove range.house(run.lowest) is some(house) and is_on(ranges, house)
+    if spans.beginning_with(range, prefix).first() is some(span) {
+      prove range.house(span.lowest) is some(house) and is_on(ranges, house)
       return true
     }
   }

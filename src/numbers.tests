@@ -35,7 +35,7 @@ test "a number in two ranges is two houses" {
 }
 
 test "the numbers that are left are previewed from the lowest" {
-  expect speller_after([(101, 109), (19, 1), (10, 12)], [1]).matches.map(run => run.lowest)
+  expect speller_after([(101, 109), (19, 1), (10, 12)], [1]).matches.map(span => span.lowest)
     == [1, 10, 11, 101]
 }
 

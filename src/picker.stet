@@ -45,7 +45,7 @@ pub fn Picker.highlighted(self) -> Choice? {
   @screen.step.choices.get(@screen.pointer)
 }
 
-// Whether `next` is one place clockwise of `position`, on a dial with this many choices.
+// Whether `next` is one turn clockwise of `position`, on a dial with this many choices.
 spec fn follows(position: Int, next: Int, count: Int) -> Bool {
   next == if position == count - 1 { 0 } else { position + 1 }
 }

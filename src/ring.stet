@@ -8,8 +8,8 @@ pub const min_rows = 7
 // The columns from one letter to the next, which leave room for a wide letter and a highlight.
 const pitch = 3
 
-// A smaller ring would run into its hub, so it has empty places.
-const min_places = 8
+// A smaller ring would run into its hub, so it has empty slots.
+const min_slots = 8
 
 // If the letters don't all fit, this draws the page of them that has the one at `focus`. A ring of
 // ten has room for 11 columns under its hub.
@@ -29,9 +29,9 @@ pub fn draw(edit frame: Frame, letters: [Run], focus: Size, hub: Run, under_hub:
   }
 
   center = frame.columns / 2
-  count = max(shown.size, min_places)
+  count = max(shown.size, min_slots)
   side = max(min(max_side, count * 3 / 8), count.ceil_div(2) - max_top)
-  for index, (across, row) in places(count, side, frame.columns, frame.rows)[..shown.size] {
+  for index, (across, row) in slots(count, side, frame.columns, frame.rows)[..shown.size] {
     put_centered(edit frame, center + across, row, shown[index])
   }
 
@@ -46,7 +46,7 @@ pub fn draw(edit frame: Frame, letters: [Run], focus: Size, hub: Run, under_hub:
 fn bulge(height: Int) -> Int { max(height - 2, 2 * pitch) }
 
 // Returns each letter's distance right of the center, and its row, clockwise from the top left.
-fn places(count: Int, side: Int, columns: Int, rows: Int) -> List<(Int, Int)> {
+fn slots(count: Int, side: Int, columns: Int, rows: Int) -> List<(Int, Int)> {
   top_count = (count - 2 * side).ceil_div(2)
   bottom_count = count - 2 * side - top_count
 

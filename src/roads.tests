@@ -41,8 +41,8 @@ test "points that differ in case are apart, and so are segments that have none" 
   expect meetings(map, "T", each("A", "B", "C")) == []
 }
 
-// `place` decides where the segment's row comes, and `second_place` where another row for it does.
-type Piece { place: u8, second_place: u8?, runs_back: Bool }
+// `order` decides where the segment's row comes, and `second_order` where another row for it does.
+type Piece { order: u8, second_order: u8?, runs_back: Bool }
 
 test "the middle of a chain is halfway along it, in whatever order its rows come" (
   first: Piece,
@@ -52,8 +52,8 @@ test "the middle of a chain is halfway along it, in whatever order its rows come
   var rows = List<(u8, Int, Text)>()
   for at, piece in chain {
     points: Text = if piece.runs_back { "P{at + 1},P{at}" } else { "P{at},P{at + 1}" }
-    rows.push((piece.place, at, points))
-    if piece.second_place is some(place) { rows.push((place, at, ",")) }
+    rows.push((piece.order, at, points))
+    if piece.second_order is some(order) { rows.push((order, at, ",")) }
   }
 
   rows.sort_by(row => row.0)

@@ -266,7 +266,7 @@ fn face_letters(map: Atlas) -> List<Char> {
 
 // Letters come first on the dial, then digits, and then the space.
 fn dial_order(letter: Char) -> (Bool, Bool, (Char, Int)) {
-  (letter == ' ', unicode.is_digit(letter), alphabet.place(letter))
+  (letter == ' ', unicode.is_digit(letter), alphabet.rank(letter))
 }
 
 fn Step.chosen_town(self) -> Text { @town else panic("the town comes before the place") }

@@ -144,7 +144,7 @@ test "the dial has all of A to Z only if the map uses one of them" {
 
 fn map_of_towns(towns: [Text]) -> Atlas { map_of(towns.map(town => "{town},{town},s,left,1,9")) }
 
-test "Ukrainian, Serbian, Kazakh and Persian names are listed alphabetically" (places: [u8; 5]) {
+test "Ukrainian, Serbian, Kazakh and Persian names are listed alphabetically" (shuffle: [u8; 5]) {
   expected = each(
     "Бровари,Ізюм,Київ",
     "Београд,Јагодина,Љиг,Ниш,Чачак",
@@ -152,7 +152,7 @@ test "Ukrainian, Serbian, Kazakh and Persian names are listed alphabetically" (p
     "اراک,پاوه,تهران,چابهار,یزد",
   )
   towns = expected.split(',').list()
-  order = List.filled_by(towns.size, at => at).sorted_by(at => places[at])
+  order = List.filled_by(towns.size, at => at).sorted_by(at => shuffle[at])
   expect step_after(map_of_towns(order.map(at => Text(towns[at]))), ["town"]).offered() == expected
 }
 

@@ -2,7 +2,7 @@
 import ./picker { Movements, Picker }
 import ./places { Corner, Place }
 import ./ranges { Position }
-import ./runs
+import ./spans
 import ./steps { Choice, Step, Subject }
 
 pub fn list_title(step: Step, pointer: Size) -> Text {
@@ -48,7 +48,7 @@ pub fn name_count(subject: Subject, count: Int) -> Text {
 
 pub fn house_count(count: Int) -> Text { count.with_noun("house", "houses") }
 
-pub fn run(numbers: runs.Run) -> Text {
+pub fn span(numbers: spans.Span) -> Text {
   if numbers.lowest == numbers.highest { return "{numbers.lowest}" }
   "{numbers.lowest} to {numbers.highest}, {if numbers.lowest % 2 == 0 { "even" } else { "odd" }}"
 }

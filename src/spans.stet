@@ -1,20 +1,20 @@
 // Finds the house numbers in a range that begin with some digits. A range can hold half a billion
-// numbers, so they're worked out as a few runs and never listed.
+// numbers, so they're worked out as a few spans and never listed.
 import ./ranges { House, Number, Range }
 
 // Every second number from `lowest` to `highest`, all of which are in `range`.
-pub data Run { range: Range, lowest: Number, highest: Number }
+pub data Span { range: Range, lowest: Number, highest: Number }
   where range.lowest() <= lowest <= highest <= range.highest()
     and lowest % 2 == range.first % 2
     and highest % 2 == range.first % 2
 
-pub fn Run.count(self) -> Int { (@highest - @lowest) / 2 + 1 }
+pub fn Span.count(self) -> Int { (@highest - @lowest) / 2 + 1 }
 
-pub spec fn Run.holds(self, number: Int) -> Bool {
+pub spec fn Span.holds(self, number: Int) -> Bool {
   @lowest <= number <= @highest and number % 2 == @lowest % 2
 }
 
-pub fn Run.houses(self) -> List<House> {
+pub fn Span.houses(self) -> List<House> {
   claim every house: House {
     result.has(house) == (@holds(house.number) and @range.has(house))
   }
@@ -25,7 +25,7 @@ pub fn Run.houses(self) -> List<House> {
       found.has(house) == (@lowest <= house.number < @lowest + 2 * index and @range.has(house))
     }
 
-    found.push(@range.house(@lowest + 2 * index) else panic("a run is part of its range"))
+    found.push(@range.house(@lowest + 2 * index) else panic("a span is part of its range"))
   }
 
   found
@@ -40,25 +40,25 @@ spec fn begins_between(number: Int, low: Int, high: Int) -> Bool {
   low <= number <= high or (number >= 10 and begins_between(number / 10, low, high))
 }
 
-pub fn whole(range: Range) -> Run {
+pub fn whole(range: Range) -> Span {
   claim result.range == range and every number: Int { result.holds(number) == range.holds(number) }
 
-  Run { range, lowest: range.lowest(), highest: range.highest() }
+  Span { range, lowest: range.lowest(), highest: range.highest() }
 }
 
 // For a prefix of 4, these are the range's share of 4, of 40 to 49, of 400 to 499 and so on.
-pub fn beginning_with(range: Range, prefix: Number) -> List<Run> {
-  claim every run in result { run.range == range }
+pub fn beginning_with(range: Range, prefix: Number) -> List<Span> {
+  claim every span in result { span.range == range }
   claim every number: Int {
-    result.any(run => run.holds(number)) == (range.holds(number) and begins_with(number, prefix))
+    result.any(span => span.holds(number)) == (range.holds(number) and begins_with(number, prefix))
   }
 
-  var found = List<Run>(), low: Int = prefix, high: Int = prefix
+  var found = List<Span>(), low: Int = prefix, high: Int = prefix
   while low <= range.highest() {
     invariant high < 2 * low or high == 0
     invariant every number: Int {
       (range.holds(number) and begins_with(number, prefix))
-        == (found.any(run => run.holds(number))
+        == (found.any(span => span.holds(number))
           or (range.holds(number) and begins_between(number, low, high)))
     }
 
@@ -67,7 +67,7 @@ pub fn beginning_with(range: Range, prefix: Number) -> List<Run> {
       if prefix > 0 { here_or_longer(number, low, high) }
     }
 
-    if between(range, low, high) is some(run) { found.push(run) }
+    if between(range, low, high) is some(span) { found.push(span) }
     if prefix == 0 { break }  // No longer number begins with 0.
     (low, high) = (low * 10, high * 10 + 9)
   }
@@ -75,12 +75,12 @@ pub fn beginning_with(range: Range, prefix: Number) -> List<Run> {
   found
 }
 
-fn between(range: Range, low: Int, high: Int) -> Run? {
+fn between(range: Range, low: Int, high: Int) -> Span? {
   var lowest = max(low, range.lowest()), highest = min(high, range.highest())
   if lowest % 2 != range.first % 2 { lowest += 1 }
   if highest % 2 != range.first % 2 { highest -= 1 }
   if lowest > highest { return none }
-  Run { range, lowest, highest }
+  Span { range, lowest, highest }
 }
 
 // A number that begins with 4 is either 4, or begins with one of 40 to 49.
