@@ -158,7 +158,7 @@ These hold for every map that has loaded. A destination is a house, a junction o
 The proofs begin once the map's rows have been read and its names turned into letters and words. They
 end before anything is drawn or printed. They rule out a panic only in working out a choice.
 
-Most of the claims are on `Step.after` and on the `Picker` that the program runs, and src/journeys.stet
+Most of the claims are on `Step.after_choice_and_forced` and on the `Picker` that the program runs, and src/journeys.stet
 joins the steps into whole journeys.
 
 ## What's only tested

@@ -23,7 +23,7 @@ pub fn Atlas.from_csv(text: Str) -> Atlas {
     found.add(entry.town, entry.street, entry.stretch)
   }
 
-  found.finish()
+  found.sort_names()
   if found.is_empty() { fail MapError { line: 1, problem: :no_rows } }
   if found.clash() is some(clash) { fail refusal_for_clash(text, clash) }
 

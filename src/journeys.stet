@@ -145,7 +145,7 @@ inline fn choose(edit step: Step, choice: Choice, map: Atlas) {
 }
 
 inline fn choose_at(edit step: Step, position: Size, map: Atlas) {
-  next = step.after(position, map)
+  next = step.after_choice_and_forced(position, map)
   _ = replace(edit step, next)
 }
 

@@ -74,7 +74,10 @@ pub fn Picker.press(edit self) {
   // It takes the choice that's highlighted, and then points at the first of the next ones.
   claim old @is_done()
     or (@screen.pointer == 0
-      and identical(@screen.step.value, (old @screen.step).after(old @screen.pointer, @map.value)))
+      and identical(
+        @screen.step.value,
+        (old @screen.step).after_choice_and_forced(old @screen.pointer, @map.value),
+      ))
   claim if old @highlighted() is some(choice) {
     every address: Address {
       if @map.roads.has(address) {
@@ -88,7 +91,7 @@ pub fn Picker.press(edit self) {
     or @movements == Movements { ..old @movements, presses: old @movements.presses + 1 }
 
   if @is_done() { return }
-  next = @screen.step.after(@screen.pointer, @map.value)
+  next = @screen.step.after_choice_and_forced(@screen.pointer, @map.value)
   @history.push(replace(edit @screen, Screen { step: Frozen.of(next) }))
   @movements.presses += 1
 }

@@ -202,8 +202,7 @@ pub fn Roads.set_ends(edit self, segment: Text, ends: Ends) -> Bool {
 
 pub spec fn Roads.ends_of(self, segment: Text) -> Ends? { @ends_by_segment.get(segment) }
 
-// Puts the names in alphabetical order.
-pub fn Roads.finish(edit self) {
+pub fn Roads.sort_names(edit self) {
   claim every address: Address { @has(address) == (old self).has(address) }
 
   @towns.alphabetize()

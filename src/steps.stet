@@ -91,8 +91,8 @@ pub fn Step.typed(self) -> List<Char> {
   }
 }
 
-// Returns what the driver sees next, after making the choice at this position.
-pub fn Step.after(self, position: Size, map: Atlas) -> Step {
+// Returns what the driver sees next, after the choice at this position and any that it forces.
+pub fn Step.after_choice_and_forced(self, position: Size, map: Atlas) -> Step {
   proved require position < @choices.size and @is_from(map.roads)
   claim never panics
   claim terminates
@@ -124,7 +124,7 @@ pub fn Step.after(self, position: Size, map: Atlas) -> Step {
 
   claim result.has_no_number_in_place(self) and result.is_nearer_than(self)
 
-  @just_after(position, map).with_forced_choices(map)
+  @after_choice_only(position, map).with_forced_choices(map)
 }
 
 // A press on a list of one would decide nothing, so that choice is taken for the driver.
@@ -140,7 +140,7 @@ fn Step.with_forced_choices(take self, map: Atlas) -> Step {
     invariant step.is_from(map.roads) and step.is_forced_from(old self, map.roads)
     decreases step.questions_left()
 
-    next = step.just_after(0, map)
+    next = step.after_choice_only(0, map)
     _ = replace(edit step, next)
   }
 
@@ -148,7 +148,7 @@ fn Step.with_forced_choices(take self, map: Atlas) -> Step {
 }
 
 // Returns the step that follows the choice at this position, even if that's a list of one.
-fn Step.just_after(self, position: Size, map: Atlas) -> Step {
+fn Step.after_choice_only(self, position: Size, map: Atlas) -> Step {
   proved require position < @choices.size and @is_from(map.roads)
   claim never panics
   claim terminates

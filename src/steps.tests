@@ -8,7 +8,10 @@ fn Step.offered(self) -> Text { @choices.map(choice => word_for(choice)).join(",
 
 fn step_after(map: Atlas, words: [Str]) -> Step {
   var step = Step.first()
-  for word in words { step = step.after(position_of(step, word), map) }
+  for word in words {
+    step = step.after_choice_and_forced(position_of(step, word), map)
+  }
+
   step
 }
 
