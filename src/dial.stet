@@ -1,9 +1,30 @@
 // The dial as it's drawn: which letters are on its face, and which of them are dimmed.
 import extra/tui { Run }
+import ./alphabet
+import ./atlas { Atlas }
 import ./ring
 import ./steps { Choice, Step }
 import ./styles { muted, offered, pointed_at }
 import ./wording
+
+// Every letter or digit on the dial's face, whether or not it's offered. It's empty at a list.
+pub fn face_for(step: Step, map: Atlas) -> List<Choice> {
+  match step.choices.first() {
+    some(:letter(_)) => face_letters(map).map(letter => Choice.letter(letter))
+    some(:digit(_)) => List.filled_by(10, digit => Choice.digit(digit))
+    else => []
+  }
+}
+
+// The letters of the map's names, with no gaps in A to Z if it uses any of those.
+fn face_letters(map: Atlas) -> List<Char> {
+  var letters = copy map.letters_used
+  if letters.any(letter => letter is 'A'..='Z') {
+    letters.extend("ABCDEFGHIJKLMNOPQRSTUVWXYZ".char_list())
+  }
+
+  alphabet.in_dial_order(letters)
+}
 
 pub fn fits(columns: Int, rows: Int) -> Bool {
   columns >= ring.min_columns and rows >= ring.min_rows

@@ -51,7 +51,7 @@ pub fn show(state: Picker, main_rows: [Text], columns: Size, rows: Size) {
 // On a terminal that's too small for the dial, the offered letters are shown as a list.
 fn question(state: Picker, main_rows: [Text], columns: Size, height: Size) {
   (step, pointer) = (state.screen.step, state.screen.pointer)
-  face = step.face(state.map.value)
+  face = dial.face_for(step.value, state.map.value)
   if face.is_empty() or not dial.fits(inside_border(columns), inside_border(height)) {
     return choice_list(step.value, pointer, main_rows)
   }

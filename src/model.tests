@@ -1,5 +1,6 @@
 // Works the dial and the back button on generated maps, and compares each screen with a slow model.
 // The model spells out every address as text, and calls nothing of the program's.
+import ./dial
 import ./helpers { map_with_points }
 import ./picker { Direction, Movements, Picker }
 import ./steps { Choice, Question }
@@ -462,7 +463,7 @@ fn Drive.compare(self) {
   expect offers == page.offers and offers.is_empty() == @picker.is_done() and offers.size != 1
 
   // A letter or a digit that's missing from the dial's face couldn't be seen.
-  face = step.face(@picker.map.value).map(choice => offer_of(choice))
+  face = dial.face_for(step.value, @picker.map.value).map(choice => offer_of(choice))
   expect face.filter(offer => offers.has(offer)) == offers.filter(offer => offer is :key(_))
   expect @picker.screen.pointer == page.pointer and @picker.movements == @movements
 }

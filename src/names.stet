@@ -31,6 +31,10 @@ pub fn Name.from_label(label: Str) -> Name? {
   Name { label, letters, word_starts }
 }
 
+pub spec fn has_label(list: [Frozen<Name>], label: Text) -> Bool {
+  any name in list { name.label == label }
+}
+
 // What it means for `typed` to lead to this name. Only claims use this.
 pub spec fn Name.has_word_from(self, typed: [Char]) -> Bool {
   any start in @word_starts { @reads_as(start, typed) }

@@ -4,7 +4,7 @@ part junctions
 
 import ./alphabet
 import ./chains
-import ./names { Name }
+import ./names { Name, has_label }
 import ./places { Corner, Place }
 import ./ranges { House, Range, find_clash, is_on }
 
@@ -39,10 +39,6 @@ pub data Ends { start: Text, end: Text }
 
 // Two different ranges of one road that have a house in common.
 pub data Clash { town: Text, street: Text, ranges: (Range, Range) }
-
-pub spec fn has_label(list: [Frozen<Name>], label: Text) -> Bool {
-  any name in list { name.label == label }
-}
 
 // The names of one field. `beside` has those that share a road with each label of the other field.
 type Directory { all: List<Frozen<Name>> = [], beside: Map<Text, List<Frozen<Name>>> = Map() }
@@ -302,18 +298,6 @@ fn Directory.alphabetize(edit self) {
     every other: Text { @pairs(label, other) == (old self).pairs(label, other) }
   }
 
-  alphabetize(edit @all)
-  for _, edit list in @beside { alphabetize(edit list) }
-}
-
-fn alphabetize(edit list: [Frozen<Name>]) {
-  claim every label: Text { has_label(list, label) == has_label(old list, label) }
-
-  list.sort_with((a, b) => {
-    if a.letters == b.letters {
-      a.label < b.label
-    } else {
-      alphabet.is_before(a.letters, b.letters)
-    }
-  })
+  alphabet.alphabetize(edit @all)
+  for _, edit list in @beside { alphabet.alphabetize(edit list) }
 }

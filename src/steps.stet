@@ -1,15 +1,15 @@
 // One step of entering an address: what's being asked, what can be chosen, and where each choice
-// leads. This module knows nothing about the dial or the screen.
+// leads. This module gives the choices in order, but doesn't know which one the dial points at, or
+// how any of them is drawn.
 part step_terms
 
-import unicode
 import ./alphabet
 import ./atlas { Atlas }
-import ./names { Name }
+import ./names { Name, has_label }
 import ./numbers { Digit, NumberSpeller }
 import ./places { Corner, Place }
 import ./ranges { House }
-import ./roads { Address, Field, Roads, has_label }
+import ./roads { Address, Field, Roads }
 import ./speller { Speller }
 
 // Spelling gives way to a list when no more than this many remain.
@@ -245,30 +245,6 @@ pub proof fn each_choice_leads_to_an_address(step: Step, map: Atlas) {
   }
 }
 
-// Every letter or digit on the dial's face, whether or not it's offered. It's empty at a list.
-pub fn Step.face(self, map: Atlas) -> List<Choice> {
-  match @choices.first() {
-    some(:letter(_)) => face_letters(map).map(letter => Choice.letter(letter))
-    some(:digit(_)) => List.filled_by(10, digit => Choice.digit(digit))
-    else => []
-  }
-}
-
-// The letters of the map's names, with no gaps in A to Z if it uses any of those.
-fn face_letters(map: Atlas) -> List<Char> {
-  var letters = copy map.letters_used
-  if letters.any(letter => letter is 'A'..='Z') {
-    letters.extend("ABCDEFGHIJKLMNOPQRSTUVWXYZ".char_list())
-  }
-
-  letters.keys().sorted_by(letter => dial_order(letter))
-}
-
-// Letters come first on the dial, then digits, and then the space.
-fn dial_order(letter: Char) -> (Bool, Bool, (Char, Int)) {
-  (letter == ' ', unicode.is_digit(letter), alphabet.rank(letter))
-}
-
 fn Step.chosen_town(self) -> Text { @town else panic("the town comes before the place") }
 fn Step.chosen_street(self) -> Text { @street else panic("the street comes before the place") }
 
@@ -420,8 +396,7 @@ fn name_choices(names: Speller) -> List<Choice> {
   }
 
   if names.matches.size <= few or names.next_letters.is_empty() { return name_list(names) }
-  letters = names.next_letters.keys().sorted_by(letter => dial_order(letter))
-  letters.map(letter => Choice.letter(letter)) + [:list_names]
+  alphabet.in_dial_order(names.next_letters).map(letter => Choice.letter(letter)) + [:list_names]
 }
 
 fn number_choices(number: NumberSpeller) -> List<Choice> {

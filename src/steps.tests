@@ -1,3 +1,5 @@
+import unicode
+import ./dial
 import ./helpers {
   map_of, map_with_points, position_of, sample_map, short_cuts, six_junctions, word_for, york,
   york_rows,
@@ -141,7 +143,7 @@ test "rows that hold no house in common are loaded, and so is one that's repeate
 test "the dial has all of A to Z only if the map uses one of them" {
   (street, latin) = each(("Я", ""), ("Q", "ABCDEFGHIJKLMNOPQRSTUVWXYZ"))
   map = map_of(["Б", "В", "Г", "Д", "Ж", "1 Я"].map(town => "{town},{street},s,left,1,9"))
-  face = step_after(map, ["town"]).face(map)
+  face = dial.face_for(step_after(map, ["town"]), map)
   expect face.map(choice => word_for(choice)).join("") == "{latin}БВГДЖЯ1 "
 }
 
@@ -198,14 +200,14 @@ fn check_alphabetical(letters: [Char]) {
 test "the dial, the names beside it and the lists have every letter in one alphabetical order" {
   (field, start) = (each("town", "street"), each("", "Ж"))
   map = map_of_towns(dialed_letters().reversed().map(letter => "{start}{letter}"))
-  dial = step_after(map, [field])
-  letters = dial.choices.filter_map(choice => if choice is :letter(letter) { letter } else { none })
+  step = step_after(map, [field])
+  letters = step.choices.filter_map(choice => if choice is :letter(letter) { letter } else { none })
   expect letters.sorted() == dialed_letters()
   check_alphabetical(letters)
-  expect dial.face(map) == letters.map(letter => Choice.letter(letter))
+  expect dial.face_for(step, map) == letters.map(letter => Choice.letter(letter))
 
   labels = letters.map(letter => "{start}{letter}")
-  expect dial.question is :name(_, names) and names.matches.map(name => name.label) == labels
+  expect step.question is :name(_, names) and names.matches.map(name => name.label) == labels
   expect step_after(map, [field, "list"]).offered() == labels.join(",")
 }
 
