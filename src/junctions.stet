@@ -104,13 +104,6 @@ pub proof fn junctions_go_both_ways(map: Roads, town: Text, street: Text, other:
   }
 }
 
-// A house, a middle or a junction is never on a segment of another street, or in another town.
-pub proof fn each_place_is_on_its_road(map: Roads, address: Address) {
-  require map.has(address)
-  claim map.stretches_by_road.get((address.town, address.street)) is some(stretches)
-    and any stretch in stretches { stretch.segment() == address.place.segment() }
-}
-
 // They're in alphabetical order, as all the streets are.
 pub fn Roads.streets_that_meet(self, town: Text, street: Text) -> List<Frozen<Name>> {
   proved require @has_road(town, street)

@@ -8,6 +8,8 @@ import ./names { Name, has_label }
 import ./places { Corner, Place }
 import ./ranges { House, Range, find_clash, is_on }
 
+// The two names that find a road. The map is indexed by both, and a driver may start with either.
+// Neither is true of a junction's other street, so only `steps.Subject` has that.
 pub type Field = town | street
 
 pub spec fn Field.other(self) -> Field {
@@ -16,6 +18,8 @@ pub spec fn Field.other(self) -> Field {
 
 pub data Address { town: Text, street: Text, place: Place }
 
+// Every address has a label for each Field. `steps.label_for` takes a Subject, for which there may
+// be none.
 pub spec fn Address.label(self, field: Field) -> Text {
   if field is :town { @town } else { @street }
 }
@@ -132,6 +136,13 @@ pub proof fn road_has_a_middle(map: Roads, town: Text, street: Text) {
   segments = segments_of(map.stretches_of(town, street))
   ends = segments.map(each => map.ends_by_segment.get(each))
   chains.has_a_middle(ends)
+}
+
+// A house, a middle or a junction is never on a segment of another street, or in another town.
+pub proof fn each_place_is_on_its_road(map: Roads, address: Address) {
+  require map.has(address)
+  claim map.stretches_by_road.get((address.town, address.street)) is some(stretches)
+    and any stretch in stretches { stretch.segment() == address.place.segment() }
 }
 
 pub fn Roads.new() -> Roads {

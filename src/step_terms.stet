@@ -74,7 +74,8 @@ spec fn has_points_in_order(choices: [Choice]) -> Bool {
   }
 }
 
-// The name that a driver who wants this address would give. Only a junction has another street.
+// The name that a driver who wants this address would give. Only a junction has another street,
+// so this is optional where `Address.label` isn't.
 pub spec fn label_for(subject: Subject, address: Address) -> Text? {
   match (subject, address.place) {
     (:town, _) => address.town

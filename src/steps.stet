@@ -15,7 +15,8 @@ import ./speller { Speller }
 // Spelling gives way to a list when no more than this many remain.
 const few = 5
 
-// What a name is being asked for. The other street is the one that's met at a junction.
+// What a name is being asked for: a Field, or else the other street that's met at a junction. That
+// isn't a Field, since no driver can start with it and the map has no directory of them.
 pub type Subject = town | street | other_street
 
 pub fn subject_of(field: Field) -> Subject {
