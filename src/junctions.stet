@@ -6,8 +6,8 @@ part of roads
 spec fn Roads.has_end(self, stretches: [Stretch], corner: Corner) -> Bool {
   any stretch in stretches { stretch.segment() == corner.segment }
     and @ends_of(corner.segment) is some(ends)
-    and ((corner.position == 0 and corner.point == ends.start)
-      or (corner.position == 1000 and corner.point == ends.end))
+    and ((corner.is_start() and corner.point == ends.start)
+      or (corner.is_end() and corner.point == ends.end))
 }
 
 // Of the road's ends that are at its point, this is on the first segment, and a start if it can be.
@@ -82,7 +82,7 @@ spec fn Roads.first_end(self, stretches: [Stretch], point: Text) -> Corner? {
   here = Corner {
     point,
     segment: last.segment(),
-    position: if ends.start == point { 0 } else { 1000 },
+    position: if ends.start == point { at_start } else { at_end },
   }
 
   if earlier is some(at) and at.is_before(here) { at } else { here }
@@ -169,8 +169,8 @@ fn Roads.corners(self, stretches: [Stretch]) -> Map<Text, Corner> {
 
     segment = stretch.segment()
     ends = @ends_by_segment.get(segment) else continue
-    keep_first(edit corners, Corner { point: ends.start, segment, position: 0 })
-    keep_first(edit corners, Corner { point: ends.end, segment, position: 1000 })
+    keep_first(edit corners, Corner { point: ends.start, segment, position: at_start })
+    keep_first(edit corners, Corner { point: ends.end, segment, position: at_end })
   }
 
   corners

@@ -1,7 +1,7 @@
 // The result's picture: the segment, with a sign at the destination.
 import extra/tui { Style }
 import ./places { Place }
-import ./ranges { Side }
+import ./ranges { Side, at_end }
 import ./styles { muted, offered, pointed_at }
 
 // The sign, its arrow and the road, which is wide enough for the words at its ends.
@@ -12,7 +12,7 @@ pub fn fits(columns: Int, rows: Int) -> Bool { columns >= min_columns and rows >
 
 // The segment runs from left to right, so its left side is above it.
 pub fn draw(edit frame: tui.Frame, place: Place) {
-  column = place.position() * (frame.columns - 1) / 1000
+  column = place.position() * (frame.columns - 1) / at_end
   match place {
     :house(house) => draw_beside_road(edit frame, column, house.side, "{house.number}")
     :middle(_) => draw_on_road(edit frame, column, "Middle")

@@ -8,6 +8,11 @@ pub type Side = left | right
 // Thousandths of the way from a segment's start to its end.
 pub type Position = Int where 0 <= it <= 1000
 
+// The claims have numbers of their own, so that a slip in these can't change them too.
+pub const at_start: Position = 0
+pub const halfway: Position = 500
+pub const at_end: Position = 1000
+
 // Every second number from `first`, at the segment's start, to `last`. They may count down.
 pub data Range { segment: Text, side: Side, first: Number, last: Number }
   where first % 2 == last % 2
@@ -64,7 +69,7 @@ pub fn Range.house(self, number: Number) -> House? {
   if not @lowest() <= number <= @highest() or number % 2 != @first % 2 { return none }
   plots = (@highest() - @lowest()) / 2 + 1
   plots_before = (number - @first).abs() / 2
-  position = (1000 * plots_before + 500) / plots
+  position = (at_end * plots_before + halfway) / plots
   House { number, segment: @segment, side: @side, position }
 }
 

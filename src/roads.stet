@@ -6,7 +6,7 @@ import ./alphabet
 import ./chains
 import ./names { Name, has_label }
 import ./places { Corner, Place }
-import ./ranges { House, Range, find_clash, is_on }
+import ./ranges { House, Range, at_end, at_start, find_clash, is_on }
 
 // The two names that find a road. The map is indexed by both, and a driver may start with either.
 // Neither is true of a junction's other street, so only `steps.Subject` has that.

@@ -264,19 +264,32 @@ pub spec fn Step.is_nearer_than(self, before: Step) -> Bool {
     < (before.questions_left(), before.keys_left(), before.buttons_left())
 }
 
-// How far a step is from a result: in questions, then in letters or digits, and then in whether
-// there's still List or OK to press.
-pub spec fn Step.questions_left(self) -> Int {
+// The questions of the longest journey, counted back from its result.
+type Stage =
+  | answered
+  | point
+  | other_street
+  | kind_of_place
+  | number
+  | second_name
+  | first_name
+  | order
+
+spec fn Step.stage(self) -> Stage {
   match @question {
-    :order => 7
-    :name(:town | :street, _) => 4 + @names_left()
-    :number(_) => 4
-    :kind_of_place => 3
-    :name(:other_street, _) => 2
-    :point(_) => 1
-    :answered(_) => 0
+    :order => :order
+    :name(:town | :street, _) => if @names_left() == 2 { :first_name } else { :second_name }
+    :number(_) => :number
+    :kind_of_place => :kind_of_place
+    :name(:other_street, _) => :other_street
+    :point(_) => :point
+    :answered(_) => :answered
   }
 }
+
+// How far a step is from a result: in questions, then in letters or digits, and then in whether
+// there's still List or OK to press.
+pub spec fn Step.questions_left(self) -> Int { Int(@stage()) }
 
 pub spec fn Step.keys_left(self) -> Int {
   match @question {
