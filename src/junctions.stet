@@ -126,6 +126,14 @@ pub fn Roads.streets_that_meet(self, town: Text, street: Text) -> List<Frozen<Na
     if other != street and @touches_any(stretches, corners) { others.add(other) }
   }
 
+  prove every other: Text {
+    every point: Text {
+      if @meets(town, street, other, point) {
+        corners.get(point) is some(at) and @has_junction(town, street, other, at)
+      }
+    }
+  }
+
   @streets.all.filter(name => others.has(name.label))
 }
 
