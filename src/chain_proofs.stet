@@ -55,11 +55,7 @@ proof fn starts_at_a_dead_end(all_ends: [Ends?], exits: Map<Text, List<Exit>>, c
   claim exits.get(chain.points[0]) is some(ways) and ways.size == 1
 
   (start, only) = (chain.points[0], Exit { index: chain.indexes[0], to: chain.points[1] })
-  prove every way: Exit { joins(all_ends, way.index, start, way.to) == (way == only) } by {
-    ways_from(all_ends, chain, 0, way)
-  }
-
-  prove exits.get(start) is some(ways) and ways.has(only)
+  prove every way: Exit { joins(all_ends, way.index, start, way.to) == (way == only) }
 }
 
 proof fn reversed_is_a_chain(all_ends: [Ends?], chain: Chain) {

@@ -94,6 +94,7 @@ fn find_chain(all_ends: [Ends?]) -> Chain? {
     has_each_segment_once(all_ends, chain)
   }
 
+  // A chain has no segment twice, so counting them shows whether it has them all.
   proof has_each_segment_once(all_ends, found)
   if found.indexes.size == all_ends.size { found } else { none }
 }
