@@ -73,6 +73,7 @@ Neither SPEC.md nor README.md gives these.
   lacks any that it needs, and all that it lacks are named.
 - A line break is an LF or a CR, and is refused in the header's cells too. Other separators in a cell,
   such as U+2028, can't end a row, and are spaces.
-- A map is refused whole, with the line of its first bad row. If that row gives a segment other points,
-  even just swapped, the message also has the line that first gave them. An overlap is reported only if
-  no row is bad, with the first line on which each of its two rows is written.
+- A map is refused whole, with the first line that isn't UTF-8, or else that of its first bad row. If
+  that row gives a segment other points, even just swapped, the message also has the line that first
+  gave them. An overlap is reported only if no row is bad, with the first line on which each of its two
+  rows is written.

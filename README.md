@@ -159,7 +159,7 @@ or the middle of a street.
    that you chose.
 2. **No destination is blocked.** You can enter each one by town or by street first, and from any word
    of each name.
-3. **A house is on the right side.** A range matches a number exactly when the number is between its
+3. **Odd and even are never mixed up.** A range matches a number exactly when the number is between its
    ends and on its odd or even side. The result has such a range's segment and side.
 4. **Nothing is decided for you while you have a choice.** What's filled in or taken for you rules out
    no destination.
